@@ -1,0 +1,13 @@
+// A small mill that several modules' tests share.
+import ./scales { Scale }
+import ./units { Kilograms, Weight }
+
+pub fn kg(amount: Kilograms) -> Weight { amount.units }
+
+pub fn scale(name: Str, capacity: Kilograms, increment: Kilograms, minimum: Kilograms) -> Scale {
+  Scale { name, capacity: kg(capacity), increment: kg(increment), minimum: kg(minimum) }
+}
+
+pub fn three_scales() -> List<Scale> {
+  [scale("major", 1000, 1, 20), scale("minor", 50, 0.05, 1), scale("micro", 5, 0.002, 0.05)]
+}
