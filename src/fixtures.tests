@@ -1,5 +1,5 @@
 // A small mill that several modules' tests share.
-import ./scales { Scale }
+import ./scales { Scale, Step }
 import ./units { Kilograms, Weight }
 
 pub fn kg(amount: Kilograms) -> Weight { amount.units }
@@ -10,4 +10,8 @@ pub fn scale(name: Str, capacity: Kilograms, increment: Kilograms, minimum: Kilo
 
 pub fn three_scales() -> List<Scale> {
   [scale("major", 1000, 1, 20), scale("minor", 50, 0.05, 1), scale("micro", 5, 0.002, 0.05)]
+}
+
+pub fn show_steps(steps: [Step]) -> Text {
+  steps.map(step => "{units.kilograms(step.weight)} {step.scale.name}").join(" + ")
 }
