@@ -51,7 +51,17 @@ pub fn Scale.steps(self, weight: Weight) -> List<Step>? {
 }
 
 // An amount that one scale weighs, in `step_count` steps.
-pub data Load { scale: Scale, weight: Weight, step_count: Int }
+pub type Load {
+  pub readonly scale: Scale,
+  pub readonly weight: Weight,
+  pub readonly step_count: Int,
+}
+
+pub fn Load.steps(self) -> List<Step> {
+  claim result.sum(step => step.weight) == @weight
+
+  @scale.steps(@weight) else panic("a load is only made if its scale can weigh it")
+}
 
 pub fn Scale.load(self, milligrams: Int) -> Load? {
   weight = try Weight.of(milligrams)

@@ -17,7 +17,7 @@ pub fn weigh_exactly(scales: [Scale], weight: Weight) -> List<Step>? {
   for at, load in loads {
     invariant steps.sum(step => step.weight) == loads[..at].sum(done => done.weight)
 
-    steps.append(try load.scale.steps(load.weight))
+    steps.append(load.steps())
   }
 
   steps
