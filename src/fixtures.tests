@@ -1,4 +1,6 @@
 // A small mill that several modules' tests share.
+import ./mill { Mill }
+import ./recipe { Recipe }
 import ./scales { Scale, Step }
 import ./units { Kilograms, Weight }
 
@@ -14,4 +16,19 @@ pub fn three_scales() -> List<Scale> {
 
 pub fn show_steps(steps: [Step]) -> Text {
   steps.map(step => "{units.kilograms(step.weight)} {step.scale.name}").join(" + ")
+}
+
+pub fn show_recipe(recipe: Recipe) -> Text {
+  recipe.lines.map(line => "{line.ingredient} {show_steps(line.steps)}").join(", ")
+}
+
+pub fn small_mill() -> Mill {
+  carriers: List<Text> = ["bran", "lime"]
+  Mill {
+    scales: three_scales(),
+    carriers: Set.of(carriers),
+    premix_weight: kg(100),
+    tolerance: 5,
+    agreement: 1,
+  }
 }

@@ -1,0 +1,28 @@
+// What the nutritionists keep. Ingredients and nutrients are known by their names.
+import ./units { Level, Percent, Weight }
+
+// An ingredient at 0% has no share, so the formula lacks it.
+pub type Share = Percent where it > 0
+
+pub data Limit { min: Level? = none, max: Level? = none }
+
+pub data Formula {
+  name: Text,
+  batch_weight: Weight,
+  shares: Map<Text, Share>,
+  limits: Map<Text, Limit> = Map(),
+}
+
+pub data Nutrient { name: Text, levels: Map<Text, Level> = Map() }
+
+// An ingredient that isn't listed has none of the nutrient.
+pub fn Nutrient.level_in(self, ingredient: Str) -> Level { @levels.get(ingredient) else 0 }
+
+// Returns the milligrams of each ingredient in a batch, before any rounding.
+pub fn Formula.ideals(self) -> Map<Text, F64> {
+  claim every ingredient, _ in result { @shares.has(ingredient) }
+
+  var ideals = Map<Text, F64>()
+  for ingredient, share in @shares { ideals[ingredient] = F64(@batch_weight) * F64(share) / 100.0 }
+  ideals
+}

@@ -1,0 +1,37 @@
+// A blend of additives, diluted with a carrier.
+import codec
+import sha256
+import ./mill { Mill }
+import ./recipe { Recipe }
+
+pub type Premix { pub readonly name: Text, pub readonly carrier: Text, pub readonly recipe: Recipe }
+
+// Makes a premix of which `dose` milligrams hold the additives' milligrams. Returns none if the
+// mill can't weigh a batch of it.
+pub fn Premix.blend(additives: Map<Text, F64>, carrier: Str, dose: F64, mill: Mill) -> Premix? {
+  require not additives.has(carrier)
+
+  var ideals = Map<Text, F64>(), room = F64(mill.premix_weight)
+  for additive, amount in additives {
+    ideal = amount * F64(mill.premix_weight) / dose
+    ideals[additive] = ideal
+    room -= ideal
+  }
+
+  if room <= 0.0 { return none }
+  ideals[carrier] = room
+  recipe = try Recipe.fill(ideals, mill.premix_weight, mill)
+  Premix { name: name_of(recipe), carrier, recipe }
+}
+
+// Bags of premix outlast a run. A serial number could mean another blend next time, so the name is
+// a hash of the recipe.
+fn name_of(recipe: Recipe) -> Text {
+  var spelled = List<Text>()
+  for line in recipe.lines {
+    for step in line.steps { spelled.push("{line.ingredient}\t{step.weight}") }
+  }
+
+  digest = sha256.sha256(spelled.sorted().join("\n"))
+  "PM-{codec.hex(digest[..6]).upper_ascii()}"
+}

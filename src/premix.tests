@@ -1,0 +1,25 @@
+import ./fixtures { show_recipe, small_mill }
+
+fn blend(grams: [(Str, F64)], carrier: Str, dose_grams: F64) -> Premix? {
+  var additives = Map<Text, F64>()
+  for (name, amount) in grams { additives[name] = amount * 1000.0 }
+  Premix.blend(additives, carrier, dose_grams * 1000.0, small_mill())
+}
+
+test "additives are scaled up to a batch of premix, and the carrier fills it" {
+  premix = blend([("zinc", 30.0), ("iodine", 1.5)], "bran", 2000.0) else panic("it can be weighed")
+  expect show_recipe(premix.recipe)
+    == "bran 98 major + 0.424 micro, zinc 1.5 micro, iodine 0.076 micro"
+}
+
+test "there's no premix if an additive is still too small, or leaves no room for the carrier" {
+  expect blend([("iodine", 0.5)], "bran", 2000.0) is none
+  expect blend([("zinc", 30.0), ("iron", 30.0)], "bran", 60.0) is none
+}
+
+test "the name follows the blend" {
+  name = blend([("zinc", 30.0), ("iodine", 2.0)], "bran", 2000.0)?.name
+  expect blend([("iodine", 4.0), ("zinc", 60.0)], "bran", 4000.0)?.name == name
+  expect blend([("zinc", 30.0), ("iodine", 2.0)], "lime", 2000.0)?.name != name
+  expect blend([("zinc", 2.0), ("iodine", 30.0)], "bran", 2000.0)?.name != name
+}

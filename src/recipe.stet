@@ -1,0 +1,32 @@
+// Ingredients in weighing steps that add up to a target.
+import ./mill { Mill }
+import ./rounding { round_to_total }
+import ./scales { Step }
+import ./units { Weight }
+
+pub data Line { ingredient: Text, steps: List<Step> }
+
+pub fn Line.weight(self) -> Int { @steps.sum(step => step.weight) }
+
+pub type Recipe { pub readonly target: Weight, pub readonly lines: List<Line> }
+  claim @lines.sum(line => line.steps.sum(step => step.weight)) == @target
+
+// Rounds the ideal milligrams of each ingredient to fill the target. The largest comes first.
+pub fn Recipe.fill(ideals: Map<Text, F64>, target: Weight, mill: Mill) -> Recipe? {
+  claim if result is some(recipe) {
+    recipe.target == target and every line in recipe.lines { ideals.has(line.ingredient) }
+  }
+
+  ingredients = ideals.keys().sorted().sorted_by(ingredient => -ideals[ingredient])
+  amounts = ingredients.map(ingredient => ideals[ingredient])
+  weighings = try round_to_total(amounts, target, mill.scales, mill.tolerance)
+  var lines = List<Line>()
+  for at, steps in weighings {
+    invariant lines.sum(line => line.steps.sum(step => step.weight))
+      == weighings[..at].sum(done => done.sum(step => step.weight))
+
+    lines.push(Line { ingredient: ingredients[at], steps })
+  }
+
+  Recipe { target, lines }
+}
