@@ -1,5 +1,7 @@
 // A small mill that several modules' tests share.
+import ./formula { Formula, Share }
 import ./mill { Mill }
+import ./premix { Premix }
 import ./recipe { Recipe }
 import ./scales { Scale, Step }
 import ./units { Kilograms, Weight }
@@ -31,4 +33,18 @@ pub fn small_mill() -> Mill {
     tolerance: 5,
     agreement: 1,
   }
+}
+
+// A formula for a tonne, in which corn makes up the rest.
+pub fn corn_with(name: Str, others: [(Str, Share)]) -> Formula {
+  var shares = Map<Text, Share>()
+  shares["corn"] = 100 - others.sum(other => other.1)
+  for (ingredient, share) in others { shares[ingredient] = share }
+  Formula { name, batch_weight: kg(1000), shares }
+}
+
+pub fn blend(grams: [(Str, F64)], carrier: Str, dose_grams: F64) -> Premix? {
+  var additives = Map<Text, F64>()
+  for (name, amount) in grams { additives[name] = amount * 1000.0 }
+  Premix.blend(additives, carrier, dose_grams * 1000.0, small_mill())
 }

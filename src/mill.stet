@@ -11,3 +11,8 @@ pub data Mill {
 } where scales.size > 0
 
 pub fn Mill.can_weigh(self, ideal: F64) -> Bool { assign(@scales, ideal, @tolerance) is not none }
+
+pub fn Mill.smallest_step(self) -> Int {
+  @scales.map(scale => scale.minimum.round_up(scale.increment)).min()
+    else panic("a mill has a scale")
+}

@@ -1,10 +1,4 @@
-import ./fixtures { show_recipe, small_mill }
-
-fn blend(grams: [(Str, F64)], carrier: Str, dose_grams: F64) -> Premix? {
-  var additives = Map<Text, F64>()
-  for (name, amount) in grams { additives[name] = amount * 1000.0 }
-  Premix.blend(additives, carrier, dose_grams * 1000.0, small_mill())
-}
+import ./fixtures { blend, show_recipe, small_mill }
 
 test "additives are scaled up to a batch of premix, and the carrier fills it" {
   premix = blend([("zinc", 30.0), ("iodine", 1.5)], "bran", 2000.0) else panic("it can be weighed")

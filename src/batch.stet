@@ -1,0 +1,101 @@
+// A formula's batch: doses of premixes, and the ingredients that are weighed by themselves.
+import ./formula { Formula }
+import ./mill { Mill }
+import ./premix { Premix }
+import ./recipe { Recipe }
+import ./scales { Step, assign }
+import ./units { Percent, Weight, is_within, relative_error }
+
+// `error` is the relative error of the additive that this dose supplies least well.
+pub data Dose { premix: Premix, steps: List<Step>, error: F64 }
+
+pub fn Dose.weight(self) -> Int { @steps.sum(step => step.weight) }
+
+// The milligrams of carrier that come with this dose.
+fn Dose.carried(self) -> F64 {
+  recipe = @premix.recipe
+  line = recipe.lines.first_where(line => line.ingredient == @premix.carrier)
+    else panic("a premix holds its carrier")
+  F64(@weight()) * F64(line.weight()) / F64(recipe.target)
+}
+
+spec fn adds_nothing(recipe: Recipe, formula: Formula) -> Bool {
+  every line in recipe.lines { formula.shares.has(line.ingredient) }
+}
+
+pub type Batch {
+  pub readonly formula: Formula,
+  pub readonly direct: Recipe,
+  pub readonly doses: List<Dose>,
+}
+  // Its steps total its target weight exactly.
+  claim @direct.lines.sum(line => line.steps.sum(step => step.weight))
+      + @doses.sum(dose => dose.steps.sum(step => step.weight))
+    == @formula.batch_weight
+  // It holds no ingredient that its formula lacks.
+  claim adds_nothing(@direct, @formula)
+  claim every dose in @doses { adds_nothing(dose.premix.recipe, @formula) }
+
+// A batch whose premixes are being chosen. `left` has the milligrams that they don't yet supply.
+pub type Draft { formula: Formula, doses: List<Dose>, pub readonly left: Map<Text, F64> }
+  claim every ingredient, _ in @left { @formula.shares.has(ingredient) }
+  claim every dose in @doses { adds_nothing(dose.premix.recipe, @formula) }
+
+pub fn Draft.new(formula: Formula) -> Draft { Draft { formula, doses: [], left: formula.ideals() } }
+
+// The ingredients that still need a premix, smallest first.
+pub fn Draft.tiny(self, mill: Mill) -> List<Text> {
+  @left.keys()
+    .filter(name => not mill.can_weigh(@left[name]))
+    .sorted()
+    .sorted_by(name => @left[name])
+}
+
+// Returns a dose that supplies all that's left of each of the premix's additives, to within the
+// allowance. There's none if the formula lacks any part of the premix, or can't spare the carrier.
+pub fn Draft.dose_of(self, premix: Premix, allowance: Percent, mill: Mill) -> Dose? {
+  claim if result is some(dose) { @accepts(dose) }
+
+  recipe = premix.recipe
+  if not recipe.lines.all(line => @left.has(line.ingredient)) { return none }
+
+  // Each additive calls for a dose of its own. They're all equal if the proportions are the same.
+  called_for = recipe.lines
+    .filter(line => line.ingredient != premix.carrier)
+    .map(line => @left[line.ingredient] * F64(recipe.target) / F64(line.weight()))
+  (steps, error) = try compromise(called_for, allowance, mill)
+  dose = Dose { premix, steps, error }
+  spare = @left[premix.carrier] - dose.carried()
+  if spare > 0.0 and mill.can_weigh(spare) { dose } else { none }
+}
+
+// Weighs one amount that's within the allowance of all of these, and gives its worst error.
+fn compromise(ideals: [F64], allowance: Percent, mill: Mill) -> (List<Step>, F64)? {
+  least = try ideals.min_by(ideal => ideal)
+  most = try ideals.max_by(ideal => ideal)
+  harmonic_mean = 2.0 * least * most / (least + most)
+  load = try assign(mill.scales, max(harmonic_mean, F64(mill.smallest_step())), allowance)
+  error = max(relative_error(F64(load.weight), least), relative_error(F64(load.weight), most))
+  if is_within(error, allowance) { (load.steps(), error) } else { none }
+}
+
+pub spec fn Draft.accepts(self, dose: Dose) -> Bool { adds_nothing(dose.premix.recipe, @formula) }
+
+// Takes a dose that `dose_of` gave. Its carrier comes off the amount that's weighed by itself.
+pub fn Draft.add(edit self, take dose: Dose) {
+  proved require @accepts(dose)
+
+  carrier = dose.premix.carrier
+  @left[carrier] -= dose.carried()
+  @left.retain((name, _) => {
+    name == carrier or not dose.premix.recipe.lines.any(line => line.ingredient == name)
+  })
+
+  @doses.push(dose)
+}
+
+// Rounds what's left to fill the batch. Returns none if the scales can't.
+pub fn Draft.finish(self, mill: Mill) -> Batch? {
+  room = try Weight.of(@formula.batch_weight - @doses.sum(dose => dose.weight()))
+  Batch { formula: @formula, direct: try Recipe.fill(@left, room, mill), doses: @doses }
+}
