@@ -27,6 +27,7 @@ pub type Batch {
   pub readonly formula: Formula,
   pub readonly direct: Recipe,
   pub readonly doses: List<Dose>,
+  pub readonly premix_weight: Weight,
 }
   // Its steps total its target weight exactly.
   claim @direct.lines.sum(line => line.steps.sum(step => step.weight))
@@ -35,25 +36,35 @@ pub type Batch {
   // It holds no ingredient that its formula lacks.
   claim adds_nothing(@direct, @formula)
   claim every dose in @doses { adds_nothing(dose.premix.recipe, @formula) }
+  claim every dose in @doses { dose.premix.recipe.target == @premix_weight }
 
 // A batch whose premixes are being chosen. `left` has the milligrams that they don't yet supply.
-pub type Draft { formula: Formula, doses: List<Dose>, pub readonly left: Map<Text, F64> }
+pub type Draft {
+  formula: Formula,
+  mill: read Mill,
+  doses: List<Dose>,
+  pub readonly left: Map<Text, F64>,
+}
   claim every ingredient, _ in @left { @formula.shares.has(ingredient) }
   claim every dose in @doses { adds_nothing(dose.premix.recipe, @formula) }
+  claim every dose in @doses { dose.premix.recipe.target == @mill.premix_weight }
 
-pub fn Draft.new(formula: Formula) -> Draft { Draft { formula, doses: [], left: formula.ideals() } }
+pub fn Draft.new(formula: Formula, mill: Mill) -> Draft {
+  Draft { formula, mill, doses: [], left: formula.ideals() }
+}
 
 // The ingredients that still need a premix, smallest first.
-pub fn Draft.tiny(self, mill: Mill) -> List<Text> {
+pub fn Draft.tiny(self) -> List<Text> {
   @left.keys()
-    .filter(name => not mill.can_weigh(@left[name]))
+    .filter(name => not @mill.can_weigh(@left[name]))
     .sorted()
     .sorted_by(name => @left[name])
 }
 
 // Returns a dose that supplies all that's left of each of the premix's additives, to within the
 // allowance. There's none if the formula lacks any part of the premix, or can't spare the carrier.
-pub fn Draft.dose_of(self, premix: Premix, allowance: Percent, mill: Mill) -> Dose? {
+pub fn Draft.dose_of(self, premix: Premix, allowance: Percent) -> Dose? {
+  require premix.recipe.target == @mill.premix_weight
   claim if result is some(dose) { @accepts(dose) }
 
   recipe = premix.recipe
@@ -63,10 +74,10 @@ pub fn Draft.dose_of(self, premix: Premix, allowance: Percent, mill: Mill) -> Do
   called_for = recipe.lines
     .filter(line => line.ingredient != premix.carrier)
     .map(line => @left[line.ingredient] * F64(recipe.target) / F64(line.weight()))
-  (steps, error) = try compromise(called_for, allowance, mill)
+  (steps, error) = try compromise(called_for, allowance, @mill)
   dose = Dose { premix, steps, error }
   spare = @left[premix.carrier] - dose.carried()
-  if spare > 0.0 and mill.can_weigh(spare) { dose } else { none }
+  if spare > 0.0 and @mill.can_weigh(spare) { dose } else { none }
 }
 
 // Weighs one amount that's within the allowance of all of these, and gives its worst error.
@@ -79,7 +90,9 @@ fn compromise(ideals: [F64], allowance: Percent, mill: Mill) -> (List<Step>, F64
   if is_within(error, allowance) { (load.steps(), error) } else { none }
 }
 
-pub spec fn Draft.accepts(self, dose: Dose) -> Bool { adds_nothing(dose.premix.recipe, @formula) }
+pub spec fn Draft.accepts(self, dose: Dose) -> Bool {
+  adds_nothing(dose.premix.recipe, @formula) and dose.premix.recipe.target == @mill.premix_weight
+}
 
 // Takes a dose that `dose_of` gave. Its carrier comes off the amount that's weighed by itself.
 pub fn Draft.add(edit self, take dose: Dose) {
@@ -95,7 +108,8 @@ pub fn Draft.add(edit self, take dose: Dose) {
 }
 
 // Rounds what's left to fill the batch. Returns none if the scales can't.
-pub fn Draft.finish(self, mill: Mill) -> Batch? {
+pub fn Draft.finish(self) -> Batch? {
   room = try Weight.of(@formula.batch_weight - @doses.sum(dose => dose.weight()))
-  Batch { formula: @formula, direct: try Recipe.fill(@left, room, mill), doses: @doses }
+  direct = try Recipe.fill(@left, room, @mill)
+  Batch { formula: @formula, direct, doses: @doses, premix_weight: @mill.premix_weight }
 }

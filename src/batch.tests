@@ -6,7 +6,7 @@ fn minerals() -> Premix {
 }
 
 fn dose_for(others: [(Str, Share)]) -> Int? {
-  Draft(corn_with("feed", others)).dose_of(minerals(), 1, small_mill())?.weight()
+  Draft(corn_with("feed", others), small_mill()).dose_of(minerals(), 1)?.weight()
 }
 
 test "the dose follows the formula's rate" {
@@ -29,9 +29,10 @@ test "a formula has to have enough of the carrier" {
 }
 
 test "the carrier in a dose comes off the carrier's own line" {
-  var draft = Draft(corn_with("feed", [("bran", 0.4), ("zinc", 0.003), ("iodine", 0.0002)]))
-  expect draft.tiny(small_mill()) == ["iodine", "zinc"]
-  draft.add(draft.dose_of(minerals(), 1, small_mill()) else panic("it agrees"))
-  batch = draft.finish(small_mill()) else panic("it can be filled")
+  var draft =
+    Draft(corn_with("feed", [("bran", 0.4), ("zinc", 0.003), ("iodine", 0.0002)]), small_mill())
+  expect draft.tiny() == ["iodine", "zinc"]
+  draft.add(draft.dose_of(minerals(), 1) else panic("it agrees"))
+  batch = draft.finish() else panic("it can be filled")
   expect show_recipe(batch.direct) == "corn 995 major + 0.968 micro, bran 2.032 micro"
 }

@@ -1,0 +1,111 @@
+// Works out nutrient levels exactly, and approves only the batches that are within their limits.
+import big { Integer }
+import ./batch { Batch }
+import ./formula { Formula, Limit, Nutrient }
+import ./fraction { Fraction }
+import ./recipe { Recipe }
+import ./units { Level, PercentPoints, Weight }
+
+const level_scale = Level(1).units
+
+// A recipe's milligrams, each times its ingredient's level in millionths.
+spec fn content(recipe: Recipe, nutrient: Nutrient) -> Int {
+  recipe.lines.sum(
+    line => line.steps.sum(step => step.weight) * nutrient.level_in(line.ingredient).units
+  )
+}
+
+// The same for a batch. A dose is a fraction of a premix's recipe, so to keep to whole numbers,
+// this is multiplied by the weight of such a recipe.
+spec fn scaled_content(batch: Batch, nutrient: Nutrient) -> Int {
+  content(batch.direct, nutrient) * batch.premix_weight + batch.doses.sum(
+    dose => content(dose.premix.recipe, nutrient) * dose.steps.sum(step => step.weight)
+  )
+}
+
+spec fn meets_limit(batch: Batch, nutrient: Nutrient) -> Bool {
+  limit = batch.formula.limits.get(nutrient.name) else return true
+  held = scaled_content(batch, nutrient)
+  scale = batch.formula.batch_weight * batch.premix_weight
+  (if limit.min is some(least) { held >= least.units * scale })
+    and (if limit.max is some(most) { held <= most.units * scale })
+}
+
+fn add_up(recipe: Recipe, nutrient: Nutrient) -> Integer {
+  claim result.value() == content(recipe, nutrient)
+
+  var total = Integer.from_int(0)
+  for at, line in recipe.lines {
+    invariant total.value() == recipe.lines[..at].sum(
+      done => done.steps.sum(step => step.weight) * nutrient.level_in(done.ingredient).units
+    )
+
+    total = total.add(product(line.weight(), nutrient.level_in(line.ingredient).units))
+  }
+
+  total
+}
+
+fn product(a: Int, b: Int) -> Integer { Integer.from_int(a).mul_int(b) }
+
+// The level in the batch as it's weighed, with what its premixes bring.
+pub fn weighed_level(batch: Batch, nutrient: Nutrient) -> Fraction {
+  claim result.numerator.value() == scaled_content(batch, nutrient)
+  claim result.denominator.value() == batch.formula.batch_weight * batch.premix_weight * 1_000_000
+
+  var total = add_up(batch.direct, nutrient).mul_int(batch.premix_weight)
+  for at, dose in batch.doses {
+    invariant total.value()
+      == content(batch.direct, nutrient) * batch.premix_weight + batch.doses[..at].sum(
+        done => content(done.premix.recipe, nutrient) * done.steps.sum(step => step.weight)
+      )
+
+    total = total.add(add_up(dose.premix.recipe, nutrient).mul_int(dose.weight()))
+  }
+
+  denominator = product(batch.formula.batch_weight, batch.premix_weight).mul_int(level_scale)
+  Fraction { numerator: total, denominator }
+}
+
+// The level that the formula's percentages give.
+pub fn original_level(formula: Formula, nutrient: Nutrient) -> Fraction {
+  var total = Integer.from_int(0)
+  for ingredient, share in formula.shares {
+    total = total.add(product(share.units, nutrient.level_in(ingredient).units))
+  }
+
+  Fraction { numerator: total, denominator: product(PercentPoints(100).units, level_scale) }
+}
+
+pub type Breach = below(min: Level) | above(max: Level)
+
+pub fn breach(level: Fraction, limit: Limit) -> Breach? {
+  if limit.min is some(least) and compare(level, least) < 0 { return :below(least) }
+  if limit.max is some(most) and compare(level, most) > 0 { return :above(most) }
+  none
+}
+
+fn compare(level: Fraction, bound: Level) -> Int {
+  level.numerator.mul_int(level_scale).compare(level.denominator.mul_int(bound.units))
+}
+
+fn is_within_limit(batch: Batch, nutrient: Nutrient) -> Bool {
+  claim result == meets_limit(batch, nutrient)
+
+  limit = batch.formula.limits.get(nutrient.name) else return true
+  breach(weighed_level(batch, nutrient), limit) is none
+}
+
+// Only `approve` makes one, and only these are written for the controller.
+pub type Approved { pub readonly batch: Batch }
+
+pub fn approve(batch: Batch, nutrients: [Nutrient]) -> Approved? {
+  claim (result is not none) == every nutrient in nutrients { meets_limit(batch, nutrient) }
+  claim if result is some(approved) { identical(approved.batch, batch) }
+
+  for nutrient in nutrients {
+    if not is_within_limit(batch, nutrient) { return none }
+  }
+
+  Approved { batch }
+}
