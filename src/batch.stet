@@ -40,8 +40,8 @@ pub type Batch {
 
 // A batch whose premixes are being chosen. `left` has the milligrams that they don't yet supply.
 pub type Draft {
-  formula: Formula,
-  mill: read Mill,
+  pub readonly formula: Formula,
+  pub readonly mill: read Mill,
   doses: List<Dose>,
   pub readonly left: Map<Text, F64>,
 }

@@ -1,0 +1,61 @@
+// Converts one formula into a batch, or says why it's withheld.
+import ./batch { Batch, Draft }
+import ./dilution { carriers, design }
+import ./formula { Formula, Nutrient }
+import ./mill { Mill }
+import ./nutrition { Approved, approve }
+import ./top_up { common_increment }
+import ./units { Percent, PercentPoints }
+
+pub type Refusal =
+  | wrong_total(PercentPoints)
+  | batch_between_increments
+  | premix_between_increments
+  | no_carrier(ingredient: Text)
+  | cannot_dilute(ingredient: Text)
+  | cannot_fill
+  | outside_limits(Batch)
+
+// Gives the formula premixes of its own, at their most accurate dilution.
+pub fn convert_alone(formula: Formula, nutrients: [Nutrient], mill: Mill) -> Approved {
+  complete(start(formula, mill), nutrients, 0)
+}
+
+pub fn start(formula: Formula, mill: Mill) -> Draft {
+  total = formula.shares.values().sum()
+  if total != 100 { fail Refusal.wrong_total(total) }
+  if formula.batch_weight % common_increment(mill.scales) != 0 {
+    fail Refusal.batch_between_increments
+  }
+
+  Draft(formula, mill)
+}
+
+// Makes new premixes for the ingredients that still need one, and then fills the batch.
+pub fn complete(take draft: Draft, nutrients: [Nutrient], good_enough: Percent) -> Approved {
+  tiny = draft.tiny()
+  if not tiny.is_empty() {
+    if carriers(draft).is_empty() { fail Refusal.no_carrier(tiny[0]) }
+    if draft.mill.premix_weight % common_increment(draft.mill.scales) != 0 {
+      fail Refusal.premix_between_increments
+    }
+
+    add_premixes(edit draft, tiny, good_enough)
+  }
+
+  batch = draft.finish() else fail Refusal.cannot_fill
+  approve(batch, nutrients) else fail Refusal.outside_limits(batch)
+}
+
+// The additives are in order of size. If no one dilution suits them all, the smaller half and the
+// larger half are premixed apart.
+fn add_premixes(edit draft: Draft, additives: [Text], good_enough: Percent) {
+  for carrier in carriers(draft) {
+    dose = design(draft, additives, carrier, good_enough) else continue
+    return draft.add(dose)
+  }
+
+  if additives is [only] { fail Refusal.cannot_dilute(only) }
+  add_premixes(edit draft, additives[..additives.size / 2], good_enough)
+  add_premixes(edit draft, additives[additives.size / 2..], good_enough)
+}

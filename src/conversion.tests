@@ -1,0 +1,58 @@
+import ./fixtures { corn_with, kg, scale, show_recipe, show_steps, small_mill }
+import ./formula { Limit }
+
+fn doses(formula: Formula, mill: Mill = small_mill()) -> List<Text> {
+  batch = convert_alone(formula, [], mill).batch
+  batch.doses.map(dose => "{show_steps(dose.steps)} of {show_recipe(dose.premix.recipe)}")
+}
+
+expect doses(corn_with("plain", [("salt", 0.3)])).is_empty()
+
+test "tiny ingredients go in one premix, at the usual rate" {
+  expect doses(corn_with("feed", [("bran", 5), ("zinc", 0.003), ("iodine", 0.001)]))
+    == ["5 micro of bran 49.6 minor + 49.6 minor, zinc 0.6 micro, iodine 0.2 micro"]
+}
+
+test "ingredients too far apart in size get a premix each" {
+  expect doses(corn_with("feed", [
+    ("bran", 5),
+    ("zinc", 0.004),
+    ("iron", 0.004),
+    ("b12", 0.000003),
+  ])).size == 2
+}
+
+test "an amount that would round too far is premixed" {
+  mill = Mill { ..small_mill(), scales: [scale("kg", 1000, 1, 1)] }
+  expect doses(corn_with("feed", [("bran", 5), ("salt", 0.14)]), mill)
+    == ["5 kg of bran 72 kg, salt 28 kg"]
+}
+
+test "each refusal" {
+  feed = corn_with("feed", [("bran", 5), ("zinc", 0.003)])
+  var short = copy feed
+  _ = short.shares.swap_remove("zinc")
+  expect doses(short) fails :wrong_total(99.997)
+  expect doses(Formula { ..feed, batch_weight: kg(1000.001) }) fails :batch_between_increments
+  expect doses(feed, Mill {
+    ..small_mill(),
+    premix_weight: kg(0.101),
+  }) fails :premix_between_increments
+
+  expect doses(corn_with("feed", [("zinc", 0.003)])) fails :no_carrier("zinc")
+  expect doses(corn_with("feed", [("bran", 5), ("b12", 0.000001)])) fails :cannot_dilute("b12")
+
+  // The corn and the bran can each be 1 kg or 2 kg, and nothing between.
+  odd_mill = Mill { ..small_mill(), scales: [scale("kg", 9, 1, 1), scale("big", 90, 0.05, 50)] }
+  halves = Formula { ..corn_with("feed", [("bran", 50)]), batch_weight: kg(2.05) }
+  expect doses(halves, odd_mill) fails :cannot_fill
+}
+
+test "a formula that rounding takes past a limit is refused" {
+  var feed = corn_with("feed", [("soy", 30.04)]), protein = Nutrient { name: "protein" }
+  protein.levels["soy"] = 48
+  feed.limits["protein"] = Limit { min: 14.4 }
+  expect convert_alone(feed, [protein], small_mill()).batch.formula == feed
+  feed.limits["protein"] = Limit { min: 14.41 }
+  expect convert_alone(feed, [protein], small_mill()) fails :outside_limits(_)
+}

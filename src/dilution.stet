@@ -1,0 +1,50 @@
+// Designs a new premix for some of a draft's ingredients, by choosing how far to dilute them.
+import ./batch { Dose, Draft }
+import ./premix { Premix }
+import ./units { Percent, is_within }
+
+// Five kilograms a tonne is a usual rate, and spreads well through a mixer.
+const usual_rate = 0.005
+
+// The ingredients that could dilute a premix for this draft, largest first.
+pub fn carriers(draft: Draft) -> List<Text> {
+  draft.left.keys()
+    .filter(name => draft.mill.carriers.has(name) and draft.mill.can_weigh(draft.left[name]))
+    .sorted()
+    .sorted_by(name => -draft.left[name])
+}
+
+// Returns the dose that's nearest to the usual rate, of those whose error is good enough. If none
+// is, it returns the most accurate one that's within the mill's tolerance.
+pub fn design(draft: Draft, additives: [Text], carrier: Str, good_enough: Percent) -> Dose? {
+  claim if result is some(dose) { draft.accepts(dose) }
+
+  amounts = Map.of(additives, name => (name, draft.left[name]))
+
+  // This leaves most of the carrier for the batch's other premixes.
+  preferred = min(F64(draft.formula.batch_weight) * usual_rate, draft.left[carrier] / 4.0)
+  var best: Dose? = none
+  for size in dose_sizes(draft).sorted_by(size => max(size / preferred, preferred / size)) {
+    premix = Premix.blend(amounts, carrier, size, draft.mill) else continue
+    dose = draft.dose_of(premix, draft.mill.tolerance) else continue
+    if is_within(dose.error, good_enough) { return dose }
+    if dose.error < (best?.error else F64.infinity()) { best = dose }
+  }
+
+  best
+}
+
+// Round numbers of each scale's increments: 1 to 9, 10 to 90 and so on, up to the batch's weight.
+fn dose_sizes(draft: Draft) -> List<F64> {
+  smallest = draft.mill.smallest_step()
+  var sizes: List<Int> = [smallest]
+  for scale in draft.mill.scales {
+    var unit: Int = scale.increment
+    while unit < draft.formula.batch_weight {
+      for digit in 1..=9 { sizes.push_unique(digit * unit) }
+      unit *= 10
+    }
+  }
+
+  sizes.filter(size => smallest <= size < draft.formula.batch_weight).map(size => F64(size))
+}
