@@ -33,6 +33,8 @@ pub fn start(formula: Formula, mill: Mill) -> Draft {
 
 // Makes new premixes for the ingredients that still need one, and then fills the batch.
 pub fn complete(take draft: Draft, nutrients: [Nutrient], good_enough: Percent) -> Approved {
+  claim if succeeds { result.is_for((old draft).formula, nutrients) }
+
   tiny = draft.tiny()
   if not tiny.is_empty() {
     if carriers(draft).is_empty() { fail Refusal.no_carrier(tiny[0]) }
@@ -50,6 +52,8 @@ pub fn complete(take draft: Draft, nutrients: [Nutrient], good_enough: Percent) 
 // The additives are in order of size. If no one dilution suits them all, the smaller half and the
 // larger half are premixed apart.
 fn add_premixes(edit draft: Draft, additives: [Text], good_enough: Percent) {
+  claim identical(draft.formula, (old draft).formula)
+
   for carrier in carriers(draft) {
     dose = design(draft, additives, carrier, good_enough) else continue
     return draft.add(dose)

@@ -99,6 +99,11 @@ fn is_within_limit(batch: Batch, nutrient: Nutrient) -> Bool {
 // Only `approve` makes one, and only these are written for the controller.
 pub type Approved { pub readonly batch: Batch }
 
+pub spec fn Approved.is_for(self, formula: Formula, nutrients: [Nutrient]) -> Bool {
+  identical(@batch.formula, formula)
+    and every nutrient in nutrients { meets_limit(@batch, nutrient) }
+}
+
 pub fn approve(batch: Batch, nutrients: [Nutrient]) -> Approved? {
   claim (result is not none) == every nutrient in nutrients { meets_limit(batch, nutrient) }
   claim if result is some(approved) { identical(approved.batch, batch) }

@@ -25,13 +25,16 @@ pub fn Premix.blend(additives: Map<Text, F64>, carrier: Str, dose: F64, mill: Mi
 }
 
 // Bags of premix outlast a run. A serial number could mean another blend next time, so the name is
-// a hash of the recipe.
+// a hash of what it holds.
 fn name_of(recipe: Recipe) -> Text {
-  var spelled = List<Text>()
-  for line in recipe.lines {
-    for step in line.steps { spelled.push("{line.ingredient}\t{step.weight}") }
-  }
-
-  digest = sha256.sha256(spelled.sorted().join("\n"))
+  digest = sha256.sha256(composition(recipe))
   "PM-{codec.hex(digest[..6]).upper_ascii()}"
+}
+
+fn composition(recipe: Recipe) -> Text {
+  recipe.lines.map(line => "{line.ingredient}\t{line.weight()}").sorted().join("\n")
+}
+
+pub fn Premix.is_same_blend(self, other: Premix) -> Bool {
+  composition(@recipe) == composition(other.recipe)
 }

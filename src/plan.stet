@@ -1,0 +1,97 @@
+// Converts all of a mill's formulas together.
+import ./batch { Draft }
+import ./conversion { Refusal, complete, convert_alone, start }
+import ./formula { Formula, Nutrient }
+import ./mill { Mill }
+import ./nutrition { Approved }
+import ./premix { Premix }
+import ./sharing { Needs, add_shared, rounding_allowance }
+
+pub type Outcome = released(Approved) | withheld(Formula, Refusal)
+
+spec fn settles(outcome: Outcome, formula: Formula, nutrients: [Nutrient]) -> Bool {
+  match outcome {
+    :released(approved) => approved.is_for(formula, nutrients)
+    :withheld(refused, _) => identical(refused, formula)
+  }
+}
+
+// Returns an outcome for each formula, in the same order.
+pub fn convert_all(formulas: [Formula], nutrients: [Nutrient], mill: Mill) -> List<Outcome> {
+  claim result.size == formulas.size
+  claim every at in 0..formulas.size { settles(result[at], formulas[at], nutrients) }
+
+  with_sharing = convert_together(formulas, nutrients, mill)
+  var outcomes = List<Outcome>()
+  for at, formula in formulas {
+    outcomes.push(match with_sharing.get(at) {
+      some(approved) => :released(approved)
+      none => settle_alone(formula, nutrients, mill)
+    })
+  }
+
+  outcomes
+}
+
+fn settle_alone(formula: Formula, nutrients: [Nutrient], mill: Mill) -> Outcome {
+  approved = convert_alone(formula, nutrients, mill) catch refusal {
+    return :withheld(formula, refusal)
+  }
+
+  :released(approved)
+}
+
+// Returns the batches that work with shared premixes, by their formulas' positions. A refusal here
+// isn't final, since sharing may be its cause.
+fn convert_together(formulas: [Formula], nutrients: [Nutrient], mill: Mill) -> Map<Int, Approved> {
+  claim every at, approved in result {
+    0 <= at < formulas.size and approved.is_for(formulas[at], nutrients)
+  }
+
+  // Formulas with the most tiny ingredients go first, since others can use parts of what they need.
+  tiny_counts = formulas.map(formula => Draft(formula, mill).tiny().size)
+  order = List
+    .filled_by(formulas.size, at => at)
+    .sorted_by(at => (-tiny_counts[at], formulas[at].name[..]))
+  needs = order.map(at => Needs(Draft(formulas[at], mill)))
+  var batches = Map<Int, Approved>(), made = List<Premix>()
+  for turn, at in order {
+    approved = convert_sharing(formulas[at], nutrients, mill, made, needs[turn + 1..]) catch _ {
+      continue
+    }
+
+    for dose in approved.batch.doses { made.push_unique(dose.premix) }
+    batches[at] = approved
+  }
+
+  batches
+}
+
+fn convert_sharing(
+  formula: Formula,
+  nutrients: [Nutrient],
+  mill: Mill,
+  made: [Premix],
+  later: [Needs],
+) -> Approved {
+  var draft = start(formula, mill)
+  add_shared(edit draft, made, later)
+  complete(draft, nutrients, rounding_allowance(mill))
+}
+
+pub data PremixUse { premix: Premix, formulas: List<Text> = [] }
+
+// Lists the premixes that the released batches call for.
+pub fn premixes_used(outcomes: [Outcome]) -> List<PremixUse> {
+  var by_name = Map<Text, PremixUse>()
+  for outcome in outcomes {
+    :released(approved) = outcome else continue
+    for dose in approved.batch.doses {
+      edit used = by_name.get_or_insert(dose.premix.name, PremixUse { premix: dose.premix })
+      if not used.premix.is_same_blend(dose.premix) { panic("two blends have the same hash") }
+      used.formulas.push(approved.batch.formula.name)
+    }
+  }
+
+  by_name.values()
+}

@@ -1,0 +1,64 @@
+import ./fixtures { corn_with, kg, small_mill }
+import ./formula { Limit, Share }
+
+// Describes each premix by its ingredients and the formulas that use it.
+fn shared_by(formulas: [Formula], nutrients: [Nutrient] = []) -> List<Text> {
+  outcomes = convert_all(formulas, nutrients, small_mill())
+  expect outcomes.all(outcome => outcome is :released(_))
+  premixes_used(outcomes)
+    .map(used => {
+      ingredients = used.premix.recipe.lines.map(line => line.ingredient).sorted()
+      "{ingredients.join(" ")}: {used.formulas.join(" ")}"
+    })
+    .sorted()
+}
+
+fn with_minerals(
+  name: Str,
+  zinc: Share,
+  iodine: Share,
+  others: [(Str, Share)] = [("bran", 5)],
+) -> Formula {
+  corn_with(name, others + [("zinc", zinc), ("iodine", iodine)])
+}
+
+test "the same proportions share a premix, at any rate" {
+  expect shared_by([with_minerals("a", 0.002, 0.001), with_minerals("b", 0.00301, 0.0015)])
+    == ["bran iodine zinc: a b"]
+}
+
+test "proportions that disagree aren't blended together" {
+  expect shared_by([with_minerals("a", 0.002, 0.001), with_minerals("b", 0.001, 0.002)])
+    == ["bran iodine: a b", "bran zinc: a b"]
+}
+
+test "a drug is kept out of the premix that horses share" {
+  broiler = with_minerals("broiler", 0.002, 0.001, [("bran", 5), ("monensin", 0.004)])
+  expect shared_by([with_minerals("horse", 0.002, 0.001), broiler])
+    == ["bran iodine zinc: horse broiler", "bran monensin: broiler"]
+}
+
+test "the carrier is one that both formulas have" {
+  a = with_minerals("a", 0.002, 0.001, [("lime", 9), ("bran", 5)])
+  expect shared_by([a, with_minerals("b", 0.002, 0.001)]) == ["bran iodine zinc: a b"]
+}
+
+test "formulas with no carrier in common don't share" {
+  a = with_minerals("a", 0.002, 0.001, [("lime", 9)])
+  expect shared_by([a, with_minerals("b", 0.002, 0.001)])
+    == ["bran iodine zinc: b", "iodine lime zinc: a"]
+}
+
+test "a larger batch shares a premix, though it could weigh some of it directly" {
+  large = Formula { ..with_minerals("a", 0.004, 0.001), batch_weight: kg(3000) }
+  expect shared_by([large, with_minerals("b", 0.004, 0.001)]) == ["bran iodine zinc: a b"]
+}
+
+test "a formula that sharing would take past a limit gets a premix of its own" {
+  var strict = with_minerals("b", 0.00202, 0.001), zinc = Nutrient { name: "Zn" }
+  zinc.levels["zinc"] = 1_000_000
+  expect shared_by([with_minerals("a", 0.002, 0.001), strict], [zinc]) == ["bran iodine zinc: a b"]
+  strict.limits["Zn"] = Limit { min: 20.2 }
+  expect shared_by([with_minerals("a", 0.002, 0.001), strict], [zinc])
+    == ["bran iodine zinc: a", "bran iodine zinc: b"]
+}
