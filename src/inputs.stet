@@ -1,0 +1,114 @@
+// Reads the four files that describe a mill and its formulas.
+import unicode
+import ./formula { Formula, Limit, Nutrient }
+import ./scales { Scale }
+import ./sheet { Names, Sheet }
+
+// The text of each file.
+pub data Files { scales: Text, ingredients: Text, formulas: Text, limits: Text }
+
+pub data Inputs {
+  scales: List<Scale>,
+  carriers: Set<Text>,
+  nutrients: List<Nutrient>,
+  formulas: List<Formula>,
+}
+
+pub fn parse(files: Files) -> Inputs {
+  scales = parse_scales(files.scales)
+  ingredients = parse_ingredients(files.ingredients)
+  var formulas = parse_formulas(files.formulas, ingredients.names)
+  add_limits(files.limits, edit formulas, ingredients.nutrients)
+  Inputs {
+    scales,
+    carriers: ingredients.carriers,
+    nutrients: ingredients.nutrients,
+    formulas: formulas.values(),
+  }
+}
+
+fn parse_scales(text: Str) -> List<Scale> {
+  sheet = Sheet.parse("scales.csv", text, ["scale", "capacity_kg", "increment_kg", "minimum_kg"])
+  var names = Names("scales.csv"), scales = List<Scale>()
+  for row in sheet.rows {
+    name = names.add_new(row, "scale")
+    capacity = row.weight("capacity_kg") else fail row.error("capacity_kg is blank")
+    increment = row.weight("increment_kg") else fail row.error("increment_kg is blank")
+    minimum = row.weight("minimum_kg") else increment
+    if minimum.round_up(increment) > capacity {
+      fail row.error("{name}'s capacity is less than its smallest step")
+    }
+
+    scales.push(Scale { name, capacity, increment, minimum })
+  }
+
+  if scales.is_empty() { fail sheet.error("there are no scales") }
+  scales
+}
+
+data Ingredients { names: Names, carriers: Set<Text>, nutrients: List<Nutrient> }
+
+fn parse_ingredients(text: Str) -> Ingredients {
+  columns: [Str] = ["ingredient", "carrier"]
+  sheet = Sheet.parse("ingredients.csv", text, columns)
+  var names = Names("ingredients.csv"), carriers = Set<Text>()
+  var nutrients = sheet.headings
+    .filter(heading => not columns.has(unicode.name_key(heading)))
+    .map(name => Nutrient { name })
+  for row in sheet.rows {
+    name = names.add_new(row, "ingredient")
+    match row.cell("carrier").lower_ascii() {
+      "yes" => { carriers.add(name) }
+      "no" | "" => {}
+      else => fail row.misfit("carrier", "yes, no or blank")
+    }
+
+    for edit nutrient in nutrients {
+      if row.level(nutrient.name) is some(level) { nutrient.levels[name] = level }
+    }
+  }
+
+  Ingredients { names, carriers, nutrients }
+}
+
+fn parse_formulas(text: Str, ingredients: Names) -> Map<Text, Formula> {
+  sheet = Sheet.parse("formulas.csv", text, ["formula", "batch_kg", "ingredient", "percent"])
+  var names = Names("formulas.csv"), formulas = Map<Text, Formula>(), seen = Set<(Text, Text)>()
+  for row in sheet.rows {
+    name = names.add(row.name("formula"))
+    batch_weight = row.weight("batch_kg")
+      else formulas.get(name)?.batch_weight
+      else fail row.error("the first row of {name} needs a batch_kg")
+    edit formula = formulas.get_or_insert(name, Formula { name, batch_weight, shares: Map() })
+    if formula.batch_weight != batch_weight {
+      fail row.error("{name} already has another batch_kg")
+    }
+
+    ingredient = ingredients.find(row, "ingredient")
+    if not seen.add((name, ingredient)) { fail row.error("{name} lists {ingredient} twice") }
+    percent = row.percent("percent")
+    if percent > 0 { formula.shares[ingredient] = percent }
+  }
+
+  if formulas.is_empty() { fail sheet.error("there are no formulas") }
+  formulas
+}
+
+fn add_limits(text: Str, edit formulas: Map<Text, Formula>, nutrients: [Nutrient]) {
+  sheet = Sheet.parse("limits.csv", text, ["formula", "nutrient", "min", "max"])
+  var formula_names = Names("formulas.csv"), nutrient_names = Names("ingredients.csv")
+  for name, _ in formulas { _ = formula_names.add(name) }
+  for nutrient in nutrients { _ = nutrient_names.add(nutrient.name) }
+
+  for row in sheet.rows {
+    edit formula = formulas[formula_names.find(row, "formula")]
+    nutrient = nutrient_names.find(row, "nutrient")
+    if formula.limits.has(nutrient) { fail row.error("{formula.name} limits {nutrient} twice") }
+    limit = Limit { min: row.level("min"), max: row.level("max") }
+    if limit.min is some(least) and limit.max is some(most) and least > most {
+      fail row.error("min is above max")
+    }
+
+    formula.limits[nutrient] = limit
+  }
+}

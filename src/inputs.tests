@@ -1,0 +1,89 @@
+import ./fixtures { kg, scale }
+
+// Valid files, with these rows added.
+fn files(scales: Str = "", ingredients: Str = "", formulas: Str = "", limits: Str = "") -> Files {
+  Files {
+    scales: "scale,capacity_kg,increment_kg,minimum_kg\nmajor,1000,0.5,\n{scales}",
+    ingredients: "\u{feff}Ingredient, Carrier ,Protein\r\nCorn,YES,8.5\r\nSalt,,\r\n,,\r\n{ingredients}",
+    formulas: "formula,batch_kg,ingredient,percent,note\nLayer,500, corn ,99.5%,x\n{formulas}",
+    limits: "formula,nutrient,min,max\n{limits}",
+  }
+}
+
+fn problem(given: Files) -> Text {
+  _ = parse(given) catch e { return e.message }
+  "none"
+}
+
+test "a spreadsheet's files are read, whatever their case and spacing" {
+  inputs = parse(files(formulas: "LAYER,,salt,0.5,", limits: "layer,PROTEIN,8,"))
+  expect inputs.scales == [scale("major", 1000, 0.5, 0.5)] and inputs.carriers.keys() == ["Corn"]
+  expect inputs.nutrients[0].level_in("Corn") == 8.5 and inputs.nutrients[0].level_in("Salt") == 0
+  [layer] = inputs.formulas else panic("there's one formula")
+  expect layer.name == "Layer" and layer.batch_weight == kg(500)
+  expect layer.shares["Corn"] == 99.5 and layer.shares["Salt"] == 0.5
+  expect layer.limits["Protein"] == Limit { min: 8 }
+}
+
+test "a formula lacks an ingredient that it lists at 0%" {
+  expect parse(files(formulas: "Layer,,Salt,0,")).formulas[0].shares.keys() == ["Corn"]
+}
+
+test "mistakes in scales.csv" {
+  (row, message) = each(
+    ("Major,1,1,1", "Major is listed twice"),
+    (",1,1,1", "scale is blank"),
+    ("a\tb,1,1,1", "scale has a control character in it"),
+    ("s,,1,1", "capacity_kg is blank"),
+    (
+      "s,1,0,1",
+      "increment_kg must be a number from 0.000001 to 1000000, with up to 6 decimal places, not \"0\"",
+    ),
+    ("s,5,2,5", "s's capacity is less than its smallest step"),
+    ("\"s,1,1,1", "a quote isn't closed"),
+  )
+  expect problem(files(scales: row)) == "scales.csv, line 3: {message}"
+}
+
+test "mistakes in ingredients.csv" {
+  (row, message) = each(
+    ("corn,,", "corn is listed twice"),
+    ("Oil,maybe,", "carrier must be yes, no or blank, not \"maybe\""),
+    ("Oil,,n/a", "Protein must be a number with up to 12 digits and 6 decimal places, not \"n/a\""),
+  )
+  expect problem(files(ingredients: row)) == "ingredients.csv, line 5: {message}"
+}
+
+test "mistakes in formulas.csv" {
+  (row, message) = each(
+    ("Layer,,Slat,1,", "ingredients.csv has no ingredient called Slat"),
+    ("Layer,,Corn,0,", "Layer lists Corn twice"),
+    ("Layer,600,Salt,1,", "Layer already has another batch_kg"),
+    ("Sow,,Salt,1,", "the first row of Sow needs a batch_kg"),
+    (
+      "Layer,,Salt,-1,",
+      "percent must be a number from 0 to 100, with up to 9 decimal places, not \"-1\"",
+    ),
+  )
+  expect problem(files(formulas: row)) == "formulas.csv, line 3: {message}"
+}
+
+test "a limit is never dropped silently" {
+  (rows, message) = each(
+    ("Lyer,Protein,1,2", "2: formulas.csv has no formula called Lyer"),
+    ("Layer,Fat,1,2", "2: ingredients.csv has no nutrient called Fat"),
+    ("Layer,Protein,2,1", "2: min is above max"),
+    ("Layer,Protein,1,\nLayer,Protein,,9", "3: Layer limits Protein twice"),
+  )
+  expect problem(files(limits: rows)) == "limits.csv, line {message}"
+}
+
+test "missing columns and empty files" {
+  expect problem(Files { ..files(), limits: "formula,nutrient,min,maximum" })
+    == "limits.csv: there's no column called max"
+  expect problem(Files { ..files(), limits: "" }) == "limits.csv: there's no column called formula"
+  expect problem(Files { ..files(), scales: "scale,capacity_kg,increment_kg,minimum_kg" })
+    == "scales.csv: there are no scales"
+  expect problem(Files { ..files(), formulas: "formula,batch_kg,ingredient,percent" })
+    == "formulas.csv: there are no formulas"
+}

@@ -1,0 +1,112 @@
+// Reads a CSV file that a person keeps, and says where each mistake is.
+import csv
+import unicode
+import ./units { Kilograms, Level, Percent, PercentPoints, Weight }
+
+pub data InputError { message: Text }
+
+pub type Sheet { file: Text, pub readonly headings: List<Text>, pub readonly rows: List<Row> }
+
+// Its cells are found by their headings, in any case.
+pub type Row { file: Text, line: Int, cells: Map<Text, Text> }
+
+fn error_at(file: Str, line: Int, problem: Str) -> InputError {
+  InputError { message: "{file}, line {line}: {problem}" }
+}
+
+// A column is required even if its cells may be blank, so that a misspelled heading is noticed.
+pub fn Sheet.parse(file: Str, text: Str, required: [Str]) -> Sheet {
+  sheet = read_rows(file, text) catch e { fail error_at(file, e.line, "{e.kind.message()}") }
+  for column in required {
+    if not sheet.headings.any(heading => unicode.name_key(heading) == column) {
+      fail sheet.error("there's no column called {column}")
+    }
+  }
+
+  sheet
+}
+
+fn read_rows(file: Str, text: Str) -> Sheet {
+  var reader = csv.named_reader(text, ','), rows = List<Row>()
+  headings = reader.names.filter(name => not name.is_blank()).map(name => Text(unicode.trim(name)))
+  reader.rename_columns(name => unicode.name_key(name))
+  while reader.next() {
+    var cells = Map<Text, Text>()
+    for at, cell in reader.row { cells[reader.names[at]] = unicode.trim(cell) }
+    if cells.any((_, cell) => not cell.is_empty()) {
+      rows.push(Row { file, line: reader.line, cells })
+    }
+  }
+
+  Sheet { file, headings, rows }
+}
+
+pub fn Sheet.error(self, problem: Str) -> InputError {
+  InputError { message: "{@file}: {problem}" }
+}
+
+pub fn Row.error(self, problem: Str) -> InputError { error_at(@file, @line, problem) }
+
+pub fn Row.cell(self, column: Str) -> Str { @cells[unicode.name_key(column)] }
+
+pub fn Row.misfit(self, column: Str, expected: Str) -> InputError {
+  @error("{column} must be {expected}, not \"{@cell(column)}\"")
+}
+
+pub fn Row.name(self, column: Str) -> Text {
+  name = @cell(column)
+  if name.is_empty() { fail @error("{column} is blank") }
+  if name.chars.any(c => c.is_unsafe_to_print() or c is '\t' | '\n') {
+    fail @error("{column} has a control character in it")
+  }
+
+  name
+}
+
+// Returns none for a blank cell.
+pub fn Row.weight(self, column: Str) -> Weight? {
+  if @cell(column).is_empty() { return none }
+  if Kilograms.read(@cell(column)) is some(kg) and Weight.of(kg.units) is some(weight) {
+    return weight
+  }
+
+  fail @misfit(column, "a number from 0.000001 to 1000000, with up to 6 decimal places")
+}
+
+// Returns none for a blank cell.
+pub fn Row.level(self, column: Str) -> Level? {
+  if @cell(column).is_empty() { return none }
+  Level.read(@cell(column))
+    else fail @misfit(column, "a number with up to 12 digits and 6 decimal places")
+}
+
+pub fn Row.percent(self, column: Str) -> Percent {
+  digits = @cell(column).trim_suffix("%").trim()
+  if PercentPoints.read(digits) is some(points) and Percent.of(points) is some(percent) {
+    return percent
+  }
+
+  fail @misfit(column, "a number from 0 to 100, with up to 9 decimal places")
+}
+
+// The names that a file defines. Other rows may spell them in another case.
+pub type Names { file: Text, spellings: Map<Text, Text> = Map() }
+
+pub fn Names.new(file: Str) -> Names { Names { file } }
+
+// Returns the name as it was first spelled.
+pub fn Names.add(edit self, name: Str) -> Text {
+  @spellings.get_or_insert(unicode.name_key(name), name)
+}
+
+pub fn Names.add_new(edit self, row: Row, column: Str) -> Text {
+  name = row.name(column)
+  if @spellings.has(unicode.name_key(name)) { fail row.error("{name} is listed twice") }
+  @add(name)
+}
+
+pub fn Names.find(self, row: Row, column: Str) -> Text {
+  name = row.name(column)
+  @spellings.get(unicode.name_key(name))
+    else fail row.error("{@file} has no {column} called {name}")
+}
