@@ -11,12 +11,8 @@ pub data Dose { premix: Premix, steps: List<Step>, error: F64 }
 
 pub fn Dose.weight(self) -> Int { @steps.sum(step => step.weight) }
 
-// The milligrams of carrier that come with this dose.
-fn Dose.carried(self) -> F64 {
-  recipe = @premix.recipe
-  line = recipe.lines.first_where(line => line.ingredient == @premix.carrier)
-    else panic("a premix holds its carrier")
-  F64(@weight()) * F64(line.weight()) / F64(recipe.target)
+fn Dose.supplied(self, ingredient: Str) -> F64 {
+  F64(@weight()) * F64(@premix.recipe.weight_of(ingredient)) / F64(@premix.recipe.target)
 }
 
 spec fn adds_nothing(recipe: Recipe, formula: Formula) -> Bool {
@@ -37,6 +33,11 @@ pub type Batch {
   claim adds_nothing(@direct, @formula)
   claim every dose in @doses { adds_nothing(dose.premix.recipe, @formula) }
   claim every dose in @doses { dose.premix.recipe.target == @premix_weight }
+
+// The milligrams of an ingredient in the batch, with what its premixes bring.
+pub fn Batch.supplied(self, ingredient: Str) -> F64 {
+  F64(@direct.weight_of(ingredient)) + @doses.sum(dose => dose.supplied(ingredient))
+}
 
 // A batch whose premixes are being chosen. `left` has the milligrams that they don't yet supply.
 pub type Draft {
@@ -76,7 +77,7 @@ pub fn Draft.dose_of(self, premix: Premix, allowance: Percent) -> Dose? {
     .map(line => @left[line.ingredient] * F64(recipe.target) / F64(line.weight()))
   (steps, error) = try compromise(called_for, allowance, @mill)
   dose = Dose { premix, steps, error }
-  spare = @left[premix.carrier] - dose.carried()
+  spare = @left[premix.carrier] - dose.supplied(premix.carrier)
   if spare > 0.0 and @mill.can_weigh(spare) { dose } else { none }
 }
 
@@ -99,7 +100,7 @@ pub fn Draft.add(edit self, take dose: Dose) {
   proved require @accepts(dose)
 
   carrier = dose.premix.carrier
-  @left[carrier] -= dose.carried()
+  @left[carrier] -= dose.supplied(carrier)
   @left.retain((name, _) => {
     name == carrier or not dose.premix.recipe.lines.any(line => line.ingredient == name)
   })

@@ -11,6 +11,10 @@ pub fn Line.weight(self) -> Int { @steps.sum(step => step.weight) }
 pub type Recipe { pub readonly target: Weight, pub readonly lines: List<Line> }
   claim @lines.sum(line => line.steps.sum(step => step.weight)) == @target
 
+pub fn Recipe.weight_of(self, ingredient: Str) -> Int {
+  @lines.sum(line => if line.ingredient == ingredient { line.weight() } else { 0 })
+}
+
 // Rounds the ideal milligrams of each ingredient to fill the target. The largest comes first.
 pub fn Recipe.fill(ideals: Map<Text, F64>, target: Weight, mill: Mill) -> Recipe? {
   claim if result is some(recipe) {

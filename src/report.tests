@@ -1,0 +1,73 @@
+import ./fixtures { corn_with, kg, small_mill }
+import ./formula { Formula }
+
+fn report_on(formula: Formula, mill: Mill = small_mill()) -> Report {
+  var protein = Nutrient { name: "protein" }
+  protein.levels["soy"] = 48
+  nutrients: List<Nutrient> = [protein, Nutrient { name: "fat" }]
+  Report { outcomes: plan.convert_all([formula], nutrients, mill), nutrients, mill }
+}
+
+fn Report.rows(self, output: Output) -> List<Text> {
+  csv.rows(@file(output), ',')[1..].map(row => row.join(","))
+}
+
+fn grower(limit: Limit) -> Formula {
+  var formula = corn_with("grower", [("soy", 30.04), ("bran", 2), ("zinc", 0.003)])
+  formula.limits["protein"] = limit
+  formula
+}
+
+test "a released formula has a batch, a premix and its drift" {
+  report = report_on(grower(Limit { min: 14.4 }))
+  premix = premixes_used(report.outcomes)[0].premix.name
+  expect report.rows(:batches) == [
+    "grower,1000,1,corn,major,679",
+    "grower,1000,2,corn,micro,0.95",
+    "grower,1000,3,soy,major,300",
+    "grower,1000,4,bran,minor,15.05",
+    "grower,1000,5,{premix},micro,5",
+  ]
+  expect report.rows(:premixes) == [
+    "{premix},100,1,bran,minor,49.7",
+    "{premix},100,2,bran,minor,49.7",
+    "{premix},100,3,zinc,micro,0.6",
+  ]
+  expect report.rows(:drift) == [
+    "grower,released,protein,14.4192,14.4,-0.0192,-0.133156,14.4,,yes",
+    "grower,released,fat,0,0,0,,,,yes",
+  ]
+  expect report.rows(:withheld).is_empty()
+  expect report.summary() == "Released 1 of 1 formula, with 1 premix.\n{premix} is for grower."
+}
+
+test "a withheld formula has its drift and a reason, and no recipes" {
+  report = report_on(grower(Limit { min: 14.41 }))
+  expect report.rows(:batches).is_empty() and report.rows(:premixes).is_empty()
+  expect report.rows(:drift)[0]
+    == "grower,withheld,protein,14.4192,14.4,-0.0192,-0.133156,14.41,,no"
+  expect report.rows(:withheld) == [
+    "grower,rounding takes protein from 14.4192 to 14.4, below its minimum of 14.41 "
+      + "(soy goes from 300.4 kg to 300 kg)",
+  ]
+}
+
+fn reason(formula: Formula, mill: Mill = small_mill()) -> Text {
+  report_on(formula, mill).reasons()[0].1
+}
+
+test "the other reasons" {
+  feed = grower(Limit { max: 14 })
+  expect reason(feed) == "protein is 14.4192 even before rounding, above its maximum of 14"
+  expect reason(Formula { ..feed, shares: Map() }) == "its percentages total 0%, not 100%"
+  expect reason(Formula { ..feed, batch_weight: kg(9.001) })
+    == "its batch is 9.001 kg, but the scales only weigh multiples of 0.002 kg"
+  expect reason(feed, Mill { ..small_mill(), premix_weight: kg(9.001) })
+    == "a premix batch is 9.001 kg, but the scales only weigh multiples of 0.002 kg"
+  expect reason(corn_with("a", [("zinc", 0.003)]))
+    == "no scale can weigh zinc at 0.003% of 1000 kg, and the formula has no bulk ingredient "
+      + "that's marked as a carrier to premix it with"
+  expect reason(corn_with("a", [("bran", 5), ("b12", 0.000001)]))
+    == "no scale can weigh b12 at 0.000001% of 1000 kg, and no 100 kg premix supplies it to "
+      + "within 5%; try a larger --premix-batch or more carrier"
+}
