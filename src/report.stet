@@ -133,8 +133,9 @@ fn Report.reasons(self) -> List<(Text, Text)> {
 pub fn Report.summary(self) -> Text {
   premixes = premixes_used(@outcomes)
   reasons = @reasons()
+  released = @outcomes.size - reasons.size
   var lines: List<Text> = [
-    "Released {@outcomes.size - reasons.size} of {@outcomes.size.with_noun("formula", "formulas")}, "
+    "Released {released.with_commas()} of {@outcomes.size.with_noun("formula", "formulas")}, "
       + "with {premixes.size.with_noun("premix", "premixes")}.",
   ]
   for used in premixes {

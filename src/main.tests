@@ -1,0 +1,85 @@
+// These tests run the real main on a simulated machine.
+import server/scenarios {
+  CommandResult, check_all_or_nothing, check_concurrent, read_file, run_command, write_file,
+}
+
+const example: [(Str, [u8])] = embed "../example/"
+
+fn with_example(scene: fn()) {
+  scenarios.run(main, autostart: false, () => {
+    for (name, contents) in example { write_file("in/{name}", contents) }
+    scene()
+  })
+}
+
+fn drop_limits() { write_file("in/limits.csv", "formula,nutrient,min,max\n") }
+
+fn saved(name: Str) -> Text { read_file("out/{name}") else panic("it wasn't saved") }
+
+test "a withheld formula gives exit code 1, and its earlier batch is gone" with scenarios {
+  with_example(() => {
+    limits = read_file("in/limits.csv") else panic("the example has limits")
+    drop_limits()
+    expect run_command("in out").exit_code == 0
+    expect saved("batches.csv").contains("layer") and saved("withheld.csv") == "formula,reason\n"
+
+    write_file("in/limits.csv", limits)
+    result = run_command("in out")
+    expect result.exit_code == 1
+      and result.stdout.contains("Withheld layer: rounding takes protein")
+    expect saved("batches.csv").contains("horse") and not saved("batches.csv").contains("layer")
+  })
+}
+
+test "the options reach the conversion" with scenarios {
+  with_example(() => {
+    _ = run_command("in out --premix-batch 25")
+    expect saved("premixes.csv").lines()[1..].all(row => row.split(',').get(1) == "25")
+
+    // The layer's soybean meal moves to the minor scale.
+    expect run_command("in out --tolerance 0.2").exit_code == 0
+  })
+}
+
+test "bad input gives exit code 2, and writes nothing" with scenarios {
+  with_example(() => {
+    expect run_command("in out --tolerance -1").exit_code == 2
+    expect run_command("x out")
+      == CommandResult { exit_code: 2, stderr: "weighings: x/scales.csv: no such file or folder\n" }
+    write_file("in/limits.csv", "formula,nutrient,min,max\nhorse,fat,1,2\n")
+    expect run_command("in out") == CommandResult {
+      exit_code: 2,
+      stderr: "weighings: limits.csv, line 2: ingredients.csv has no nutrient called fat\n",
+    }
+
+    expect read_file("out/batches.csv") is none
+  })
+}
+
+test "a folder with other files in it isn't replaced" with scenarios {
+  with_example(() => {
+    expect run_command("in in") == CommandResult {
+      exit_code: 3,
+      stderr: "weighings: won't replace in, since it holds formulas.csv\n",
+    }
+
+    expect read_file("in/formulas.csv") is not none
+  })
+}
+
+test "whatever fails, the output is all from one run" with scenarios {
+  set_time_limit(120s)
+  with_example(() => {
+    drop_limits()
+    expect run_command("in out").exit_code == 0
+    check_all_or_nothing("in out --premix-batch 50")
+  })
+}
+
+test "two runs at once act as if one ran after the other" with scenarios {
+  set_time_limit(120s)
+  with_example(() => {
+    drop_limits()
+    check_concurrent("in out", "in out --premix-batch 50", busy: ["busy"])
+  })
+}
