@@ -1,0 +1,170 @@
+// Converts random mills, and checks NOTES.md's rules against the CSV that the controller would get.
+// The checks do their own arithmetic.
+import csv
+import random
+import ./formula { Formula, Limit, Nutrient, Share }
+import ./mill { Mill }
+import ./plan { convert_all }
+import ./report { Output, Report }
+import ./scales { Scale }
+import ./units { Kilograms, Level, Percent, PercentPoints }
+
+const bulk: List<Text> = ["soy", "bran", "lime", "oil"]
+const additives: List<Text> = ["zinc", "iodine", "iron", "drug", "salt"]
+
+fn pick(edit rng: random.Rng, choices: [Int]) -> Int { choices[rng.below(choices.size)] }
+
+fn random_mill(edit rng: random.Rng) -> Mill {
+  var scales = List<Scale>()
+  for unit in [500_000, 20_000, 1_000] {
+    if not scales.is_empty() and rng.below(4) == 0 { continue }
+    increment = unit * pick(edit rng, [1, 2, 3, 5])
+    capacity = increment * (200 + rng.below(2000)) + rng.below(999)
+    minimum = increment * pick(edit rng, [1, 10, 20, 50]) - rng.below(2)
+    scales.push(Scale { name: "s{unit}", capacity, increment, minimum })
+  }
+
+  Mill {
+    scales,
+    carriers: Set.of(bulk[1..3]),
+    premix_weight: pick(edit rng, [30, 150, 600]) * 1_000_000,
+    tolerance: Percent(pick(edit rng, [1, 5, 5, 20])),
+    agreement: Percent(pick(edit rng, [0, 1, 1, 3])),
+  }
+}
+
+// The additives mostly keep to one set of proportions, so that premixes can be shared.
+fn random_formula(edit rng: random.Rng, name: Str, nutrients: [Nutrient]) -> Formula {
+  var shares = Map<Text, Share>()
+  for ingredient in bulk {
+    if rng.below(5) > 0 {
+      shares[ingredient] = PercentPoints.units((50 + rng.below(2000)) * 10_000_000)
+    }
+  }
+
+  rate = 1 + rng.below(5)
+  for at, ingredient in additives {
+    per_mille = pick(edit rng, [0, 1000, 1000, 1000, 1000, 1008, 1500])
+    if per_mille > 0 {
+      shares[ingredient] = PercentPoints.units(rate * 3.pow(at) * per_mille * 200)
+    }
+  }
+
+  shares["corn"] = 100 - shares.values().sum()
+  var formula = Formula {
+    name,
+    batch_weight: pick(edit rng, [300, 1000, 1500]) * 1_000_000,
+    shares,
+  }
+
+  nutrient = nutrients[rng.below(nutrients.size)]
+  level = shares.keys().sum(key => F64(shares[key]) / 100.0 * F64(nutrient.levels.get(key) else 0))
+  margin = F64(pick(edit rng, [1, 5, 50])) / 1000.0
+  formula.limits[nutrient.name] = Limit {
+    min: Level.from_float(level * (1.0 - margin), :floor),
+    max: Level.from_float(level * (1.0 + margin), :ceiling),
+  }
+
+  formula
+}
+
+fn random_nutrients(edit rng: random.Rng) -> List<Nutrient> {
+  var protein = Nutrient { name: "protein" }, trace_metal = Nutrient { name: "metal" }
+  for name in bulk { protein.levels[name] = Level(rng.below(50)) }
+  for name in additives { trace_metal.levels[name] = Level(rng.below(2) * 500_000) }
+  [protein, trace_metal]
+}
+
+// Reads batches.csv or premixes.csv as each recipe's milligrams by ingredient, and checks each
+// step.
+fn read_recipes(report: Report, output: Output) -> Map<Text, Map<Text, Int>> {
+  var recipes = Map<Text, Map<Text, Int>>()
+  for row in csv.rows(report.file(output), ',')[1..] {
+    scale =
+      report.mill.scales.first_where(scale => scale.name == row[4]) else panic("no such scale")
+    weight = Kilograms.read(row[5])?.units else panic("not a weight")
+    expect scale.minimum <= weight <= scale.capacity and weight % scale.increment == 0
+    recipes.get_or_insert(row[0], Map()).get_or_insert(row[3], 0) += weight
+  }
+
+  recipes
+}
+
+fn check_batch(
+  formula: Formula,
+  recipe: Map<Text, Int>,
+  premixes: Map<Text, Map<Text, Int>>,
+  report: Report,
+) {
+  expect recipe.values().sum() == formula.batch_weight
+  var percents = Map<Text, F64>()
+  for item, weight in recipe {
+    parts = premixes.get(item) else Map.of_pairs([(item, 1)])
+    for ingredient, part in parts {
+      supplied = F64(weight) * F64(part) / F64(parts.values().sum())
+      percents.get_or_insert(ingredient, 0.0) += supplied / F64(formula.batch_weight) * 100.0
+    }
+  }
+
+  expect percents.keys().sorted() == formula.shares.keys().sorted()
+  for ingredient, share in formula.shares {
+    expect (percents[ingredient] / F64(share) - 1.0).abs() * 100.0
+      <= F64(report.mill.tolerance) + 1e-9
+  }
+
+  drift = csv.rows(report.file(:drift), ',').filter(row => row[0] == formula.name)
+  for at, nutrient in report.nutrients {
+    level = percents.keys().sum(key => percents[key] / 100.0 * F64(nutrient.levels.get(key) else 0))
+    expect drift[at][4].to_float() is some(shown) and (shown - level).abs() < 1e-6
+    limit = formula.limits.get(nutrient.name) else continue
+    expect limit.min is some(least) and level >= F64(least) - 1e-9
+    expect limit.max is some(most) and level <= F64(most) + 1e-9
+  }
+}
+
+fn report_on(formulas: [Formula], nutrients: [Nutrient], mill: Mill) -> Report {
+  Report { outcomes: convert_all(formulas, nutrients, mill), nutrients, mill }
+}
+
+// Returns how many of the six formulas were released, and how many premixes they share.
+fn audit(seed: u32) -> (Int, Int) {
+  var rng = random.new(seed), formulas = List<Formula>()
+  mill = random_mill(edit rng)
+  nutrients = random_nutrients(edit rng)
+  for number in 0..6 {
+    formulas.push(random_formula(edit rng, "f{number}", nutrients))
+  }
+
+  report = report_on(formulas, nutrients, mill)
+  batches = read_recipes(report, :batches)
+  premixes = read_recipes(report, :premixes)
+  withheld = csv.rows(report.file(:withheld), ',')[1..]
+  expect batches.size + withheld.size == formulas.size
+  for name, recipe in premixes {
+    expect recipe.values().sum() == mill.premix_weight
+      and batches.any((_, batch) => batch.has(name))
+  }
+
+  for formula in formulas {
+    if batches.get(formula.name) is some(recipe) {
+      check_batch(formula, recipe, premixes, report)
+    } else {
+      expect withheld.any(row => row[0] == formula.name and not row[1].is_blank())
+      expect convert_all([formula], nutrients, mill)[0] is :withheld(_, _)
+    }
+  }
+
+  expect read_recipes(report_on(formulas.reversed(), nutrients, mill), :batches) == batches
+  (batches.size, premixes.count((name, _) => batches.count((_, batch) => batch.has(name)) > 1))
+}
+
+test "any mill's output keeps the rules" (seed: u32) {
+  set_time_limit(120s)
+  _ = audit(seed)
+}
+
+test "the audit sees plenty of released formulas and shared premixes" {
+  set_time_limit(120s)
+  counts = List.filled_by(100, seed => audit(u32(seed)))
+  expect counts.sum(count => count.0) >= 300 and counts.sum(count => count.1) >= 50
+}
