@@ -3,7 +3,7 @@ import ./batch { Batch }
 import ./conversion { Refusal }
 import ./formula { Formula, Nutrient }
 import ./mill { Mill }
-import ./nutrition { breach, original_level, weighed_level }
+import ./nutrition { Breach, breach, original_level, weighed_level }
 import ./top_up { common_increment }
 import ./units { PercentPoints, kilograms }
 
@@ -15,8 +15,9 @@ pub fn explain(formula: Formula, refusal: Refusal, nutrients: [Nutrient], mill: 
     :no_carrier(ingredient) =>
       "{unweighable(formula, ingredient)}, and the formula has no bulk ingredient that's marked "
         + "as a carrier to premix it with"
-    :cannot_dilute(ingredient) => "{unweighable(formula, ingredient)}, and no {kilograms(mill.premix_weight)} kg premix supplies "
-      + "it to within {percent(mill.tolerance)}; try a larger --premix-batch or more carrier"
+    :cannot_dilute(ingredient) =>
+      "{unweighable(formula, ingredient)}, and no {kilograms(mill.premix_weight)} kg premix "
+        + "supplies it to within {percent(mill.tolerance)}; {remedy(formula, ingredient, mill)}"
     :cannot_fill =>
       "no rounding was found that totals {kilograms(formula.batch_weight)} kg with every "
         + "ingredient within {percent(mill.tolerance)}; try another batch weight"
@@ -35,6 +36,18 @@ fn between_increments(what: Str, weight: Int, mill: Mill) -> Text {
 fn unweighable(formula: Formula, ingredient: Str) -> Text {
   share = formula.shares[ingredient]
   "no scale can weigh {ingredient} at {percent(share)} of {kilograms(formula.batch_weight)} kg"
+}
+
+// The smallest dose, of a premix with the smallest step of the ingredient, sets the least amount
+// that a premix can supply.
+fn remedy(formula: Formula, ingredient: Str, mill: Mill) -> Text {
+  smallest = F64(mill.smallest_step())
+  needed = (smallest / formula.ideals()[ingredient]).ceil() * smallest
+  if needed > F64(mill.premix_weight) {
+    "try --premix-batch {float_kilograms(needed)}, or a weaker source"
+  } else {
+    "try more carrier, another --premix-batch or a wider --tolerance"
+  }
 }
 
 fn explain_breach(batch: Batch, nutrient: Nutrient) -> Text? {
@@ -59,7 +72,7 @@ fn explain_breach(batch: Batch, nutrient: Nutrient) -> Text? {
 }
 
 // Names the ingredient whose rounding does most to push the nutrient past its limit.
-fn main_cause(batch: Batch, nutrient: Nutrient, broken: nutrition.Breach) -> Text {
+fn main_cause(batch: Batch, nutrient: Nutrient, broken: Breach) -> Text {
   ideals = batch.formula.ideals()
   direction = if broken is :above(_) { 1.0 } else { -1.0 }
   cause = ideals.keys().sorted().max_by(name => {

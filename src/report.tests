@@ -67,7 +67,15 @@ test "the other reasons" {
   expect reason(corn_with("a", [("zinc", 0.003)]))
     == "no scale can weigh zinc at 0.003% of 1000 kg, and the formula has no bulk ingredient "
       + "that's marked as a carrier to premix it with"
-  expect reason(corn_with("a", [("bran", 5), ("b12", 0.000001)]))
+  expect explain(feed, :cannot_fill, [], small_mill())
+    == "no rounding was found that totals 1000 kg with every ingredient within 5%; "
+      + "try another batch weight"
+}
+
+test "an ingredient that's too small for a premix gets advice that works" {
+  feed = corn_with("a", [("bran", 5), ("b12", 0.000001)])
+  expect reason(feed)
     == "no scale can weigh b12 at 0.000001% of 1000 kg, and no 100 kg premix supplies it to "
-      + "within 5%; try a larger --premix-batch or more carrier"
+      + "within 5%; try --premix-batch 250, or a weaker source"
+  expect report_on(feed, Mill { ..small_mill(), premix_weight: kg(250) }).reasons().is_empty()
 }
