@@ -19,3 +19,23 @@
 5. No ingredient is lost or overdosed: each arrives to within the tolerance, counting what premixes bring.
 6. Every formula is either released, or withheld with a reason. Sharing is never the cause.
 7. The controller never gets batches from one run with premixes from another.
+
+## Other rules
+- An ingredient goes on the scale that takes the fewest steps, and on the finest of those. Above the
+  capacity, it's split into nearly equal steps.
+- One ingredient, the largest that can, takes up the rounding. It may use up to three scales.
+- A batch lists its ingredients largest first, and then its premixes.
+- The carrier that comes in a premix is taken off the carrier's own line in the batch.
+- A premix is shared only if it holds at least half as many additives as the formula still has to
+  premix. It may also supply an ingredient that the formula could have weighed directly.
+- Additives too far apart in size for one dilution get separate premixes. A premix never holds
+  another, so a formula with an amount that one dilution can't reach is withheld.
+- A formula that fails with shared premixes is tried again with its own before it's withheld.
+- Limits include their ends, and are judged on the exact weighed level, not on the six places shown.
+  A formula that starts outside a limit is released only if its batch is inside.
+- drift.csv includes formulas that are withheld for a limit, but not those withheld for other reasons.
+- An ingredient at 0% is one that the formula lacks.
+- Names match whatever their case and outer spaces. An unknown or repeated name stops the whole run.
+- Weights run from 1 mg to 1,000 tonnes. Percentages have up to nine decimal places, and nutrient
+  levels six. A number with more is refused, not rounded.
+- A scale isn't used for an amount that would take it more than 1,000 steps.
