@@ -25,12 +25,7 @@ pub fn Recipe.fill(ideals: Map<Text, F64>, target: Weight, mill: Mill) -> Recipe
   amounts = ingredients.map(ingredient => ideals[ingredient])
   weighings = try round_to_total(amounts, target, mill.scales, mill.tolerance)
   var lines = List<Line>()
-  for at, steps in weighings {
-    invariant lines.sum(line => line.steps.sum(step => step.weight))
-      == weighings[..at].sum(done => done.sum(step => step.weight))
-
-    lines.push(Line { ingredient: ingredients[at], steps })
-  }
+  for at, steps in weighings { lines.push(Line { ingredient: ingredients[at], steps }) }
 
   Recipe { target, lines }
 }

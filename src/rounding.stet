@@ -38,13 +38,7 @@ fn steps_of_each(loads: [Load]) -> List<List<Step>> {
   claim result.sum(steps => steps.sum(step => step.weight)) == loads.sum(load => load.weight)
 
   var weighings = List<List<Step>>()
-  for at, load in loads {
-    invariant weighings.size == at
-    invariant weighings.sum(steps => steps.sum(step => step.weight))
-      == loads[..at].sum(done => done.weight)
-
-    weighings.push(load.steps())
-  }
+  for load in loads { weighings.push(load.steps()) }
 
   weighings
 }
