@@ -16,7 +16,12 @@ pub data Formula {
 pub data Nutrient { name: Text, levels: Map<Text, Level> = Map() }
 
 // An ingredient that isn't listed has none of the nutrient.
-pub fn Nutrient.level_in(self, ingredient: Str) -> Level { @levels.get(ingredient) else 0 }
+pub fn Nutrient.level_in(self, ingredient: Str) -> Level {
+  // The claims about limits rely on this lookup too.
+  claim if @levels.has(ingredient) { result == @levels[ingredient] } else { result == 0 }
+
+  @levels.get(ingredient) else 0
+}
 
 // Returns the milligrams of each ingredient in a batch, before any rounding.
 pub fn Formula.ideals(self) -> Map<Text, F64> {
