@@ -163,6 +163,10 @@ test "any mill's output keeps the rules" (seed: u32) {
   _ = audit(seed)
 }
 
+test "a formula whose limit only suits the usual dilution is released, though sharing fails" {
+  _ = audit(59400)
+}
+
 test "the audit sees plenty of released formulas and shared premixes" {
   set_time_limit(120s)
   counts = List.filled_by(100, seed => audit(u32(seed)))

@@ -33,9 +33,11 @@ pub fn convert_all(formulas: [Formula], nutrients: [Nutrient], mill: Mill) -> Li
   outcomes
 }
 
+// The first try is the one that a file with no other formulas would get. Without it, adding a
+// formula could get this one withheld.
 fn settle_alone(formula: Formula, nutrients: [Nutrient], mill: Mill) -> Outcome {
-  approved = convert_alone(formula, nutrients, mill) catch refusal {
-    return :withheld(formula, refusal)
+  approved = convert_sharing(formula, nutrients, mill, [], []) catch _ {
+    convert_alone(formula, nutrients, mill) catch refusal { return :withheld(formula, refusal) }
   }
 
   :released(approved)
