@@ -19,6 +19,7 @@
 5. No ingredient is lost or overdosed: each arrives to within the tolerance, counting what premixes bring.
 6. Every formula is either released, or withheld with a reason. Sharing is never the cause.
 7. The controller never gets batches from one run with premixes from another.
+8. A premix's name means one blend, and never an ingredient or a formula.
 
 ## Other rules
 - An ingredient goes on the scale that takes the fewest steps, and on the finest of those. Above the
@@ -36,6 +37,8 @@
 - drift.csv includes formulas that are withheld for a limit, but not those withheld for other reasons.
 - An ingredient at 0% is one that the formula lacks.
 - Names match whatever their case and outer spaces. An unknown or repeated name stops the whole run.
+- An ingredient or a formula that's named like a premix (`PM-` and 12 hex digits, in any case) stops
+  the whole run, even if this run makes no such premix, since bags from earlier runs may be in stock.
 - Weights run from 1 mg to 1,000 tonnes. Percentages have up to nine decimal places, and nutrient
   levels six. A number with more is refused, not rounded.
 - A scale isn't used for an amount that would take it more than 1,000 steps.

@@ -1,8 +1,9 @@
 // Reads the four files that describe a mill and its formulas.
 import unicode
 import ./formula { Formula, Limit, Nutrient }
+import ./premix { is_premix_name }
 import ./scales { Scale }
-import ./sheet { Names, Sheet }
+import ./sheet { Names, Row, Sheet }
 
 // The text of each file.
 pub data Files { scales: Text, ingredients: Text, formulas: Text, limits: Text }
@@ -46,6 +47,13 @@ fn parse_scales(text: Str) -> List<Scale> {
   scales
 }
 
+// The controller knows a premix only by its name, both as a recipe and as an ingredient.
+fn refuse_premix_name(row: Row, name: Str) {
+  if is_premix_name(name) {
+    fail row.error("{name} could be mistaken for a premix, so rename it")
+  }
+}
+
 data Ingredients { names: Names, carriers: Set<Text>, nutrients: List<Nutrient> }
 
 fn parse_ingredients(text: Str) -> Ingredients {
@@ -57,6 +65,7 @@ fn parse_ingredients(text: Str) -> Ingredients {
     .map(name => Nutrient { name })
   for row in sheet.rows {
     name = names.add_new(row, "ingredient")
+    refuse_premix_name(row, name)
     match row.cell("carrier").lower_ascii() {
       "yes" => { carriers.add(name) }
       "no" | "" => {}
@@ -76,6 +85,7 @@ fn parse_formulas(text: Str, ingredients: Names) -> Map<Text, Formula> {
   var names = Names("formulas.csv"), formulas = Map<Text, Formula>(), seen = Set<(Text, Text)>()
   for row in sheet.rows {
     name = names.add(row.name("formula"))
+    refuse_premix_name(row, name)
     batch_weight = row.weight("batch_kg")
       else formulas.get(name)?.batch_weight
       else fail row.error("the first row of {name} needs a batch_kg")

@@ -68,6 +68,18 @@ test "mistakes in formulas.csv" {
   expect problem(files(formulas: row)) == "formulas.csv, line 3: {message}"
 }
 
+test "nothing may be named like a premix" {
+  name = each("PM-8DB237B14C46", "pm-8db237b14c46", " PM-000000000000 ")
+  message = "{name.trim()} could be mistaken for a premix, so rename it"
+  expect problem(files(ingredients: "{name},,")) == "ingredients.csv, line 5: {message}"
+  expect problem(files(formulas: "{name},500,Corn,100,")) == "formulas.csv, line 3: {message}"
+}
+
+test "a name that only starts like a premix's is allowed" {
+  name = each("PM", "PM-12", "PM-broiler 2027", "PM-8DB237B14C4", "PM-8DB237B14C46 (old)")
+  expect problem(files(ingredients: "{name},,", formulas: "{name},500,{name},100,")) == "none"
+}
+
 test "a limit is never dropped silently" {
   (rows, message) = each(
     ("Lyer,Protein,1,2", "2: formulas.csv has no formula called Lyer"),

@@ -56,6 +56,24 @@ test "bad input gives exit code 2, and writes nothing" with scenarios {
   })
 }
 
+test "the horse's salt can't take the name of the monensin premix" with scenarios {
+  with_example(() => {
+    name = "PM-8DB237B14C46"
+    expect run_command("in out").stdout.contains("{name} is for beef grower.")
+    batches = saved("batches.csv")
+    for file in ["in/ingredients.csv", "in/formulas.csv"] {
+      write_file(file, (read_file(file) else panic("the example has it")).replace("salt", name))
+    }
+
+    expect run_command("in out") == CommandResult {
+      exit_code: 2,
+      stderr: "weighings: ingredients.csv, line 8: {name} could be mistaken for a premix, so rename it\n",
+    }
+
+    expect saved("batches.csv") == batches
+  })
+}
+
 test "a folder with other files in it isn't replaced" with scenarios {
   with_example(() => {
     expect run_command("in in") == CommandResult {

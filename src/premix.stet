@@ -31,6 +31,15 @@ fn name_of(recipe: Recipe) -> Text {
   "PM-{codec.hex(digest[..6]).upper_ascii()}"
 }
 
+// Whether a controller could take this for a premix of any run, even if it ignores case.
+pub fn is_premix_name(name: Str) -> Bool {
+  name.size == 15
+    and name[0] is 'P' | 'p'
+    and name[1] is 'M' | 'm'
+    and name[2] == '-'
+    and every at in 3..15 { name[at].to_digit(16) is not none }
+}
+
 fn composition(recipe: Recipe) -> Text {
   recipe.lines.map(line => "{line.ingredient}\t{line.weight()}").sorted().join("\n")
 }
