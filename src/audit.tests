@@ -4,7 +4,8 @@ import csv
 import random
 import ./formula { Formula, Limit, Nutrient, Share }
 import ./mill { Mill }
-import ./plan { convert_all }
+import ./plan { convert_all, premixes_used }
+import ./premix { Premix }
 import ./report { Output, Report }
 import ./scales { Scale }
 import ./units { Kilograms, Level, Percent, PercentPoints }
@@ -33,8 +34,12 @@ fn random_mill(edit rng: random.Rng) -> Mill {
   }
 }
 
+// How many thousandths some additives are above their usual proportion. The range reaches past
+// every agreement that's tried, and past the usual tolerance.
+type Skew = Int where 0 <= it <= 120
+
 // The additives mostly keep to one set of proportions, so that premixes can be shared.
-fn random_formula(edit rng: random.Rng, name: Str, nutrients: [Nutrient]) -> Formula {
+fn random_formula(edit rng: random.Rng, name: Str, nutrients: [Nutrient], skew: Skew) -> Formula {
   var shares = Map<Text, Share>()
   for ingredient in bulk {
     if rng.below(5) > 0 {
@@ -44,7 +49,7 @@ fn random_formula(edit rng: random.Rng, name: Str, nutrients: [Nutrient]) -> For
 
   rate = 1 + rng.below(5)
   for at, ingredient in additives {
-    per_mille = pick(edit rng, [0, 1000, 1000, 1000, 1000, 1008, 1500])
+    per_mille = pick(edit rng, [0, 1000, 1000, 1000, 1000, 1000 + skew, 1500])
     if per_mille > 0 {
       shares[ingredient] = PercentPoints.units(rate * 3.pow(at) * per_mille * 200)
     }
@@ -122,17 +127,45 @@ fn check_batch(
   }
 }
 
+// A shared premix supplies each additive to within the agreement, unless the formula's own amounts
+// round to that very blend.
+fn check_agreement(formula: Formula, premix: Premix, dose: Int, mill: Mill) {
+  var wanted = Map<Text, F64>(), worst = 0.0
+  for line in reverse premix.recipe.lines {
+    if line.ingredient == premix.carrier { continue }
+    ideal = F64(formula.batch_weight) * F64(formula.shares[line.ingredient]) / 100.0
+    supplied = F64(dose) * F64(line.weight()) / F64(mill.premix_weight)
+    wanted[line.ingredient] = ideal
+    worst = max(worst, (supplied / ideal - 1.0).abs() * 100.0)
+  }
+
+  expect worst <= F64(mill.agreement) + 1e-9
+    or round_doses(mill)
+      .any(size => Premix.blend(wanted, premix.carrier, F64(size), mill)?.name == premix.name)
+}
+
+fn round_doses(mill: Mill) -> List<Int> {
+  var doses: List<Int> = [mill.smallest_step()]
+  for scale in mill.scales {
+    for zeros in 0..7 {
+      for digit in 1..=9 { doses.push(scale.increment * digit * 10.pow(zeros)) }
+    }
+  }
+
+  doses
+}
+
 fn report_on(formulas: [Formula], nutrients: [Nutrient], mill: Mill) -> Report {
   Report { outcomes: convert_all(formulas, nutrients, mill), nutrients, mill }
 }
 
 // Returns how many of the six formulas were released, and how many premixes they share.
-fn audit(seed: u32) -> (Int, Int) {
+fn audit(seed: u32, skew: Skew = 8) -> (Int, Int) {
   var rng = random.new(seed), formulas = List<Formula>()
   mill = random_mill(edit rng)
   nutrients = random_nutrients(edit rng)
   for number in 0..6 {
-    formulas.push(random_formula(edit rng, "f{number}", nutrients))
+    formulas.push(random_formula(edit rng, "f{number}", nutrients, skew))
   }
 
   report = report_on(formulas, nutrients, mill)
@@ -148,6 +181,11 @@ fn audit(seed: u32) -> (Int, Int) {
   for formula in formulas {
     if batches.get(formula.name) is some(recipe) {
       check_batch(formula, recipe, premixes, report)
+      for used in premixes_used(report.outcomes) {
+        if used.formulas.size > 1 and recipe.get(used.premix.name) is some(dose) {
+          check_agreement(formula, used.premix, dose, mill)
+        }
+      }
     } else {
       expect withheld.any(row => row[0] == formula.name and not row[1].is_blank())
       expect convert_all([formula], nutrients, mill)[0] is :withheld(_, _)
@@ -158,9 +196,9 @@ fn audit(seed: u32) -> (Int, Int) {
   (batches.size, premixes.count((name, _) => batches.count((_, batch) => batch.has(name)) > 1))
 }
 
-test "any mill's output keeps the rules" (seed: u32) {
+test "any mill's output keeps the rules" (seed: u32, skew: Skew) {
   set_time_limit(120s)
-  _ = audit(seed)
+  _ = audit(seed, skew)
 }
 
 test "a formula whose limit only suits the usual dilution is released, though sharing fails" {
@@ -171,4 +209,10 @@ test "the audit sees plenty of released formulas and shared premixes" {
   set_time_limit(120s)
   counts = List.filled_by(100, seed => audit(u32(seed)))
   expect counts.sum(count => count.0) >= 300 and counts.sum(count => count.1) >= 50
+}
+
+test "proportions between the agreement and the tolerance keep the rules" {
+  set_time_limit(120s)
+  counts = List.filled_by(40, seed => audit(u32(seed), skew: 70))
+  expect counts.sum(count => count.0) >= 120 and counts.sum(count => count.1) >= 20
 }

@@ -41,6 +41,23 @@ test "the options reach the conversion" with scenarios {
   })
 }
 
+test "--agreement decides whether a horse with 6% more selenium shares a premix" with scenarios {
+  with_example(() => {
+    formulas = read_file("in/formulas.csv") else panic("the example has formulas")
+    write_file(
+      "in/formulas.csv",
+      formulas.replace("0.0016", "0.0017").replace("76.4472", "76.4471"),
+    )
+    is_shared = "PM-29028A10536A is for beef grower, horse."
+    expect run_command("in out --agreement 4").stdout.contains(is_shared)
+
+    by_default = run_command("in out").stdout
+    expect by_default.starts_with("Released 2 of 3") and not by_default.contains(is_shared)
+    expect run_command("in out --agreement 1").stdout == by_default
+    expect run_command("in out --agreement 101").exit_code == 2
+  })
+}
+
 test "bad input gives exit code 2, and writes nothing" with scenarios {
   with_example(() => {
     expect run_command("in out --tolerance -1").exit_code == 2

@@ -2,8 +2,12 @@ import ./fixtures { corn_with, kg, small_mill }
 import ./formula { Limit, Share }
 
 // Describes each premix by its ingredients and the formulas that use it.
-fn shared_by(formulas: [Formula], nutrients: [Nutrient] = []) -> List<Text> {
-  outcomes = convert_all(formulas, nutrients, small_mill())
+fn shared_by(
+  formulas: [Formula],
+  nutrients: [Nutrient] = [],
+  mill: Mill = small_mill(),
+) -> List<Text> {
+  outcomes = convert_all(formulas, nutrients, mill)
   expect outcomes.all(outcome => outcome is :released(_))
   premixes_used(outcomes)
     .map(used => {
@@ -29,6 +33,28 @@ test "the same proportions share a premix, at any rate" {
 
 test "proportions that disagree aren't blended together" {
   expect shared_by([with_minerals("a", 0.002, 0.001), with_minerals("b", 0.001, 0.002)])
+    == ["bran iodine: a b", "bran zinc: a b"]
+}
+
+// One dose of a's blend gives b 2.9% too little zinc, and 2.9% too much iodine.
+fn nearly_alike() -> List<Formula> {
+  [with_minerals("a", 0.002, 0.001), with_minerals("b", 0.00212, 0.001)]
+}
+
+test "proportions that are within the tolerance only share if they're within the agreement" {
+  expect shared_by(nearly_alike(), mill: Mill { ..small_mill(), agreement: each(1, 2.9) })
+    == ["bran iodine: a b", "bran zinc: a b"]
+  expect shared_by(nearly_alike(), mill: Mill { ..small_mill(), agreement: each(3, 100) })
+    == ["bran iodine zinc: a b"]
+}
+
+test "a premix that's made for others is held to the agreement too" {
+  formulas = nearly_alike() + [with_minerals("a2", 0.004, 0.002)]
+  expect shared_by(formulas) == ["bran iodine zinc: a a2", "bran iodine zinc: b"]
+}
+
+test "a wide agreement doesn't widen the tolerance" {
+  expect shared_by(nearly_alike(), mill: Mill { ..small_mill(), agreement: 100, tolerance: 2.9 })
     == ["bran iodine: a b", "bran zinc: a b"]
 }
 
