@@ -3,7 +3,7 @@ import ./formula { Formula }
 import ./mill { Mill }
 import ./premix { Premix }
 import ./recipe { Recipe }
-import ./scales { Step, assign }
+import ./scales { Step, are_on, assign }
 import ./units { Percent, Weight, is_within, relative_error }
 
 // `error` is the relative error of the additive that this dose supplies least well.
@@ -15,15 +15,17 @@ fn Dose.supplied(self, ingredient: Str) -> F64 {
   F64(@weight()) * F64(@premix.recipe.weight_of(ingredient)) / F64(@premix.recipe.target)
 }
 
+spec fn Dose.suits(self, mill: Mill) -> Bool { are_on(@steps, mill.scales) and @premix.suits(mill) }
+
 spec fn adds_nothing(recipe: Recipe, formula: Formula) -> Bool {
   every line in recipe.lines { formula.shares.has(line.ingredient) }
 }
 
 pub type Batch {
   pub readonly formula: Formula,
+  pub readonly mill: Mill,
   pub readonly direct: Recipe,
   pub readonly doses: List<Dose>,
-  pub readonly premix_weight: Weight,
 }
   // Its steps total its target weight exactly.
   claim @direct.lines.sum(line => line.steps.sum(step => step.weight))
@@ -32,7 +34,10 @@ pub type Batch {
   // It holds no ingredient that its formula lacks.
   claim adds_nothing(@direct, @formula)
   claim every dose in @doses { adds_nothing(dose.premix.recipe, @formula) }
-  claim every dose in @doses { dose.premix.recipe.target == @premix_weight }
+  // Every step is on one of its mill's scales, and every premix is made at the mill's premix
+  // weight.
+  claim @direct.is_weighed_at(@mill)
+  claim every dose in @doses { dose.suits(@mill) }
 
 // The milligrams of an ingredient in the batch, with what its premixes bring.
 pub fn Batch.supplied(self, ingredient: Str) -> F64 {
@@ -48,7 +53,7 @@ pub type Draft {
 }
   claim every ingredient, _ in @left { @formula.shares.has(ingredient) }
   claim every dose in @doses { adds_nothing(dose.premix.recipe, @formula) }
-  claim every dose in @doses { dose.premix.recipe.target == @mill.premix_weight }
+  claim every dose in @doses { dose.suits(@mill) }
 
 pub fn Draft.new(formula: Formula, mill: Mill) -> Draft {
   Draft { formula, mill, doses: [], left: formula.ideals() }
@@ -65,7 +70,7 @@ pub fn Draft.tiny(self) -> List<Text> {
 // Returns a dose that supplies all that's left of each of the premix's additives, to within the
 // allowance. There's none if the formula lacks any part of the premix, or can't spare the carrier.
 pub fn Draft.dose_of(self, premix: Premix, allowance: Percent) -> Dose? {
-  require premix.recipe.target == @mill.premix_weight
+  proved require premix.suits(@mill)
   claim if result is some(dose) { @accepts(dose) }
 
   recipe = premix.recipe
@@ -83,6 +88,8 @@ pub fn Draft.dose_of(self, premix: Premix, allowance: Percent) -> Dose? {
 
 // Weighs one amount that's within the allowance of all of these, and gives its worst error.
 fn compromise(ideals: [F64], allowance: Percent, mill: Mill) -> (List<Step>, F64)? {
+  claim if result is some((steps, _)) { are_on(steps, mill.scales) }
+
   least = try ideals.min_by(ideal => ideal)
   most = try ideals.max_by(ideal => ideal)
   harmonic_mean = 2.0 * least * most / (least + most)
@@ -92,7 +99,7 @@ fn compromise(ideals: [F64], allowance: Percent, mill: Mill) -> (List<Step>, F64
 }
 
 pub spec fn Draft.accepts(self, dose: Dose) -> Bool {
-  adds_nothing(dose.premix.recipe, @formula) and dose.premix.recipe.target == @mill.premix_weight
+  adds_nothing(dose.premix.recipe, @formula) and dose.suits(@mill)
 }
 
 // Takes a dose that `dose_of` gave. Its carrier comes off the amount that's weighed by itself.
@@ -112,5 +119,5 @@ pub fn Draft.add(edit self, take dose: Dose) {
 pub fn Draft.finish(self) -> Batch? {
   room = try Weight.of(@formula.batch_weight - @doses.sum(dose => dose.weight()))
   direct = try Recipe.fill(@left, room, @mill)
-  Batch { formula: @formula, direct, doses: @doses, premix_weight: @mill.premix_weight }
+  Batch { formula: @formula, mill: @mill, direct, doses: @doses }
 }

@@ -33,7 +33,9 @@ pub fn start(formula: Formula, mill: Mill) -> Draft {
 
 // Makes new premixes for the ingredients that still need one, and then fills the batch.
 pub fn complete(take draft: Draft, nutrients: [Nutrient], good_enough: Percent) -> Approved {
-  claim if succeeds { result.is_for((old draft).formula, nutrients) }
+  claim if succeeds {
+    result.is_for((old draft).formula, nutrients, (old draft).mill)
+  }
 
   tiny = draft.tiny()
   if not tiny.is_empty() {
@@ -52,7 +54,7 @@ pub fn complete(take draft: Draft, nutrients: [Nutrient], good_enough: Percent) 
 // The additives are in order of size. If no one dilution suits them all, the smaller half and the
 // larger half are premixed apart.
 fn add_premixes(edit draft: Draft, additives: [Text], good_enough: Percent) {
-  claim identical(draft.formula, (old draft).formula)
+  claim identical(draft.formula, (old draft).formula) and identical(draft.mill, (old draft).mill)
 
   for carrier in carriers(draft) {
     dose = design(draft, additives, carrier, good_enough) else continue

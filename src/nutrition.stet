@@ -3,6 +3,7 @@ import big { Integer }
 import ./batch { Batch }
 import ./formula { Formula, Limit, Nutrient }
 import ./fraction { Fraction }
+import ./mill { Mill }
 import ./recipe { Recipe }
 import ./units { Level, PercentPoints, Weight }
 
@@ -18,7 +19,7 @@ spec fn content(recipe: Recipe, nutrient: Nutrient) -> Int {
 // The same for a batch. A dose is a fraction of a premix's recipe, so to keep to whole numbers,
 // this is multiplied by the weight of such a recipe.
 spec fn scaled_content(batch: Batch, nutrient: Nutrient) -> Int {
-  content(batch.direct, nutrient) * batch.premix_weight + batch.doses.sum(
+  content(batch.direct, nutrient) * batch.mill.premix_weight + batch.doses.sum(
     dose => content(dose.premix.recipe, nutrient) * dose.steps.sum(step => step.weight)
   )
 }
@@ -26,7 +27,7 @@ spec fn scaled_content(batch: Batch, nutrient: Nutrient) -> Int {
 spec fn meets_limit(batch: Batch, nutrient: Nutrient) -> Bool {
   limit = batch.formula.limits.get(nutrient.name) else return true
   held = scaled_content(batch, nutrient)
-  scale = batch.formula.batch_weight * batch.premix_weight
+  scale = batch.formula.batch_weight * batch.mill.premix_weight
   (if limit.min is some(least) { held >= least.units * scale })
     and (if limit.max is some(most) { held <= most.units * scale })
 }
@@ -51,19 +52,20 @@ fn product(a: Int, b: Int) -> Integer { Integer.from_int(a).mul_int(b) }
 // The level in the batch as it's weighed, with what its premixes bring.
 pub fn weighed_level(batch: Batch, nutrient: Nutrient) -> Fraction {
   claim result.numerator.value() == scaled_content(batch, nutrient)
-  claim result.denominator.value() == batch.formula.batch_weight * batch.premix_weight * 1_000_000
+  claim result.denominator.value()
+    == batch.formula.batch_weight * batch.mill.premix_weight * 1_000_000
 
-  var total = add_up(batch.direct, nutrient).mul_int(batch.premix_weight)
+  var total = add_up(batch.direct, nutrient).mul_int(batch.mill.premix_weight)
   for at, dose in batch.doses {
     invariant total.value()
-      == content(batch.direct, nutrient) * batch.premix_weight + batch.doses[..at].sum(
+      == content(batch.direct, nutrient) * batch.mill.premix_weight + batch.doses[..at].sum(
         done => content(done.premix.recipe, nutrient) * done.steps.sum(step => step.weight)
       )
 
     total = total.add(add_up(dose.premix.recipe, nutrient).mul_int(dose.weight()))
   }
 
-  denominator = product(batch.formula.batch_weight, batch.premix_weight).mul_int(level_scale)
+  denominator = product(batch.formula.batch_weight, batch.mill.premix_weight).mul_int(level_scale)
   Fraction { numerator: total, denominator }
 }
 
@@ -99,8 +101,9 @@ fn is_within_limit(batch: Batch, nutrient: Nutrient) -> Bool {
 // Only `approve` makes one, and only these are written for the controller.
 pub type Approved { pub readonly batch: Batch }
 
-pub spec fn Approved.is_for(self, formula: Formula, nutrients: [Nutrient]) -> Bool {
+pub spec fn Approved.is_for(self, formula: Formula, nutrients: [Nutrient], mill: Mill) -> Bool {
   identical(@batch.formula, formula)
+    and identical(@batch.mill, mill)
     and every nutrient in nutrients { meets_limit(@batch, nutrient) }
 }
 

@@ -9,9 +9,9 @@ import ./sharing { Needs, add_shared, rounding_allowance }
 
 pub type Outcome = released(Approved) | withheld(Formula, Refusal)
 
-spec fn settles(outcome: Outcome, formula: Formula, nutrients: [Nutrient]) -> Bool {
+spec fn settles(outcome: Outcome, formula: Formula, nutrients: [Nutrient], mill: Mill) -> Bool {
   match outcome {
-    :released(approved) => approved.is_for(formula, nutrients)
+    :released(approved) => approved.is_for(formula, nutrients, mill)
     :withheld(refused, _) => identical(refused, formula)
   }
 }
@@ -19,7 +19,7 @@ spec fn settles(outcome: Outcome, formula: Formula, nutrients: [Nutrient]) -> Bo
 // Returns an outcome for each formula, in the same order.
 pub fn convert_all(formulas: [Formula], nutrients: [Nutrient], mill: Mill) -> List<Outcome> {
   claim result.size == formulas.size
-  claim every at in 0..formulas.size { settles(result[at], formulas[at], nutrients) }
+  claim every at in 0..formulas.size { settles(result[at], formulas[at], nutrients, mill) }
 
   with_sharing = convert_together(formulas, nutrients, mill)
   var outcomes = List<Outcome>()
@@ -47,7 +47,7 @@ fn settle_alone(formula: Formula, nutrients: [Nutrient], mill: Mill) -> Outcome 
 // isn't final, since sharing may be its cause.
 fn convert_together(formulas: [Formula], nutrients: [Nutrient], mill: Mill) -> Map<Int, Approved> {
   claim every at, approved in result {
-    0 <= at < formulas.size and approved.is_for(formulas[at], nutrients)
+    0 <= at < formulas.size and approved.is_for(formulas[at], nutrients, mill)
   }
 
   // Formulas with the most tiny ingredients go first, since others can use parts of what they need.
@@ -76,6 +76,9 @@ fn convert_sharing(
   made: [Premix],
   later: [Needs],
 ) -> Approved {
+  proved require every premix in made { premix.suits(mill) }
+  claim if succeeds { result.is_for(formula, nutrients, mill) }
+
   var draft = start(formula, mill)
   add_shared(edit draft, made, later)
   complete(draft, nutrients, rounding_allowance(mill))

@@ -6,10 +6,16 @@ import ./recipe { Recipe }
 
 pub type Premix { pub readonly name: Text, pub readonly carrier: Text, pub readonly recipe: Recipe }
 
+// It's made on this mill's scales, in batches of the weight that the mill asked for.
+pub spec fn Premix.suits(self, mill: Mill) -> Bool {
+  @recipe.target == mill.premix_weight and @recipe.is_weighed_at(mill)
+}
+
 // Makes a premix of which `dose` milligrams hold the additives' milligrams. Returns none if the
 // mill can't weigh a batch of it.
 pub fn Premix.blend(additives: Map<Text, F64>, carrier: Str, dose: F64, mill: Mill) -> Premix? {
   require not additives.has(carrier)
+  claim if result is some(premix) { premix.suits(mill) }
 
   var ideals = Map<Text, F64>(), room = F64(mill.premix_weight)
   for additive, amount in additives {

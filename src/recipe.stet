@@ -1,7 +1,7 @@
 // Ingredients in weighing steps that add up to a target.
 import ./mill { Mill }
 import ./rounding { round_to_total }
-import ./scales { Step }
+import ./scales { Step, are_on }
 import ./units { Weight }
 
 pub data Line { ingredient: Text, steps: List<Step> }
@@ -11,6 +11,10 @@ pub fn Line.weight(self) -> Int { @steps.sum(step => step.weight) }
 pub type Recipe { pub readonly target: Weight, pub readonly lines: List<Line> }
   claim @lines.sum(line => line.steps.sum(step => step.weight)) == @target
 
+pub spec fn Recipe.is_weighed_at(self, mill: Mill) -> Bool {
+  every line in @lines { are_on(line.steps, mill.scales) }
+}
+
 pub fn Recipe.weight_of(self, ingredient: Str) -> Int {
   @lines.sum(line => if line.ingredient == ingredient { line.weight() } else { 0 })
 }
@@ -18,7 +22,9 @@ pub fn Recipe.weight_of(self, ingredient: Str) -> Int {
 // Rounds the ideal milligrams of each ingredient to fill the target. The largest comes first.
 pub fn Recipe.fill(ideals: Map<Text, F64>, target: Weight, mill: Mill) -> Recipe? {
   claim if result is some(recipe) {
-    recipe.target == target and every line in recipe.lines { ideals.has(line.ingredient) }
+    recipe.target == target
+      and recipe.is_weighed_at(mill)
+      and every line in recipe.lines { ideals.has(line.ingredient) }
   }
 
   ingredients = ideals.keys().sorted().sorted_by(ingredient => -ideals[ingredient])

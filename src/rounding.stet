@@ -1,5 +1,5 @@
 // Rounds a list of amounts so that scales can weigh them, and they reach a total exactly.
-import ./scales { Load, Scale, Step, assign }
+import ./scales { Load, Scale, Step, are_on, assign }
 import ./top_up { weigh_exactly }
 import ./units { Percent, Weight, is_within, relative_error }
 
@@ -14,6 +14,7 @@ pub fn round_to_total(
   claim if result is some(weighings) {
     weighings.size == ideals.size
       and weighings.sum(steps => steps.sum(step => step.weight)) == total
+      and every steps in weighings { are_on(steps, scales) }
   }
 
   var nearest = List<Load>()
@@ -36,6 +37,9 @@ pub fn round_to_total(
 fn steps_of_each(loads: [Load]) -> List<List<Step>> {
   claim result.size == loads.size
   claim result.sum(steps => steps.sum(step => step.weight)) == loads.sum(load => load.weight)
+  claim every at, steps in result {
+    every step in steps { step.scale == loads[at].scale }
+  }
 
   var weighings = List<List<Step>>()
   for load in loads { weighings.push(load.steps()) }
@@ -53,9 +57,14 @@ fn relieve_filler(
   tolerance: Percent,
 ) -> List<Load> {
   claim result.size == (old loads).size
+  claim every at, load in result { load.scale == (old loads)[at].scale }
 
   var options = List<(Int, Load, F64)>()
   for at, load in loads {
+    invariant every option in options {
+      0 <= option.0 < loads.size and option.1.scale == loads[option.0].scale
+    }
+
     other = rounded_other_way(load, ideals[at]) else continue
     error = relative_error(F64(other.weight), ideals[at])
     if at != filler and is_within(error, tolerance) { options.push((at, other, error)) }
@@ -63,6 +72,9 @@ fn relieve_filler(
 
   var left = total - loads.sum(load => load.weight) + loads[filler].weight
   for (at, other, new_error) in options.sorted_by(option => option.2) {
+    invariant loads.size == (old loads).size
+    invariant every place, load in loads { load.scale == (old loads)[place].scale }
+
     new_left = left + loads[at].weight - other.weight
     error = relative_error(F64(loads[at].weight), ideals[at])
     filler_error = relative_error(F64(left), ideals[filler])

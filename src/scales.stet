@@ -11,6 +11,10 @@ pub type Step { pub readonly scale: Scale, pub readonly weight: Weight }
   // A step is always one that its scale can weigh.
   claim @scale.minimum <= @weight <= @scale.capacity and @weight % @scale.increment == 0
 
+pub spec fn are_on(steps: [Step], scales: [Scale]) -> Bool {
+  every step in steps { scales.has(step.scale) }
+}
+
 // Returns the fewest steps in which this scale weighs exactly `weight`, or none if it can't.
 pub fn Scale.step_count(self, weight: Weight) -> Int? {
   claim if result is some(count) {
@@ -59,6 +63,7 @@ pub type Load {
 
 pub fn Load.steps(self) -> List<Step> {
   claim result.sum(step => step.weight) == @weight
+  claim every step in result { step.scale == @scale }
 
   @scale.steps(@weight) else panic("a load is only made if its scale can weigh it")
 }
@@ -72,6 +77,8 @@ pub fn Scale.load(self, milligrams: Int) -> Load? {
 // Rounds an amount in milligrams to the nearest increment of the scale that takes the fewest steps,
 // and the finest of those. Returns none if no scale weighs it to within the tolerance.
 pub fn assign(scales: [Scale], ideal: F64, tolerance: Percent) -> Load? {
+  claim if result is some(load) { scales.has(load.scale) }
+
   scales
     .filter_map(scale => scale.nearest_load(ideal))
     .filter(load => is_within(relative_error(F64(load.weight), ideal), tolerance))

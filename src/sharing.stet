@@ -19,6 +19,9 @@ fn allowance(mill: Mill) -> Percent { min(mill.agreement, mill.tolerance) }
 
 // Adds to the draft the premixes that it can share with earlier formulas, or with later ones.
 pub fn add_shared(edit draft: Draft, made: [Premix], later: [Needs]) {
+  proved require every premix in made { premix.suits(draft.mill) }
+  claim identical(draft.formula, (old draft).formula) and identical(draft.mill, (old draft).mill)
+
   while not draft.tiny().is_empty() {
     dose = reuse(draft, made) else design_in_common(draft, later) else break
     draft.add(dose)
@@ -33,11 +36,14 @@ fn is_worth_sharing(additive_count: Int, tiny_count: Int) -> Bool {
 
 // Picks the premix with the most additives, and the most accurate of those.
 fn reuse(draft: Draft, made: [Premix]) -> Dose? {
+  proved require every premix in made { premix.suits(draft.mill) }
   claim if result is some(dose) { draft.accepts(dose) }
 
   tiny = Set.of(draft.tiny())
   var doses = List<Dose>()
   for premix in made {
+    invariant every dose in doses { draft.accepts(dose) }
+
     lines = premix.recipe.lines
     if is_worth_sharing(lines.size - 1, tiny.size)
         and lines.any(line => tiny.has(line.ingredient)) {

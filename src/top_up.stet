@@ -1,5 +1,5 @@
 // Weighs an amount exactly, by topping it up on other scales if no one scale's increments fit it.
-import ./scales { Load, Scale, Step }
+import ./scales { Load, Scale, Step, are_on }
 import ./units { Weight }
 
 // One for the bulk, and two for top-ups. The second lets increments of 5 g and 2 g make an odd
@@ -8,14 +8,18 @@ const max_scales = 3
 
 pub fn weigh_exactly(scales: [Scale], weight: Weight) -> List<Step>? {
   claim if result is some(steps) { steps.sum(step => step.weight) == weight }
+  claim if result is some(steps) { are_on(steps, scales) }
 
   largest_first = scales.sorted_by(scale => -scale.capacity)
   loads = try choices(largest_first, max_scales)
     .filter_map(chosen => spread(chosen, weight))
     .min_by(loads => (loads.sum(load => load.step_count), loads.sum(load => load.scale.increment)))
+  prove every load in loads { largest_first.has(load.scale) }
+  prove every load in loads { scales.has(load.scale) }
   var steps = List<Step>()
   for at, load in loads {
     invariant steps.sum(step => step.weight) == loads[..at].sum(done => done.weight)
+    invariant are_on(steps, scales)
 
     steps.append(load.steps())
   }
@@ -25,6 +29,10 @@ pub fn weigh_exactly(scales: [Scale], weight: Weight) -> List<Step>? {
 
 // Lists every way to choose from one to `most` of the scales, keeping their order.
 fn choices(scales: [Scale], most: Int) -> List<List<Scale>> {
+  claim every chosen in result {
+    every scale in chosen { scales.has(scale) }
+  }
+
   var found = List<List<Scale>>()
   for scale in scales {
     longer = found.filter(chosen => chosen.size < most).map(chosen => chosen + [scale])
@@ -38,6 +46,9 @@ fn choices(scales: [Scale], most: Int) -> List<List<Scale>> {
 // Gives each scale but the first the least top-up that suits the increments of those before it.
 fn spread(chosen: [Scale], weight: Weight) -> List<Load>? {
   claim if result is some(loads) { loads.sum(load => load.weight) == weight }
+  claim if result is some(loads) {
+    every load in loads { chosen.has(load.scale) }
+  }
 
   var loads = List<Load>(), left: Int = weight
   for at in reverse 1..chosen.size {
