@@ -13,10 +13,11 @@
 
 ## Rules that must always hold
 1. Every batch, of feed or of premix, totals its target weight exactly.
-2. Every step is one that its scale can weigh: whole increments, from its minimum to its capacity.
+2. Every step is one that a scale of the mill can weigh: whole increments, from its minimum to its capacity.
 3. No batch gets an ingredient that its formula lacks, even as the carrier of a shared premix.
 4. No batch is released outside its formula's nutrient limits.
 5. No ingredient is lost or overdosed: each arrives to within the tolerance, counting what premixes bring.
+   No recipe lists one twice.
 6. Every formula is either released, or withheld with a reason. Sharing is never the cause.
 7. The controller never gets batches from one run with premixes from another.
 8. A premix's name means one blend, and never an ingredient or a formula.
@@ -34,6 +35,7 @@
 - A formula that fails with shared premixes is tried again with its own before it's withheld.
 - Limits include their ends, and are judged on the exact weighed level, not on the six places shown.
   A formula that starts outside a limit is released only if its batch is inside.
+- The tolerance includes its ends, and is judged exactly too. Even 100% never lets an ingredient drop out.
 - drift.csv includes formulas that are withheld for a limit, but not those withheld for other reasons.
 - An ingredient at 0% is one that the formula lacks.
 - Names match whatever their case and outer spaces. An unknown or repeated name stops the whole run.

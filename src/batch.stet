@@ -1,4 +1,5 @@
 // A formula's batch: doses of premixes, and the ingredients that are weighed by themselves.
+import ./accuracy { is_accurate, supplies }
 import ./formula { Formula }
 import ./mill { Mill }
 import ./premix { Premix }
@@ -34,6 +35,8 @@ pub type Batch {
   // It holds no ingredient that its formula lacks.
   claim adds_nothing(@direct, @formula)
   claim every dose in @doses { adds_nothing(dose.premix.recipe, @formula) }
+  // It holds every ingredient that its formula has, to within the tolerance.
+  claim supplies(@direct, @doses, @formula, @mill)
   // Every step is on one of its mill's scales, and every premix is made at the mill's premix
   // weight.
   claim @direct.is_weighed_at(@mill)
@@ -119,5 +122,6 @@ pub fn Draft.add(edit self, take dose: Dose) {
 pub fn Draft.finish(self) -> Batch? {
   room = try Weight.of(@formula.batch_weight - @doses.sum(dose => dose.weight()))
   direct = try Recipe.fill(@left, room, @mill)
+  if not is_accurate(direct, @doses, @formula, @mill) { return none }
   Batch { formula: @formula, mill: @mill, direct, doses: @doses }
 }

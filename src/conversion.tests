@@ -48,6 +48,15 @@ test "each refusal" {
   expect doses(halves, odd_mill) fails :cannot_fill
 }
 
+test "the tolerance is exact, where floats can't tell" {
+  mill = Mill { ..small_mill(), scales: [scale("fine", 2000, 0.000001, 1)], tolerance: 0 }
+
+  // The salt is short of 10 kg by one part in 10^18.
+  feed = Formula { ..corn_with("feed", [("salt", 0.999999999)]), batch_weight: kg(1000.000001) }
+  expect doses(feed, mill) fails :cannot_fill
+  expect doses(feed, Mill { ..mill, tolerance: 0.000000001 }).is_empty()
+}
+
 test "a formula that rounding takes past a limit is refused" {
   var feed = corn_with("feed", [("soy", 30.04)]), protein = Nutrient { name: "protein" }
   protein.levels["soy"] = 48

@@ -10,12 +10,23 @@ pub fn Line.weight(self) -> Int { @steps.sum(step => step.weight) }
 
 pub type Recipe { pub readonly target: Weight, pub readonly lines: List<Line> }
   claim @lines.sum(line => line.steps.sum(step => step.weight)) == @target
+  claim @lines.all_distinct(line => line.ingredient)
 
 pub spec fn Recipe.is_weighed_at(self, mill: Mill) -> Bool {
   every line in @lines { are_on(line.steps, mill.scales) }
 }
 
+pub spec fn Recipe.amount_of(self, ingredient: Str) -> Int {
+  @lines.sum(line => if line.ingredient == ingredient {
+    line.steps.sum(step => step.weight)
+  } else {
+    0
+  })
+}
+
 pub fn Recipe.weight_of(self, ingredient: Str) -> Int {
+  claim result == @amount_of(ingredient)
+
   @lines.sum(line => if line.ingredient == ingredient { line.weight() } else { 0 })
 }
 
