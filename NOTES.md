@@ -15,7 +15,7 @@
 1. Every batch, of feed or of premix, totals its target weight exactly.
 2. Every step is one that a scale of the mill can weigh: whole increments, from its minimum to its capacity.
 3. No batch gets an ingredient that its formula lacks, even as the carrier of a shared premix.
-4. No batch is released outside its formula's nutrient limits.
+4. No batch is released outside its formula's nutrient limits, and no stated limit goes unchecked.
 5. No ingredient is lost or overdosed: each arrives to within the tolerance, counting what premixes bring.
    No recipe lists one twice.
 6. Every formula is either released, or withheld with a reason. Sharing is never the cause.

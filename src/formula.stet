@@ -23,6 +23,11 @@ pub fn Nutrient.level_in(self, ingredient: Str) -> Level {
   @levels.get(ingredient) else 0
 }
 
+// A limit on any other name would never be checked.
+pub spec fn Formula.only_limits(self, nutrients: [Nutrient]) -> Bool {
+  every name, _ in @limits { nutrients.any(nutrient => nutrient.name == name) }
+}
+
 // Returns the milligrams of each ingredient in a batch, before any rounding.
 pub fn Formula.ideals(self) -> Map<Text, F64> {
   claim every ingredient, _ in result { @shares.has(ingredient) }

@@ -16,6 +16,10 @@ pub data Inputs {
 }
 
 pub fn parse(files: Files) -> Inputs {
+  claim if succeeds {
+    every formula in result.formulas { formula.only_limits(result.nutrients) }
+  }
+
   scales = parse_scales(files.scales)
   ingredients = parse_ingredients(files.ingredients)
   var formulas = parse_formulas(files.formulas, ingredients.names)
@@ -81,6 +85,10 @@ fn parse_ingredients(text: Str) -> Ingredients {
 }
 
 fn parse_formulas(text: Str, ingredients: Names) -> Map<Text, Formula> {
+  claim if succeeds {
+    every _, formula in result { formula.limits.is_empty() }
+  }
+
   sheet = Sheet.parse("formulas.csv", text, ["formula", "batch_kg", "ingredient", "percent"])
   var names = Names("formulas.csv"), formulas = Map<Text, Formula>(), seen = Set<(Text, Text)>()
   for row in sheet.rows {
@@ -105,10 +113,19 @@ fn parse_formulas(text: Str, ingredients: Names) -> Map<Text, Formula> {
 }
 
 fn add_limits(text: Str, edit formulas: Map<Text, Formula>, nutrients: [Nutrient]) {
+  proved require every _, formula in formulas { formula.only_limits(nutrients) }
+  claim every _, formula in formulas { formula.only_limits(nutrients) }
+
   sheet = Sheet.parse("limits.csv", text, ["formula", "nutrient", "min", "max"])
   var formula_names = Names("formulas.csv"), nutrient_names = Names("ingredients.csv")
   for name, _ in formulas { _ = formula_names.add(name) }
-  for nutrient in nutrients { _ = nutrient_names.add(nutrient.name) }
+  for nutrient in nutrients {
+    invariant every name: Text {
+      if nutrient_names.has(name) { nutrients.any(known => known.name == name) }
+    }
+
+    _ = nutrient_names.add(nutrient.name)
+  }
 
   for row in sheet.rows {
     edit formula = formulas[formula_names.find(row, "formula")]

@@ -31,6 +31,15 @@ test "a withheld formula gives exit code 1, and its earlier batch is gone" with 
   })
 }
 
+test "a limit is enforced however its names are spelled" with scenarios {
+  with_example(() => {
+    names = each("horse,protein %", "HORSE,Protein %", "\" horse\u{a0}\", PROTEIN % ")
+    write_file("in/limits.csv", "formula,nutrient,min,max\nhorse,calcium %,0,\n{names},,11\n")
+    expect run_command("in out").exit_code == 1 and not saved("batches.csv").contains("horse")
+    expect saved("withheld.csv").contains("above its maximum of 11")
+  })
+}
+
 test "the options reach the conversion" with scenarios {
   with_example(() => {
     _ = run_command("in out --premix-batch 25")

@@ -32,6 +32,13 @@ spec fn meets_limit(batch: Batch, nutrient: Nutrient) -> Bool {
     and (if limit.max is some(most) { held <= most.units * scale })
 }
 
+// This starts from the limits and not from the nutrients, so that none can be passed over.
+pub spec fn meets_every_limit(batch: Batch, nutrients: [Nutrient]) -> Bool {
+  every name, _ in batch.formula.limits {
+    any nutrient in nutrients { nutrient.name == name and meets_limit(batch, nutrient) }
+  }
+}
+
 fn add_up(recipe: Recipe, nutrient: Nutrient) -> Integer {
   claim result.value() == content(recipe, nutrient)
 

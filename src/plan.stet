@@ -3,7 +3,7 @@ import ./batch { Draft }
 import ./conversion { Refusal, complete, convert_alone, start }
 import ./formula { Formula, Nutrient }
 import ./mill { Mill }
-import ./nutrition { Approved }
+import ./nutrition { Approved, meets_every_limit }
 import ./premix { Premix }
 import ./sharing { Needs, add_shared, rounding_allowance }
 
@@ -18,8 +18,12 @@ spec fn settles(outcome: Outcome, formula: Formula, nutrients: [Nutrient], mill:
 
 // Returns an outcome for each formula, in the same order.
 pub fn convert_all(formulas: [Formula], nutrients: [Nutrient], mill: Mill) -> List<Outcome> {
+  proved require every formula in formulas { formula.only_limits(nutrients) }
   claim result.size == formulas.size
   claim every at in 0..formulas.size { settles(result[at], formulas[at], nutrients, mill) }
+  claim every outcome in result {
+    if outcome is :released(approved) { meets_every_limit(approved.batch, nutrients) }
+  }
 
   with_sharing = convert_together(formulas, nutrients, mill)
   var outcomes = List<Outcome>()

@@ -94,8 +94,16 @@ pub type Names { file: Text, spellings: Map<Text, Text> = Map() }
 
 pub fn Names.new(file: Str) -> Names { Names { file } }
 
+pub spec fn Names.has(self, name: Str) -> Bool {
+  any _, spelling in @spellings { spelling == name }
+}
+
 // Returns the name as it was first spelled.
 pub fn Names.add(edit self, name: Str) -> Text {
+  claim every other: Text {
+    if @has(other) { other == name or (old self).has(other) }
+  }
+
   @spellings.get_or_insert(unicode.name_key(name), name)
 }
 
@@ -106,6 +114,8 @@ pub fn Names.add_new(edit self, row: Row, column: Str) -> Text {
 }
 
 pub fn Names.find(self, row: Row, column: Str) -> Text {
+  claim if succeeds { @has(result) }
+
   name = row.name(column)
   @spellings.get(unicode.name_key(name))
     else fail row.error("{@file} has no {column} called {name}")
