@@ -18,7 +18,7 @@
 4. No batch is released outside its formula's nutrient limits, and no stated limit goes unchecked.
 5. No ingredient is lost or overdosed: each arrives to within the tolerance, counting what premixes bring.
    No recipe lists one twice.
-6. Every formula is either released, or withheld with a reason. Sharing is never the cause.
+6. Every formula is either released, or withheld with a reason that's true of it. Sharing is never the cause.
 7. The controller never gets batches from one run with premixes from another.
 8. A premix's name means one blend, and never an ingredient or a formula.
 

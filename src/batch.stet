@@ -62,8 +62,14 @@ pub fn Draft.new(formula: Formula, mill: Mill) -> Draft {
   Draft { formula, mill, doses: [], left: formula.ideals() }
 }
 
+pub spec fn Draft.needs_premix(self, ingredient: Str) -> Bool {
+  @left.get(ingredient) is some(amount) and not @mill.can_weigh(amount)
+}
+
 // The ingredients that still need a premix, smallest first.
 pub fn Draft.tiny(self) -> List<Text> {
+  claim every name in result { @needs_premix(name) }
+
   @left.keys()
     .filter(name => not @mill.can_weigh(@left[name]))
     .sorted()

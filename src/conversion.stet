@@ -1,10 +1,10 @@
 // Converts one formula into a batch, or says why it's withheld.
 import ./batch { Batch, Draft }
-import ./dilution { carriers, design }
+import ./dilution { carriers, design, lacks_carrier }
 import ./formula { Formula, Nutrient }
 import ./mill { Mill }
-import ./nutrition { Approved, approve }
-import ./top_up { common_increment }
+import ./nutrition { Approved, approve, meets_limit }
+import ./top_up { common_increment, is_between_increments }
 import ./units { Percent, PercentPoints }
 
 pub type Refusal =
@@ -16,12 +16,46 @@ pub type Refusal =
   | cannot_fill
   | outside_limits(Batch)
 
+// What has to be so before each reason may be given. Two of them report a search that found
+// nothing, and this doesn't say that there was nothing to find.
+pub spec fn Refusal.is_true_of(self, draft: Draft, nutrients: [Nutrient]) -> Bool {
+  formula = draft.formula
+  mill = draft.mill
+  match self {
+    :wrong_total(total) => formula.totals(total) and total != 100
+    :batch_between_increments => is_between_increments(formula.batch_weight, mill.scales)
+    :premix_between_increments => is_between_increments(mill.premix_weight, mill.scales)
+      and any name, _ in draft.left { draft.needs_premix(name) }
+    :no_carrier(ingredient) => draft.needs_premix(ingredient) and lacks_carrier(draft)
+    :cannot_dilute(ingredient) => draft.needs_premix(ingredient)
+    :cannot_fill =>
+      (any name, _ in draft.left { draft.needs_premix(name) }) or draft.finish() is none
+    :outside_limits(batch) => identical(batch.formula, formula)
+      and identical(batch.mill, mill)
+      and any nutrient in nutrients { not meets_limit(batch, nutrient) }
+  }
+}
+
 // Gives the formula premixes of its own, at their most accurate dilution.
 pub fn convert_alone(formula: Formula, nutrients: [Nutrient], mill: Mill) -> Approved {
+  claim if succeeds {
+    formula.totals(100) and result.is_for(formula, nutrients, mill)
+  }
+
+  claim if fails refusal { refusal.is_true_of(Draft(formula, mill), nutrients) }
+
   complete(start(formula, mill), nutrients, 0)
 }
 
 pub fn start(formula: Formula, mill: Mill) -> Draft {
+  claim if succeeds {
+    formula.totals(100) and identical(result, Draft(formula, mill))
+  }
+
+  claim if fails :batch_between_increments {
+    is_between_increments(formula.batch_weight, mill.scales)
+  }
+
   total = formula.shares.values().sum()
   if total != 100 { fail Refusal.wrong_total(total) }
   if formula.batch_weight % common_increment(mill.scales) != 0 {
@@ -36,6 +70,8 @@ pub fn complete(take draft: Draft, nutrients: [Nutrient], good_enough: Percent) 
   claim if succeeds {
     result.is_for((old draft).formula, nutrients, (old draft).mill)
   }
+
+  claim if fails refusal { refusal.is_true_of(old draft, nutrients) }
 
   tiny = draft.tiny()
   if not tiny.is_empty() {
@@ -54,7 +90,9 @@ pub fn complete(take draft: Draft, nutrients: [Nutrient], good_enough: Percent) 
 // The additives are in order of size. If no one dilution suits them all, the smaller half and the
 // larger half are premixed apart.
 fn add_premixes(edit draft: Draft, additives: [Text], good_enough: Percent) {
+  require not additives.is_empty()
   claim identical(draft.formula, (old draft).formula) and identical(draft.mill, (old draft).mill)
+  claim if fails refusal { refusal is :cannot_dilute(name) and additives.has(name) }
 
   for carrier in carriers(draft) {
     dose = design(draft, additives, carrier, good_enough) else continue

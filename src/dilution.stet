@@ -6,8 +6,16 @@ import ./units { Percent, is_within }
 // Five kilograms a tonne is a usual rate, and spreads well through a mixer.
 const usual_rate = 0.005
 
+pub spec fn lacks_carrier(draft: Draft) -> Bool {
+  every name, _ in draft.left {
+    not draft.mill.carriers.has(name) or draft.needs_premix(name)
+  }
+}
+
 // The ingredients that could dilute a premix for this draft, largest first.
 pub fn carriers(draft: Draft) -> List<Text> {
+  claim if result.is_empty() { lacks_carrier(draft) }
+
   draft.left.keys()
     .filter(name => draft.mill.carriers.has(name) and draft.mill.can_weigh(draft.left[name]))
     .sorted()

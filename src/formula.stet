@@ -1,5 +1,5 @@
 // What the nutritionists keep. Ingredients and nutrients are known by their names.
-import ./units { Level, Percent, Weight }
+import ./units { Level, Percent, PercentPoints, Weight }
 
 // An ingredient at 0% has no share, so the formula lacks it.
 pub type Share = Percent where it > 0
@@ -21,6 +21,10 @@ pub fn Nutrient.level_in(self, ingredient: Str) -> Level {
   claim if @levels.has(ingredient) { result == @levels[ingredient] } else { result == 0 }
 
   @levels.get(ingredient) else 0
+}
+
+pub spec fn Formula.totals(self, points: PercentPoints) -> Bool {
+  @shares.values().sum(share => share.units) == points.units
 }
 
 // A limit on any other name would never be checked.

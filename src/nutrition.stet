@@ -24,7 +24,7 @@ spec fn scaled_content(batch: Batch, nutrient: Nutrient) -> Int {
   )
 }
 
-spec fn meets_limit(batch: Batch, nutrient: Nutrient) -> Bool {
+pub spec fn meets_limit(batch: Batch, nutrient: Nutrient) -> Bool {
   limit = batch.formula.limits.get(nutrient.name) else return true
   held = scaled_content(batch, nutrient)
   scale = batch.formula.batch_weight * batch.mill.premix_weight

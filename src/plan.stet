@@ -11,8 +11,9 @@ pub type Outcome = released(Approved) | withheld(Formula, Refusal)
 
 spec fn settles(outcome: Outcome, formula: Formula, nutrients: [Nutrient], mill: Mill) -> Bool {
   match outcome {
-    :released(approved) => approved.is_for(formula, nutrients, mill)
-    :withheld(refused, _) => identical(refused, formula)
+    :released(approved) => formula.totals(100) and approved.is_for(formula, nutrients, mill)
+    :withheld(refused, refusal) =>
+      identical(refused, formula) and refusal.is_true_of(Draft(formula, mill), nutrients)
   }
 }
 
@@ -40,6 +41,8 @@ pub fn convert_all(formulas: [Formula], nutrients: [Nutrient], mill: Mill) -> Li
 // The first try is the one that a file with no other formulas would get. Without it, adding a
 // formula could get this one withheld.
 fn settle_alone(formula: Formula, nutrients: [Nutrient], mill: Mill) -> Outcome {
+  claim settles(result, formula, nutrients, mill)
+
   approved = convert_sharing(formula, nutrients, mill, [], []) catch _ {
     convert_alone(formula, nutrients, mill) catch refusal { return :withheld(formula, refusal) }
   }
@@ -51,7 +54,9 @@ fn settle_alone(formula: Formula, nutrients: [Nutrient], mill: Mill) -> Outcome 
 // isn't final, since sharing may be its cause.
 fn convert_together(formulas: [Formula], nutrients: [Nutrient], mill: Mill) -> Map<Int, Approved> {
   claim every at, approved in result {
-    0 <= at < formulas.size and approved.is_for(formulas[at], nutrients, mill)
+    0 <= at < formulas.size
+      and formulas[at].totals(100)
+      and approved.is_for(formulas[at], nutrients, mill)
   }
 
   // Formulas with the most tiny ingredients go first, since others can use parts of what they need.
@@ -81,7 +86,9 @@ fn convert_sharing(
   later: [Needs],
 ) -> Approved {
   proved require every premix in made { premix.suits(mill) }
-  claim if succeeds { result.is_for(formula, nutrients, mill) }
+  claim if succeeds {
+    formula.totals(100) and result.is_for(formula, nutrients, mill)
+  }
 
   var draft = start(formula, mill)
   add_shared(edit draft, made, later)

@@ -63,8 +63,17 @@ fn spread(chosen: [Scale], weight: Weight) -> List<Load>? {
   loads
 }
 
+// The scales only weigh multiples of some unit, and this weight isn't one.
+pub spec fn is_between_increments(weight: Int, scales: [Scale]) -> Bool {
+  any unit: Int {
+    unit > 0 and weight % unit != 0 and every scale in scales { scale.increment % unit == 0 }
+  }
+}
+
 // Whatever these scales weigh between them is a multiple of this.
 pub fn common_increment(scales: [Scale]) -> Int {
+  claim every scale in scales { result > 0 and scale.increment % result == 0 }
+
   var common = 0
   for scale in scales { common = common.gcd(scale.increment) }
   common
