@@ -26,6 +26,14 @@ pub fn convert_all(formulas: [Formula], nutrients: [Nutrient], mill: Mill) -> Li
     if outcome is :released(approved) { meets_every_limit(approved.batch, nutrients) }
   }
 
+  claim every at, outcome in result {
+    if outcome is :withheld(_, _) { fails_alone(formulas[at], nutrients, mill) }
+  }
+
+  claim if formulas is [only] and result[0] is :released(_) {
+    not fails_alone(only, nutrients, mill)
+  }
+
   with_sharing = convert_together(formulas, nutrients, mill)
   var outcomes = List<Outcome>()
   for at, formula in formulas {
@@ -38,10 +46,32 @@ pub fn convert_all(formulas: [Formula], nutrients: [Nutrient], mill: Mill) -> Li
   outcomes
 }
 
+// Both tries at a batch with no other formula in view come to nothing.
+spec fn fails_alone(formula: Formula, nutrients: [Nutrient], mill: Mill) -> Bool {
+  (convert_sharing(formula, nutrients, mill, [], []) fails)
+    and (convert_alone(formula, nutrients, mill) fails)
+}
+
+// A formula that's released from a file of its own is released beside any others.
+pub proof fn sharing_never_withholds(
+  formulas: [Formula],
+  at: Int,
+  nutrients: [Nutrient],
+  mill: Mill,
+) {
+  require 0 <= at < formulas.size, every formula in formulas { formula.only_limits(nutrients) }
+
+  claim if convert_all([formulas[at]], nutrients, mill) returns alone
+      and convert_all(formulas, nutrients, mill) returns together {
+    if alone[0] is :released(_) { together[at] is :released(_) }
+  }
+}
+
 // The first try is the one that a file with no other formulas would get. Without it, adding a
 // formula could get this one withheld.
 fn settle_alone(formula: Formula, nutrients: [Nutrient], mill: Mill) -> Outcome {
   claim settles(result, formula, nutrients, mill)
+  claim (result is :withheld(_, _)) == fails_alone(formula, nutrients, mill)
 
   approved = convert_sharing(formula, nutrients, mill, [], []) catch _ {
     convert_alone(formula, nutrients, mill) catch refusal { return :withheld(formula, refusal) }
@@ -59,6 +89,10 @@ fn convert_together(formulas: [Formula], nutrients: [Nutrient], mill: Mill) -> M
       and approved.is_for(formulas[at], nutrients, mill)
   }
 
+  claim if formulas is [only] and result.has(0) {
+    convert_sharing(only, nutrients, mill, [], []) succeeds
+  }
+
   // Formulas with the most tiny ingredients go first, since others can use parts of what they need.
   tiny_counts = formulas.map(formula => Draft(formula, mill).tiny().size)
   order = List
@@ -67,6 +101,11 @@ fn convert_together(formulas: [Formula], nutrients: [Nutrient], mill: Mill) -> M
   needs = order.map(at => Needs(Draft(formulas[at], mill)))
   var batches = Map<Int, Approved>(), made = List<Premix>()
   for turn, at in order {
+    invariant if turn == 0 { made.is_empty() and batches.is_empty() }
+    invariant if formulas is [only] and batches.has(0) {
+      convert_sharing(only, nutrients, mill, [], []) succeeds
+    }
+
     approved = convert_sharing(formulas[at], nutrients, mill, made, needs[turn + 1..]) catch _ {
       continue
     }
