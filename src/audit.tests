@@ -4,11 +4,12 @@ import csv
 import random
 import ./formula { Formula, Limit, Nutrient, Share }
 import ./mill { Mill }
-import ./plan { convert_all, premixes_used }
+import ./plan { convert_all }
 import ./premix { Premix }
 import ./report { Output, Report }
 import ./scales { Scale }
 import ./units { Kilograms, Level, Percent, PercentPoints }
+import ./premix_list { premixes_used }
 
 const bulk: List<Text> = ["soy", "bran", "lime", "oil"]
 const additives: List<Text> = ["zinc", "iodine", "iron", "drug", "salt"]

@@ -1,4 +1,5 @@
 // What the nutritionists keep. Ingredients and nutrients are known by their names.
+import ./premix { is_premix_name }
 import ./units { Level, Percent, PercentPoints, Weight }
 
 // An ingredient at 0% has no share, so the formula lacks it.
@@ -30,6 +31,10 @@ pub spec fn Formula.totals(self, points: PercentPoints) -> Bool {
 // A limit on any other name would never be checked.
 pub spec fn Formula.only_limits(self, nutrients: [Nutrient]) -> Bool {
   every name, _ in @limits { nutrients.any(nutrient => nutrient.name == name) }
+}
+
+pub spec fn Formula.avoids_premix_names(self) -> Bool {
+  not is_premix_name(@name) and every ingredient, _ in @shares { not is_premix_name(ingredient) }
 }
 
 // Returns the milligrams of each ingredient in a batch, before any rounding.

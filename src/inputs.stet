@@ -17,7 +17,9 @@ pub data Inputs {
 
 pub fn parse(files: Files) -> Inputs {
   claim if succeeds {
-    every formula in result.formulas { formula.only_limits(result.nutrients) }
+    every formula in result.formulas {
+      formula.only_limits(result.nutrients) and formula.avoids_premix_names()
+    }
   }
 
   scales = parse_scales(files.scales)
@@ -58,9 +60,17 @@ fn refuse_premix_name(row: Row, name: Str) {
   }
 }
 
+spec fn has_no_premix_name(names: Names) -> Bool {
+  every name: Text {
+    if names.has(name) { not is_premix_name(name) }
+  }
+}
+
 data Ingredients { names: Names, carriers: Set<Text>, nutrients: List<Nutrient> }
 
 fn parse_ingredients(text: Str) -> Ingredients {
+  claim if succeeds { has_no_premix_name(result.names) }
+
   columns: [Str] = ["ingredient", "carrier"]
   sheet = Sheet.parse("ingredients.csv", text, columns)
   var names = Names("ingredients.csv"), carriers = Set<Text>()
@@ -85,8 +95,9 @@ fn parse_ingredients(text: Str) -> Ingredients {
 }
 
 fn parse_formulas(text: Str, ingredients: Names) -> Map<Text, Formula> {
+  proved require has_no_premix_name(ingredients)
   claim if succeeds {
-    every _, formula in result { formula.limits.is_empty() }
+    every _, formula in result { formula.limits.is_empty() and formula.avoids_premix_names() }
   }
 
   sheet = Sheet.parse("formulas.csv", text, ["formula", "batch_kg", "ingredient", "percent"])
@@ -113,8 +124,13 @@ fn parse_formulas(text: Str, ingredients: Names) -> Map<Text, Formula> {
 }
 
 fn add_limits(text: Str, edit formulas: Map<Text, Formula>, nutrients: [Nutrient]) {
-  proved require every _, formula in formulas { formula.only_limits(nutrients) }
-  claim every _, formula in formulas { formula.only_limits(nutrients) }
+  proved require every _, formula in formulas {
+    formula.only_limits(nutrients) and formula.avoids_premix_names()
+  }
+
+  claim every _, formula in formulas {
+    formula.only_limits(nutrients) and formula.avoids_premix_names()
+  }
 
   sheet = Sheet.parse("limits.csv", text, ["formula", "nutrient", "min", "max"])
   var formula_names = Names("formulas.csv"), nutrient_names = Names("ingredients.csv")

@@ -1,5 +1,5 @@
 // Converts all of a mill's formulas together.
-import ./batch { Draft }
+import ./batch { Batch, Draft }
 import ./conversion { Refusal, complete, convert_alone, start }
 import ./formula { Formula, Nutrient }
 import ./mill { Mill }
@@ -132,21 +132,4 @@ fn convert_sharing(
   var draft = start(formula, mill)
   add_shared(edit draft, made, later)
   complete(draft, nutrients, rounding_allowance(mill))
-}
-
-pub data PremixUse { premix: Premix, formulas: List<Text> = [] }
-
-// Lists the premixes that the released batches call for.
-pub fn premixes_used(outcomes: [Outcome]) -> List<PremixUse> {
-  var by_name = Map<Text, PremixUse>()
-  for outcome in outcomes {
-    :released(approved) = outcome else continue
-    for dose in approved.batch.doses {
-      edit used = by_name.get_or_insert(dose.premix.name, PremixUse { premix: dose.premix })
-      if not used.premix.is_same_blend(dose.premix) { panic("two blends have the same hash") }
-      used.formulas.push(approved.batch.formula.name)
-    }
-  }
-
-  by_name.values()
 }

@@ -1,5 +1,6 @@
 import ./fixtures { corn_with, kg, small_mill }
 import ./formula { Limit, Share }
+import ./premix_list { premixes_used }
 
 // Describes each premix by its ingredients and the formulas that use it.
 fn shared_by(

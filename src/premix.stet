@@ -5,6 +5,7 @@ import ./mill { Mill }
 import ./recipe { Recipe }
 
 pub type Premix { pub readonly name: Text, pub readonly carrier: Text, pub readonly recipe: Recipe }
+  claim is_premix_name(@name)
 
 // It's made on this mill's scales, in batches of the weight that the mill asked for.
 pub spec fn Premix.suits(self, mill: Mill) -> Bool {
@@ -33,6 +34,8 @@ pub fn Premix.blend(additives: Map<Text, F64>, carrier: Str, dose: F64, mill: Mi
 // Bags of premix outlast a run. A serial number could mean another blend next time, so the name is
 // a hash of what it holds.
 fn name_of(recipe: Recipe) -> Text {
+  claim is_premix_name(result)
+
   digest = sha256.sha256(composition(recipe))
   "PM-{codec.hex(digest[..6]).upper_ascii()}"
 }
@@ -50,6 +53,23 @@ fn composition(recipe: Recipe) -> Text {
   recipe.lines.map(line => "{line.ingredient}\t{line.weight()}").sorted().join("\n")
 }
 
+// Both have the same weights of the same ingredients, though their steps may differ.
+pub spec fn Premix.matches(self, other: Premix) -> Bool {
+  ours = @recipe.lines.map(line => (line.ingredient, line.steps.sum(step => step.weight)))
+  theirs = other.recipe.lines.map(line => (line.ingredient, line.steps.sum(step => step.weight)))
+  (every part in ours { theirs.has(part) }) and every part in theirs { ours.has(part) }
+}
+
 pub fn Premix.is_same_blend(self, other: Premix) -> Bool {
-  composition(@recipe) == composition(other.recipe)
+  claim result == @matches(other)
+
+  has_lines_of(@recipe, other.recipe) and has_lines_of(other.recipe, @recipe)
+}
+
+fn has_lines_of(recipe: Recipe, other: Recipe) -> Bool {
+  other.lines.all(
+    theirs => recipe.lines.any(
+      ours => ours.ingredient == theirs.ingredient and ours.weight() == theirs.weight()
+    )
+  )
 }

@@ -17,3 +17,14 @@ test "the name follows the blend" {
   expect blend([("zinc", 30.0), ("iodine", 2.0)], "lime", 2000.0)?.name != name
   expect blend([("zinc", 2.0), ("iodine", 30.0)], "bran", 2000.0)?.name != name
 }
+
+test "blends are the same only if every weight is" {
+  minerals =
+    blend([("zinc", 30.0), ("iodine", 2.0)], "bran", 2000.0) else panic("it can be weighed")
+  (other, is_same) = each(
+    (blend([("iodine", 4.0), ("zinc", 60.0)], "bran", 4000.0), true),
+    (blend([("zinc", 2.0), ("iodine", 30.0)], "bran", 2000.0), false),
+    (blend([("zinc", 30.0), ("drug", 2.0)], "bran", 2000.0), false),
+  )
+  expect other?.is_same_blend(minerals) == is_same
+}

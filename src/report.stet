@@ -5,9 +5,10 @@ import ./explanation { explain }
 import ./formula { Limit, Nutrient }
 import ./mill { Mill }
 import ./nutrition { breach, original_level, weighed_level }
-import ./plan { Outcome, premixes_used }
+import ./plan { Outcome }
 import ./recipe { Line }
 import ./units { Level, Weight, kilograms }
+import ./premix_list { premixes_used }
 
 pub table Output | file_name: Str {
   batches        | "batches.csv"

@@ -1,5 +1,6 @@
 import ./fixtures { corn_with, kg, small_mill }
 import ./formula { Formula }
+import ./premix_list { premixes_used }
 
 fn report_on(formula: Formula, mill: Mill = small_mill()) -> Report {
   var protein = Nutrient { name: "protein" }
