@@ -4,7 +4,7 @@ import error
 import io
 import system
 import ./folders
-import ./inputs
+import ./inputs { Inputs }
 import ./mill { Mill }
 import ./plan
 import ./report { Report }
@@ -35,6 +35,29 @@ table Exit      | code: u8 {
   some_withheld | 1
   bad_input     | 2
   not_saved     | 3
+}
+
+// What's saved is the conversion of the files that were read, with the options that were given.
+claim before folders.save_report(_, report) {
+  any cli.read<Options>(_, _, _, _, _) returned options {
+    any inputs.parse(_) returned given { answers(report, given, options) }
+  }
+}
+
+claim never uses files except [files.read, folders.save_report]
+
+spec fn answers(report: Report, given: Inputs, options: Options) -> Bool {
+  mill = report.mill
+  mill.scales == given.scales
+    and identical(mill.carriers, given.carriers)
+    and mill.premix_weight == options.premix_batch.units
+    and mill.tolerance == options.tolerance
+    and mill.agreement == options.agreement
+    and identical(report.nutrients, given.nutrients)
+    and report.outcomes.size == given.formulas.size
+    and every at, formula in given.formulas {
+      plan.settles(report.outcomes[at], formula, given.nutrients, mill)
+    }
 }
 
 fn stop(exit: Exit, message: Str) -> u8 {

@@ -9,7 +9,7 @@ import ./sharing { Needs, add_shared, rounding_allowance }
 
 pub type Outcome = released(Approved) | withheld(Formula, Refusal)
 
-spec fn settles(outcome: Outcome, formula: Formula, nutrients: [Nutrient], mill: Mill) -> Bool {
+pub spec fn settles(outcome: Outcome, formula: Formula, nutrients: [Nutrient], mill: Mill) -> Bool {
   match outcome {
     :released(approved) => formula.totals(100) and approved.is_for(formula, nutrients, mill)
     :withheld(refused, refusal) =>
