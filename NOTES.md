@@ -5,8 +5,10 @@
 - **Can any ingredient reach any scale, and is a scale emptied after each step?** Both are assumed.
   So a capacity limits one step, and a bulk ingredient may be topped up on a finer scale.
 - **When is an amount too small, and when do proportions agree?** An amount is too small if no scale
-  weighs it to within 5%. A premix agrees with a formula if one dose supplies each of its additives
-  to within 1%. Both are options, and a nutritionist should confirm the defaults.
+  weighs it to within 5%, at the nearest increment. A premix agrees with a formula if one dose supplies
+  each of its additives to within 1%. Both are options, and a nutritionist should confirm the defaults.
+- **Should an ingredient just under a scale's minimum be raised to it?** It isn't. With a minimum of
+  50 g, 48 g is premixed, or withheld if the formula has no carrier, though 50 g is within 5%.
 - **Should rounding be steered to stay inside the limits?** It isn't. A formula that sits exactly on
   a limit, as least-cost formulas do, is withheld if rounding takes it over by any amount.
 - **Should 99.99% be scaled up to 100%?** It's withheld, since the gap may be a missing tiny ingredient.
@@ -30,6 +32,8 @@
 - The carrier that comes in a premix is taken off the carrier's own line in the batch.
 - A premix is shared only if it holds at least half as many additives as the formula still has to
   premix. It may also supply an ingredient that the formula could have weighed directly.
+- Formulas whose own amounts round to the very same blend get one premix, and are held only to the
+  tolerance. The agreement limits a blend that was made for another formula.
 - Additives too far apart in size for one dilution get separate premixes. A premix never holds
   another, so a formula with an amount that one dilution can't reach is withheld.
 - A formula that fails with shared premixes is tried again with its own before it's withheld.

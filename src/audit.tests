@@ -85,12 +85,27 @@ fn random_nutrients(edit rng: random.Rng) -> List<Nutrient> {
 // step.
 fn read_recipes(report: Report, output: Output) -> Map<Text, Map<Text, Int>> {
   var recipes = Map<Text, Map<Text, Int>>()
-  for row in csv.rows(report.file(output), ',')[1..] {
+  rows = csv.rows(report.file(output), ',')
+  expect rows[0][1..].join(",") == "batch_kg,step,ingredient,scale,kg"
+  for at, row in rows[1..] {
+    // A recipe's steps are together and count up from 1, and it lists nothing twice.
+    above = rows[at]
+    if recipes.get(row[0]) is some(so_far) {
+      expect above[0] == row[0] and above[2].to_int() is some(step) and row[2] == "{step + 1}"
+      expect above[3] == row[3] or not so_far.has(row[3])
+    } else {
+      expect row[2] == "1"
+    }
+
     scale =
       report.mill.scales.first_where(scale => scale.name == row[4]) else panic("no such scale")
     weight = Kilograms.read(row[5])?.units else panic("not a weight")
     expect scale.minimum <= weight <= scale.capacity and weight % scale.increment == 0
     recipes.get_or_insert(row[0], Map()).get_or_insert(row[3], 0) += weight
+  }
+
+  for row in rows[1..] {
+    expect Kilograms.read(row[1])?.units == recipes[row[0]].values().sum()
   }
 
   recipes
@@ -122,10 +137,34 @@ fn check_batch(
   for at, nutrient in report.nutrients {
     level = percents.keys().sum(key => percents[key] / 100.0 * F64(nutrient.levels.get(key) else 0))
     expect drift[at][4].to_float() is some(shown) and (shown - level).abs() < 1e-6
+    original = formula.shares.keys()
+      .sum(key => F64(formula.shares[key]) / 100.0 * F64(nutrient.levels.get(key) else 0))
+    expect drift[at][3].to_float() is some(was) and (was - original).abs() < 1e-6
+    expect drift[at][5].to_float() is some(moved) and (moved - (level - original)).abs() < 1e-6
+    expect drift[at][1] == "released" and drift[at][2] == nutrient.name and drift[at][9] == "yes"
     limit = formula.limits.get(nutrient.name) else continue
     expect limit.min is some(least) and level >= F64(least) - 1e-9
     expect limit.max is some(most) and level <= F64(most) + 1e-9
   }
+}
+
+// A reason names a limit just when drift.csv shows that the batch broke it.
+fn check_refusal(formula: Formula, report: Report) {
+  reason = csv.rows(report.file(:withheld), ',').filter(row => row[0] == formula.name)[0][1]
+  var is_below = false, is_above = false
+  for row in csv.rows(report.file(:drift), ',') {
+    if row[0] != formula.name or row[9] == "yes" { continue }
+    expect row[1] == "withheld" and reason.contains(row[2])
+    level = Level.read(row[4]) else panic("not a level")
+    limit = formula.limits[row[2]]
+    expect Level.read(row[7]) == limit.min and Level.read(row[8]) == limit.max
+    is_below = limit.min is some(least) and level <= least
+    is_above = limit.max is some(most) and level >= most
+    expect is_below or is_above
+  }
+
+  expect reason.contains("below its minimum") == is_below
+  expect reason.contains("above its maximum") == is_above
 }
 
 // A shared premix supplies each additive to within the agreement, unless the formula's own amounts
@@ -189,6 +228,7 @@ fn audit(seed: u32, skew: Skew = 8) -> (Int, Int) {
       }
     } else {
       expect withheld.any(row => row[0] == formula.name and not row[1].is_blank())
+      check_refusal(formula, report)
       expect convert_all([formula], nutrients, mill)[0] is :withheld(_, _)
     }
   }
@@ -209,7 +249,9 @@ test "a formula whose limit only suits the usual dilution is released, though sh
 test "the audit sees plenty of released formulas and shared premixes" {
   set_time_limit(120s)
   counts = List.filled_by(100, seed => audit(u32(seed)))
-  expect counts.sum(count => count.0) >= 300 and counts.sum(count => count.1) >= 50
+
+  // The proofs allow a search to give up, so these floors are the whole of what it finds.
+  expect counts.sum(count => count.0) >= 417 and counts.sum(count => count.1) >= 137
 }
 
 test "proportions between the agreement and the tolerance keep the rules" {

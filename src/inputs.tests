@@ -35,6 +35,7 @@ test "mistakes in scales.csv" {
     (",1,1,1", "scale is blank"),
     ("a\tb,1,1,1", "scale has a control character in it"),
     ("s,,1,1", "capacity_kg is blank"),
+    ("s,1,,1", "increment_kg is blank"),
     (
       "s,1,0,1",
       "increment_kg must be a number from 0.000001 to 1000000, with up to 6 decimal places, not \"0\"",
@@ -88,6 +89,24 @@ test "a limit is never dropped silently" {
     ("Layer,Protein,1,\nLayer,Protein,,9", "3: Layer limits Protein twice"),
   )
   expect problem(files(limits: rows)) == "limits.csv, line {message}"
+}
+
+test "each limit reaches its own formula and nutrient" {
+  inputs = parse(Files {
+    ..files(formulas: "Sow,9,Corn,100,", limits: "sow,FAT,,0\nlayer,fat,1,2\nSow,Protein,3,3"),
+    ingredients: "Fat,ingredient,Protein,carrier\n4,Corn,8.5,no",
+  })
+
+  expect inputs.nutrients.map(nutrient => nutrient.level_in("Corn")) == [4, 8.5]
+  expect inputs.carriers.is_empty()
+  [layer, sow] = inputs.formulas else panic("there are two formulas")
+  expect layer.limits.size == 1 and layer.limits["Fat"] == Limit { min: 1, max: 2 }
+  expect sow.limits["Fat"] == Limit { max: 0 } and sow.limits["Protein"] == Limit { min: 3, max: 3 }
+}
+
+test "a second column of the same name can't hide a limit" {
+  expect problem(Files { ..files(), limits: "formula,nutrient,min,max, MAX\nLayer,Protein,,8," })
+    == "limits.csv, line 1: two columns have the same name"
 }
 
 test "missing columns and empty files" {

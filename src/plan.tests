@@ -1,6 +1,7 @@
 import ./fixtures { corn_with, kg, small_mill }
 import ./formula { Limit, Share }
 import ./premix_list { premixes_used }
+import ./units { PercentPoints }
 
 // Describes each premix by its ingredients and the formulas that use it.
 fn shared_by(
@@ -57,6 +58,21 @@ test "a premix that's made for others is held to the agreement too" {
 test "a wide agreement doesn't widen the tolerance" {
   expect shared_by(nearly_alike(), mill: Mill { ..small_mill(), agreement: 100, tolerance: 2.9 })
     == ["bran iodine: a b", "bran zinc: a b"]
+}
+
+// In increments of the minor scale, which could weigh each amount as it is.
+type Increments = Int where 100 <= it <= 1000
+type Amounts = List<Increments> where it.size <= 12
+
+test "a formula that needs no premix or rounding is released" (amounts: Amounts) {
+  var feed = corn_with("feed", [])
+  for at, amount in amounts {
+    share: Share = PercentPoints.units(amount * 5_000_000)
+    feed.shares["i{at}"] = share
+    feed.shares["corn"] -= share
+  }
+
+  expect shared_by([feed]).is_empty()
 }
 
 test "a drug is kept out of the premix that horses share" {

@@ -23,6 +23,11 @@ test "when all would round up, some round down" {
     == "20 kg, 20 kg, 20 kg, 21 kg, 21 kg, 21 kg"
 }
 
+test "no amount is taken past the tolerance to reach the total" {
+  // Each rounds down by 4.8%, which leaves a kilogram that none of them can take.
+  expect rounded([4.2, 4.2, 4.2, 4.2, 4.2], 21, kilo_scale()) == "none"
+}
+
 test "on one scale, a total is reached whenever rounding each amount up or down can reach it" {
   var tenths: List<Int> = [
     each(41, 96, 104, 125),

@@ -13,6 +13,20 @@ expect assigned(0.04) == "none"
 expect assigned(0.051) == "0.052 on micro in 1"
 expect assigned(0.051, 1) == "none"
 
+// An amount isn't raised to a scale's minimum, though that would be within the tolerance.
+expect assigned(0.048) == "none" and assigned(0.049) == "0.05 on micro in 1"
+
+test "an amount is too small just when its nearest increment is too light or too far" {
+  tried = Scale { name: "s", capacity: 1000, increment: each(1..8), minimum: each(1, 10, 25) }
+  tolerance = each(0, 5, 20)
+  for tenths in 1..600 {
+    nearest = (tenths + 5 * tried.increment) / (10 * tried.increment) * tried.increment
+    is_close = (nearest * 10 - tenths).abs() * 100 <= tenths * tolerance
+    expect assign([tried], F64(tenths) / 10.0, Percent(tolerance))?.weight
+      == if nearest >= tried.minimum and is_close { some(nearest) } else { none }
+  }
+}
+
 test "a weight above the capacity is split evenly" {
   steps = three_scales()[0].steps(kg(2002)) else panic("it fits in three steps")
   expect steps.map(step => step.weight) == [kg(668), kg(667), kg(667)]
