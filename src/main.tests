@@ -40,6 +40,19 @@ test "a limit is enforced however its names are spelled" with scenarios {
   })
 }
 
+test "the defaults are those that README.md gives" with scenarios {
+  with_example(() => {
+    help = run_command("--help").stdout.lines()
+    for (option, value) in [
+      ("--premix-batch", "100.000000"),
+      ("--tolerance", "5.000000000"),
+      ("--agreement", "1.000000000"),
+    ] {
+      expect help.any(line => line.contains(option) and line.contains("({value} by default)"))
+    }
+  })
+}
+
 test "the options reach the conversion" with scenarios {
   with_example(() => {
     _ = run_command("in out --premix-batch 25")

@@ -73,6 +73,24 @@ test "the other reasons" {
       + "try another batch weight"
 }
 
+test "every broken limit is explained, with its cause, and never looks as if it were met" {
+  var feed = corn_with("a", [("soy", 30.04), ("bran", 10.06), ("zinc", 0.003)])
+  var low = Nutrient { name: "low" }, high = Nutrient { name: "high" }
+  low.levels["soy"] = 0.333333
+  high.levels["bran"] = 1.000001
+  feed.limits["low"] = Limit { min: 0.1 }
+  feed.limits["high"] = Limit { max: 0.10097 }
+  :withheld(_, refusal) =
+    plan.convert_all([feed], [low, high], small_mill())[0] else panic("it breaks both")
+
+  // The premix brings 4.97 kg of the bran.
+  expect explain(feed, refusal, [low, high], small_mill())
+    == "rounding takes low from 0.100133 to 0.099999, below its minimum of 0.1 "
+      + "(soy goes from 300.4 kg to 300 kg); "
+      + "rounding takes high from 0.1006 to 0.100971, above its maximum of 0.10097 "
+      + "(bran goes from 100.6 kg to 100.97 kg)"
+}
+
 test "an ingredient that's too small for a premix gets advice that works" {
   feed = corn_with("a", [("bran", 5), ("b12", 0.000001)])
   expect reason(feed)
