@@ -45,18 +45,37 @@ The output folder is replaced whole, so it may hold nothing but an earlier run's
 | withheld.csv | Each formula that has no batch, and why. |
 
 ## What's proved, and what's tested
-Proved for every input, of the recipes as the program holds them:
-- Every batch of feed or premix totals its target weight exactly.
-- Every step is a whole number of its scale's increments, from that scale's minimum to its capacity.
-- No batch holds an ingredient that its formula lacks, either directly or in a premix.
-- Every formula is either released or withheld, and a released one is within its nutrient limits.
-  The limits are checked on every batch at run time. What's proved is that the check is exact, and
-  that no batch is released without it.
+The proofs start from the options and the files as they were read, and stop at the recipes as the
+program holds them, before they're laid out as CSV. They don't rule out a panic.
+
+Proved for every input:
+- Every batch of feed totals its formula's weight exactly, and every premix totals `--premix-batch`.
+- Every step is on one of the mill's scales, and is a whole number of that scale's increments, from
+  its minimum to its capacity.
+- No batch holds an ingredient that its formula lacks, either directly or in a premix. No batch or
+  premix has two lines for one ingredient.
+- Every premix that a batch calls for is listed once, and no other is. No formula, and no ingredient
+  in a formula, has a premix's name.
+- Every formula is either released or withheld, and a released one totals 100%.
+- A formula that would be released from a file of its own is released beside any others.
+- A formula is withheld only if one of these is so, and the kind of reason that it gets is that one:
+  - Its percentages don't total 100.
+  - Its batch, or a premix batch that it needs, falls between the scales' increments.
+  - A batch of that very formula breaks one of its limits.
+  - It has an ingredient that's too small to weigh, and no carrier that can be weighed.
+  - The search for a premix or a rounding found none. One may still exist.
+
+Checked on every batch at run time. What's proved is that each check is exact, and that no batch
+gets out without it:
+- Every ingredient of the formula arrives, to within `--tolerance`, counting what premixes bring.
+- Every limit that the formula states is met.
+- Premixes with the same name are the same blend. If two hashes ever collided, the run would panic.
 
 Only tested:
-- Reading the input, and writing those recipes as CSV, with the right names for premixes and scales.
-- That every ingredient arrives, to within the tolerance.
-- That recipes and shared premixes get found, and that sharing never causes a formula to be withheld.
-  The search isn't exhaustive, so it may miss a rounding, or make more premixes than it has to.
-- The drift figures and the explanations.
+- Reading the numbers and the rows of the input, and writing the recipes as CSV.
+- Which amounts count as too small to weigh.
+- That a premix that was made for another formula keeps within `--agreement`.
+- That recipes and shared premixes get found. The search isn't exhaustive, so it may miss a
+  rounding, or make more premixes than it has to.
+- The drift figures, the wording of the reasons, and the exit codes.
 - That a crash or a second run never leaves a mix of two runs' files.
