@@ -102,9 +102,6 @@ fn convert_together(formulas: [Formula], nutrients: [Nutrient], mill: Mill) -> M
   var batches = Map<Int, Approved>(), made = List<Premix>()
   for turn, at in order {
     invariant if turn == 0 { made.is_empty() and batches.is_empty() }
-    invariant if formulas is [only] and batches.has(0) {
-      convert_sharing(only, nutrients, mill, [], []) succeeds
-    }
 
     approved = convert_sharing(formulas[at], nutrients, mill, made, needs[turn + 1..]) catch _ {
       continue

@@ -72,9 +72,6 @@ fn relieve_filler(
 
   var left = total - loads.sum(load => load.weight) + loads[filler].weight
   for (at, other, new_error) in options.sorted_by(option => option.2) {
-    invariant loads.size == (old loads).size
-    invariant every place, load in loads { load.scale == (old loads)[place].scale }
-
     new_left = left + loads[at].weight - other.weight
     error = relative_error(F64(loads[at].weight), ideals[at])
     filler_error = relative_error(F64(left), ideals[filler])

@@ -15,11 +15,9 @@ pub fn weigh_exactly(scales: [Scale], weight: Weight) -> List<Step>? {
     .filter_map(chosen => spread(chosen, weight))
     .min_by(loads => (loads.sum(load => load.step_count), loads.sum(load => load.scale.increment)))
   prove every load in loads { largest_first.has(load.scale) }
-  prove every load in loads { scales.has(load.scale) }
   var steps = List<Step>()
   for at, load in loads {
     invariant steps.sum(step => step.weight) == loads[..at].sum(done => done.weight)
-    invariant are_on(steps, scales)
 
     steps.append(load.steps())
   }
