@@ -63,7 +63,8 @@ Proved for every input:
   - Its batch, or a premix batch that it needs, falls between the scales' increments.
   - A batch of that very formula breaks one of its limits.
   - It has an ingredient that's too small to weigh, and no carrier that can be weighed.
-  - The search for a premix or a rounding found none. One may still exist.
+  - The search for a rounding found none, or it needs a premix. How hard those are searched for is
+    only tested.
 
 Checked on every batch at run time. What's proved is that each check is exact, and that no batch
 gets out without it:

@@ -59,6 +59,9 @@ pub type Draft {
   claim every dose in @doses { dose.suits(@mill) }
 
 pub fn Draft.new(formula: Formula, mill: Mill) -> Draft {
+  // The claims about refusals rely on a new draft being the whole formula.
+  claim identical(result.left, formula.ideals())
+
   Draft { formula, mill, doses: [], left: formula.ideals() }
 }
 

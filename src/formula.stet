@@ -40,6 +40,7 @@ pub spec fn Formula.avoids_premix_names(self) -> Bool {
 // Returns the milligrams of each ingredient in a batch, before any rounding.
 pub fn Formula.ideals(self) -> Map<Text, F64> {
   claim every ingredient, _ in result { @shares.has(ingredient) }
+  claim every ingredient, _ in @shares { result.has(ingredient) }
 
   var ideals = Map<Text, F64>()
   for ingredient, share in @shares { ideals[ingredient] = F64(@batch_weight) * F64(share) / 100.0 }
