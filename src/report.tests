@@ -98,3 +98,9 @@ test "an ingredient that's too small for a premix gets advice that works" {
       + "within 5%; try --premix-batch 250, or a weaker source"
   expect report_on(feed, Mill { ..small_mill(), premix_weight: kg(250) }).reasons().is_empty()
 }
+
+test "a formula with too little of its carrier isn't told that it has none" {
+  expect reason(corn_with("a", [("lime", 0.001), ("bran", 0.004), ("zinc", 0.0005)]))
+    == "no scale can weigh zinc at 0.0005% of 1000 kg, and a premix needs a carrier that can be "
+      + "weighed, but the largest is bran at 0.004%"
+}
