@@ -26,7 +26,8 @@ pub spec fn Refusal.is_true_of(self, draft: Draft, nutrients: [Nutrient]) -> Boo
     :batch_between_increments => is_between_increments(formula.batch_weight, mill.scales)
     :premix_between_increments => is_between_increments(mill.premix_weight, mill.scales)
       and any name, _ in draft.left { draft.needs_premix(name) }
-    :no_carrier(ingredient) => draft.needs_premix(ingredient) and lacks_carrier(draft)
+    :no_carrier(ingredient) => draft.needs_premix(ingredient)
+      and every name, _ in draft.left { not mill.carriers.has(name) }
     :cannot_dilute(ingredient) => draft.needs_premix(ingredient)
     :cannot_fill =>
       (any name, _ in draft.left { draft.needs_premix(name) }) or draft.finish() is none
