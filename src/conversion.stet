@@ -1,6 +1,6 @@
 // Converts one formula into a batch, or says why it's withheld.
 import ./batch { Batch, Draft }
-import ./dilution { carriers, design, lacks_carrier }
+import ./dilution { can_weigh_no_carrier, carriers, design, largest_carrier }
 import ./formula { Formula, Nutrient }
 import ./mill { Mill }
 import ./nutrition { Approved, approve, meets_limit }
@@ -12,6 +12,7 @@ pub type Refusal =
   | batch_between_increments
   | premix_between_increments
   | no_carrier(ingredient: Text)
+  | unweighable_carrier(ingredient: Text, carrier: Text)
   | cannot_dilute(ingredient: Text)
   | cannot_fill
   | outside_limits(Batch)
@@ -28,6 +29,10 @@ pub spec fn Refusal.is_true_of(self, draft: Draft, nutrients: [Nutrient]) -> Boo
       and any name, _ in draft.left { draft.needs_premix(name) }
     :no_carrier(ingredient) => draft.needs_premix(ingredient)
       and every name, _ in draft.left { not mill.carriers.has(name) }
+    :unweighable_carrier(ingredient, carrier) => draft.needs_premix(ingredient)
+      and draft.left.has(carrier)
+      and mill.carriers.has(carrier)
+      and can_weigh_no_carrier(draft)
     :cannot_dilute(ingredient) => draft.needs_premix(ingredient)
     :cannot_fill =>
       (any name, _ in draft.left { draft.needs_premix(name) }) or draft.finish() is none
@@ -76,7 +81,9 @@ pub fn complete(take draft: Draft, nutrients: [Nutrient], good_enough: Percent) 
 
   tiny = draft.tiny()
   if not tiny.is_empty() {
-    if carriers(draft).is_empty() { fail Refusal.no_carrier(tiny[0]) }
+    prove draft.needs_premix(tiny[0]) and any name, _ in draft.left { draft.needs_premix(name) }
+    carrier = largest_carrier(draft) else fail Refusal.no_carrier(tiny[0])
+    if carriers(draft).is_empty() { fail Refusal.unweighable_carrier(tiny[0], carrier) }
     if draft.mill.premix_weight % common_increment(draft.mill.scales) != 0 {
       fail Refusal.premix_between_increments
     }

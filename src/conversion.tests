@@ -40,6 +40,7 @@ test "each refusal" {
   }) fails :premix_between_increments
 
   expect doses(corn_with("feed", [("zinc", 0.003)])) fails :no_carrier("zinc")
+  expect doses(corn_with("feed", [("bran", 0.004)])) fails :unweighable_carrier("bran", "bran")
   expect doses(corn_with("feed", [("bran", 5), ("b12", 0.000001)])) fails :cannot_dilute("b12")
 
   // The corn and the bran can each be 1 kg or 2 kg, and nothing between.

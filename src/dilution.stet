@@ -6,7 +6,7 @@ import ./units { Percent, is_within }
 // Five kilograms a tonne is a usual rate, and spreads well through a mixer.
 const usual_rate = 0.005
 
-pub spec fn lacks_carrier(draft: Draft) -> Bool {
+pub spec fn can_weigh_no_carrier(draft: Draft) -> Bool {
   every name, _ in draft.left {
     not draft.mill.carriers.has(name) or draft.needs_premix(name)
   }
@@ -14,12 +14,23 @@ pub spec fn lacks_carrier(draft: Draft) -> Bool {
 
 // The ingredients that could dilute a premix for this draft, largest first.
 pub fn carriers(draft: Draft) -> List<Text> {
-  claim if result.is_empty() { lacks_carrier(draft) }
+  claim if result.is_empty() { can_weigh_no_carrier(draft) }
 
   draft.left.keys()
     .filter(name => draft.mill.carriers.has(name) and draft.mill.can_weigh(draft.left[name]))
     .sorted()
     .sorted_by(name => -draft.left[name])
+}
+
+// Unlike `carriers`, this counts one that no scale can weigh.
+pub fn largest_carrier(draft: Draft) -> Text? {
+  claim if result is some(name) {
+    draft.left.has(name) and draft.mill.carriers.has(name)
+  } else {
+    every name, _ in draft.left { not draft.mill.carriers.has(name) }
+  }
+
+  draft.left.keys().filter(name => draft.mill.carriers.has(name)).max_by(name => draft.left[name])
 }
 
 // Returns the dose that's nearest to the usual rate, of those whose error is good enough. If none

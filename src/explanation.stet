@@ -15,6 +15,9 @@ pub fn explain(formula: Formula, refusal: Refusal, nutrients: [Nutrient], mill: 
     :no_carrier(ingredient) =>
       "{unweighable(formula, ingredient)}, and the formula has no bulk ingredient that's marked "
         + "as a carrier to premix it with"
+    :unweighable_carrier(ingredient, carrier) =>
+      "{unweighable(formula, ingredient)}, and a premix needs a carrier that can be weighed, "
+        + "but the largest is {carrier} at {percent(formula.shares[carrier])}"
     :cannot_dilute(ingredient) =>
       "{unweighable(formula, ingredient)}, and no {kilograms(mill.premix_weight)} kg premix "
         + "supplies it to within {percent(mill.tolerance)}; {remedy(formula, ingredient, mill)}"
