@@ -104,3 +104,18 @@ test "a formula with too little of its carrier isn't told that it has none" {
     == "no scale can weigh zinc at 0.0005% of 1000 kg, and a premix needs a carrier that can be "
       + "weighed, but the largest is bran at 0.004%"
 }
+
+test "a broken limit is the reason, though a more accurate dilution runs out of carrier" {
+  var feed = corn_with("a", [
+    ("soy", 30.04),
+    ("bran", 0.014),
+    ("b12", 0.00000401),
+    ("zinc", 0.004),
+    ("iron", 0.004),
+  ])
+  expect report_on(feed).reasons().is_empty()
+
+  feed.limits["protein"] = Limit { min: 14.41 }
+  expect reason(feed).starts_with("rounding takes protein from 14.4192 to 14.4, below its minimum")
+  expect report_on(feed).rows(:drift).size == 2
+}
