@@ -165,6 +165,12 @@ fn check_refusal(formula: Formula, report: Report) {
 
   expect reason.contains("below its minimum") == is_below
   expect reason.contains("above its maximum") == is_above
+
+  // Any other reason has to stand without the limits.
+  if not is_below and not is_above {
+    unlimited = Formula { ..formula, limits: Map() }
+    expect convert_all([unlimited], [], report.mill)[0] is :withheld(_, _)
+  }
 }
 
 // A shared premix supplies each additive to within the agreement, unless the formula's own amounts

@@ -30,6 +30,12 @@ pub fn convert_all(formulas: [Formula], nutrients: [Nutrient], mill: Mill) -> Li
     if outcome is :withheld(_, _) { fails_alone(formulas[at], nutrients, mill) }
   }
 
+  claim every at, outcome in result {
+    if outcome is :withheld(_, refusal) and breaks_limits_alone(formulas[at], nutrients, mill) {
+      refusal is :outside_limits(_)
+    }
+  }
+
   claim if formulas is [only] and result[0] is :released(_) {
     not fails_alone(only, nutrients, mill)
   }
@@ -52,6 +58,12 @@ spec fn fails_alone(formula: Formula, nutrients: [Nutrient], mill: Mill) -> Bool
     and (convert_alone(formula, nutrients, mill) fails)
 }
 
+// One of those tries gets as far as a batch, and only its limits keep it back.
+spec fn breaks_limits_alone(formula: Formula, nutrients: [Nutrient], mill: Mill) -> Bool {
+  (convert_sharing(formula, nutrients, mill, [], []) fails :outside_limits(_))
+    or (convert_alone(formula, nutrients, mill) fails :outside_limits(_))
+}
+
 // A formula that's released from a file of its own is released beside any others.
 pub proof fn sharing_never_withholds(
   formulas: [Formula],
@@ -72,6 +84,9 @@ pub proof fn sharing_never_withholds(
 fn settle_alone(formula: Formula, nutrients: [Nutrient], mill: Mill) -> Outcome {
   claim settles(result, formula, nutrients, mill)
   claim (result is :withheld(_, _)) == fails_alone(formula, nutrients, mill)
+  claim if result is :withheld(_, refusal) and breaks_limits_alone(formula, nutrients, mill) {
+    refusal is :outside_limits(_)
+  }
 
   approved = convert_sharing(formula, nutrients, mill, [], []) catch _ {
     convert_alone(formula, nutrients, mill) catch refusal { return :withheld(formula, refusal) }
