@@ -88,8 +88,12 @@ fn settle_alone(formula: Formula, nutrients: [Nutrient], mill: Mill) -> Outcome 
     refusal is :outside_limits(_)
   }
 
-  approved = convert_sharing(formula, nutrients, mill, [], []) catch _ {
-    convert_alone(formula, nutrients, mill) catch refusal { return :withheld(formula, refusal) }
+  approved = convert_sharing(formula, nutrients, mill, [], []) catch first {
+    convert_alone(formula, nutrients, mill) catch second {
+      // A try that reached a batch disproves any other reason.
+      is_disproved = first is :outside_limits(_) and second is not :outside_limits(_)
+      return :withheld(formula, if is_disproved { first } else { second })
+    }
   }
 
   :released(approved)
