@@ -119,3 +119,18 @@ test "a broken limit is the reason, though a more accurate dilution runs out of 
   expect reason(feed).starts_with("rounding takes protein from 14.4192 to 14.4, below its minimum")
   expect report_on(feed).rows(:drift).size == 2
 }
+
+test "a premix that the search misses isn't said not to exist" {
+  // It needs 24 mg. Fifty grams of a premix that holds 50 g would give it 25 mg.
+  expect reason(corn_with("a", [("bran", 5), ("b12", 0.0000024)]))
+    .contains("and no 100 kg premix was found that supplies it to within 5%;")
+}
+
+test "no premix batch is suggested if it's too large, or there's too little carrier for it" {
+  feed = each(
+    Formula { ..corn_with("a", [("bran", 5), ("b12", 0.000000001)]), batch_weight: kg(100) },
+    corn_with("a", [("bran", 0.008), ("b12", 0.000001)]),
+  )
+  expect reason(feed)
+    .ends_with("; try more carrier, a weaker source, another --premix-batch or a wider --tolerance")
+}
