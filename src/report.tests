@@ -1,6 +1,7 @@
 import ./fixtures { corn_with, kg, small_mill }
 import ./formula { Formula }
 import ./premix_list { premixes_used }
+import ./units { Kilograms, PercentPoints }
 
 fn report_on(formula: Formula, mill: Mill = small_mill()) -> Report {
   var protein = Nutrient { name: "protein" }
@@ -133,4 +134,20 @@ test "no premix batch is suggested if it's too large, or there's too little carr
   )
   expect reason(feed)
     .ends_with("; try more carrier, a weaker source, another --premix-batch or a wider --tolerance")
+}
+
+// Amounts in a tonne, on both sides of the least that a premix can work with.
+type BranGrams = Int where 1 <= it <= 400
+type TraceTenthsOfMg = Int where 1 <= it <= 400
+
+test "a premix batch that's suggested always works" (bran: BranGrams, b12: TraceTenthsOfMg) {
+  var feed = corn_with("a", [
+    ("bran", PercentPoints.units(bran * 100_000)),
+    ("b12", PercentPoints.units(b12 * 10)),
+    ("zinc", 0.003),
+  ])
+  [(_, why)] = report_on(feed).reasons() else return
+  (_, some(advice)) = why.cut_text("try --premix-batch ") else return
+  suggested = Kilograms.read(advice.cut(',').0) else panic("not a weight")
+  expect report_on(feed, Mill { ..small_mill(), premix_weight: kg(suggested) }).reasons().is_empty()
 }
