@@ -4,8 +4,9 @@ import ./conversion { Refusal }
 import ./formula { Formula, Nutrient }
 import ./mill { Mill }
 import ./nutrition { Breach, breach, original_level, weighed_level }
+import ./plan { has_batch }
 import ./top_up { common_increment }
-import ./units { PercentPoints, kilograms }
+import ./units { PercentPoints, Weight, kilograms }
 
 pub fn explain(formula: Formula, refusal: Refusal, nutrients: [Nutrient], mill: Mill) -> Text {
   match refusal {
@@ -20,7 +21,8 @@ pub fn explain(formula: Formula, refusal: Refusal, nutrients: [Nutrient], mill: 
         + "but the largest is {carrier} at {percent(formula.shares[carrier])}"
     :cannot_dilute(ingredient) =>
       "{unweighable(formula, ingredient)}, and no {kilograms(mill.premix_weight)} kg premix "
-        + "supplies it to within {percent(mill.tolerance)}; {remedy(formula, ingredient, mill)}"
+        + "was found that supplies it to within {percent(mill.tolerance)}; "
+        + remedy(formula, ingredient, mill)
     :cannot_fill =>
       "no rounding was found that totals {kilograms(formula.batch_weight)} kg with every "
         + "ingredient within {percent(mill.tolerance)}; try another batch weight"
@@ -41,16 +43,22 @@ fn unweighable(formula: Formula, ingredient: Str) -> Text {
   "no scale can weigh {ingredient} at {percent(share)} of {kilograms(formula.batch_weight)} kg"
 }
 
-// The smallest dose, of a premix with the smallest step of the ingredient, sets the least amount
-// that a premix can supply.
 fn remedy(formula: Formula, ingredient: Str, mill: Mill) -> Text {
+  if larger_premix_weight(formula, ingredient, mill) is some(weight) {
+    "try --premix-batch {kilograms(weight)}, or a weaker source"
+  } else {
+    "try more carrier, a weaker source, another --premix-batch or a wider --tolerance"
+  }
+}
+
+// The smallest dose, of a premix with the smallest step of the ingredient, sets the least amount
+// that a premix can supply. Returns none unless the formula has a batch at the weight this gives.
+fn larger_premix_weight(formula: Formula, ingredient: Str, mill: Mill) -> Weight? {
   smallest = F64(mill.smallest_step())
   needed = (smallest / formula.ideals()[ingredient]).ceil() * smallest
-  if needed > F64(mill.premix_weight) {
-    "try --premix-batch {float_kilograms(needed)}, or a weaker source"
-  } else {
-    "try more carrier, another --premix-batch or a wider --tolerance"
-  }
+  premix_weight = try Weight.of(try needed.to_int())
+  works = premix_weight > mill.premix_weight and has_batch(formula, Mill { ..mill, premix_weight })
+  if works { premix_weight } else { none }
 }
 
 fn explain_breach(batch: Batch, nutrient: Nutrient) -> Text? {

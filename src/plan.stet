@@ -99,6 +99,11 @@ fn settle_alone(formula: Formula, nutrients: [Nutrient], mill: Mill) -> Outcome 
   :released(approved)
 }
 
+// Whether the formula can be made by itself, leaving its limits aside.
+pub fn has_batch(formula: Formula, mill: Mill) -> Bool {
+  settle_alone(formula, [], mill) is :released(_)
+}
+
 // Returns the batches that work with shared premixes, by their formulas' positions. A refusal here
 // isn't final, since sharing may be its cause.
 fn convert_together(formulas: [Formula], nutrients: [Nutrient], mill: Mill) -> Map<Int, Approved> {

@@ -95,8 +95,8 @@ test "every broken limit is explained, with its cause, and never looks as if it 
 test "an ingredient that's too small for a premix gets advice that works" {
   feed = corn_with("a", [("bran", 5), ("b12", 0.000001)])
   expect reason(feed)
-    == "no scale can weigh b12 at 0.000001% of 1000 kg, and no 100 kg premix supplies it to "
-      + "within 5%; try --premix-batch 250, or a weaker source"
+    == "no scale can weigh b12 at 0.000001% of 1000 kg, and no 100 kg premix was found that "
+      + "supplies it to within 5%; try --premix-batch 250, or a weaker source"
   expect report_on(feed, Mill { ..small_mill(), premix_weight: kg(250) }).reasons().is_empty()
 }
 
