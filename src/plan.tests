@@ -97,6 +97,15 @@ test "a larger batch shares a premix, though it could weigh some of it directly"
   expect shared_by([large, with_minerals("b", 0.004, 0.001)]) == ["bran iodine zinc: a b"]
 }
 
+test "the same percentages share a premix, whichever batch is the larger" {
+  (large, small) = each(("a", "b"), ("b", "a"))
+  formulas = [
+    with_minerals(large, 0.001, 0.000015),
+    Formula { ..with_minerals(small, 0.001, 0.000015), batch_weight: kg(250) },
+  ]
+  expect shared_by(formulas) == ["bran iodine zinc: {large} {small}"]
+}
+
 test "a formula that sharing would take past a limit gets a premix of its own" {
   var strict = with_minerals("b", 0.00202, 0.001), zinc = Nutrient { name: "Zn" }
   zinc.levels["zinc"] = 1_000_000
