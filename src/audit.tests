@@ -2,8 +2,10 @@
 // The checks do their own arithmetic.
 import csv
 import random
+import ./batch { Batch, Draft }
 import ./formula { Formula, Limit, Nutrient, Share }
 import ./mill { Mill }
+import ./nutrition { approve }
 import ./plan { convert_all }
 import ./premix { Premix }
 import ./report { Output, Report }
@@ -190,6 +192,37 @@ fn check_agreement(formula: Formula, premix: Premix, dose: Int, mill: Mill) {
       .any(size => Premix.blend(wanted, premix.carrier, F64(size), mill)?.name == premix.name)
 }
 
+// Whether the batch could have taken `other` in place of `premix`, and kept all the rules.
+fn could_swap(batch: Batch, premix: Premix, other: Premix, report: Report) -> Bool {
+  var draft = Draft(batch.formula, report.mill)
+  for dose in batch.doses {
+    if dose.premix.name != premix.name { draft.add(dose) }
+  }
+
+  allowance = min(report.mill.agreement, report.mill.tolerance)
+  draft.add(draft.dose_of(other, allowance) else return false)
+  draft.finish() is some(swapped) and approve(swapped, report.nutrients) is not none
+}
+
+fn additives_of(premix: Premix) -> List<Text> {
+  premix.recipe.lines.map(line => line.ingredient).filter(name => name != premix.carrier).sorted()
+}
+
+// The mill never makes a premix whose every formula could use another of the same additives.
+fn check_none_is_spare(report: Report) {
+  listed = premixes_used(report.outcomes)
+  for used in listed {
+    for other in listed {
+      if other == used or additives_of(other.premix) != additives_of(used.premix) { continue }
+      expect report.outcomes.any(outcome => {
+        outcome is :released(approved)
+          and used.formulas.has(approved.batch.formula.name)
+          and not could_swap(approved.batch, used.premix, other.premix, report)
+      })
+    }
+  }
+}
+
 fn round_doses(mill: Mill) -> List<Int> {
   var doses: List<Int> = [mill.smallest_step()]
   for scale in mill.scales {
@@ -239,6 +272,7 @@ fn audit(seed: u32, skew: Skew = 8) -> (Int, Int) {
     }
   }
 
+  check_none_is_spare(report)
   expect read_recipes(report_on(formulas.reversed(), nutrients, mill), :batches) == batches
   (batches.size, premixes.count((name, _) => batches.count((_, batch) => batch.has(name)) > 1))
 }
