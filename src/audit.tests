@@ -291,11 +291,11 @@ test "the audit sees plenty of released formulas and shared premixes" {
   counts = List.filled_by(100, seed => audit(u32(seed)))
 
   // The proofs allow a search to give up, so these floors are the whole of what it finds.
-  expect counts.sum(count => count.0) >= 417 and counts.sum(count => count.1) >= 137
+  expect counts.sum(count => count.0) >= 417 and counts.sum(count => count.1) >= 142
 }
 
 test "proportions between the agreement and the tolerance keep the rules" {
   set_time_limit(120s)
   counts = List.filled_by(40, seed => audit(u32(seed), skew: 70))
-  expect counts.sum(count => count.0) >= 120 and counts.sum(count => count.1) >= 20
+  expect counts.sum(count => count.0) >= 183 and counts.sum(count => count.1) >= 81
 }

@@ -2,6 +2,7 @@
 import ./batch { Batch, Draft }
 import ./conversion { Refusal, complete, convert_alone, start }
 import ./formula { Formula, Nutrient }
+import ./merging { drop_spare_premixes }
 import ./mill { Mill }
 import ./nutrition { Approved, meets_every_limit }
 import ./premix { Premix }
@@ -49,6 +50,7 @@ pub fn convert_all(formulas: [Formula], nutrients: [Nutrient], mill: Mill) -> Li
     })
   }
 
+  drop_spare_premixes(edit outcomes, nutrients, mill)
   outcomes
 }
 

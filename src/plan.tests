@@ -111,6 +111,10 @@ test "a formula that sharing would take past a limit gets a premix of its own" {
   zinc.levels["zinc"] = 1_000_000
   expect shared_by([with_minerals("a", 0.002, 0.001), strict], [zinc]) == ["bran iodine zinc: a b"]
   strict.limits["Zn"] = Limit { min: 20.2 }
-  expect shared_by([with_minerals("a", 0.002, 0.001), strict], [zinc])
-    == ["bran iodine zinc: a", "bran iodine zinc: b"]
+
+  // The other formula can use that premix too, unless it has a limit of its own in the way.
+  var other = with_minerals("a", 0.002, 0.001)
+  expect shared_by([other, strict], [zinc]) == ["bran iodine zinc: a b"]
+  other.limits["Zn"] = Limit { max: 20 }
+  expect shared_by([other, strict], [zinc]) == ["bran iodine zinc: a", "bran iodine zinc: b"]
 }

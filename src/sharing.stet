@@ -15,7 +15,7 @@ pub fn Needs.new(draft: Draft) -> Needs {
 // A premix's own rounding may use this much of the agreement. The rest is for those who share it.
 pub fn rounding_allowance(mill: Mill) -> Percent { allowance(mill).div(4, :down) }
 
-fn allowance(mill: Mill) -> Percent { min(mill.agreement, mill.tolerance) }
+pub fn allowance(mill: Mill) -> Percent { min(mill.agreement, mill.tolerance) }
 
 // Adds to the draft the premixes that it can share with earlier formulas, or with later ones.
 pub fn add_shared(edit draft: Draft, made: [Premix], later: [Needs]) {
