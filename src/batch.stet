@@ -85,25 +85,29 @@ pub fn Draft.dose_of(self, premix: Premix, allowance: Percent) -> Dose? {
   proved require premix.suits(@mill)
   claim if result is some(dose) { @accepts(dose) }
 
-  recipe = premix.recipe
-  if not recipe.lines.all(line => @left.has(line.ingredient)) { return none }
-
   // Each additive calls for a dose of its own. They're all equal if the proportions are the same.
-  called_for = recipe.lines
-    .filter(line => line.ingredient != premix.carrier)
-    .map(line => @left[line.ingredient] * F64(recipe.target) / F64(line.weight()))
-  (steps, error) = try compromise(called_for, allowance, @mill)
+  var least = F64.infinity(), most = 0.0
+  for line in premix.recipe.lines {
+    wanted = try @left.get(line.ingredient)
+    if line.ingredient == premix.carrier { continue }
+    called_for = wanted * F64(premix.recipe.target) / F64(line.weight())
+    least = min(least, called_for)
+    most = max(most, called_for)
+
+    // Every formula is offered every premix, and most fail here on their second additive.
+    if not is_within((most - least) / (most + least), allowance) { return none }
+  }
+
+  (steps, error) = try compromise(least, most, allowance, @mill)
   dose = Dose { premix, steps, error }
   spare = @left[premix.carrier] - dose.supplied(premix.carrier)
   if spare > 0.0 and @mill.can_weigh(spare) { dose } else { none }
 }
 
-// Weighs one amount that's within the allowance of all of these, and gives its worst error.
-fn compromise(ideals: [F64], allowance: Percent, mill: Mill) -> (List<Step>, F64)? {
+// Weighs one amount that's within the allowance of both of these, and gives its worst error.
+fn compromise(least: F64, most: F64, allowance: Percent, mill: Mill) -> (List<Step>, F64)? {
   claim if result is some((steps, _)) { are_on(steps, mill.scales) }
 
-  least = try ideals.min_by(ideal => ideal)
-  most = try ideals.max_by(ideal => ideal)
   harmonic_mean = 2.0 * least * most / (least + most)
   load = try assign(mill.scales, max(harmonic_mean, F64(mill.smallest_step())), allowance)
   error = max(relative_error(F64(load.weight), least), relative_error(F64(load.weight), most))
