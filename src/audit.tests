@@ -257,6 +257,11 @@ fn audit(seed: u32, skew: Skew = 8) -> (Int, Int) {
       and batches.any((_, batch) => batch.has(name))
   }
 
+  for used in premixes_used(report.outcomes) {
+    carrier = used.premix.carrier
+    expect mill.carriers.has(carrier) and premixes[used.premix.name].has(carrier)
+  }
+
   for formula in formulas {
     if batches.get(formula.name) is some(recipe) {
       check_batch(formula, recipe, premixes, report)
