@@ -8,9 +8,16 @@
   weighs it to within 5%, at the nearest increment. A premix agrees with a formula if one dose supplies
   each of its additives to within 1%. Both are options, and a nutritionist should confirm the defaults.
 - **Should an ingredient just under a scale's minimum be raised to it?** It isn't. With a minimum of
-  50 g, 48 g is premixed, or withheld if the formula has no carrier, though 50 g is within 5%.
+  50 g, 48 g is premixed, or withheld if the formula has no carrier, though 50 g is within 5%. The same
+  goes for 48 g in a premix.
 - **Should rounding be steered to stay inside the limits?** It isn't. A formula that sits exactly on
   a limit, as least-cost formulas do, is withheld if rounding takes it over by any amount.
+- **May a new premix be designed for any dose?** Only the smallest step and round doses are tried (1 to 9
+  increments, 10 to 90 and so on). Trying all of them would release a few more formulas at tight tolerances.
+- **Should a premix be designed to suit every batch weight?** It's designed for one formula, so the same
+  percentages at two batch weights get two premixes if neither can weigh a dose of the other's.
+- **Should a limit with neither bound, or a value under a blank heading, stop the run?** Both are ignored,
+  to allow for exports and notes. So a maximum that's typed one column too far right isn't enforced.
 - **Should 99.99% be scaled up to 100%?** It's withheld, since the gap may be a missing tiny ingredient.
 
 ## Rules that must always hold
@@ -29,14 +36,19 @@
   capacity, it's split into nearly equal steps.
 - One ingredient, the largest that can, takes up the rounding. It may use up to three scales.
 - A batch lists its ingredients largest first, and then its premixes.
-- The carrier that comes in a premix is taken off the carrier's own line in the batch.
+- The carrier that comes in a premix is taken off the carrier's own line in the batch. Enough has to
+  be left to weigh, so a premix never takes all of a formula's carrier.
 - A premix is shared only if it holds at least half as many additives as the formula still has to
   premix. It may also supply an ingredient that the formula could have weighed directly.
 - Formulas whose own amounts round to the very same blend get one premix, and are held only to the
   tolerance. The agreement limits a blend that was made for another formula.
+- A premix is dropped if all its formulas can take one other premix of the run in its place, within
+  the agreement and their limits.
 - Additives too far apart in size for one dilution get separate premixes. A premix never holds
   another, so a formula with an amount that one dilution can't reach is withheld.
-- A formula that fails with shared premixes is tried again with its own before it's withheld.
+- A formula that fails with shared premixes is tried again with its own before it's withheld. Its
+  reason is the one it would get in a file of its own, and is a limit if either try reached a batch.
+- A reason suggests a weight for `--premix-batch` only if the formula has a batch at it, limits aside.
 - Limits include their ends, and are judged on the exact weighed level, not on the six places shown.
   A formula that starts outside a limit is released only if its batch is inside.
 - The tolerance includes its ends, and is judged exactly too. Even 100% never lets an ingredient drop out.

@@ -18,11 +18,12 @@ The cattle and the horses share their vitamins. The monensin, which poisons hors
 | Option | Default | Meaning |
 |-|-|-|
 | `--premix-batch KG` | 100 | The weight of a batch of premix. |
-| `--tolerance PERCENT` | 5 | How far rounding may move an ingredient. One that no scale weighs this closely is premixed. |
-| `--agreement PERCENT` | 1 | How far another formula's premix may move each ingredient that it supplies. |
+| `--tolerance PERCENT` | 5 | How far rounding may move an ingredient. One is premixed if, on every scale, its nearest increment is further off, or below the minimum. |
+| `--agreement PERCENT` | 1 | How far another formula's premix may move each of its additives. The carrier is held to the tolerance. |
 
 It exits with 0 if every formula is released, 1 if some are withheld (the rest are still written),
-2 for bad input (nothing is written), and 3 if the output can't be saved.
+2 for bad input (nothing is written), and 3 if the output can't be saved. If only the summary can't
+be printed, the files are saved, but the code may be 101, or 141 for a closed pipe.
 
 ## Input
 A folder of four comma-separated UTF-8 files, as in [example/](example). Every column has to be there.
@@ -35,7 +36,8 @@ A folder of four comma-separated UTF-8 files, as in [example/](example). Every c
 | limits.csv | formula, nutrient, min, max | Either bound may be blank, and the file may have no rows. |
 
 ## Output
-The output folder is replaced whole, so it may hold nothing but an earlier run's files.
+The output folder is replaced whole, so it may hold nothing but an earlier run's files. It can't be
+`.` or a link. Permissions that were set by hand on it or its files may be lost, so use the umask.
 
 | File | Holds |
 |-|-|
@@ -53,7 +55,7 @@ Proved for every input:
 - Every step is on one of the mill's scales, and is a whole number of that scale's increments, from
   its minimum to its capacity.
 - No batch holds an ingredient that its formula lacks, either directly or in a premix. No batch or
-  premix has two lines for one ingredient.
+  premix has two lines for one of ingredients.csv's ingredients.
 - Every premix that a batch calls for is listed once, and no other is. No formula, and no ingredient
   in a formula, has a premix's name.
 - Every formula is either released or withheld, and a released one totals 100%.
@@ -62,9 +64,11 @@ Proved for every input:
   - Its percentages don't total 100.
   - Its batch, or a premix batch that it needs, falls between the scales' increments.
   - A batch of that very formula breaks one of its limits.
-  - It has an ingredient that's too small to weigh, and no carrier that can be weighed.
+  - It has an ingredient that no scale weighs, and none that's marked as a carrier.
+  - It has an ingredient that no scale weighs, and only carriers that no scale weighs.
   - The search for a rounding found none, or it needs a premix. How hard those are searched for is
     only tested.
+- If a try at a formula by itself gets as far as a batch, it's withheld for nothing but a limit.
 
 Checked on every batch at run time. What's proved is that each check is exact, and that no batch
 gets out without it:
@@ -74,9 +78,12 @@ gets out without it:
 
 Only tested:
 - Reading the numbers and the rows of the input, and writing the recipes as CSV.
-- Which amounts count as too small to weigh.
+- Which amounts no scale weighs.
+- That a premix is diluted with a marked carrier, and that no batch lists a premix twice.
 - That a premix that was made for another formula keeps within `--agreement`.
 - That recipes and shared premixes get found. The search isn't exhaustive, so it may miss a
-  rounding, or make more premixes than it has to.
-- The drift figures, the wording of the reasons, and the exit codes.
-- That a crash or a second run never leaves a mix of two runs' files.
+  rounding or a premix, or make more premixes than it has to.
+- That no premix is made whose formulas could all take one of the others.
+- The drift figures, the wording of the reasons and their advice, and the exit codes.
+- That a crash or a second run never leaves a mix of two runs' files, and that a folder with other
+  files in it isn't replaced.
