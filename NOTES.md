@@ -1,24 +1,11 @@
 # Notes
 
 ## Open questions
-- **What does the controller import?** SPEC.md names no format, so it gets CSV with a row for each step.
-- **Can any ingredient reach any scale, and is a scale emptied after each step?** Both are assumed.
-  So a capacity limits one step, and a bulk ingredient may be topped up on a finer scale.
-- **When is an amount too small, and when do proportions agree?** An amount is too small if no scale
-  weighs it to within 5%, at the nearest increment. A premix agrees with a formula if one dose supplies
-  each of its additives to within 1%. Both are options, and a nutritionist should confirm the defaults.
 - **Should an ingredient just under a scale's minimum be raised to it?** It isn't. With a minimum of
   50 g, 48 g is premixed, or withheld if the formula has no carrier, though 50 g is within 5%. The same
   goes for 48 g in a premix.
-- **Should rounding be steered to stay inside the limits?** It isn't. A formula that sits exactly on
-  a limit, as least-cost formulas do, is withheld if rounding takes it over by any amount.
-- **May a new premix be designed for any dose?** Only the smallest step and round doses are tried (1 to 9
-  increments, 10 to 90 and so on). Trying all of them would release a few more formulas at tight tolerances.
-- **Should a premix be designed to suit every batch weight?** It's designed for one formula, so the same
-  percentages at two batch weights get two premixes if neither can weigh a dose of the other's.
 - **Should a limit with neither bound, or a value under a blank heading, stop the run?** Both are ignored,
   to allow for exports and notes. So a maximum that's typed one column too far right isn't enforced.
-- **Should 99.99% be scaled up to 100%?** It's withheld, since the gap may be a missing tiny ingredient.
 
 ## Rules that must always hold
 1. Every batch, of feed or of premix, totals its target weight exactly.
@@ -32,12 +19,22 @@
 8. A premix's name means one blend, and never an ingredient or a formula.
 
 ## Other rules
+- The controller imports CSV.
+- A formula whose percentages total anything but 100, even 99.99, is withheld and not scaled.
+- Any ingredient can reach any scale, and a scale is emptied after each step. So a capacity limits
+  one step, and a bulk ingredient may be topped up on a finer scale.
 - An ingredient goes on the scale that takes the fewest steps, and on the finest of those. Above the
   capacity, it's split into nearly equal steps.
 - One ingredient, the largest that can, takes up the rounding. It may use up to three scales.
+- Rounding isn't steered to the limits. A formula that sits exactly on one, as least-cost formulas
+  do, is withheld if rounding takes it over by any amount.
 - A batch lists its ingredients largest first, and then its premixes.
 - The carrier that comes in a premix is taken off the carrier's own line in the batch. Enough has to
   be left to weigh, so a premix never takes all of a formula's carrier.
+- A new premix is tried only at the smallest step and at round doses (1 to 9 increments, 10 to 90 and
+  so on).
+- A premix is designed for one formula, so the same percentages at two batch weights get two premixes
+  if neither can weigh a dose of the other's.
 - A premix is shared only if it holds at least half as many additives as the formula still has to
   premix. It may also supply an ingredient that the formula could have weighed directly.
 - Formulas whose own amounts round to the very same blend get one premix, and are held only to the
