@@ -140,3 +140,62 @@ test "two runs at once act as if one ran after the other" with scenarios {
     check_concurrent("in out", "in out --premix-batch 50", busy: ["busy"])
   })
 }
+
+const pantry = "ingredient,carrier,protein,selenium\n"
+  + "corn,,8.5,\nbran,yes,15,\nselenite,,,10000\nzinc,,,\nb12,,,\n"
+
+// A mill whose smallest step is 50 g, and a horse feed with selenium at 2.
+fn with_horse_feed(scene: fn()) {
+  scenarios.run(main, autostart: false, () => {
+    write_file(
+      "in/scales.csv",
+      "scale,capacity_kg,increment_kg,minimum_kg\nmajor,1000,1,20\nminor,50,0.05,1\nmicro,5,0.002,0.05\n",
+    )
+    write_file("in/ingredients.csv", pantry)
+    write_formulas("horse,1000,corn,99.98\nhorse,,selenite,0.02\n")
+    drop_limits()
+    scene()
+  })
+}
+
+fn write_formulas(rows: Str) {
+  write_file("in/formulas.csv", "formula,batch_kg,ingredient,percent\n{rows}")
+}
+
+test "a figure that's one column too far right is refused" with scenarios {
+  with_horse_feed(() => {
+    write_file("in/limits.csv", "formula,nutrient,min,max\nhorse,selenium,,0.5\n")
+    (file, text, message) = each(
+      (
+        "limits.csv",
+        "formula,nutrient,min,max,\nhorse,selenium,0.1,,0.5\n",
+        "line 2: column 5 has no heading, but holds \"0.5\"",
+      ),
+      (
+        "ingredients.csv",
+        "ingredient,carrier,protein,selenium,\ncorn,,8.5,,\nselenite,,,,10000\n",
+        "line 3: column 5 has no heading, but holds \"10000\"",
+      ),
+      (
+        "limits.csv",
+        "formula,nutrient,min,max,note\nhorse,selenium,,,0.5\n",
+        "line 2: min and max are both blank",
+      ),
+    )
+    write_file("in/{file}", text)
+    expect run_command("in out")
+      == CommandResult { exit_code: 2, stderr: "weighings: {file}, {message}\n" }
+    expect read_file("out/batches.csv") is none
+  })
+}
+
+test "notes, empty columns and empty rows are accepted" with scenarios {
+  with_horse_feed(() => {
+    write_file(
+      "in/limits.csv",
+      "formula,nutrient,min,max,note,,\nhorse,selenium,,2,trial feed, ,\n,,,,,,\n",
+    )
+    expect run_command("in out")
+      == CommandResult { exit_code: 0, stdout: "Released 1 of 1 formula, with 0 premixes.\n" }
+  })
+}
