@@ -33,6 +33,11 @@ pub spec fn Formula.only_limits(self, nutrients: [Nutrient]) -> Bool {
   every name, _ in @limits { nutrients.any(nutrient => nutrient.name == name) }
 }
 
+// A limit with neither bound would look as if it were enforced, and pass any batch.
+pub spec fn Formula.has_no_empty_limit(self) -> Bool {
+  every _, limit in @limits { limit.min is not none or limit.max is not none }
+}
+
 pub spec fn Formula.avoids_premix_names(self) -> Bool {
   not is_premix_name(@name) and every ingredient, _ in @shares { not is_premix_name(ingredient) }
 }

@@ -22,6 +22,10 @@ pub fn parse(files: Files) -> Inputs {
     }
   }
 
+  claim if succeeds {
+    every formula in result.formulas { formula.has_no_empty_limit() }
+  }
+
   scales = parse_scales(files.scales)
   ingredients = parse_ingredients(files.ingredients)
   var formulas = parse_formulas(files.formulas, ingredients.names)
@@ -130,6 +134,10 @@ fn add_limits(text: Str, edit formulas: Map<Text, Formula>, nutrients: [Nutrient
 
   claim every _, formula in formulas {
     formula.only_limits(nutrients) and formula.avoids_premix_names()
+  }
+
+  claim if every _, formula in old formulas { formula.limits.is_empty() } {
+    every _, formula in formulas { formula.has_no_empty_limit() }
   }
 
   sheet = Sheet.parse("limits.csv", text, ["formula", "nutrient", "min", "max"])

@@ -118,3 +118,55 @@ test "missing columns and empty files" {
   expect problem(Files { ..files(), formulas: "formula,batch_kg,ingredient,percent" })
     == "formulas.csv: there are no formulas"
 }
+
+// Each file's last row is empty.
+const grids: List<(Text, Text)> = [
+  ("scales.csv", "scale,capacity_kg,increment_kg,minimum_kg\nmajor,1000,0.5,\n,,,"),
+  ("ingredients.csv", "ingredient,carrier,protein\ncorn,,8.5\n,,"),
+  ("formulas.csv", "formula,batch_kg,ingredient,percent,note\nsow,500,corn,100,x\n,,,,"),
+  ("limits.csv", "formula,nutrient,min,max\nsow,protein,8,\n,,,"),
+]
+
+fn files_of(texts: [Text]) -> Files {
+  Files { scales: texts[0], ingredients: texts[1], formulas: texts[2], limits: texts[3] }
+}
+
+// What a spreadsheet shows as an empty cell.
+table Blank  | cell: Str {
+  empty      | ""
+  quoted     | "\"\""
+  space      | " "
+  no_break   | "\u{a0}"
+  zero_width | "\u{200b}"
+}
+
+type FileNumber = Int where 0 <= it <= 3
+type Line = Int where 2 <= it <= 3
+
+// A column without a heading. `place` is taken modulo the places that there are.
+data Spare { place: u8, heading: Blank, filling: Blank }
+type Spares = List<Spare> where 1 <= it.size <= 3
+
+test "a column with no heading is accepted just while it's empty" (
+  file: FileNumber,
+  spares: Spares,
+  line: Line,
+) {
+  var texts = grids.map(grid => grid.1)
+  plain = parse(files_of(texts))
+  var rows = texts[file].lines().map(row => row.split(',').map(cell => Text(cell))), column = 0
+  for spare in spares {
+    column = Int(spare.place) % (rows[0].size + 1)
+    rows[0].insert(column, spare.heading.cell)
+    for edit row in rows[1..] { row.insert(column, spare.filling.cell) }
+  }
+
+  texts[file] = rows.map(row => row.join(",")).join("\n")
+  expect parse(files_of(texts)) == plain
+
+  figure = each("0", "-1.5", "see note")
+  rows[line - 1][column] = figure
+  texts[file] = rows.map(row => row.join(",")).join("\n")
+  expect problem(files_of(texts))
+    == "{grids[file].0}, line {line}: column {column + 1} has no heading, but holds \"{figure}\""
+}
