@@ -4,8 +4,6 @@
 - **Should an ingredient just under a scale's minimum be raised to it?** It isn't. With a minimum of
   50 g, 48 g is premixed, or withheld if the formula has no carrier, though 50 g is within 5%. The same
   goes for 48 g in a premix.
-- **Should a limit with neither bound, or a value under a blank heading, stop the run?** Both are ignored,
-  to allow for exports and notes. So a maximum that's typed one column too far right isn't enforced.
 
 ## Rules that must always hold
 1. Every batch, of feed or of premix, totals its target weight exactly.
@@ -17,6 +15,7 @@
 6. Every formula is either released, or withheld with a reason that's true of it. Sharing is never the cause.
 7. The controller never gets batches from one run with premixes from another.
 8. A premix's name means one blend, and never an ingredient or a formula.
+9. No figure under a blank heading is ever passed over in silence.
 
 ## Other rules
 - The controller imports CSV.

@@ -33,7 +33,13 @@ A folder of four comma-separated UTF-8 files, as in [example/](example). Every c
 | scales.csv | scale, capacity_kg, increment_kg, minimum_kg | A blank minimum is one increment. |
 | ingredients.csv | ingredient, carrier, then one for each nutrient | `yes` marks a bulk ingredient that may dilute a premix. A nutrient is a concentration in any unit, and blank is 0. |
 | formulas.csv | formula, batch_kg, ingredient, percent | Only a formula's first row needs batch_kg. Its percentages have to total exactly 100. |
-| limits.csv | formula, nutrient, min, max | Either bound may be blank, and the file may have no rows. |
+| limits.csv | formula, nutrient, min, max | Either bound may be blank, but not both. The file may have no rows. |
+
+Empty rows and empty columns are accepted, but anything under a blank heading is bad input. An extra
+column with a heading, such as `note`, is a nutrient in ingredients.csv, and is ignored in the others.
+
+**A figure that's typed under such a heading in limits.csv isn't enforced.** In
+`formula,nutrient,min,max,note`, the row `horse,selenium,0.1,,0.5` sets no maximum.
 
 ## Output
 The output folder is replaced whole, so it may hold nothing but an earlier run's files. It can't be

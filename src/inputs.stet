@@ -156,6 +156,7 @@ fn add_limits(text: Str, edit formulas: Map<Text, Formula>, nutrients: [Nutrient
     nutrient = nutrient_names.find(row, "nutrient")
     if formula.limits.has(nutrient) { fail row.error("{formula.name} limits {nutrient} twice") }
     limit = Limit { min: row.level("min"), max: row.level("max") }
+    if limit.min is none and limit.max is none { fail row.error("min and max are both blank") }
     if limit.min is some(least) and limit.max is some(most) and least > most {
       fail row.error("min is above max")
     }

@@ -86,6 +86,7 @@ test "a limit is never dropped silently" {
     ("Lyer,Protein,1,2", "2: formulas.csv has no formula called Lyer"),
     ("Layer,Fat,1,2", "2: ingredients.csv has no nutrient called Fat"),
     ("Layer,Protein,2,1", "2: min is above max"),
+    ("Layer,Protein, ,", "2: min and max are both blank"),
     ("Layer,Protein,1,\nLayer,Protein,,9", "3: Layer limits Protein twice"),
   )
   expect problem(files(limits: rows)) == "limits.csv, line {message}"
@@ -169,4 +170,14 @@ test "a column with no heading is accepted just while it's empty" (
   texts[file] = rows.map(row => row.join(",")).join("\n")
   expect problem(files_of(texts))
     == "{grids[file].0}, line {line}: column {column + 1} has no heading, but holds \"{figure}\""
+}
+
+test "several headings may hold just a space" {
+  expect problem(Files { ..files(), limits: "formula,nutrient,min,max, , \nLayer,Protein,,8,," })
+    == "none"
+}
+
+test "a row has a cell for each heading, so a figure can't be past the last" {
+  expect problem(files(limits: each("Layer,Protein,1,,9", "Layer,Protein,1")))
+    == "limits.csv, line 2: a row has a different number of cells than the header"
 }

@@ -16,7 +16,10 @@ fn error_at(file: Str, line: Int, problem: Str) -> InputError {
 
 // A column is required even if its cells may be blank, so that a misspelled heading is noticed.
 pub fn Sheet.parse(file: Str, text: Str, required: [Str]) -> Sheet {
-  sheet = read_rows(file, text) catch e { fail error_at(file, e.line, "{e.kind.message()}") }
+  sheet = read_rows(file, text) catch csv.ParseError(e) {
+    fail error_at(file, e.line, "{e.kind.message()}")
+  }
+
   for column in required {
     if not sheet.headings.any(heading => unicode.name_key(heading) == column) {
       fail sheet.error("there's no column called {column}")
@@ -26,16 +29,31 @@ pub fn Sheet.parse(file: Str, text: Str, required: [Str]) -> Sheet {
   sheet
 }
 
+// csv.named_reader would take two headings that each hold a space for a repeated name.
 fn read_rows(file: Str, text: Str) -> Sheet {
-  var reader = csv.named_reader(text, ','), rows = List<Row>()
-  headings = reader.names.filter(name => not name.is_blank()).map(name => Text(unicode.trim(name)))
-  reader.rename_columns(name => unicode.name_key(name))
+  var reader = csv.reader(text, ','), rows = List<Row>()
+  names = if reader.next() { copy reader.row } else { List<Text>() }
+  headings = names.filter(name => not name.is_blank()).map(name => Text(unicode.trim(name)))
+  if Set.of(headings.map(heading => unicode.name_key(heading))).size < headings.size {
+    fail csv.ParseError { line: reader.line, kind: :duplicate_column }
+  }
+
+  keys = names.map(name => unicode.name_key(name))
   while reader.next() {
+    line = reader.line
+    if reader.row.size != keys.size { fail csv.ParseError { line, kind: :wrong_cell_count } }
     var cells = Map<Text, Text>()
-    for at, cell in reader.row { cells[reader.names[at]] = unicode.trim(cell) }
-    if cells.any((_, cell) => not cell.is_empty()) {
-      rows.push(Row { file, line: reader.line, cells })
+    for at, cell in reader.row {
+      if not keys[at].is_blank() {
+        cells[keys[at]] = unicode.trim(cell)
+      } else if not cell.is_blank() {
+        // Nothing would read it, and it may be a figure that was meant for another column.
+        problem = "column {at + 1} has no heading, but holds \"{unicode.trim(cell)}\""
+        fail error_at(file, line, problem)
+      }
     }
+
+    if cells.any((_, cell) => not cell.is_empty()) { rows.push(Row { file, line, cells }) }
   }
 
   Sheet { file, headings, rows }
