@@ -1,4 +1,5 @@
 import ./fixtures { kg, scale }
+import ./units { Level }
 
 // Valid files, with these rows added.
 fn files(scales: Str = "", ingredients: Str = "", formulas: Str = "", limits: Str = "") -> Files {
@@ -27,6 +28,15 @@ test "a spreadsheet's files are read, whatever their case and spacing" {
 
 test "a formula lacks an ingredient that it lists at 0%" {
   expect parse(files(formulas: "Layer,,Salt,0,")).formulas[0].shares.keys() == ["Corn"]
+}
+
+type Millionths = Int where -999_999_999_999_999_999 <= it <= 999_999_999_999_999_999
+
+test "a level or a bound of either sign is read as it was written" (millionths: Millionths) {
+  level = Level.units(millionths)
+  inputs = parse(files(ingredients: "Oil,,{level}", limits: "Layer,Protein,{level},{level}"))
+  expect inputs.nutrients[0].level_in("Oil") == level
+  expect inputs.formulas[0].limits["Protein"] == Limit { min: level, max: level }
 }
 
 test "mistakes in scales.csv" {

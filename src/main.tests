@@ -199,3 +199,16 @@ test "notes, empty columns and empty rows are accepted" with scenarios {
       == CommandResult { exit_code: 0, stdout: "Released 1 of 1 formula, with 0 premixes.\n" }
   })
 }
+
+test "a negative level counts against a limit" with scenarios {
+  with_horse_feed(() => {
+    write_file("in/ingredients.csv", "ingredient,carrier,dcad\ncorn,,20\nanionic salt,,-6000\n")
+    write_formulas("dry cow,1000,corn,95\ndry cow,,anionic salt,5\n")
+    write_file("in/limits.csv", "formula,nutrient,min,max\ndry cow,dcad,-150,\n")
+    expect run_command("in out") == CommandResult {
+      exit_code: 1,
+      stdout: "Released 0 of 1 formula, with 0 premixes.\n"
+        + "Withheld dry cow: dcad is -281 even before rounding, below its minimum of -150.\n",
+    }
+  })
+}
