@@ -124,6 +124,20 @@ test "a folder with other files in it isn't replaced" with scenarios {
   })
 }
 
+test "a folder that's named like an output file isn't replaced, and its files survive"
+    with scenarios {
+  with_horse_feed(() => {
+    name = each("batches.csv", "premixes.csv", "drift.csv", "withheld.csv")
+    write_file("out/{name}/keep.txt", "mine\n")
+    result = run_command("in out")
+    expect read_file("out/{name}/keep.txt") == "mine\n"
+    expect result == CommandResult {
+      exit_code: 3,
+      stderr: "weighings: won't replace out, since it holds {name}\n",
+    }
+  })
+}
+
 test "whatever fails, the output is all from one run" with scenarios {
   set_time_limit(120s)
   with_example(() => {
