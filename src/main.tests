@@ -226,3 +226,40 @@ test "a negative level counts against a limit" with scenarios {
     }
   })
 }
+
+test "48 g is raised to 50 g as a last resort, but 47.6 g isn't" with scenarios {
+  with_horse_feed(() => {
+    write_formulas(
+      "pig,1000,corn,99.9952\npig,,zinc,0.0048\n"
+        + "sow,1000,corn,99.99524\nsow,,zinc,0.00476\n"
+        + "horse,1000,corn,99.9952\nhorse,,selenite,0.0048\n"
+        + "calf,1000,corn,94.9952\ncalf,,bran,5\ncalf,,zinc,0.0048\n"
+    )
+    write_file("in/limits.csv", "formula,nutrient,min,max\nhorse,selenium,,0.49\n")
+    expect run_command("in out") == CommandResult {
+      exit_code: 1,
+      stdout: "Released 2 of 4 formulas, with 1 premix.\nPM-959C049666F1 is for calf.\n"
+        + "Withheld sow: no scale can weigh zinc at 0.00476% of 1000 kg, and the formula has no "
+        + "bulk ingredient that's marked as a carrier to premix it with.\n"
+        + "Withheld horse: rounding takes selenium from 0.48 to 0.5, above its maximum of 0.49 "
+        + "(selenite goes from 0.048 kg to 0.05 kg).\n",
+    }
+
+    expect saved("batches.csv").contains("\npig,1000,3,zinc,micro,0.05\n")
+    expect saved("drift.csv")
+      .contains("\nhorse,withheld,selenium,0.48,0.5,0.02,4.166667,,0.49,no\n")
+  })
+}
+
+test "48 g in a premix is raised to 50 g, to supply 24 mg" with scenarios {
+  with_horse_feed(() => {
+    write_formulas("pig,1000,corn,94.9999976\npig,,bran,5\npig,,b12,0.0000024\n")
+    expect run_command("in out") == CommandResult {
+      exit_code: 0,
+      stdout: "Released 1 of 1 formula, with 1 premix.\nPM-83D828221B2E is for pig.\n",
+    }
+
+    expect saved("premixes.csv").ends_with(",b12,micro,0.05\n")
+    expect saved("batches.csv").ends_with(",PM-83D828221B2E,micro,0.05\n")
+  })
+}
