@@ -1,7 +1,8 @@
-import ./fixtures { corn_with, kg, small_mill }
+import ./fixtures { corn_with, kg, scale, small_mill }
 import ./formula { Limit, Share }
 import ./premix_list { premixes_used }
-import ./units { PercentPoints }
+import ./scales { Scale }
+import ./units { Percent, PercentPoints }
 
 // Describes each premix by its ingredients and the formulas that use it.
 fn shared_by(
@@ -117,4 +118,55 @@ test "a formula that sharing would take past a limit gets a premix of its own" {
   expect shared_by([other, strict], [zinc]) == ["bran iodine zinc: a b"]
   other.limits["Zn"] = Limit { max: 20 }
   expect shared_by([other, strict], [zinc]) == ["bran iodine zinc: a", "bran iodine zinc: b"]
+}
+
+fn is_released(formula: Formula, mill: Mill) -> Bool {
+  convert_all([formula], [], mill)[0] is :released(_)
+}
+
+fn of_a_tonne(micrograms: Int) -> Share { PercentPoints.units(micrograms / 10) }
+
+test "with no carrier, a formula is released just when some step is within the tolerance" {
+  micro = Scale {
+    name: "micro",
+    capacity: 100_000,
+    increment: each(1000, 2000, 7000),
+    minimum: each(21_000, 50_000),
+  }
+
+  tolerance = each(0, 5, 25)
+  mill = Mill {
+    ..small_mill(),
+    scales: [scale("bulk", 1000, 0.000001, 500), micro],
+    tolerance: Percent(tolerance),
+  }
+
+  steps = List
+    .filled_by(100, grams => grams * 1000)
+    .filter(step => step >= micro.minimum and step % micro.increment == 0)
+  for milligrams in 15_000..60_000 by 200 {
+    feed = corn_with("feed", [("zinc", of_a_tonne(milligrams * 1000))])
+    expect is_released(feed, mill)
+      == steps.any(step => (step - milligrams).abs() * 100 <= milligrams * tolerance)
+  }
+}
+
+test "a trace is released just when the least that a premix can supply is within the tolerance" {
+  premix_kg = each(25, 100, 125)
+  tolerance = each(5, 25)
+  mill = Mill {
+    ..small_mill(),
+    premix_weight: premix_kg * 1_000_000,
+    tolerance: Percent(tolerance),
+  }
+
+  // In micrograms, from 50 g of a premix that holds 50 g.
+  least = 2_500_000 / premix_kg
+  minerals: List<(Str, Share)> = [("iodine", 0.0001), ("zinc", 0.0048), ("iron", 0.004)]
+  others = minerals.first_items(each(0..=3))
+  for percent in 78..=100 {
+    wanted = least * percent / 100
+    feed = corn_with("feed", others + [("bran", 5), ("b12", of_a_tonne(wanted))])
+    expect is_released(feed, mill) == (least * 100 <= wanted * (100 + tolerance))
+  }
 }
