@@ -1,9 +1,7 @@
 # Notes
 
 ## Open questions
-- **Should an ingredient just under a scale's minimum be raised to it?** It isn't. With a minimum of
-  50 g, 48 g is premixed, or withheld if the formula has no carrier, though 50 g is within 5%. The same
-  goes for 48 g in a premix.
+None.
 
 ## Rules that must always hold
 1. Every batch, of feed or of premix, totals its target weight exactly.
@@ -16,6 +14,9 @@
 7. The controller never gets batches from one run with premixes from another.
 8. A premix's name means one blend, and never an ingredient or a formula.
 9. No figure under a blank heading is ever passed over in silence.
+10. Raising an amount to a scale's smallest step never takes an ingredient past the tolerance, or
+    releases a batch outside its limits.
+11. Raising is a last resort: a formula that can be released without it is released without it.
 
 ## Other rules
 - The controller imports CSV.
@@ -42,8 +43,14 @@
   the agreement and their limits.
 - Additives too far apart in size for one dilution get separate premixes. A premix never holds
   another, so a formula with an amount that one dilution can't reach is withheld.
-- A formula that fails with shared premixes is tried again with its own before it's withheld. Its
-  reason is the one it would get in a file of its own, and is a limit if either try reached a batch.
+- A formula that fails with shared premixes is tried again with its own. Then it's tried with amounts
+  raised in its premixes, and last in its batch too, so 48 g is premixed even if a trace is raised.
+- Raising is tried whatever the formula failed for, so it may bring a batch inside a limit.
+- An amount is raised only if no scale weighs it as it is, and to the lightest step that any scale has
+  above it. What's left of a carrier after its premixes may be raised too.
+- A withheld formula's reason is the one it would get in a file of its own. If any try reached a batch,
+  it's a limit, and the batch is the one with the least raising. Otherwise it's why the formula can't be
+  made without raising.
 - A reason suggests a weight for `--premix-batch` only if the formula has a batch at it, limits aside.
 - Limits include their ends, and are judged on the exact weighed level, not on the six places shown.
   A formula that starts outside a limit is released only if its batch is inside.

@@ -15,6 +15,9 @@ Withheld layer: rounding takes protein % from 17.070738 to 17.03975, below its m
 
 The cattle and the horses share their vitamins. The monensin, which poisons horses, is premixed apart.
 
+Before a formula is withheld, amounts that are just too small are raised to a scale's smallest step, in
+its premixes or its batch, if that's within the tolerance. With no carrier, 48 g becomes 50 g.
+
 | Option | Default | Meaning |
 |-|-|-|
 | `--premix-batch KG` | 100 | The weight of a batch of premix. |

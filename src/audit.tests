@@ -194,7 +194,7 @@ fn check_agreement(formula: Formula, premix: Premix, dose: Int, mill: Mill) {
 
 // Whether the batch could have taken `other` in place of `premix`, and kept all the rules.
 fn could_swap(batch: Batch, premix: Premix, other: Premix, report: Report) -> Bool {
-  var draft = Draft(batch.formula, report.mill)
+  var draft = Draft(batch.formula, report.mill, batch.raising)
   for dose in batch.doses {
     if dose.premix.name != premix.name { draft.add(dose) }
   }

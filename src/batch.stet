@@ -7,6 +7,14 @@ import ./recipe { Recipe }
 import ./scales { Step, are_on, assign }
 import ./units { Percent, Weight, is_within, relative_error }
 
+// Where an amount that's just too small may be raised to a scale's smallest step. A formula tries
+// these in order, so that an amount that a premix can supply is premixed.
+pub table Raising | in_premixes: Bool | in_batch: Bool {
+  nowhere         | false             | false
+  premixes_only   | true              | false
+  anywhere        | true              | true
+}
+
 // `error` is the relative error of the additive that this dose supplies least well.
 pub data Dose { premix: Premix, steps: List<Step>, error: F64 }
 
@@ -25,6 +33,7 @@ spec fn adds_nothing(recipe: Recipe, formula: Formula) -> Bool {
 pub type Batch {
   pub readonly formula: Formula,
   pub readonly mill: Mill,
+  pub readonly raising: Raising,
   pub readonly direct: Recipe,
   pub readonly doses: List<Dose>,
 }
@@ -51,6 +60,7 @@ pub fn Batch.supplied(self, ingredient: Str) -> F64 {
 pub type Draft {
   pub readonly formula: Formula,
   pub readonly mill: read Mill,
+  pub readonly raising: Raising,
   doses: List<Dose>,
   pub readonly left: Map<Text, F64>,
 }
@@ -58,25 +68,26 @@ pub type Draft {
   claim every dose in @doses { adds_nothing(dose.premix.recipe, @formula) }
   claim every dose in @doses { dose.suits(@mill) }
 
-pub fn Draft.new(formula: Formula, mill: Mill) -> Draft {
+pub fn Draft.new(formula: Formula, mill: Mill, raising: Raising = :nowhere) -> Draft {
   // The claims about refusals rely on a new draft being the whole formula.
   claim identical(result.left, formula.ideals())
 
-  Draft { formula, mill, doses: [], left: formula.ideals() }
+  Draft { formula, mill, raising, doses: [], left: formula.ideals() }
+}
+
+pub fn Draft.can_weigh(self, ideal: F64) -> Bool {
+  assign(@mill.scales, ideal, @mill.tolerance, @raising.in_batch) is not none
 }
 
 pub spec fn Draft.needs_premix(self, ingredient: Str) -> Bool {
-  @left.get(ingredient) is some(amount) and not @mill.can_weigh(amount)
+  @left.get(ingredient) is some(amount) and not @can_weigh(amount)
 }
 
 // The ingredients that still need a premix, smallest first.
 pub fn Draft.tiny(self) -> List<Text> {
   claim every name in result { @needs_premix(name) }
 
-  @left.keys()
-    .filter(name => not @mill.can_weigh(@left[name]))
-    .sorted()
-    .sorted_by(name => @left[name])
+  @left.keys().filter(name => not @can_weigh(@left[name])).sorted().sorted_by(name => @left[name])
 }
 
 // Returns a dose that supplies all that's left of each of the premix's additives, to within the
@@ -98,18 +109,19 @@ pub fn Draft.dose_of(self, premix: Premix, allowance: Percent) -> Dose? {
     if not is_within((most - least) / (most + least), allowance) { return none }
   }
 
-  (steps, error) = try compromise(least, most, allowance, @mill)
+  (steps, error) = try @compromise(least, most, allowance)
   dose = Dose { premix, steps, error }
   spare = @left[premix.carrier] - dose.supplied(premix.carrier)
-  if spare > 0.0 and @mill.can_weigh(spare) { dose } else { none }
+  if spare > 0.0 and @can_weigh(spare) { dose } else { none }
 }
 
 // Weighs one amount that's within the allowance of both of these, and gives its worst error.
-fn compromise(least: F64, most: F64, allowance: Percent, mill: Mill) -> (List<Step>, F64)? {
-  claim if result is some((steps, _)) { are_on(steps, mill.scales) }
+fn Draft.compromise(self, least: F64, most: F64, allowance: Percent) -> (List<Step>, F64)? {
+  claim if result is some((steps, _)) { are_on(steps, @mill.scales) }
 
   harmonic_mean = 2.0 * least * most / (least + most)
-  load = try assign(mill.scales, max(harmonic_mean, F64(mill.smallest_step())), allowance)
+  ideal = max(harmonic_mean, F64(@mill.smallest_step()))
+  load = try assign(@mill.scales, ideal, allowance, @raising.in_batch)
   error = max(relative_error(F64(load.weight), least), relative_error(F64(load.weight), most))
   if is_within(error, allowance) { (load.steps(), error) } else { none }
 }
@@ -134,7 +146,7 @@ pub fn Draft.add(edit self, take dose: Dose) {
 // Rounds what's left to fill the batch. Returns none if the scales can't.
 pub fn Draft.finish(self) -> Batch? {
   room = try Weight.of(@formula.batch_weight - @doses.sum(dose => dose.weight()))
-  direct = try Recipe.fill(@left, room, @mill)
+  direct = try Recipe.fill(@left, room, @mill, @raising.in_batch)
   if not is_accurate(direct, @doses, @formula, @mill) { return none }
-  Batch { formula: @formula, mill: @mill, direct, doses: @doses }
+  Batch { formula: @formula, mill: @mill, raising: @raising, direct, doses: @doses }
 }

@@ -1,5 +1,5 @@
 // Converts one formula into a batch, or says why it's withheld.
-import ./batch { Batch, Draft }
+import ./batch { Batch, Draft, Raising }
 import ./dilution { can_weigh_no_carrier, carriers, design, largest_carrier }
 import ./formula { Formula, Nutrient }
 import ./mill { Mill }
@@ -42,20 +42,30 @@ pub spec fn Refusal.is_true_of(self, draft: Draft, nutrients: [Nutrient]) -> Boo
   }
 }
 
+// A try that reached a batch disproves any other reason.
+pub fn Refusal.unless_disproved_by(self, other: Refusal) -> Refusal {
+  if other is :outside_limits(_) and self is not :outside_limits(_) { other } else { self }
+}
+
 // Gives the formula premixes of its own, at their most accurate dilution.
-pub fn convert_alone(formula: Formula, nutrients: [Nutrient], mill: Mill) -> Approved {
+pub fn convert_alone(
+  formula: Formula,
+  nutrients: [Nutrient],
+  mill: Mill,
+  raising: Raising = :nowhere,
+) -> Approved {
   claim if succeeds {
     formula.totals(100) and result.is_for(formula, nutrients, mill)
   }
 
-  claim if fails refusal { refusal.is_true_of(Draft(formula, mill), nutrients) }
+  claim if fails refusal { refusal.is_true_of(Draft(formula, mill, raising), nutrients) }
 
-  complete(start(formula, mill), nutrients, 0)
+  complete(start(formula, mill, raising), nutrients, 0)
 }
 
-pub fn start(formula: Formula, mill: Mill) -> Draft {
+pub fn start(formula: Formula, mill: Mill, raising: Raising) -> Draft {
   claim if succeeds {
-    formula.totals(100) and identical(result, Draft(formula, mill))
+    formula.totals(100) and identical(result, Draft(formula, mill, raising))
   }
 
   claim if fails :batch_between_increments {
@@ -68,7 +78,7 @@ pub fn start(formula: Formula, mill: Mill) -> Draft {
     fail Refusal.batch_between_increments
   }
 
-  Draft(formula, mill)
+  Draft(formula, mill, raising)
 }
 
 // Makes new premixes for the ingredients that still need one, and then fills the batch.

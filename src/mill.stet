@@ -1,5 +1,5 @@
 // The equipment and the settings that all formulas are converted for.
-import ./scales { Scale, assign }
+import ./scales { Scale }
 import ./units { Percent, Weight }
 
 pub data Mill {
@@ -10,9 +10,6 @@ pub data Mill {
   agreement: Percent,     // how far sharing a premix may move one
 } where scales.size > 0
 
-pub fn Mill.can_weigh(self, ideal: F64) -> Bool { assign(@scales, ideal, @tolerance) is not none }
-
 pub fn Mill.smallest_step(self) -> Int {
-  @scales.map(scale => scale.minimum.round_up(scale.increment)).min()
-    else panic("a mill has a scale")
+  @scales.map(scale => scale.smallest_step()).min() else panic("a mill has a scale")
 }

@@ -1,5 +1,5 @@
 // Converts all of a mill's formulas together.
-import ./batch { Batch, Draft }
+import ./batch { Batch, Draft, Raising }
 import ./conversion { Refusal, complete, convert_alone, start }
 import ./formula { Formula, Nutrient }
 import ./merging { drop_spare_premixes }
@@ -55,15 +55,28 @@ pub fn convert_all(formulas: [Formula], nutrients: [Nutrient], mill: Mill) -> Li
 }
 
 // Both tries at a batch with no other formula in view come to nothing.
-spec fn fails_alone(formula: Formula, nutrients: [Nutrient], mill: Mill) -> Bool {
-  (convert_sharing(formula, nutrients, mill, [], []) fails)
-    and (convert_alone(formula, nutrients, mill) fails)
+spec fn fails_with(raising: Raising, formula: Formula, nutrients: [Nutrient], mill: Mill) -> Bool {
+  (convert_sharing(formula, nutrients, mill, raising, [], []) fails)
+    and (convert_alone(formula, nutrients, mill, raising) fails)
 }
 
 // One of those tries gets as far as a batch, and only its limits keep it back.
+spec fn breaks_limits_with(
+  raising: Raising,
+  formula: Formula,
+  nutrients: [Nutrient],
+  mill: Mill,
+) -> Bool {
+  (convert_sharing(formula, nutrients, mill, raising, [], []) fails :outside_limits(_))
+    or (convert_alone(formula, nutrients, mill, raising) fails :outside_limits(_))
+}
+
+spec fn fails_alone(formula: Formula, nutrients: [Nutrient], mill: Mill) -> Bool {
+  every raising in Raising.all { fails_with(raising, formula, nutrients, mill) }
+}
+
 spec fn breaks_limits_alone(formula: Formula, nutrients: [Nutrient], mill: Mill) -> Bool {
-  (convert_sharing(formula, nutrients, mill, [], []) fails :outside_limits(_))
-    or (convert_alone(formula, nutrients, mill) fails :outside_limits(_))
+  any raising in Raising.all { breaks_limits_with(raising, formula, nutrients, mill) }
 }
 
 // A formula that's released from a file of its own is released beside any others.
@@ -81,8 +94,7 @@ pub proof fn sharing_never_withholds(
   }
 }
 
-// The first try is the one that a file with no other formulas would get. Without it, adding a
-// formula could get this one withheld.
+// Raising is a last resort. If it doesn't get as far as a batch, the first reason stands.
 fn settle_alone(formula: Formula, nutrients: [Nutrient], mill: Mill) -> Outcome {
   claim settles(result, formula, nutrients, mill)
   claim (result is :withheld(_, _)) == fails_alone(formula, nutrients, mill)
@@ -90,15 +102,35 @@ fn settle_alone(formula: Formula, nutrients: [Nutrient], mill: Mill) -> Outcome 
     refusal is :outside_limits(_)
   }
 
-  approved = convert_sharing(formula, nutrients, mill, [], []) catch first {
-    convert_alone(formula, nutrients, mill) catch second {
-      // A try that reached a batch disproves any other reason.
-      is_disproved = first is :outside_limits(_) and second is not :outside_limits(_)
-      return :withheld(formula, if is_disproved { first } else { second })
+  approved = try_alone(formula, nutrients, mill, :nowhere) catch first {
+    try_alone(formula, nutrients, mill, :premixes_only) catch second {
+      try_alone(formula, nutrients, mill, :anywhere) catch third {
+        return :withheld(formula, first.unless_disproved_by(second).unless_disproved_by(third))
+      }
     }
   }
 
   :released(approved)
+}
+
+// The first try is the one that a file with no other formulas would get. Without it, adding a
+// formula could get this one withheld.
+fn try_alone(formula: Formula, nutrients: [Nutrient], mill: Mill, raising: Raising) -> Approved {
+  claim fails == fails_with(raising, formula, nutrients, mill)
+  claim if succeeds {
+    formula.totals(100) and result.is_for(formula, nutrients, mill)
+  }
+
+  claim if fails refusal {
+    refusal.is_true_of(Draft(formula, mill, raising), nutrients)
+      and if breaks_limits_with(raising, formula, nutrients, mill) { refusal is :outside_limits(_) }
+  }
+
+  convert_sharing(formula, nutrients, mill, raising, [], []) catch first {
+    convert_alone(formula, nutrients, mill, raising) catch second {
+      fail second.unless_disproved_by(first)
+    }
+  }
 }
 
 // Whether the formula can be made by itself, leaving its limits aside.
@@ -116,7 +148,7 @@ fn convert_together(formulas: [Formula], nutrients: [Nutrient], mill: Mill) -> M
   }
 
   claim if formulas is [only] and result.has(0) {
-    convert_sharing(only, nutrients, mill, [], []) succeeds
+    convert_sharing(only, nutrients, mill, :nowhere, [], []) succeeds
   }
 
   // Formulas with the most tiny ingredients go first, since others can use parts of what they need.
@@ -129,7 +161,14 @@ fn convert_together(formulas: [Formula], nutrients: [Nutrient], mill: Mill) -> M
   for turn, at in order {
     invariant if turn == 0 { made.is_empty() and batches.is_empty() }
 
-    approved = convert_sharing(formulas[at], nutrients, mill, made, needs[turn + 1..]) catch _ {
+    approved = convert_sharing(
+      formulas[at],
+      nutrients,
+      mill,
+      :nowhere,
+      made,
+      needs[turn + 1..],
+    ) catch _ {
       continue
     }
 
@@ -144,6 +183,7 @@ fn convert_sharing(
   formula: Formula,
   nutrients: [Nutrient],
   mill: Mill,
+  raising: Raising,
   made: [Premix],
   later: [Needs],
 ) -> Approved {
@@ -152,7 +192,7 @@ fn convert_sharing(
     formula.totals(100) and result.is_for(formula, nutrients, mill)
   }
 
-  var draft = start(formula, mill)
+  var draft = start(formula, mill, raising)
   add_shared(edit draft, made, later)
   complete(draft, nutrients, rounding_allowance(mill))
 }

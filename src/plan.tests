@@ -170,3 +170,55 @@ test "a trace is released just when the least that a premix can supply is within
     expect is_released(feed, mill) == (least * 100 <= wanted * (100 + tolerance))
   }
 }
+
+fn batch_of(outcome: Outcome) -> Batch {
+  match outcome {
+    :released(approved) => approved.batch
+    :withheld(_, _) => panic("it was withheld")
+  }
+}
+
+fn with_zinc_limit(take formula: Formula, limit: Limit) -> (Formula, Nutrient) {
+  var zinc = Nutrient { name: "Zn" }
+  zinc.levels["zinc"] = 1_000_000
+  formula.limits["Zn"] = limit
+  (formula, zinc)
+}
+
+test "48 g is still premixed when a trace beside it has to be raised" {
+  feed = corn_with("feed", [("bran", 5), ("zinc", 0.0048), ("b12", 0.0000024)])
+  batch = batch_of(convert_all([feed], [], small_mill())[0])
+  expect batch.direct.weight_of("zinc") == 0
+
+  // The zinc is most of the premix, so it gives up what the B12 gains.
+  expect batch.supplied("zinc") == 47_999.0 and batch.supplied("b12") == 25.0
+}
+
+test "48 g is raised if its carrier or a premix batch can't be weighed" {
+  (bran_grams, premix_weight) = each((48, kg(100)), (50_000, kg(100.001)))
+  feed = corn_with("feed", [("bran", of_a_tonne(bran_grams * 1_000_000)), ("zinc", 0.0048)])
+  mill = Mill { ..small_mill(), premix_weight }
+  expect batch_of(convert_all([feed], [], mill)[0]).direct.weight_of("zinc") == kg(0.05)
+}
+
+test "the carrier that's left after a dose may be raised too" {
+  feed = corn_with("feed", [("bran", 0.0098), ("iodine", 0.00001)])
+  expect batch_of(convert_all([feed], [], small_mill())[0]).direct.weight_of("bran") == kg(0.05)
+}
+
+test "a formula that breaks a limit is released if raising meets it, and else keeps its reason" {
+  feed = corn_with("feed", [("bran", 5), ("zinc", 0.0048)])
+  (met, zinc) = with_zinc_limit(feed, Limit { min: 50 })
+  expect batch_of(convert_all([met], [zinc], small_mill())[0]).supplied("zinc") == 50_000.0
+
+  (unmet, _) = with_zinc_limit(feed, Limit { min: 51 })
+  expect convert_all([unmet], [zinc], small_mill())[0] is :withheld(_, :outside_limits(batch))
+    and batch.supplied("zinc") == 48_000.0
+}
+
+test "a limit is the reason if only a raised premix gives a batch" {
+  feed = corn_with("feed", [("bran", 5), ("zinc", 0.0000024)])
+  (limited, zinc) = with_zinc_limit(feed, Limit { max: 0.0249 })
+  expect convert_all([limited], [zinc], small_mill())[0] is :withheld(_, :outside_limits(batch))
+    and batch.supplied("zinc") == 25.0
+}

@@ -14,7 +14,13 @@ pub spec fn Premix.suits(self, mill: Mill) -> Bool {
 
 // Makes a premix of which `dose` milligrams hold the additives' milligrams. Returns none if the
 // mill can't weigh a batch of it.
-pub fn Premix.blend(additives: Map<Text, F64>, carrier: Str, dose: F64, mill: Mill) -> Premix? {
+pub fn Premix.blend(
+  additives: Map<Text, F64>,
+  carrier: Str,
+  dose: F64,
+  mill: Mill,
+  may_raise: Bool = false,
+) -> Premix? {
   require not additives.has(carrier)
   claim if result is some(premix) { premix.suits(mill) }
 
@@ -27,7 +33,7 @@ pub fn Premix.blend(additives: Map<Text, F64>, carrier: Str, dose: F64, mill: Mi
 
   if room <= 0.0 { return none }
   ideals[carrier] = room
-  recipe = try Recipe.fill(ideals, mill.premix_weight, mill)
+  recipe = try Recipe.fill(ideals, mill.premix_weight, mill, may_raise)
   Premix { name: name_of(recipe), carrier, recipe }
 }
 

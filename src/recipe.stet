@@ -31,7 +31,12 @@ pub fn Recipe.weight_of(self, ingredient: Str) -> Int {
 }
 
 // Rounds the ideal milligrams of each ingredient to fill the target. The largest comes first.
-pub fn Recipe.fill(ideals: Map<Text, F64>, target: Weight, mill: Mill) -> Recipe? {
+pub fn Recipe.fill(
+  ideals: Map<Text, F64>,
+  target: Weight,
+  mill: Mill,
+  may_raise: Bool = false,
+) -> Recipe? {
   claim if result is some(recipe) {
     recipe.target == target
       and recipe.is_weighed_at(mill)
@@ -40,7 +45,7 @@ pub fn Recipe.fill(ideals: Map<Text, F64>, target: Weight, mill: Mill) -> Recipe
 
   ingredients = ideals.keys().sorted().sorted_by(ingredient => -ideals[ingredient])
   amounts = ingredients.map(ingredient => ideals[ingredient])
-  weighings = try round_to_total(amounts, target, mill.scales, mill.tolerance)
+  weighings = try round_to_total(amounts, target, mill.scales, mill.tolerance, may_raise)
   var lines = List<Line>()
   for at, steps in weighings { lines.push(Line { ingredient: ingredients[at], steps }) }
 

@@ -122,9 +122,10 @@ test "a broken limit is the reason, though a more accurate dilution runs out of 
 }
 
 test "a premix that the search misses isn't said not to exist" {
-  // It needs 24 mg. Fifty grams of a premix that holds 50 g would give it 25 mg.
-  expect reason(corn_with("a", [("bran", 5), ("b12", 0.0000024)]))
-    .contains("and no 100 kg premix was found that supplies it to within 5%;")
+  // It needs 27.04 mg, as in 52 g of a premix that holds 52 g. That isn't a round dose.
+  feed = corn_with("a", [("bran", 5), ("b12", 0.000002704)])
+  expect reason(feed, Mill { ..small_mill(), tolerance: 0.1 })
+    .contains("and no 100 kg premix was found that supplies it to within 0.1%;")
 }
 
 test "no premix batch is suggested if it's too large, or there's too little carrier for it" {

@@ -10,6 +10,7 @@ pub fn round_to_total(
   total: Int,
   scales: [Scale],
   tolerance: Percent,
+  may_raise: Bool = false,
 ) -> List<List<Step>>? {
   claim if result is some(weighings) {
     weighings.size == ideals.size
@@ -18,7 +19,9 @@ pub fn round_to_total(
   }
 
   var nearest = List<Load>()
-  for ideal in ideals { nearest.push(try assign(scales, ideal, tolerance)) }
+  for ideal in ideals {
+    nearest.push(try assign(scales, ideal, tolerance, may_raise))
+  }
 
   for filler in List.filled_by(ideals.size, at => at).sorted_by(at => -ideals[at]) {
     var others = relieve_filler(copy nearest, ideals, filler, total, tolerance)

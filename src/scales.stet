@@ -15,6 +15,8 @@ pub spec fn are_on(steps: [Step], scales: [Scale]) -> Bool {
   every step in steps { scales.has(step.scale) }
 }
 
+pub fn Scale.smallest_step(self) -> Int { @minimum.round_up(@increment) }
+
 // Returns the fewest steps in which this scale weighs exactly `weight`, or none if it can't.
 pub fn Scale.step_count(self, weight: Weight) -> Int? {
   claim if result is some(count) {
@@ -75,14 +77,24 @@ pub fn Scale.load(self, milligrams: Int) -> Load? {
 }
 
 // Rounds an amount in milligrams to the nearest increment of the scale that takes the fewest steps,
-// and the finest of those. Returns none if no scale weighs it to within the tolerance.
-pub fn assign(scales: [Scale], ideal: F64, tolerance: Percent) -> Load? {
+// and the finest of those. If no scale weighs that to within the tolerance, `may_raise` lets it go
+// up to a scale's smallest step, within the same tolerance.
+pub fn assign(scales: [Scale], ideal: F64, tolerance: Percent, may_raise: Bool = false) -> Load? {
   claim if result is some(load) { scales.has(load.scale) }
 
-  scales
+  nearest = scales
     .filter_map(scale => scale.nearest_load(ideal))
-    .filter(load => is_within(relative_error(F64(load.weight), ideal), tolerance))
+    .filter(load => load.is_near(ideal, tolerance))
     .min_by(load => (load.step_count, load.scale.increment))
+  if nearest is not none or not may_raise { return nearest }
+  scales
+    .filter_map(scale => scale.load(scale.smallest_step()))
+    .filter(load => F64(load.weight) > ideal and load.is_near(ideal, tolerance))
+    .min_by(load => (load.weight, load.scale.increment))
+}
+
+fn Load.is_near(self, ideal: F64, tolerance: Percent) -> Bool {
+  is_within(relative_error(F64(@weight), ideal), tolerance)
 }
 
 fn Scale.nearest_load(self, ideal: F64) -> Load? {

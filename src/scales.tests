@@ -1,7 +1,7 @@
 import ./fixtures { kg, three_scales }
 
-fn assigned(ideal_kg: F64, tolerance: Percent = 5) -> Text {
-  load = assign(three_scales(), ideal_kg * 1e6, tolerance) else return "none"
+fn assigned(ideal_kg: F64, tolerance: Percent = 5, may_raise: Bool = false) -> Text {
+  load = assign(three_scales(), ideal_kg * 1e6, tolerance, may_raise) else return "none"
   "{units.kilograms(load.weight)} on {load.scale.name} in {load.step_count}"
 }
 
@@ -13,8 +13,19 @@ expect assigned(0.04) == "none"
 expect assigned(0.051) == "0.052 on micro in 1"
 expect assigned(0.051, 1) == "none"
 
-// An amount isn't raised to a scale's minimum, though that would be within the tolerance.
+// An amount is only raised to a scale's minimum if the caller allows it.
 expect assigned(0.048) == "none" and assigned(0.049) == "0.05 on micro in 1"
+expect assigned(0.048, may_raise: true) == "0.05 on micro in 1"
+expect assigned(0.0476, may_raise: true) == "none"
+
+test "an amount is raised as little as it can be, and not at all if any scale can weigh it" {
+  coarse = fixtures.scale("coarse", 100, 0.5, 19.5)
+  fine = fixtures.scale("fine", 100, 0.1, 20)
+  expect assign([fine, coarse], 19.2e6, 5, may_raise: true)?.weight == kg(19.5)
+
+  small = fixtures.scale("small", 5, 0.1, 1)
+  expect assign([fine, coarse, small], 19.2e6, 5, may_raise: true)?.weight == kg(19.2)
+}
 
 test "an amount is too small just when its nearest increment is too light or too far" {
   tried = Scale { name: "s", capacity: 1000, increment: each(1..8), minimum: each(1, 10, 25) }
