@@ -39,12 +39,14 @@ None.
   premix. It may also supply an ingredient that the formula could have weighed directly.
 - Formulas whose own amounts round to the very same blend get one premix, and are held only to the
   tolerance. The agreement limits a blend that was made for another formula.
-- A premix is dropped if all its formulas can take one other premix of the run in its place, within
-  the agreement and their limits.
+- A premix is dropped if all its formulas can take one other premix in its place, within the agreement
+  and their limits. That's done apart for the formulas that need each kind of raising.
 - Additives too far apart in size for one dilution get separate premixes. A premix never holds
   another, so a formula with an amount that one dilution can't reach is withheld.
 - A formula that fails with shared premixes is tried again with its own. Then it's tried with amounts
   raised in its premixes, and last in its batch too, so 48 g is premixed even if a trace is raised.
+- Formulas that need raising share premixes too, but only once the others are settled. So they may use
+  the others' premixes, and never change the others' batches, even if that would save a premix.
 - Raising is tried whatever the formula failed for, so it may bring a batch inside a limit.
 - An amount is raised only if no scale weighs it as it is, and to the lightest step that any scale has
   above it. What's left of a carrier after its premixes may be raised too.

@@ -6,15 +6,22 @@ import ./merging { drop_spare_premixes }
 import ./mill { Mill }
 import ./nutrition { Approved, meets_every_limit }
 import ./premix { Premix }
+import ./premix_list { premixes_used }
 import ./sharing { Needs, add_shared, rounding_allowance }
 
 pub type Outcome = released(Approved) | withheld(Formula, Refusal)
 
-pub spec fn settles(outcome: Outcome, formula: Formula, nutrients: [Nutrient], mill: Mill) -> Bool {
+pub spec fn settles(
+  outcome: Outcome,
+  formula: Formula,
+  nutrients: [Nutrient],
+  mill: Mill,
+  raising: Raising,
+) -> Bool {
   match outcome {
     :released(approved) => formula.totals(100) and approved.is_for(formula, nutrients, mill)
     :withheld(refused, refusal) =>
-      identical(refused, formula) and refusal.is_true_of(Draft(formula, mill), nutrients)
+      identical(refused, formula) and refusal.is_true_of(Draft(formula, mill, raising), nutrients)
   }
 }
 
@@ -22,7 +29,10 @@ pub spec fn settles(outcome: Outcome, formula: Formula, nutrients: [Nutrient], m
 pub fn convert_all(formulas: [Formula], nutrients: [Nutrient], mill: Mill) -> List<Outcome> {
   proved require every formula in formulas { formula.only_limits(nutrients) }
   claim result.size == formulas.size
-  claim every at in 0..formulas.size { settles(result[at], formulas[at], nutrients, mill) }
+  claim every at in 0..formulas.size {
+    settles(result[at], formulas[at], nutrients, mill, :nowhere)
+  }
+
   claim every outcome in result {
     if outcome is :released(approved) { meets_every_limit(approved.batch, nutrients) }
   }
@@ -41,17 +51,77 @@ pub fn convert_all(formulas: [Formula], nutrients: [Nutrient], mill: Mill) -> Li
     not fails_alone(only, nutrients, mill)
   }
 
-  with_sharing = convert_together(formulas, nutrients, mill)
+  // Raising is a last resort, and changes nothing in a batch that's released without it.
+  claim if convert_round(formulas, nutrients, mill, :nowhere, []) returns unraised {
+    every at, outcome in unraised {
+      if outcome is :released(_) { identical(result[at], outcome) }
+    }
+  }
+
+  var outcomes = convert_round(formulas, nutrients, mill, :nowhere, [])
+  retry_withheld(edit outcomes, formulas, nutrients, mill, :premixes_only)
+  retry_withheld(edit outcomes, formulas, nutrients, mill, :anywhere)
+  outcomes
+}
+
+// Converts the formulas with one kind of raising. They may use the premixes of earlier rounds.
+fn convert_round(
+  formulas: [Formula],
+  nutrients: [Nutrient],
+  mill: Mill,
+  raising: Raising,
+  made: [Premix],
+) -> List<Outcome> {
+  proved require every premix in made { premix.suits(mill) }
+  claim result.size == formulas.size
+  claim every at in 0..formulas.size { settles(result[at], formulas[at], nutrients, mill, raising) }
+  claim every at, outcome in result {
+    if outcome is :withheld(_, refusal) {
+      fails_with(raising, formulas[at], nutrients, mill)
+        and if breaks_limits_with(raising, formulas[at], nutrients, mill) {
+          refusal is :outside_limits(_)
+        }
+    }
+  }
+
+  claim if formulas is [only] and made.is_empty() and result[0] is :released(_) {
+    not fails_with(raising, only, nutrients, mill)
+  }
+
+  with_sharing = convert_together(formulas, nutrients, mill, raising, made)
   var outcomes = List<Outcome>()
   for at, formula in formulas {
     outcomes.push(match with_sharing.get(at) {
       some(approved) => :released(approved)
-      none => settle_alone(formula, nutrients, mill)
+      none => settle_alone(formula, nutrients, mill, raising)
     })
   }
 
   drop_spare_premixes(edit outcomes, nutrients, mill)
   outcomes
+}
+
+// The withheld formulas that this raising releases get a round of their own, to share premixes.
+fn retry_withheld(
+  edit outcomes: List<Outcome>,
+  formulas: [Formula],
+  nutrients: [Nutrient],
+  mill: Mill,
+  raising: Raising,
+) {
+  var places = List<Int>()
+  for at, formula in formulas {
+    :withheld(_, refusal) = outcomes[at] else continue
+    match settle_alone(formula, nutrients, mill, raising) {
+      :released(_) => places.push(at)
+      :withheld(_, other) => outcomes[at] = :withheld(formula, refusal.unless_disproved_by(other))
+    }
+  }
+
+  // They're sorted so that the order of the file never breaks a tie.
+  made = premixes_used(outcomes).map(used => used.premix).sorted_by(premix => premix.name[..])
+  round = convert_round(places.map(at => formulas[at]), nutrients, mill, raising, made)
+  for turn, at in places { outcomes[at] = round[turn] }
 }
 
 // Both tries at a batch with no other formula in view come to nothing.
@@ -94,78 +164,65 @@ pub proof fn sharing_never_withholds(
   }
 }
 
-// Raising is a last resort. If it doesn't get as far as a batch, the first reason stands.
-fn settle_alone(formula: Formula, nutrients: [Nutrient], mill: Mill) -> Outcome {
-  claim settles(result, formula, nutrients, mill)
-  claim (result is :withheld(_, _)) == fails_alone(formula, nutrients, mill)
-  claim if result is :withheld(_, refusal) and breaks_limits_alone(formula, nutrients, mill) {
+// The first try is the one that a file with no other formulas would get. Without it, adding a
+// formula could get this one withheld.
+fn settle_alone(formula: Formula, nutrients: [Nutrient], mill: Mill, raising: Raising) -> Outcome {
+  claim settles(result, formula, nutrients, mill, raising)
+  claim (result is :withheld(_, _)) == fails_with(raising, formula, nutrients, mill)
+  claim if result is :withheld(_, refusal)
+      and breaks_limits_with(raising, formula, nutrients, mill) {
     refusal is :outside_limits(_)
   }
 
-  approved = try_alone(formula, nutrients, mill, :nowhere) catch first {
-    try_alone(formula, nutrients, mill, :premixes_only) catch second {
-      try_alone(formula, nutrients, mill, :anywhere) catch third {
-        return :withheld(formula, first.unless_disproved_by(second).unless_disproved_by(third))
-      }
+  approved = convert_sharing(formula, nutrients, mill, raising, [], []) catch first {
+    convert_alone(formula, nutrients, mill, raising) catch second {
+      return :withheld(formula, second.unless_disproved_by(first))
     }
   }
 
   :released(approved)
 }
 
-// The first try is the one that a file with no other formulas would get. Without it, adding a
-// formula could get this one withheld.
-fn try_alone(formula: Formula, nutrients: [Nutrient], mill: Mill, raising: Raising) -> Approved {
-  claim fails == fails_with(raising, formula, nutrients, mill)
-  claim if succeeds {
-    formula.totals(100) and result.is_for(formula, nutrients, mill)
-  }
-
-  claim if fails refusal {
-    refusal.is_true_of(Draft(formula, mill, raising), nutrients)
-      and if breaks_limits_with(raising, formula, nutrients, mill) { refusal is :outside_limits(_) }
-  }
-
-  convert_sharing(formula, nutrients, mill, raising, [], []) catch first {
-    convert_alone(formula, nutrients, mill, raising) catch second {
-      fail second.unless_disproved_by(first)
-    }
-  }
-}
-
 // Whether the formula can be made by itself, leaving its limits aside.
 pub fn has_batch(formula: Formula, mill: Mill) -> Bool {
-  settle_alone(formula, [], mill) is :released(_)
+  Raising.all.any(raising => settle_alone(formula, [], mill, raising) is :released(_))
 }
 
 // Returns the batches that work with shared premixes, by their formulas' positions. A refusal here
 // isn't final, since sharing may be its cause.
-fn convert_together(formulas: [Formula], nutrients: [Nutrient], mill: Mill) -> Map<Int, Approved> {
+fn convert_together(
+  formulas: [Formula],
+  nutrients: [Nutrient],
+  mill: Mill,
+  raising: Raising,
+  earlier: [Premix],
+) -> Map<Int, Approved> {
+  proved require every premix in earlier { premix.suits(mill) }
   claim every at, approved in result {
     0 <= at < formulas.size
       and formulas[at].totals(100)
       and approved.is_for(formulas[at], nutrients, mill)
   }
 
-  claim if formulas is [only] and result.has(0) {
-    convert_sharing(only, nutrients, mill, :nowhere, [], []) succeeds
+  claim if formulas is [only] and earlier.is_empty() and result.has(0) {
+    convert_sharing(only, nutrients, mill, raising, [], []) succeeds
   }
 
   // Formulas with the most tiny ingredients go first, since others can use parts of what they need.
-  tiny_counts = formulas.map(formula => Draft(formula, mill).tiny().size)
+  tiny_counts = formulas.map(formula => Draft(formula, mill, raising).tiny().size)
   order = List
     .filled_by(formulas.size, at => at)
     .sorted_by(at => (-tiny_counts[at], formulas[at].name[..]))
-  needs = order.map(at => Needs(Draft(formulas[at], mill)))
-  var batches = Map<Int, Approved>(), made = List<Premix>()
+  needs = order.map(at => Needs(Draft(formulas[at], mill, raising)))
+  var batches = Map<Int, Approved>(), made = copy earlier
   for turn, at in order {
-    invariant if turn == 0 { made.is_empty() and batches.is_empty() }
+    invariant if turn == 0 { made.size == earlier.size and batches.is_empty() }
 
     approved = convert_sharing(
       formulas[at],
       nutrients,
       mill,
-      :nowhere,
+      raising,
       made,
       needs[turn + 1..],
     ) catch _ {

@@ -222,3 +222,23 @@ test "a limit is the reason if only a raised premix gives a batch" {
   expect convert_all([limited], [zinc], small_mill())[0] is :withheld(_, :outside_limits(batch))
     and batch.supplied("zinc") == 25.0
 }
+
+test "formulas that need a trace raised share the premixes that they agree with" {
+  trace_and_bran: List<(Str, Share)> = [("bran", 5), ("b12", 0.0000024)]
+  formulas = [
+    with_minerals("horse", 0.002, 0.001),
+    with_minerals("pig", 0.003, 0.0015, trace_and_bran),
+    with_minerals("sow", 0.001, 0.0005, trace_and_bran),
+  ]
+  expect shared_by(formulas) == ["b12 bran: pig sow", "bran iodine zinc: horse pig sow"]
+}
+
+test "a formula that needs no raising keeps its batch beside one that does" {
+  small = corn_with("small", [("bran", 5), ("b12", 0.0000024)])
+
+  // It could take 96 g of the other's raised premix.
+  large = Formula { ..small, name: "large", batch_weight: kg(2000) }
+  alone = convert_all([large], [], small_mill())[0]
+  expect convert_all([large, small], [], small_mill())[0] == alone
+  expect shared_by([large, small]) == ["b12 bran: large", "b12 bran: small"]
+}
