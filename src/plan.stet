@@ -58,10 +58,9 @@ pub fn convert_all(formulas: [Formula], nutrients: [Nutrient], mill: Mill) -> Li
     }
   }
 
-  var outcomes = convert_round(formulas, nutrients, mill, :nowhere, [])
-  retry_withheld(edit outcomes, formulas, nutrients, mill, :premixes_only)
-  retry_withheld(edit outcomes, formulas, nutrients, mill, :anywhere)
-  outcomes
+  first = convert_round(formulas, nutrients, mill, :nowhere, [])
+  second = retry_withheld(first, formulas, nutrients, mill, :premixes_only)
+  retry_withheld(second, formulas, nutrients, mill, :anywhere)
 }
 
 // Converts the formulas with one kind of raising. They may use the premixes of earlier rounds.
@@ -103,25 +102,87 @@ fn convert_round(
 
 // The withheld formulas that this raising releases get a round of their own, to share premixes.
 fn retry_withheld(
-  edit outcomes: List<Outcome>,
+  before: [Outcome],
   formulas: [Formula],
   nutrients: [Nutrient],
   mill: Mill,
   raising: Raising,
-) {
-  var places = List<Int>()
+) -> List<Outcome> {
+  proved require before.size == formulas.size
+  proved require every at in 0..formulas.size {
+    settles(before[at], formulas[at], nutrients, mill, :nowhere)
+  }
+
+  claim result.size == formulas.size
+  claim every at, now in result {
+    is_retry_of(now, before[at], formulas[at], nutrients, mill, raising)
+  }
+
+  var outcomes = List<Outcome>(), places = List<Int>()
   for at, formula in formulas {
-    :withheld(_, refusal) = outcomes[at] else continue
-    match settle_alone(formula, nutrients, mill, raising) {
-      :released(_) => places.push(at)
-      :withheld(_, other) => outcomes[at] = :withheld(formula, refusal.unless_disproved_by(other))
+    invariant outcomes.size == at
+    invariant every place, now in outcomes {
+      is_retry_of(now, before[place], formulas[place], nutrients, mill, raising)
     }
+
+    invariant every place in places {
+      0 <= place < at and before[place] is :withheld(_, _) and outcomes[place] is :released(_)
+    }
+
+    outcomes.push(retry_alone(before[at], formula, nutrients, mill, raising))
+    if before[at] is :withheld(_, _) and outcomes[at] is :released(_) { places.push(at) }
   }
 
   // They're sorted so that the order of the file never breaks a tie.
-  made = premixes_used(outcomes).map(used => used.premix).sorted_by(premix => premix.name[..])
+  made = premixes_used(before).map(used => used.premix).sorted_by(premix => premix.name[..])
   round = convert_round(places.map(at => formulas[at]), nutrients, mill, raising, made)
-  for turn, at in places { outcomes[at] = round[turn] }
+  for turn, at in places {
+    invariant outcomes.size == formulas.size
+    invariant every place, now in outcomes {
+      is_retry_of(now, before[place], formulas[place], nutrients, mill, raising)
+    }
+
+    outcomes[at] = round[turn]
+  }
+
+  outcomes
+}
+
+fn retry_alone(
+  was: Outcome,
+  formula: Formula,
+  nutrients: [Nutrient],
+  mill: Mill,
+  raising: Raising,
+) -> Outcome {
+  proved require settles(was, formula, nutrients, mill, :nowhere)
+  claim is_retry_of(result, was, formula, nutrients, mill, raising)
+
+  :withheld(_, earlier) = was else return was
+  now = settle_alone(formula, nutrients, mill, raising)
+  if now is :withheld(_, refusal) {
+    :withheld(formula, earlier.unless_disproved_by(refusal))
+  } else {
+    now
+  }
+}
+
+// A released formula is left alone. A withheld one is released just if this raising gives it a
+// batch of its own, and once a try has reached a batch, its reason stays a limit.
+spec fn is_retry_of(
+  now: Outcome,
+  was: Outcome,
+  formula: Formula,
+  nutrients: [Nutrient],
+  mill: Mill,
+  raising: Raising,
+) -> Bool {
+  :withheld(_, earlier) = was else return identical(now, was)
+  has_reached_batch =
+    earlier is :outside_limits(_) or breaks_limits_with(raising, formula, nutrients, mill)
+  settles(now, formula, nutrients, mill, :nowhere)
+    and (now is :withheld(_, _)) == fails_with(raising, formula, nutrients, mill)
+    and if now is :withheld(_, refusal) and has_reached_batch { refusal is :outside_limits(_) }
 }
 
 // Both tries at a batch with no other formula in view come to nothing.
