@@ -2,7 +2,7 @@
 // The checks do their own arithmetic.
 import csv
 import random
-import ./batch { Batch, Draft }
+import ./batch { Batch, Draft, Raising }
 import ./formula { Formula, Limit, Nutrient, Share }
 import ./mill { Mill }
 import ./nutrition { approve }
@@ -11,7 +11,7 @@ import ./premix { Premix }
 import ./report { Output, Report }
 import ./scales { Scale }
 import ./units { Kilograms, Level, Percent, PercentPoints }
-import ./premix_list { premixes_used }
+import ./premix_list { PremixUse, premixes_used }
 
 const bulk: List<Text> = ["soy", "bran", "lime", "oil"]
 const additives: List<Text> = ["zinc", "iodine", "iron", "drug", "salt"]
@@ -42,7 +42,13 @@ fn random_mill(edit rng: random.Rng) -> Mill {
 type Skew = Int where 0 <= it <= 120
 
 // The additives mostly keep to one set of proportions, so that premixes can be shared.
-fn random_formula(edit rng: random.Rng, name: Str, nutrients: [Nutrient], skew: Skew) -> Formula {
+fn random_formula(
+  edit rng: random.Rng,
+  name: Str,
+  nutrients: [Nutrient],
+  skew: Skew,
+  zinc_milligrams: F64?,
+) -> Formula {
   var shares = Map<Text, Share>()
   for ingredient in bulk {
     if rng.below(5) > 0 {
@@ -58,13 +64,14 @@ fn random_formula(edit rng: random.Rng, name: Str, nutrients: [Nutrient], skew: 
     }
   }
 
-  shares["corn"] = 100 - shares.values().sum()
-  var formula = Formula {
-    name,
-    batch_weight: pick(edit rng, [300, 1000, 1500]) * 1_000_000,
-    shares,
+  batch_weight = pick(edit rng, [300, 1000, 1500]) * 1_000_000
+  if zinc_milligrams is some(amount) {
+    shares["zinc"] = PercentPoints.from_float(amount / F64(batch_weight) * 100.0, :ceiling)
+      else panic("it's small")
   }
 
+  shares["corn"] = 100 - shares.values().sum()
+  var formula = Formula { name, batch_weight, shares }
   nutrient = nutrients[rng.below(nutrients.size)]
   level = shares.keys().sum(key => F64(shares[key]) / 100.0 * F64(nutrient.levels.get(key) else 0))
   margin = F64(pick(edit rng, [1, 5, 50])) / 1000.0
@@ -74,6 +81,18 @@ fn random_formula(edit rng: random.Rng, name: Str, nutrients: [Nutrient], skew: 
   }
 
   formula
+}
+
+// Up to 8% under the least that the scales can weigh, or that a premix can supply.
+fn just_too_little(edit rng: random.Rng, mill: Mill) -> F64 {
+  smallest = F64(mill.smallest_step())
+  least = if rng.below(2) == 0 {
+    smallest
+  } else {
+    smallest * min(smallest / F64(mill.premix_weight), 1.0)
+  }
+
+  least * F64(920 + rng.below(80)) / 1000.0
 }
 
 fn random_nutrients(edit rng: random.Rng) -> List<Nutrient> {
@@ -177,7 +196,7 @@ fn check_refusal(formula: Formula, report: Report) {
 
 // A shared premix supplies each additive to within the agreement, unless the formula's own amounts
 // round to that very blend.
-fn check_agreement(formula: Formula, premix: Premix, dose: Int, mill: Mill) {
+fn check_agreement(formula: Formula, premix: Premix, dose: Int, mill: Mill, raising: Raising) {
   var wanted = Map<Text, F64>(), worst = 0.0
   for line in reverse premix.recipe.lines {
     if line.ingredient == premix.carrier { continue }
@@ -188,8 +207,10 @@ fn check_agreement(formula: Formula, premix: Premix, dose: Int, mill: Mill) {
   }
 
   expect worst <= F64(mill.agreement) + 1e-9
-    or round_doses(mill)
-      .any(size => Premix.blend(wanted, premix.carrier, F64(size), mill)?.name == premix.name)
+    or round_doses(mill).any(
+      size => Premix.blend(wanted, premix.carrier, F64(size), mill, raising.in_premixes)?.name
+        == premix.name
+    )
 }
 
 // Whether the batch could have taken `other` in place of `premix`, and kept all the rules.
@@ -208,12 +229,23 @@ fn additives_of(premix: Premix) -> List<Text> {
   premix.recipe.lines.map(line => line.ingredient).filter(name => name != premix.carrier).sorted()
 }
 
-// The mill never makes a premix whose every formula could use another of the same additives.
+// The kinds of raising that this premix's formulas needed.
+fn raisings_of(used: PremixUse, report: Report) -> Set<Raising> {
+  Set.of(report.outcomes.filter_map(outcome => match outcome {
+    :released(approved) if used.formulas.has(approved.batch.formula.name) =>
+      some(approved.batch.raising)
+    else => none
+  }))
+}
+
+// The mill never makes a premix whose every formula could use another of the same additives, unless
+// the two were made in different rounds of raising.
 fn check_none_is_spare(report: Report) {
   listed = premixes_used(report.outcomes)
   for used in listed {
     for other in listed {
       if other == used or additives_of(other.premix) != additives_of(used.premix) { continue }
+      if not raisings_of(other, report).has_any(raisings_of(used, report)) { continue }
       expect report.outcomes.any(outcome => {
         outcome is :released(approved)
           and used.formulas.has(approved.batch.formula.name)
@@ -239,12 +271,13 @@ fn report_on(formulas: [Formula], nutrients: [Nutrient], mill: Mill) -> Report {
 }
 
 // Returns how many of the six formulas were released, and how many premixes they share.
-fn audit(seed: u32, skew: Skew = 8) -> (Int, Int) {
+fn audit(seed: u32, skew: Skew = 8, is_short_of_zinc: Bool = false) -> (Int, Int) {
   var rng = random.new(seed), formulas = List<Formula>()
   mill = random_mill(edit rng)
   nutrients = random_nutrients(edit rng)
   for number in 0..6 {
-    formulas.push(random_formula(edit rng, "f{number}", nutrients, skew))
+    zinc = if is_short_of_zinc { some(just_too_little(edit rng, mill)) } else { none }
+    formulas.push(random_formula(edit rng, "f{number}", nutrients, skew, zinc))
   }
 
   report = report_on(formulas, nutrients, mill)
@@ -262,12 +295,13 @@ fn audit(seed: u32, skew: Skew = 8) -> (Int, Int) {
     expect mill.carriers.has(carrier) and premixes[used.premix.name].has(carrier)
   }
 
-  for formula in formulas {
+  for at, formula in formulas {
     if batches.get(formula.name) is some(recipe) {
+      :released(approved) = report.outcomes[at] else panic("only a released formula has a batch")
       check_batch(formula, recipe, premixes, report)
       for used in premixes_used(report.outcomes) {
         if used.formulas.size > 1 and recipe.get(used.premix.name) is some(dose) {
-          check_agreement(formula, used.premix, dose, mill)
+          check_agreement(formula, used.premix, dose, mill, approved.batch.raising)
         }
       }
     } else {
@@ -303,4 +337,15 @@ test "proportions between the agreement and the tolerance keep the rules" {
   set_time_limit(120s)
   counts = List.filled_by(40, seed => audit(u32(seed), skew: 70))
   expect counts.sum(count => count.0) >= 183 and counts.sum(count => count.1) >= 81
+}
+
+test "amounts just under a minimum keep the rules" (seed: u32) {
+  set_time_limit(120s)
+  _ = audit(seed, is_short_of_zinc: true)
+}
+
+test "the audit sees plenty of raised amounts" {
+  set_time_limit(120s)
+  counts = List.filled_by(40, seed => audit(u32(seed), is_short_of_zinc: true))
+  expect counts.sum(count => count.0) >= 147 and counts.sum(count => count.1) >= 49
 }
