@@ -16,7 +16,8 @@ Withheld layer: rounding takes protein % from 17.070738 to 17.03975, below its m
 The cattle and the horses share their vitamins. The monensin, which poisons horses, is premixed apart.
 
 Before a formula is withheld, amounts that are just too small are raised to a scale's smallest step, in
-its premixes or its batch, if that's within the tolerance. With no carrier, 48 g becomes 50 g.
+its premixes or its batch, if that's within the tolerance. With a minimum of 50 g and no carrier,
+48 g becomes 50 g, but 47.6 g doesn't.
 
 | Option | Default | Meaning |
 |-|-|-|
@@ -67,9 +68,13 @@ Proved for every input:
   premix has two lines for one of ingredients.csv's ingredients.
 - Every premix that a batch calls for is listed once, and no other is. No formula, and no ingredient
   in a formula, has a premix's name.
+- Every limit that's read has a minimum or a maximum.
 - Every formula is either released or withheld, and a released one totals 100%.
 - A formula that would be released from a file of its own is released beside any others.
-- A formula is withheld only if one of these is so, and the kind of reason that it gets is that one:
+- A formula that the first round of the search releases keeps that very batch. Raising is for the
+  later rounds, and no formula is withheld until it has failed by itself in those too.
+- A formula is withheld only if one of these is so, and the kind of reason that it gets is that one.
+  What a scale weighs, and which roundings are found, are judged without raising:
   - Its percentages don't total 100.
   - Its batch, or a premix batch that it needs, falls between the scales' increments.
   - A batch of that very formula breaks one of its limits.
@@ -77,22 +82,24 @@ Proved for every input:
   - It has an ingredient that no scale weighs, and only carriers that no scale weighs.
   - The search for a rounding found none, or it needs a premix. How hard those are searched for is
     only tested.
-- If a try at a formula by itself gets as far as a batch, it's withheld for nothing but a limit.
+- If a try at a formula by itself gets as far as a batch, with raising or without, it's withheld for
+  nothing but a limit.
 
-Checked on every batch at run time. What's proved is that each check is exact, and that no batch
-gets out without it:
+Checked on every batch at run time, raised or not. What's proved is that each check is exact, and
+that no batch gets out without it:
 - Every ingredient of the formula arrives, to within `--tolerance`, counting what premixes bring.
 - Every limit that the formula states is met.
 - Premixes with the same name are the same blend. If two hashes ever collided, the run would panic.
 
 Only tested:
 - Reading the numbers and the rows of the input, and writing the recipes as CSV.
-- Which amounts no scale weighs.
+- That anything under a blank heading is refused.
+- Which amounts no scale weighs, which are raised, and that the first round raises none.
 - That a premix is diluted with a marked carrier, and that no batch lists a premix twice.
 - That a premix that was made for another formula keeps within `--agreement`.
 - That recipes and shared premixes get found. The search isn't exhaustive, so it may miss a
   rounding or a premix, or make more premixes than it has to.
-- That no premix is made whose formulas could all take one of the others.
+- That no premix is made whose formulas could all take another from the same round.
 - The drift figures, the wording of the reasons and their advice, and the exit codes.
 - That a crash or a second run never leaves a mix of two runs' files, and that a folder with other
-  files in it isn't replaced.
+  files or folders in it isn't replaced.
