@@ -1,7 +1,9 @@
 # Notes
 
 ## Open questions
-None.
+- Which is "the first such batch", for a formula that's withheld on a limit? The plain rounding has always
+  tried two dilutions of a formula's own premixes, and described the more accurate one. "Today's reasons
+  stand", so the two count as one try, and that's still the batch that's described.
 
 ## Rules that must always hold
 1. Every batch, of feed or of premix, totals its target weight exactly.
@@ -17,17 +19,28 @@ None.
 10. Raising an amount to a scale's smallest step never takes an ingredient past the tolerance, or
     releases a batch outside its limits.
 11. Raising is a last resort: a formula that can be released without it is released without it.
+12. No step, in a batch or a premix, is on a scale that its ingredient or dose doesn't reach.
+13. Rounding to fit never passes the tolerance, misses a total, or releases a batch outside its limits.
+14. Rounding to fit only adds releases: a formula that the plain rounding releases, raised or not, is released.
+15. A formula that starts outside any limit by more than 0.1% of that bound's size is never steered to its limits.
 
 ## Other rules
 - The controller imports CSV.
 - A formula whose percentages total anything but 100, even 99.99, is withheld and not scaled.
-- Any ingredient can reach any scale, and a scale is emptied after each step. So a capacity limits
-  one step, and a bulk ingredient may be topped up on a finer scale.
-- An ingredient goes on the scale that takes the fewest steps, and on the finest of those. Above the
-  capacity, it's split into nearly equal steps.
-- One ingredient, the largest that can, takes up the rounding. It may use up to three scales.
-- Rounding isn't steered to the limits. A formula that sits exactly on one, as least-cost formulas
-  do, is withheld if rounding takes it over by any amount.
+- A scale is emptied after each step. So a capacity limits one step, and a bulk ingredient may be
+  topped up on a finer scale of its route.
+- An amount that no one scale on its route weighs is premixed, raised or withheld, even if another
+  scale, or a top-up, could weigh it.
+- In the plain rounding, an ingredient goes on the scale of its route that takes the fewest steps, and on
+  the finest of those. Above the capacity, it's split into nearly equal steps. One ingredient, the largest
+  that can, takes up the rounding. It may use up to three scales.
+- If the plain rounding misses the total or breaks a limit, the batch is rounded to fit. Any ingredient or
+  dose may then take any weight that up to three scales of its route make, within the tolerance.
+- Of the roundings that are found, the one with the least sum of squared relative errors is taken, however
+  many top-ups it has. The sum is over the formula's ingredients, counting what premixes bring.
+- A premix is rounded to fit only to reach its total. To meet a limit, its dose moves, and not its blend.
+- A formula that's too far outside a limit to be steered is still rounded to fit its total, if the plain
+  rounding misses that. A bound of 0 has no margin.
 - A batch lists its ingredients largest first, and then its premixes.
 - The carrier that comes in a premix is taken off the carrier's own line in the batch. Enough has to
   be left to weigh, so a premix never takes all of a formula's carrier.
@@ -38,20 +51,22 @@ None.
 - A premix is shared only if it holds at least half as many additives as the formula still has to
   premix. It may also supply an ingredient that the formula could have weighed directly.
 - Formulas whose own amounts round to the very same blend get one premix, and are held only to the
-  tolerance. The agreement limits a blend that was made for another formula.
+  tolerance. The agreement limits a blend that was made for another formula, even if its dose is moved to fit.
 - A premix is dropped if all its formulas can take one other premix in its place, within the agreement
-  and their limits. That's done apart for the formulas that need each kind of raising.
+  and their limits. That's done apart for the formulas of each round.
 - Additives too far apart in size for one dilution get separate premixes. A premix never holds
   another, so a formula with an amount that one dilution can't reach is withheld.
-- A formula that fails with shared premixes is tried again with its own. Then it's tried with amounts
-  raised in its premixes, and last in its batch too, so 48 g is premixed even if a trace is raised.
-- Formulas that need raising share premixes too, but only once the others are settled. So they may use
+- Formulas are tried in rounds: with no raising, then with amounts raised in their premixes, and last in
+  their batches too, so 48 g is premixed even if a trace is raised. Each of those has a round of plain
+  rounding, and then one of rounding to fit. In a round, a formula that fails with shared premixes is
+  tried again with its own.
+- The formulas of a later round share premixes too, but only once the others are settled. So they may use
   the others' premixes, and never change the others' batches, even if that would save a premix.
 - Raising is tried whatever the formula failed for, so it may bring a batch inside a limit.
 - An amount is raised only if no scale weighs it as it is, and to the lightest step that any scale has
   above it. What's left of a carrier after its premixes may be raised too.
 - A withheld formula's reason is the one it would get in a file of its own. If any try reached a batch,
-  it's a limit, and the batch is the one with the least raising. Otherwise it's why the formula can't be
+  it's a limit, and the batch is that of the earliest round. Otherwise it's why the formula can't be
   made without raising.
 - A reason suggests a weight for `--premix-batch` only if the formula has a batch at it, limits aside.
 - Limits include their ends, and are judged on the exact weighed level, not on the six places shown.
@@ -62,6 +77,7 @@ None.
 - Names match whatever their case and outer spaces. An unknown or repeated name stops the whole run.
 - An ingredient or a formula that's named like a premix (`PM-` and 12 hex digits, in any case) stops
   the whole run, even if this run makes no such premix, since bags from earlier runs may be in stock.
+- A routes.csv with headings and no rows routes nothing. One with no headings, or a link to nothing, is bad input.
 - Weights run from 1 mg to 1,000 tonnes. Percentages have up to nine decimal places, and nutrient
   levels six. A number with more is refused, not rounded.
 - A scale isn't used for an amount that would take it more than 1,000 steps.
