@@ -4,7 +4,7 @@ import csv
 import random
 import ./batch { Batch, Draft, Raising }
 import ./formula { Formula, Limit, Nutrient, Share }
-import ./mill { Mill }
+import ./mill { Mill, any_premix }
 import ./nutrition { approve }
 import ./plan { convert_all }
 import ./premix { Premix }
@@ -85,7 +85,7 @@ fn random_formula(
 
 // Up to 8% under the least that the scales can weigh, or that a premix can supply.
 fn just_too_little(edit rng: random.Rng, mill: Mill) -> F64 {
-  smallest = F64(mill.smallest_step())
+  smallest = F64(mill.smallest_step(any_premix))
   least = if rng.below(2) == 0 {
     smallest
   } else {
@@ -256,7 +256,7 @@ fn check_none_is_spare(report: Report) {
 }
 
 fn round_doses(mill: Mill) -> List<Int> {
-  var doses: List<Int> = [mill.smallest_step()]
+  var doses: List<Int> = [mill.smallest_step(any_premix)]
   for scale in mill.scales {
     for zeros in 0..7 {
       for digit in 1..=9 { doses.push(scale.increment * digit * 10.pow(zeros)) }

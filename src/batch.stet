@@ -1,10 +1,10 @@
 // A formula's batch: doses of premixes, and the ingredients that are weighed by themselves.
 import ./accuracy { is_accurate, supplies }
 import ./formula { Formula }
-import ./mill { Mill }
+import ./mill { Mill, any_premix }
 import ./premix { Premix }
 import ./recipe { Recipe }
-import ./scales { Step, are_on, assign }
+import ./scales { Step, assign }
 import ./units { Percent, Weight, is_within, relative_error }
 
 // Where an amount that's just too small may be raised to a scale's smallest step. A formula tries
@@ -24,7 +24,9 @@ fn Dose.supplied(self, ingredient: Str) -> F64 {
   F64(@weight()) * F64(@premix.recipe.weight_of(ingredient)) / F64(@premix.recipe.target)
 }
 
-spec fn Dose.suits(self, mill: Mill) -> Bool { are_on(@steps, mill.scales) and @premix.suits(mill) }
+spec fn Dose.suits(self, mill: Mill) -> Bool {
+  mill.can_feed(any_premix, @steps) and @premix.suits(mill)
+}
 
 spec fn adds_nothing(recipe: Recipe, formula: Formula) -> Bool {
   every line in recipe.lines { formula.shares.has(line.ingredient) }
@@ -46,8 +48,8 @@ pub type Batch {
   claim every dose in @doses { adds_nothing(dose.premix.recipe, @formula) }
   // It holds every ingredient that its formula has, to within the tolerance.
   claim supplies(@direct, @doses, @formula, @mill)
-  // Every step is on one of its mill's scales, and every premix is made at the mill's premix
-  // weight.
+  // Every step is on a scale of its mill that its ingredient or dose reaches, and every premix is
+  // made at the mill's premix weight.
   claim @direct.is_weighed_at(@mill)
   claim every dose in @doses { dose.suits(@mill) }
 
@@ -75,19 +77,22 @@ pub fn Draft.new(formula: Formula, mill: Mill, raising: Raising = :nowhere) -> D
   Draft { formula, mill, raising, doses: [], left: formula.ideals() }
 }
 
-pub fn Draft.can_weigh(self, ideal: F64) -> Bool {
-  assign(@mill.scales, ideal, @mill.tolerance, @raising.in_batch) is not none
+pub fn Draft.can_weigh(self, ingredient: Str, ideal: F64) -> Bool {
+  assign(@mill.route(ingredient), ideal, @mill.tolerance, @raising.in_batch) is not none
 }
 
 pub spec fn Draft.needs_premix(self, ingredient: Str) -> Bool {
-  @left.get(ingredient) is some(amount) and not @can_weigh(amount)
+  @left.get(ingredient) is some(amount) and not @can_weigh(ingredient, amount)
 }
 
 // The ingredients that still need a premix, smallest first.
 pub fn Draft.tiny(self) -> List<Text> {
   claim every name in result { @needs_premix(name) }
 
-  @left.keys().filter(name => not @can_weigh(@left[name])).sorted().sorted_by(name => @left[name])
+  @left.keys()
+    .filter(name => not @can_weigh(name, @left[name]))
+    .sorted()
+    .sorted_by(name => @left[name])
 }
 
 // Returns a dose that supplies all that's left of each of the premix's additives, to within the
@@ -112,16 +117,16 @@ pub fn Draft.dose_of(self, premix: Premix, allowance: Percent) -> Dose? {
   (steps, error) = try @compromise(least, most, allowance)
   dose = Dose { premix, steps, error }
   spare = @left[premix.carrier] - dose.supplied(premix.carrier)
-  if spare > 0.0 and @can_weigh(spare) { dose } else { none }
+  if spare > 0.0 and @can_weigh(premix.carrier, spare) { dose } else { none }
 }
 
 // Weighs one amount that's within the allowance of both of these, and gives its worst error.
 fn Draft.compromise(self, least: F64, most: F64, allowance: Percent) -> (List<Step>, F64)? {
-  claim if result is some((steps, _)) { are_on(steps, @mill.scales) }
+  claim if result is some((steps, _)) { @mill.can_feed(any_premix, steps) }
 
   harmonic_mean = 2.0 * least * most / (least + most)
-  ideal = max(harmonic_mean, F64(@mill.smallest_step()))
-  load = try assign(@mill.scales, ideal, allowance, @raising.in_batch)
+  ideal = max(harmonic_mean, F64(@mill.smallest_step(any_premix)))
+  load = try assign(@mill.route(any_premix), ideal, allowance, @raising.in_batch)
   error = max(relative_error(F64(load.weight), least), relative_error(F64(load.weight), most))
   if is_within(error, allowance) { (load.steps(), error) } else { none }
 }

@@ -1,4 +1,4 @@
-import ./fixtures { corn_with, kg, scale, show_recipe, show_steps, small_mill }
+import ./fixtures { corn_with, kg, routed, scale, show_recipe, show_steps, small_mill }
 import ./formula { Limit }
 
 fn doses(formula: Formula, mill: Mill = small_mill()) -> List<Text> {
@@ -65,4 +65,27 @@ test "a formula that rounding takes past a limit is refused" {
   expect convert_alone(feed, [protein], small_mill()).batch.formula == feed
   feed.limits["protein"] = Limit { min: 14.41 }
   expect convert_alone(feed, [protein], small_mill()) fails :outside_limits(_)
+}
+
+test "an ingredient is weighed and topped up only on its route" {
+  feed = corn_with("feed", [("soy", 30), ("salt", 0.33)])
+  expect show_recipe(convert_alone(feed, [], small_mill()).batch.direct)
+    == "corn 696 major + 0.7 micro, soy 300 major, salt 3.3 micro"
+  mill = routed([("corn", "major"), ("soy", "major"), ("soy", "minor"), ("salt", "minor")])
+  expect show_recipe(convert_alone(feed, [], mill).batch.direct)
+    == "corn 697 major, soy 298 major + 1.7 minor, salt 3.3 minor"
+}
+
+test "an amount that only another scale weighs is premixed, and the premix keeps to the routes" {
+  mill = routed([("zinc", "minor"), ("bran", "major"), ("(premix)", "minor")])
+  expect doses(corn_with("feed", [("bran", 5), ("zinc", 0.01)]), mill)
+    == ["5 minor of bran 98 major, zinc 2 minor"]
+}
+
+test "an amount is raised only to a step on its route" {
+  feed = corn_with("feed", [("salt", 0.096)])
+  mill = routed([("salt", "minor")])
+  expect convert_alone(feed, [], mill) fails :no_carrier("salt")
+  expect show_recipe(convert_alone(feed, [], mill, :anywhere).batch.direct)
+    == "corn 999 major, salt 1 minor"
 }

@@ -1,5 +1,6 @@
 // Designs a new premix for some of a draft's ingredients, by choosing how far to dilute them.
 import ./batch { Dose, Draft }
+import ./mill { any_premix }
 import ./premix { Premix }
 import ./units { Percent, is_within }
 
@@ -17,7 +18,7 @@ pub fn carriers(draft: Draft) -> List<Text> {
   claim if result.is_empty() { can_weigh_no_carrier(draft) }
 
   draft.left.keys()
-    .filter(name => draft.mill.carriers.has(name) and draft.can_weigh(draft.left[name]))
+    .filter(name => draft.mill.carriers.has(name) and draft.can_weigh(name, draft.left[name]))
     .sorted()
     .sorted_by(name => -draft.left[name])
 }
@@ -54,11 +55,12 @@ pub fn design(draft: Draft, additives: [Text], carrier: Str, good_enough: Percen
   best
 }
 
-// Round numbers of each scale's increments: 1 to 9, 10 to 90 and so on, up to the batch's weight.
+// Round numbers of the increments of each scale that a dose reaches: 1 to 9, 10 to 90 and so on, up
+// to the batch's weight.
 fn dose_sizes(draft: Draft) -> List<F64> {
-  smallest = draft.mill.smallest_step()
+  smallest = draft.mill.smallest_step(any_premix)
   var sizes: List<Int> = [smallest]
-  for scale in draft.mill.scales {
+  for scale in draft.mill.route(any_premix) {
     var unit: Int = scale.increment
     while unit < draft.formula.batch_weight {
       for digit in 1..=9 { sizes.push_unique(digit * unit) }

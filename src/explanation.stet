@@ -2,7 +2,7 @@
 import ./batch { Batch }
 import ./conversion { Refusal }
 import ./formula { Formula, Nutrient }
-import ./mill { Mill }
+import ./mill { Mill, any_premix }
 import ./nutrition { Breach, breach, original_level, weighed_level }
 import ./plan { has_batch }
 import ./top_up { common_increment }
@@ -13,14 +13,13 @@ pub fn explain(formula: Formula, refusal: Refusal, nutrients: [Nutrient], mill: 
     :wrong_total(total) => "its percentages total {percent(total)}, not 100%"
     :batch_between_increments => between_increments("its batch", formula.batch_weight, mill)
     :premix_between_increments => between_increments("a premix batch", mill.premix_weight, mill)
-    :no_carrier(ingredient) =>
-      "{unweighable(formula, ingredient)}, and the formula has no bulk ingredient that's marked "
-        + "as a carrier to premix it with"
+    :no_carrier(ingredient) => "{unweighable(formula, ingredient, mill)}, and the formula has no bulk ingredient that's marked "
+      + "as a carrier to premix it with"
     :unweighable_carrier(ingredient, carrier) =>
-      "{unweighable(formula, ingredient)}, and a premix needs a carrier that can be weighed, "
+      "{unweighable(formula, ingredient, mill)}, and a premix needs a carrier that can be weighed, "
         + "but the largest is {carrier} at {percent(formula.shares[carrier])}"
     :cannot_dilute(ingredient) =>
-      "{unweighable(formula, ingredient)}, and no {kilograms(mill.premix_weight)} kg premix "
+      "{unweighable(formula, ingredient, mill)}, and no {kilograms(mill.premix_weight)} kg premix "
         + "was found that supplies it to within {percent(mill.tolerance)}; "
         + remedy(formula, ingredient, mill)
     :cannot_fill =>
@@ -38,9 +37,10 @@ fn between_increments(what: Str, weight: Int, mill: Mill) -> Text {
   "{what} is {kilograms(weight)} kg, but the scales only weigh multiples of {kilograms(increment)} kg"
 }
 
-fn unweighable(formula: Formula, ingredient: Str) -> Text {
+fn unweighable(formula: Formula, ingredient: Str, mill: Mill) -> Text {
+  scale = if mill.routes.has(ingredient) { "scale on its route" } else { "scale" }
   share = formula.shares[ingredient]
-  "no scale can weigh {ingredient} at {percent(share)} of {kilograms(formula.batch_weight)} kg"
+  "no {scale} can weigh {ingredient} at {percent(share)} of {kilograms(formula.batch_weight)} kg"
 }
 
 fn remedy(formula: Formula, ingredient: Str, mill: Mill) -> Text {
@@ -54,8 +54,8 @@ fn remedy(formula: Formula, ingredient: Str, mill: Mill) -> Text {
 // The smallest dose, of a premix with the smallest step of the ingredient, sets the least amount
 // that a premix can supply. Returns none unless the formula has a batch at the weight this gives.
 fn larger_premix_weight(formula: Formula, ingredient: Str, mill: Mill) -> Weight? {
-  smallest = F64(mill.smallest_step())
-  needed = (smallest / formula.ideals()[ingredient]).ceil() * smallest
+  dilution = F64(mill.smallest_step(any_premix)) / formula.ideals()[ingredient]
+  needed = F64(mill.smallest_step(ingredient)) * dilution.ceil()
   premix_weight = try Weight.of(try needed.to_int())
   works = premix_weight > mill.premix_weight and has_batch(formula, Mill { ..mill, premix_weight })
   if works { premix_weight } else { none }

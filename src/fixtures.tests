@@ -35,6 +35,16 @@ pub fn small_mill() -> Mill {
   }
 }
 
+// The small mill, with a row of routes.csv for each pair of an ingredient and a scale.
+pub fn routed(rows: [(Str, Str)]) -> Mill {
+  var routes = Map<Text, List<Scale>>()
+  for (ingredient, name) in rows {
+    routes.get_or_insert(ingredient, []).append(three_scales().filter(one => one.name == name))
+  }
+
+  Mill { ..small_mill(), routes }
+}
+
 // A formula for a tonne, in which corn makes up the rest.
 pub fn corn_with(name: Str, others: [(Str, Share)]) -> Formula {
   var shares = Map<Text, Share>()

@@ -1,6 +1,12 @@
 // The equipment and the settings that all formulas are converted for.
-import ./scales { Scale }
+import ./scales { Scale, Step, are_on }
 import ./units { Percent, Weight }
+
+// Every premix's dose is routed under this name.
+pub const any_premix = "(premix)"
+
+// The scales that each ingredient's bin feeds. One that isn't listed reaches every scale.
+pub type Routes = Map<Text, List<Scale>>
 
 pub data Mill {
   scales: List<Scale>,
@@ -8,8 +14,21 @@ pub data Mill {
   premix_weight: Weight,  // the target weight of every batch of premix
   tolerance: Percent,     // how far rounding may move an ingredient
   agreement: Percent,     // how far sharing a premix may move one
-} where scales.size > 0
+  routes: Routes = Map(),
+}
+  where scales.size > 0,
+    every _, route in routes { route.size > 0 and route.all(scale => scales.has(scale)) }
 
-pub fn Mill.smallest_step(self) -> Int {
-  @scales.map(scale => scale.smallest_step()).min() else panic("a mill has a scale")
+// Each step is on one of the mill's scales, and on the ingredient's route if it has one.
+pub spec fn Mill.can_feed(self, ingredient: Str, steps: [Step]) -> Bool {
+  are_on(steps, @scales) and if @routes.get(ingredient) is some(route) { are_on(steps, route) }
+}
+
+pub fn Mill.route(self, ingredient: Str) -> [Scale] {
+  route = @routes.get(ingredient) else return @scales
+  route
+}
+
+pub fn Mill.smallest_step(self, ingredient: Str) -> Int {
+  @route(ingredient).map(scale => scale.smallest_step()).min() else panic("a route has a scale")
 }

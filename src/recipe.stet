@@ -1,7 +1,7 @@
 // Ingredients in weighing steps that add up to a target.
 import ./mill { Mill }
-import ./rounding { round_to_total }
-import ./scales { Step, are_on }
+import ./rounding { Amount, round_to_total }
+import ./scales { Step }
 import ./units { Weight }
 
 pub data Line { ingredient: Text, steps: List<Step> }
@@ -13,7 +13,7 @@ pub type Recipe { pub readonly target: Weight, pub readonly lines: List<Line> }
   claim @lines.all_distinct(line => line.ingredient)
 
 pub spec fn Recipe.is_weighed_at(self, mill: Mill) -> Bool {
-  every line in @lines { are_on(line.steps, mill.scales) }
+  every line in @lines { mill.can_feed(line.ingredient, line.steps) }
 }
 
 pub spec fn Recipe.amount_of(self, ingredient: Str) -> Int {
@@ -44,8 +44,8 @@ pub fn Recipe.fill(
   }
 
   ingredients = ideals.keys().sorted().sorted_by(ingredient => -ideals[ingredient])
-  amounts = ingredients.map(ingredient => ideals[ingredient])
-  weighings = try round_to_total(amounts, target, mill.scales, mill.tolerance, may_raise)
+  amounts = ingredients.map(name => Amount { ideal: ideals[name], route: mill.route(name) })
+  weighings = try round_to_total(amounts, target, mill.tolerance, may_raise)
   var lines = List<Line>()
   for at, steps in weighings { lines.push(Line { ingredient: ingredients[at], steps }) }
 

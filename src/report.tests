@@ -1,4 +1,4 @@
-import ./fixtures { corn_with, kg, small_mill }
+import ./fixtures { corn_with, kg, routed, small_mill }
 import ./formula { Formula }
 import ./premix_list { premixes_used }
 import ./units { Kilograms, PercentPoints }
@@ -151,4 +151,17 @@ test "a premix batch that's suggested always works" (bran: BranGrams, b12: Trace
   (_, some(advice)) = why.cut_text("try --premix-batch ") else return
   suggested = Kilograms.read(advice.cut(',').0) else panic("not a weight")
   expect report_on(feed, Mill { ..small_mill(), premix_weight: kg(suggested) }).reasons().is_empty()
+}
+
+test "a reason speaks of a route just if its ingredient has one" {
+  feed = corn_with("a", [("zinc", 0.003)])
+  expect reason(feed, routed([("zinc", "micro")]))
+    .starts_with("no scale on its route can weigh zinc")
+  expect reason(feed, routed([("corn", "major")])).starts_with("no scale can weigh zinc")
+}
+
+test "the premix batch that's suggested suits the routes of the ingredient and of the dose" {
+  feed = corn_with("a", [("bran", 5), ("b12", 0.0001)])
+  expect reason(feed, routed([("b12", "minor"), ("(premix)", "minor")]))
+    .ends_with("try --premix-batch 1000, or a weaker source")
 }

@@ -3,32 +3,35 @@ import ./scales { Load, Scale, Step, are_on, assign }
 import ./top_up { weigh_exactly }
 import ./units { Percent, Weight, is_within, relative_error }
 
-// Returns the steps for each of the ideal amounts, which are in milligrams. Each goes on one scale,
-// apart from the filler, which takes what's left of the total. That's the largest one that can.
+// The milligrams that are wanted, and the scales that may weigh them.
+pub data Amount { ideal: F64, route: [Scale] }
+
+// Returns the steps for each amount. Each goes on one scale of its route, apart from the filler,
+// which takes what's left of the total. That's the largest one that can.
 pub fn round_to_total(
-  ideals: [F64],
+  amounts: [Amount],
   total: Int,
-  scales: [Scale],
   tolerance: Percent,
   may_raise: Bool = false,
 ) -> List<List<Step>>? {
   claim if result is some(weighings) {
-    weighings.size == ideals.size
+    weighings.size == amounts.size
       and weighings.sum(steps => steps.sum(step => step.weight)) == total
-      and every steps in weighings { are_on(steps, scales) }
+      and every at, steps in weighings { are_on(steps, amounts[at].route) }
   }
 
   var nearest = List<Load>()
-  for ideal in ideals {
-    nearest.push(try assign(scales, ideal, tolerance, may_raise))
+  for amount in amounts {
+    nearest.push(try assign(amount.route, amount.ideal, tolerance, may_raise))
   }
 
+  ideals = amounts.map(amount => amount.ideal)
   for filler in List.filled_by(ideals.size, at => at).sorted_by(at => -ideals[at]) {
     var others = relieve_filler(copy nearest, ideals, filler, total, tolerance)
     _ = others.remove(filler)
     left = Weight.of(total - others.sum(load => load.weight)) else continue
     if not is_within(relative_error(F64(left), ideals[filler]), tolerance) { continue }
-    filler_steps = weigh_exactly(scales, left) else continue
+    filler_steps = weigh_exactly(amounts[filler].route, left) else continue
     var weighings = steps_of_each(others)
     weighings.insert(filler, filler_steps)
     return weighings

@@ -1,8 +1,8 @@
 import ./fixtures { kg, scale, show_steps, three_scales }
 
 fn rounded(ideal_kgs: [F64], total: units.Kilograms, available: [Scale]) -> Text {
-  weighings =
-    round_to_total(ideal_kgs.map(ideal => ideal * 1e6), kg(total), available, 5) else return "none"
+  amounts = ideal_kgs.map(ideal => Amount { ideal: ideal * 1e6, route: available })
+  weighings = round_to_total(amounts, kg(total), 5) else return "none"
   weighings.map(steps => show_steps(steps)).join(", ")
 }
 
