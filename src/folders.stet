@@ -11,7 +11,13 @@ pub fn read_files(folder: Path) -> Files {
     ingredients: io.read_text("{folder}/ingredients.csv"),
     formulas: io.read_text("{folder}/formulas.csv"),
     limits: io.read_text("{folder}/limits.csv"),
+    routes: read_if_present("{folder}/routes.csv"),
   }
+}
+
+// A link to nothing is present, and fails, since it would otherwise lift every route in silence.
+fn read_if_present(path: Path) -> Text? {
+  if io.exists(path) { io.read_text(path) } else { none }
 }
 
 pub data ForeignFile { name: Text }

@@ -1,15 +1,23 @@
-// Reads the four files that describe a mill and its formulas.
+// Reads the files that describe a mill and its formulas.
 import unicode
 import ./formula { Formula, Limit, Nutrient }
+import ./mill { Routes, any_premix }
 import ./premix { is_premix_name }
 import ./scales { Scale }
 import ./sheet { Names, Row, Sheet }
 
 // The text of each file.
-pub data Files { scales: Text, ingredients: Text, formulas: Text, limits: Text }
+pub data Files {
+  scales: Text,
+  ingredients: Text,
+  formulas: Text,
+  limits: Text,
+  routes: Text? = none,
+}
 
 pub data Inputs {
   scales: List<Scale>,
+  routes: Routes,
   carriers: Set<Text>,
   nutrients: List<Nutrient>,
   formulas: List<Formula>,
@@ -27,11 +35,18 @@ pub fn parse(files: Files) -> Inputs {
   }
 
   scales = parse_scales(files.scales)
-  ingredients = parse_ingredients(files.ingredients)
+  ingredients = parse_ingredients(files.ingredients, has_routes: files.routes is not none)
   var formulas = parse_formulas(files.formulas, ingredients.names)
   add_limits(files.limits, edit formulas, ingredients.nutrients)
+  routes = if files.routes is some(text) {
+    parse_routes(text, ingredients.names, scales)
+  } else {
+    Map()
+  }
+
   Inputs {
     scales,
+    routes,
     carriers: ingredients.carriers,
     nutrients: ingredients.nutrients,
     formulas: formulas.values(),
@@ -72,7 +87,7 @@ spec fn has_no_premix_name(names: Names) -> Bool {
 
 data Ingredients { names: Names, carriers: Set<Text>, nutrients: List<Nutrient> }
 
-fn parse_ingredients(text: Str) -> Ingredients {
+fn parse_ingredients(text: Str, has_routes: Bool) -> Ingredients {
   claim if succeeds { has_no_premix_name(result.names) }
 
   columns: [Str] = ["ingredient", "carrier"]
@@ -84,6 +99,10 @@ fn parse_ingredients(text: Str) -> Ingredients {
   for row in sheet.rows {
     name = names.add_new(row, "ingredient")
     refuse_premix_name(row, name)
+    if has_routes and unicode.name_key(name) == any_premix {
+      fail row.error("{name} stands for every premix in routes.csv, so rename it")
+    }
+
     match row.cell("carrier").lower_ascii() {
       "yes" => { carriers.add(name) }
       "no" | "" => {}
@@ -163,4 +182,26 @@ fn add_limits(text: Str, edit formulas: Map<Text, Formula>, nutrients: [Nutrient
 
     formula.limits[nutrient] = limit
   }
+}
+
+fn parse_routes(text: Str, take ingredients: Names, scales: [Scale]) -> Routes {
+  sheet = Sheet.parse("routes.csv", text, ["ingredient", "scale"])
+  _ = ingredients.add(any_premix)
+  var scale_names = Names("scales.csv"), reached = Map<Text, Set<Text>>()
+  for scale in scales { _ = scale_names.add(scale.name) }
+  for row in sheet.rows {
+    ingredient = ingredients.find(row, "ingredient")
+    scale = scale_names.find(row, "scale")
+    if not reached.get_or_insert(ingredient, Set()).add(scale) {
+      fail row.error("{ingredient} is routed to {scale} twice")
+    }
+  }
+
+  // A route keeps the order of scales.csv, so that the order of these rows never breaks a tie.
+  var routes = Routes()
+  for ingredient, names in reached {
+    routes[ingredient] = scales.filter(scale => names.has(scale.name))
+  }
+
+  routes
 }

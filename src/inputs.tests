@@ -191,3 +191,47 @@ test "a row has a cell for each heading, so a figure can't be past the last" {
   expect problem(files(limits: each("Layer,Protein,1,,9", "Layer,Protein,1")))
     == "limits.csv, line 2: a row has a different number of cells than the header"
 }
+
+fn with_routes(rows: Str, ingredients: Str = "") -> Files {
+  Files {
+    ..files(scales: "Minor,50,0.1,", ingredients: ingredients),
+    routes: "ingredient,scale\n{rows}",
+  }
+}
+
+test "routes are read whatever their case, spacing and order, and extra columns are ignored" {
+  inputs = parse(Files {
+    ..with_routes(""),
+    routes: "note, Scale ,INGREDIENT,\nx,minor, salt ,\n,,,\n,MAJOR,Salt,\n,minor,(Premix),",
+  })
+
+  expect inputs.routes.keys() == ["Salt", "(premix)"]
+  expect inputs.routes["Salt"] == inputs.scales and inputs.routes["(premix)"] == [inputs.scales[1]]
+  expect parse(with_routes("")).routes.is_empty()
+}
+
+test "mistakes in routes.csv" {
+  (row, message) = each(
+    ("Slat,major", "ingredients.csv has no ingredient called Slat"),
+    ("Salt,liquid", "scales.csv has no scale called liquid"),
+    (",major", "ingredient is blank"),
+    ("Salt, ", "scale is blank"),
+    ("CORN, Major", "Corn is routed to major twice"),
+    ("Salt,major,minor", "a row has a different number of cells than the header"),
+  )
+  expect problem(with_routes("corn,major\n{row}")) == "routes.csv, line 3: {message}"
+}
+
+test "routes.csv needs its headings, and nothing may be under a blank one" {
+  expect problem(Files { ..files(), routes: "" })
+    == "routes.csv: there's no column called ingredient"
+  expect problem(Files { ..files(), routes: "ingredient,scale,\nSalt,major,minor" })
+    == "routes.csv, line 2: column 3 has no heading, but holds \"minor\""
+}
+
+test "an ingredient may be called (premix) only if there's no routes.csv" {
+  name = each("(premix)", "(PREMIX)")
+  expect problem(files(ingredients: "{name},,")) == "none"
+  expect problem(with_routes("", ingredients: "{name},,"))
+    == "ingredients.csv, line 5: {name} stands for every premix in routes.csv, so rename it"
+}

@@ -13,11 +13,12 @@ import ./units { Kilograms, Percent }
 
 // Converts percentage feed formulas into batches that a mill's scales can weigh.
 data Options {
-  input: cli.File,  // a folder with scales.csv, ingredients.csv, formulas.csv and limits.csv
-  output: cli.File,  // the folder to make or replace
+  // a folder with scales.csv, ingredients.csv, formulas.csv, limits.csv and any routes.csv
+  input: cli.File,
+  output: cli.File,                 // the folder to make or replace
   premix_batch: PremixBatch = 100,  // the weight of a batch of premix
-  tolerance: Percent = 5,  // how far rounding may move an ingredient
-  agreement: Percent = 1,  // how far sharing a premix may move an ingredient
+  tolerance: Percent = 5,           // how far rounding may move an ingredient
+  agreement: Percent = 1,           // how far sharing a premix may move an ingredient
 }
 
 type PremixBatch = Kilograms where 0.000001 <= it <= 1_000_000
@@ -49,6 +50,7 @@ claim never uses files except [files.read, folders.save_report]
 spec fn answers(report: Report, given: Inputs, options: Options) -> Bool {
   mill = report.mill
   mill.scales == given.scales
+    and identical(mill.routes, given.routes)
     and identical(mill.carriers, given.carriers)
     and mill.premix_weight == options.premix_batch.units
     and mill.tolerance == options.tolerance
@@ -72,6 +74,7 @@ fn convert(options: Options) -> Report {
     premix_weight: options.premix_batch.units,
     tolerance: options.tolerance,
     agreement: options.agreement,
+    routes: given.routes,
   }
 
   outcomes = plan.convert_all(given.formulas, given.nutrients, mill)

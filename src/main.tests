@@ -263,3 +263,93 @@ test "48 g in a premix is raised to 50 g, to supply 24 mg" with scenarios {
     expect saved("batches.csv").ends_with(",PM-83D828221B2E,micro,0.05\n")
   })
 }
+
+fn write_routes(rows: Str) { write_file("in/routes.csv", "ingredient,scale\n{rows}") }
+
+// A mill whose minor scale has increments of 1 kg, and a calf feed with 100 g of zinc.
+fn with_calf_feed(scene: fn()) {
+  scenarios.run(main, autostart: false, () => {
+    write_file(
+      "in/scales.csv",
+      "scale,capacity_kg,increment_kg,minimum_kg\nmajor,1000,10,20\nminor,50,1,1\nmicro,5,0.01,0.05\n",
+    )
+    write_file("in/ingredients.csv", "ingredient,carrier\ncorn,\nlimestone,yes\nzinc,\n")
+    write_formulas(calf)
+    drop_limits()
+    scene()
+  })
+}
+
+const calf = "calf,1000,corn,99\ncalf,,limestone,0.99\ncalf,,zinc,0.01\n"
+
+test "zinc that doesn't reach the micro scale is premixed or withheld" with scenarios {
+  with_calf_feed(() => {
+    write_formulas("{calf}pig,1000,corn,99.99\npig,,zinc,0.01\n")
+    write_routes("zinc,minor\n(premix),minor\n")
+    expect run_command("in out --premix-batch 10 --tolerance 0") == CommandResult {
+      exit_code: 1,
+      stdout: "Released 1 of 2 formulas, with 1 premix.\nPM-01E1557A7C6B is for calf.\n"
+        + "Withheld pig: no scale on its route can weigh zinc at 0.01% of 1000 kg, and the formula "
+        + "has no bulk ingredient that's marked as a carrier to premix it with.\n",
+    }
+
+    expect saved("premixes.csv").ends_with(",zinc,minor,1\n")
+    expect saved("batches.csv").ends_with(",PM-01E1557A7C6B,minor,1\n")
+  })
+}
+
+test "there's no premix if its dose reaches only the major scale" with scenarios {
+  with_calf_feed(() => {
+    write_routes("zinc,minor\n(premix),major\n")
+    expect run_command("in out --premix-batch 10 --tolerance 0") == CommandResult {
+      exit_code: 1,
+      stdout: "Released 0 of 1 formula, with 0 premixes.\n"
+        + "Withheld calf: no scale on its route can weigh zinc at 0.01% of 1000 kg, and no 10 kg "
+        + "premix was found that supplies it to within 0%; try more carrier, a weaker source, "
+        + "another --premix-batch or a wider --tolerance.\n",
+    }
+  })
+}
+
+// A mill whose major scale has increments of 2 kg, with a pig feed and a sow feed.
+fn with_pig_feed(scene: fn()) {
+  scenarios.run(main, autostart: false, () => {
+    write_file(
+      "in/scales.csv",
+      "scale,capacity_kg,increment_kg,minimum_kg\nmajor,2000,2,40\nminor,100,0.1,2\nmicro,10,0.005,0.1\n",
+    )
+    write_file(
+      "in/ingredients.csv",
+      "ingredient,carrier,protein\ncorn,,8\nsoy,,48\nwheat,,8\ncanola,,48\nlimestone,,\ndical,,\nsalt,,\n",
+    )
+    write_formulas(
+      "pig,1000,corn,75\npig,,soy,21.9\npig,,limestone,1.6\npig,,dical,1.5\n"
+        + "sow,1000,corn,99.5\nsow,,salt,0.5\n"
+    )
+    drop_limits()
+    scene()
+  })
+}
+
+test "an unknown scale or a repeated pair in routes.csv is bad input" with scenarios {
+  with_pig_feed(() => {
+    (rows, message) = each(
+      ("corn,major\nsoy,liquid\n", "line 3: scales.csv has no scale called liquid"),
+      ("corn,major\nsoy,major\nCorn,Major\n", "line 4: corn is routed to major twice"),
+    )
+    write_routes(rows)
+    expect run_command("in out")
+      == CommandResult { exit_code: 2, stderr: "weighings: routes.csv, {message}\n" }
+    expect read_file("out/batches.csv") is none
+  })
+}
+
+test "a routes.csv that can't be read isn't taken for a missing one" with scenarios {
+  with_pig_feed(() => {
+    not_text: List<u8> = [0xff]
+    write_file(each("in/routes.csv", "in/routes.csv/rows"), not_text)
+    result = run_command("in out")
+    expect result.exit_code == 2 and result.stderr.starts_with("weighings: in/routes.csv: ")
+    expect read_file("out/batches.csv") is none
+  })
+}
