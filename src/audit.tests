@@ -2,7 +2,7 @@
 // The checks do their own arithmetic.
 import csv
 import random
-import ./batch { Batch, Draft, Raising }
+import ./batch { Batch, Draft, Leeway }
 import ./formula { Formula, Limit, Nutrient, Share }
 import ./mill { Mill, any_premix }
 import ./nutrition { approve }
@@ -196,7 +196,7 @@ fn check_refusal(formula: Formula, report: Report) {
 
 // A shared premix supplies each additive to within the agreement, unless the formula's own amounts
 // round to that very blend.
-fn check_agreement(formula: Formula, premix: Premix, dose: Int, mill: Mill, raising: Raising) {
+fn check_agreement(formula: Formula, premix: Premix, dose: Int, mill: Mill, leeway: Leeway) {
   var wanted = Map<Text, F64>(), worst = 0.0
   for line in reverse premix.recipe.lines {
     if line.ingredient == premix.carrier { continue }
@@ -208,14 +208,14 @@ fn check_agreement(formula: Formula, premix: Premix, dose: Int, mill: Mill, rais
 
   expect worst <= F64(mill.agreement) + 1e-9
     or round_doses(mill).any(
-      size => Premix.blend(wanted, premix.carrier, F64(size), mill, raising.in_premixes)?.name
+      size => Premix.blend(wanted, premix.carrier, F64(size), mill, leeway.raises_in_premixes)?.name
         == premix.name
     )
 }
 
 // Whether the batch could have taken `other` in place of `premix`, and kept all the rules.
 fn could_swap(batch: Batch, premix: Premix, other: Premix, report: Report) -> Bool {
-  var draft = Draft(batch.formula, report.mill, batch.raising)
+  var draft = Draft(batch.formula, report.mill, batch.leeway)
   for dose in batch.doses {
     if dose.premix.name != premix.name { draft.add(dose) }
   }
@@ -229,23 +229,23 @@ fn additives_of(premix: Premix) -> List<Text> {
   premix.recipe.lines.map(line => line.ingredient).filter(name => name != premix.carrier).sorted()
 }
 
-// The kinds of raising that this premix's formulas needed.
-fn raisings_of(used: PremixUse, report: Report) -> Set<Raising> {
+// The kinds of leeway that this premix's formulas needed.
+fn leeways_of(used: PremixUse, report: Report) -> Set<Leeway> {
   Set.of(report.outcomes.filter_map(outcome => match outcome {
     :released(approved) if used.formulas.has(approved.batch.formula.name) =>
-      some(approved.batch.raising)
+      some(approved.batch.leeway)
     else => none
   }))
 }
 
 // The mill never makes a premix whose every formula could use another of the same additives, unless
-// the two were made in different rounds of raising.
+// the two were made in different rounds.
 fn check_none_is_spare(report: Report) {
   listed = premixes_used(report.outcomes)
   for used in listed {
     for other in listed {
       if other == used or additives_of(other.premix) != additives_of(used.premix) { continue }
-      if not raisings_of(other, report).has_any(raisings_of(used, report)) { continue }
+      if not leeways_of(other, report).has_any(leeways_of(used, report)) { continue }
       expect report.outcomes.any(outcome => {
         outcome is :released(approved)
           and used.formulas.has(approved.batch.formula.name)
@@ -301,7 +301,7 @@ fn audit(seed: u32, skew: Skew = 8, is_short_of_zinc: Bool = false) -> (Int, Int
       check_batch(formula, recipe, premixes, report)
       for used in premixes_used(report.outcomes) {
         if used.formulas.size > 1 and recipe.get(used.premix.name) is some(dose) {
-          check_agreement(formula, used.premix, dose, mill, approved.batch.raising)
+          check_agreement(formula, used.premix, dose, mill, approved.batch.leeway)
         }
       }
     } else {

@@ -7,12 +7,13 @@ import ./recipe { Recipe }
 import ./scales { Step, assign }
 import ./units { Percent, Weight, is_within, relative_error }
 
-// Where an amount that's just too small may be raised to a scale's smallest step. A formula tries
-// these in order, so that an amount that a premix can supply is premixed.
-pub table Raising | in_premixes: Bool | in_batch: Bool {
-  nowhere         | false             | false
-  premixes_only   | true              | false
-  anywhere        | true              | true
+// What a try at a batch may do beyond the plain rounding. To raise an amount that's just too small
+// is to weigh a scale's smallest step. A formula tries these in order, so that an amount that a
+// premix can supply is premixed.
+pub table Leeway  | raises_in_premixes: Bool | raises_in_batch: Bool {
+  plain           | false                    | false
+  premixes_raised | true                     | false
+  raised          | true                     | true
 }
 
 // `error` is the relative error of the additive that this dose supplies least well.
@@ -35,7 +36,7 @@ spec fn adds_nothing(recipe: Recipe, formula: Formula) -> Bool {
 pub type Batch {
   pub readonly formula: Formula,
   pub readonly mill: Mill,
-  pub readonly raising: Raising,
+  pub readonly leeway: Leeway,
   pub readonly direct: Recipe,
   pub readonly doses: List<Dose>,
 }
@@ -62,7 +63,7 @@ pub fn Batch.supplied(self, ingredient: Str) -> F64 {
 pub type Draft {
   pub readonly formula: Formula,
   pub readonly mill: read Mill,
-  pub readonly raising: Raising,
+  pub readonly leeway: Leeway,
   doses: List<Dose>,
   pub readonly left: Map<Text, F64>,
 }
@@ -70,15 +71,15 @@ pub type Draft {
   claim every dose in @doses { adds_nothing(dose.premix.recipe, @formula) }
   claim every dose in @doses { dose.suits(@mill) }
 
-pub fn Draft.new(formula: Formula, mill: Mill, raising: Raising = :nowhere) -> Draft {
+pub fn Draft.new(formula: Formula, mill: Mill, leeway: Leeway = :plain) -> Draft {
   // The claims about refusals rely on a new draft being the whole formula.
   claim identical(result.left, formula.ideals())
 
-  Draft { formula, mill, raising, doses: [], left: formula.ideals() }
+  Draft { formula, mill, leeway, doses: [], left: formula.ideals() }
 }
 
 pub fn Draft.can_weigh(self, ingredient: Str, ideal: F64) -> Bool {
-  assign(@mill.route(ingredient), ideal, @mill.tolerance, @raising.in_batch) is not none
+  assign(@mill.route(ingredient), ideal, @mill.tolerance, @leeway.raises_in_batch) is not none
 }
 
 pub spec fn Draft.needs_premix(self, ingredient: Str) -> Bool {
@@ -126,7 +127,7 @@ fn Draft.compromise(self, least: F64, most: F64, allowance: Percent) -> (List<St
 
   harmonic_mean = 2.0 * least * most / (least + most)
   ideal = max(harmonic_mean, F64(@mill.smallest_step(any_premix)))
-  load = try assign(@mill.route(any_premix), ideal, allowance, @raising.in_batch)
+  load = try assign(@mill.route(any_premix), ideal, allowance, @leeway.raises_in_batch)
   error = max(relative_error(F64(load.weight), least), relative_error(F64(load.weight), most))
   if is_within(error, allowance) { (load.steps(), error) } else { none }
 }
@@ -151,7 +152,7 @@ pub fn Draft.add(edit self, take dose: Dose) {
 // Rounds what's left to fill the batch. Returns none if the scales can't.
 pub fn Draft.finish(self) -> Batch? {
   room = try Weight.of(@formula.batch_weight - @doses.sum(dose => dose.weight()))
-  direct = try Recipe.fill(@left, room, @mill, @raising.in_batch)
+  direct = try Recipe.fill(@left, room, @mill, @leeway.raises_in_batch)
   if not is_accurate(direct, @doses, @formula, @mill) { return none }
-  Batch { formula: @formula, mill: @mill, raising: @raising, direct, doses: @doses }
+  Batch { formula: @formula, mill: @mill, leeway: @leeway, direct, doses: @doses }
 }

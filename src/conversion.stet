@@ -1,5 +1,5 @@
 // Converts one formula into a batch, or says why it's withheld.
-import ./batch { Batch, Draft, Raising }
+import ./batch { Batch, Draft, Leeway }
 import ./dilution { can_weigh_no_carrier, carriers, design, largest_carrier }
 import ./formula { Formula, Nutrient }
 import ./mill { Mill }
@@ -52,20 +52,20 @@ pub fn convert_alone(
   formula: Formula,
   nutrients: [Nutrient],
   mill: Mill,
-  raising: Raising = :nowhere,
+  leeway: Leeway = :plain,
 ) -> Approved {
   claim if succeeds {
     formula.totals(100) and result.is_for(formula, nutrients, mill)
   }
 
-  claim if fails refusal { refusal.is_true_of(Draft(formula, mill, raising), nutrients) }
+  claim if fails refusal { refusal.is_true_of(Draft(formula, mill, leeway), nutrients) }
 
-  complete(start(formula, mill, raising), nutrients, 0)
+  complete(start(formula, mill, leeway), nutrients, 0)
 }
 
-pub fn start(formula: Formula, mill: Mill, raising: Raising) -> Draft {
+pub fn start(formula: Formula, mill: Mill, leeway: Leeway) -> Draft {
   claim if succeeds {
-    formula.totals(100) and identical(result, Draft(formula, mill, raising))
+    formula.totals(100) and identical(result, Draft(formula, mill, leeway))
   }
 
   claim if fails :batch_between_increments {
@@ -78,7 +78,7 @@ pub fn start(formula: Formula, mill: Mill, raising: Raising) -> Draft {
     fail Refusal.batch_between_increments
   }
 
-  Draft(formula, mill, raising)
+  Draft(formula, mill, leeway)
 }
 
 // Makes new premixes for the ingredients that still need one, and then fills the batch.

@@ -86,6 +86,6 @@ test "an amount is raised only to a step on its route" {
   feed = corn_with("feed", [("salt", 0.096)])
   mill = routed([("salt", "minor")])
   expect convert_alone(feed, [], mill) fails :no_carrier("salt")
-  expect show_recipe(convert_alone(feed, [], mill, :anywhere).batch.direct)
+  expect show_recipe(convert_alone(feed, [], mill, :raised).batch.direct)
     == "corn 999 major, salt 1 minor"
 }

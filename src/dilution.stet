@@ -45,8 +45,8 @@ pub fn design(draft: Draft, additives: [Text], carrier: Str, good_enough: Percen
   preferred = min(F64(draft.formula.batch_weight) * usual_rate, draft.left[carrier] / 4.0)
   var best: Dose? = none
   for size in dose_sizes(draft).sorted_by(size => max(size / preferred, preferred / size)) {
-    premix =
-      Premix.blend(amounts, carrier, size, draft.mill, draft.raising.in_premixes) else continue
+    premix = Premix.blend(amounts, carrier, size, draft.mill, draft.leeway.raises_in_premixes)
+      else continue
     dose = draft.dose_of(premix, draft.mill.tolerance) else continue
     if is_within(dose.error, good_enough) { return dose }
     if dose.error < (best?.error else F64.infinity()) { best = dose }

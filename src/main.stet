@@ -58,7 +58,7 @@ spec fn answers(report: Report, given: Inputs, options: Options) -> Bool {
     and identical(report.nutrients, given.nutrients)
     and report.outcomes.size == given.formulas.size
     and every at, formula in given.formulas {
-      plan.settles(report.outcomes[at], formula, given.nutrients, mill, :nowhere)
+      plan.settles(report.outcomes[at], formula, given.nutrients, mill, :plain)
     }
 }
 

@@ -83,7 +83,7 @@ fn do_without(
 fn without(batch: Batch, premix: Premix) -> Draft {
   claim identical(result.formula, batch.formula) and identical(result.mill, batch.mill)
 
-  var draft = Draft(batch.formula, batch.mill, batch.raising)
+  var draft = Draft(batch.formula, batch.mill, batch.leeway)
   for dose in batch.doses {
     if dose.premix.name != premix.name { draft.add(dose) }
   }

@@ -1,5 +1,5 @@
 // Converts all of a mill's formulas together.
-import ./batch { Batch, Draft, Raising }
+import ./batch { Batch, Draft, Leeway }
 import ./conversion { Refusal, complete, convert_alone, start }
 import ./formula { Formula, Nutrient }
 import ./merging { drop_spare_premixes }
@@ -16,12 +16,12 @@ pub spec fn settles(
   formula: Formula,
   nutrients: [Nutrient],
   mill: Mill,
-  raising: Raising,
+  leeway: Leeway,
 ) -> Bool {
   match outcome {
     :released(approved) => formula.totals(100) and approved.is_for(formula, nutrients, mill)
     :withheld(refused, refusal) =>
-      identical(refused, formula) and refusal.is_true_of(Draft(formula, mill, raising), nutrients)
+      identical(refused, formula) and refusal.is_true_of(Draft(formula, mill, leeway), nutrients)
   }
 }
 
@@ -29,9 +29,7 @@ pub spec fn settles(
 pub fn convert_all(formulas: [Formula], nutrients: [Nutrient], mill: Mill) -> List<Outcome> {
   proved require every formula in formulas { formula.only_limits(nutrients) }
   claim result.size == formulas.size
-  claim every at in 0..formulas.size {
-    settles(result[at], formulas[at], nutrients, mill, :nowhere)
-  }
+  claim every at in 0..formulas.size { settles(result[at], formulas[at], nutrients, mill, :plain) }
 
   claim every outcome in result {
     if outcome is :released(approved) { meets_every_limit(approved.batch, nutrients) }
@@ -52,47 +50,47 @@ pub fn convert_all(formulas: [Formula], nutrients: [Nutrient], mill: Mill) -> Li
   }
 
   // Raising is a last resort, and changes nothing in a batch that's released without it.
-  claim if convert_round(formulas, nutrients, mill, :nowhere, []) returns unraised {
+  claim if convert_round(formulas, nutrients, mill, :plain, []) returns unraised {
     every at, outcome in unraised {
       if outcome is :released(_) { identical(result[at], outcome) }
     }
   }
 
-  first = convert_round(formulas, nutrients, mill, :nowhere, [])
-  second = retry_withheld(first, formulas, nutrients, mill, :premixes_only)
-  retry_withheld(second, formulas, nutrients, mill, :anywhere)
+  first = convert_round(formulas, nutrients, mill, :plain, [])
+  second = retry_withheld(first, formulas, nutrients, mill, :premixes_raised)
+  retry_withheld(second, formulas, nutrients, mill, :raised)
 }
 
-// Converts the formulas with one kind of raising. They may use the premixes of earlier rounds.
+// Converts the formulas with one kind of leeway. They may use the premixes of earlier rounds.
 fn convert_round(
   formulas: [Formula],
   nutrients: [Nutrient],
   mill: Mill,
-  raising: Raising,
+  leeway: Leeway,
   made: [Premix],
 ) -> List<Outcome> {
   proved require every premix in made { premix.suits(mill) }
   claim result.size == formulas.size
-  claim every at in 0..formulas.size { settles(result[at], formulas[at], nutrients, mill, raising) }
+  claim every at in 0..formulas.size { settles(result[at], formulas[at], nutrients, mill, leeway) }
   claim every at, outcome in result {
     if outcome is :withheld(_, refusal) {
-      fails_with(raising, formulas[at], nutrients, mill)
-        and if breaks_limits_with(raising, formulas[at], nutrients, mill) {
+      fails_with(leeway, formulas[at], nutrients, mill)
+        and if breaks_limits_with(leeway, formulas[at], nutrients, mill) {
           refusal is :outside_limits(_)
         }
     }
   }
 
   claim if formulas is [only] and made.is_empty() and result[0] is :released(_) {
-    not fails_with(raising, only, nutrients, mill)
+    not fails_with(leeway, only, nutrients, mill)
   }
 
-  with_sharing = convert_together(formulas, nutrients, mill, raising, made)
+  with_sharing = convert_together(formulas, nutrients, mill, leeway, made)
   var outcomes = List<Outcome>()
   for at, formula in formulas {
     outcomes.push(match with_sharing.get(at) {
       some(approved) => :released(approved)
-      none => settle_alone(formula, nutrients, mill, raising)
+      none => settle_alone(formula, nutrients, mill, leeway)
     })
   }
 
@@ -100,46 +98,46 @@ fn convert_round(
   outcomes
 }
 
-// The withheld formulas that this raising releases get a round of their own, to share premixes.
+// The withheld formulas that this leeway releases get a round of their own, to share premixes.
 fn retry_withheld(
   before: [Outcome],
   formulas: [Formula],
   nutrients: [Nutrient],
   mill: Mill,
-  raising: Raising,
+  leeway: Leeway,
 ) -> List<Outcome> {
   proved require before.size == formulas.size
   proved require every at in 0..formulas.size {
-    settles(before[at], formulas[at], nutrients, mill, :nowhere)
+    settles(before[at], formulas[at], nutrients, mill, :plain)
   }
 
   claim result.size == formulas.size
   claim every at, now in result {
-    is_retry_of(now, before[at], formulas[at], nutrients, mill, raising)
+    is_retry_of(now, before[at], formulas[at], nutrients, mill, leeway)
   }
 
   var outcomes = List<Outcome>(), places = List<Int>()
   for at, formula in formulas {
     invariant outcomes.size == at
     invariant every place, now in outcomes {
-      is_retry_of(now, before[place], formulas[place], nutrients, mill, raising)
+      is_retry_of(now, before[place], formulas[place], nutrients, mill, leeway)
     }
 
     invariant every place in places {
       0 <= place < at and before[place] is :withheld(_, _) and outcomes[place] is :released(_)
     }
 
-    outcomes.push(retry_alone(before[at], formula, nutrients, mill, raising))
+    outcomes.push(retry_alone(before[at], formula, nutrients, mill, leeway))
     if before[at] is :withheld(_, _) and outcomes[at] is :released(_) { places.push(at) }
   }
 
   // They're sorted so that the order of the file never breaks a tie.
   made = premixes_used(before).map(used => used.premix).sorted_by(premix => premix.name[..])
-  round = convert_round(places.map(at => formulas[at]), nutrients, mill, raising, made)
+  round = convert_round(places.map(at => formulas[at]), nutrients, mill, leeway, made)
   for turn, at in places {
     invariant outcomes.size == formulas.size
     invariant every place, now in outcomes {
-      is_retry_of(now, before[place], formulas[place], nutrients, mill, raising)
+      is_retry_of(now, before[place], formulas[place], nutrients, mill, leeway)
     }
 
     outcomes[at] = round[turn]
@@ -153,13 +151,13 @@ fn retry_alone(
   formula: Formula,
   nutrients: [Nutrient],
   mill: Mill,
-  raising: Raising,
+  leeway: Leeway,
 ) -> Outcome {
-  proved require settles(was, formula, nutrients, mill, :nowhere)
-  claim is_retry_of(result, was, formula, nutrients, mill, raising)
+  proved require settles(was, formula, nutrients, mill, :plain)
+  claim is_retry_of(result, was, formula, nutrients, mill, leeway)
 
   :withheld(_, earlier) = was else return was
-  now = settle_alone(formula, nutrients, mill, raising)
+  now = settle_alone(formula, nutrients, mill, leeway)
   if now is :withheld(_, refusal) {
     :withheld(formula, earlier.unless_disproved_by(refusal))
   } else {
@@ -167,7 +165,7 @@ fn retry_alone(
   }
 }
 
-// A released formula is left alone. A withheld one is released just if this raising gives it a
+// A released formula is left alone. A withheld one is released just if this leeway gives it a
 // batch of its own, and once a try has reached a batch, its reason stays a limit.
 spec fn is_retry_of(
   now: Outcome,
@@ -175,39 +173,39 @@ spec fn is_retry_of(
   formula: Formula,
   nutrients: [Nutrient],
   mill: Mill,
-  raising: Raising,
+  leeway: Leeway,
 ) -> Bool {
   :withheld(_, earlier) = was else return identical(now, was)
   has_reached_batch =
-    earlier is :outside_limits(_) or breaks_limits_with(raising, formula, nutrients, mill)
-  settles(now, formula, nutrients, mill, :nowhere)
-    and (now is :withheld(_, _)) == fails_with(raising, formula, nutrients, mill)
+    earlier is :outside_limits(_) or breaks_limits_with(leeway, formula, nutrients, mill)
+  settles(now, formula, nutrients, mill, :plain)
+    and (now is :withheld(_, _)) == fails_with(leeway, formula, nutrients, mill)
     and if now is :withheld(_, refusal) and has_reached_batch { refusal is :outside_limits(_) }
 }
 
 // Both tries at a batch with no other formula in view come to nothing.
-spec fn fails_with(raising: Raising, formula: Formula, nutrients: [Nutrient], mill: Mill) -> Bool {
-  (convert_sharing(formula, nutrients, mill, raising, [], []) fails)
-    and (convert_alone(formula, nutrients, mill, raising) fails)
+spec fn fails_with(leeway: Leeway, formula: Formula, nutrients: [Nutrient], mill: Mill) -> Bool {
+  (convert_sharing(formula, nutrients, mill, leeway, [], []) fails)
+    and (convert_alone(formula, nutrients, mill, leeway) fails)
 }
 
 // One of those tries gets as far as a batch, and only its limits keep it back.
 spec fn breaks_limits_with(
-  raising: Raising,
+  leeway: Leeway,
   formula: Formula,
   nutrients: [Nutrient],
   mill: Mill,
 ) -> Bool {
-  (convert_sharing(formula, nutrients, mill, raising, [], []) fails :outside_limits(_))
-    or (convert_alone(formula, nutrients, mill, raising) fails :outside_limits(_))
+  (convert_sharing(formula, nutrients, mill, leeway, [], []) fails :outside_limits(_))
+    or (convert_alone(formula, nutrients, mill, leeway) fails :outside_limits(_))
 }
 
 spec fn fails_alone(formula: Formula, nutrients: [Nutrient], mill: Mill) -> Bool {
-  every raising in Raising.all { fails_with(raising, formula, nutrients, mill) }
+  every leeway in Leeway.all { fails_with(leeway, formula, nutrients, mill) }
 }
 
 spec fn breaks_limits_alone(formula: Formula, nutrients: [Nutrient], mill: Mill) -> Bool {
-  any raising in Raising.all { breaks_limits_with(raising, formula, nutrients, mill) }
+  any leeway in Leeway.all { breaks_limits_with(leeway, formula, nutrients, mill) }
 }
 
 // A formula that's released from a file of its own is released beside any others.
@@ -227,16 +225,16 @@ pub proof fn sharing_never_withholds(
 
 // The first try is the one that a file with no other formulas would get. Without it, adding a
 // formula could get this one withheld.
-fn settle_alone(formula: Formula, nutrients: [Nutrient], mill: Mill, raising: Raising) -> Outcome {
-  claim settles(result, formula, nutrients, mill, raising)
-  claim (result is :withheld(_, _)) == fails_with(raising, formula, nutrients, mill)
+fn settle_alone(formula: Formula, nutrients: [Nutrient], mill: Mill, leeway: Leeway) -> Outcome {
+  claim settles(result, formula, nutrients, mill, leeway)
+  claim (result is :withheld(_, _)) == fails_with(leeway, formula, nutrients, mill)
   claim if result is :withheld(_, refusal)
-      and breaks_limits_with(raising, formula, nutrients, mill) {
+      and breaks_limits_with(leeway, formula, nutrients, mill) {
     refusal is :outside_limits(_)
   }
 
-  approved = convert_sharing(formula, nutrients, mill, raising, [], []) catch first {
-    convert_alone(formula, nutrients, mill, raising) catch second {
+  approved = convert_sharing(formula, nutrients, mill, leeway, [], []) catch first {
+    convert_alone(formula, nutrients, mill, leeway) catch second {
       return :withheld(formula, second.unless_disproved_by(first))
     }
   }
@@ -246,7 +244,7 @@ fn settle_alone(formula: Formula, nutrients: [Nutrient], mill: Mill, raising: Ra
 
 // Whether the formula can be made by itself, leaving its limits aside.
 pub fn has_batch(formula: Formula, mill: Mill) -> Bool {
-  Raising.all.any(raising => settle_alone(formula, [], mill, raising) is :released(_))
+  Leeway.all.any(leeway => settle_alone(formula, [], mill, leeway) is :released(_))
 }
 
 // Returns the batches that work with shared premixes, by their formulas' positions. A refusal here
@@ -255,7 +253,7 @@ fn convert_together(
   formulas: [Formula],
   nutrients: [Nutrient],
   mill: Mill,
-  raising: Raising,
+  leeway: Leeway,
   earlier: [Premix],
 ) -> Map<Int, Approved> {
   proved require every premix in earlier { premix.suits(mill) }
@@ -266,15 +264,15 @@ fn convert_together(
   }
 
   claim if formulas is [only] and earlier.is_empty() and result.has(0) {
-    convert_sharing(only, nutrients, mill, raising, [], []) succeeds
+    convert_sharing(only, nutrients, mill, leeway, [], []) succeeds
   }
 
   // Formulas with the most tiny ingredients go first, since others can use parts of what they need.
-  tiny_counts = formulas.map(formula => Draft(formula, mill, raising).tiny().size)
+  tiny_counts = formulas.map(formula => Draft(formula, mill, leeway).tiny().size)
   order = List
     .filled_by(formulas.size, at => at)
     .sorted_by(at => (-tiny_counts[at], formulas[at].name[..]))
-  needs = order.map(at => Needs(Draft(formulas[at], mill, raising)))
+  needs = order.map(at => Needs(Draft(formulas[at], mill, leeway)))
   var batches = Map<Int, Approved>(), made = copy earlier
   for turn, at in order {
     invariant if turn == 0 { made.size == earlier.size and batches.is_empty() }
@@ -283,7 +281,7 @@ fn convert_together(
       formulas[at],
       nutrients,
       mill,
-      raising,
+      leeway,
       made,
       needs[turn + 1..],
     ) catch _ {
@@ -301,7 +299,7 @@ fn convert_sharing(
   formula: Formula,
   nutrients: [Nutrient],
   mill: Mill,
-  raising: Raising,
+  leeway: Leeway,
   made: [Premix],
   later: [Needs],
 ) -> Approved {
@@ -310,7 +308,7 @@ fn convert_sharing(
     formula.totals(100) and result.is_for(formula, nutrients, mill)
   }
 
-  var draft = start(formula, mill, raising)
+  var draft = start(formula, mill, leeway)
   add_shared(edit draft, made, later)
   complete(draft, nutrients, rounding_allowance(mill))
 }
