@@ -1,3 +1,4 @@
+import ./batch { Demand }
 import ./fixtures { blend, corn_with, kg, small_mill }
 import ./units { Kilograms }
 
@@ -11,7 +12,7 @@ fn weighed(amounts: [(Str, Kilograms)]) -> Recipe {
 fn drug_dose() -> Dose {
   premix = blend([("drug", 30.0)], "bran", 2000.0) else panic("it can be weighed")
   steps = small_mill().scales[2].steps(kg(2)) else panic("it fits the micro scale")
-  Dose { premix, steps, error: 0.0 }
+  Dose { premix, steps, demand: Demand { least: 2e6, most: 2e6, allowance: 1 } }
 }
 
 // The formula calls for 2 kg.

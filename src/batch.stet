@@ -1,23 +1,46 @@
 // A formula's batch: doses of premixes, and the ingredients that are weighed by themselves.
 import ./accuracy { is_accurate, supplies }
+import ./fitting { Part }
 import ./formula { Formula }
 import ./mill { Mill, any_premix }
 import ./premix { Premix }
-import ./recipe { Recipe }
+import ./projection { Range }
+import ./recipe { Recipe, largest_first }
 import ./scales { Step, assign }
+import ./top_up { weigh_exactly }
 import ./units { Percent, Weight, is_within, relative_error }
 
 // What a try at a batch may do beyond the plain rounding. To raise an amount that's just too small
-// is to weigh a scale's smallest step. A formula tries these in order, so that an amount that a
-// premix can supply is premixed.
-pub table Leeway  | raises_in_premixes: Bool | raises_in_batch: Bool {
-  plain           | false                    | false
-  premixes_raised | true                     | false
-  raised          | true                     | true
+// is to weigh a scale's smallest step. A formula tries these in order, so that raising is the last
+// resort, and an amount that a premix can supply is premixed.
+pub table Leeway             | may_fit: Bool | raises_in_premixes: Bool | raises_in_batch: Bool {
+  plain                      | false         | false                    | false
+  fitted                     | true          | false                    | false
+  premixes_raised            | false         | true                     | false
+  premixes_raised_and_fitted | true          | true                     | false
+  raised                     | false         | true                     | true
+  raised_and_fitted          | true          | true                     | true
 }
 
-// `error` is the relative error of the additive that this dose supplies least well.
-pub data Dose { premix: Premix, steps: List<Step>, error: F64 }
+// The least and the most of a premix that its additives call for, in milligrams, and how far a dose
+// may be from each.
+pub data Demand { least: F64, most: F64, allowance: Percent }
+
+// The relative error of the additive that a dose of this weight supplies least well.
+fn Demand.error(self, weight: Int) -> F64 {
+  max(relative_error(F64(weight), @least), relative_error(F64(weight), @most))
+}
+
+fn Demand.allows(self, weight: Int) -> Bool { is_within(@error(weight), @allowance) }
+
+fn Demand.range(self) -> Range {
+  margin = F64(@allowance) / 100.0
+  Range { low: @most * (1.0 - margin), high: @least * (1.0 + margin) }
+}
+
+pub data Dose { premix: Premix, steps: List<Step>, demand: Demand }
+
+pub fn Dose.error(self) -> F64 { @demand.error(@weight()) }
 
 pub fn Dose.weight(self) -> Int { @steps.sum(step => step.weight) }
 
@@ -115,21 +138,20 @@ pub fn Draft.dose_of(self, premix: Premix, allowance: Percent) -> Dose? {
     if not is_within((most - least) / (most + least), allowance) { return none }
   }
 
-  (steps, error) = try @compromise(least, most, allowance)
-  dose = Dose { premix, steps, error }
+  demand = Demand { least, most, allowance }
+  dose = Dose { premix, steps: try @compromise(demand), demand }
   spare = @left[premix.carrier] - dose.supplied(premix.carrier)
   if spare > 0.0 and @can_weigh(premix.carrier, spare) { dose } else { none }
 }
 
-// Weighs one amount that's within the allowance of both of these, and gives its worst error.
-fn Draft.compromise(self, least: F64, most: F64, allowance: Percent) -> (List<Step>, F64)? {
-  claim if result is some((steps, _)) { @mill.can_feed(any_premix, steps) }
+// Weighs one amount that's within the allowance for every additive.
+fn Draft.compromise(self, demand: Demand) -> List<Step>? {
+  claim if result is some(steps) { @mill.can_feed(any_premix, steps) }
 
-  harmonic_mean = 2.0 * least * most / (least + most)
+  harmonic_mean = 2.0 * demand.least * demand.most / (demand.least + demand.most)
   ideal = max(harmonic_mean, F64(@mill.smallest_step(any_premix)))
-  load = try assign(@mill.route(any_premix), ideal, allowance, @leeway.raises_in_batch)
-  error = max(relative_error(F64(load.weight), least), relative_error(F64(load.weight), most))
-  if is_within(error, allowance) { (load.steps(), error) } else { none }
+  load = try assign(@mill.route(any_premix), ideal, demand.allowance, @leeway.raises_in_batch)
+  if demand.allows(load.weight) { load.steps() } else { none }
 }
 
 pub spec fn Draft.accepts(self, dose: Dose) -> Bool {
@@ -149,10 +171,41 @@ pub fn Draft.add(edit self, take dose: Dose) {
   @doses.push(dose)
 }
 
-// Rounds what's left to fill the batch. Returns none if the scales can't.
+// Fills the batch with the plain rounding of what's left. Returns none if that misses the total.
 pub fn Draft.finish(self) -> Batch? {
   room = try Weight.of(@formula.batch_weight - @doses.sum(dose => dose.weight()))
   direct = try Recipe.fill(@left, room, @mill, @leeway.raises_in_batch)
   if not is_accurate(direct, @doses, @formula, @mill) { return none }
   Batch { formula: @formula, mill: @mill, leeway: @leeway, direct, doses: @doses }
+}
+
+// What rounding to fit may move: the ingredients that are left, and then the doses.
+pub fn Draft.parts(self) -> List<Part> {
+  var parts = List<Part>()
+  for name in largest_first(@left) { parts.push(Part.pure(name, @mill.route(name))) }
+  for dose in @doses {
+    recipe = dose.premix.recipe
+    makeup =
+      Map.of(recipe.lines, line => (line.ingredient, F64(line.weight()) / F64(recipe.target)))
+    parts.push(Part { route: @mill.route(any_premix), makeup, allowed: dose.demand.range() })
+  }
+
+  parts
+}
+
+// Fills the batch with a weight for each of its parts. Returns none if they break any rule but a
+// limit.
+pub fn Draft.finish_at(self, weights: [Int]) -> Batch? {
+  names = largest_first(@left)
+  var doses = List<Dose>()
+  for at, dose in @doses {
+    weight = try Weight.of(weights[names.size + at])
+    if not dose.demand.allows(weight) { return none }
+    doses.push(Dose { ..dose, steps: try weigh_exactly(@mill.route(any_premix), weight) })
+  }
+
+  room = try Weight.of(@formula.batch_weight - doses.sum(dose => dose.weight()))
+  direct = try Recipe.exactly(names, weights[..names.size], room, @mill)
+  if not is_accurate(direct, doses, @formula, @mill) { return none }
+  Batch { formula: @formula, mill: @mill, leeway: @leeway, direct, doses }
 }

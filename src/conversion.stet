@@ -4,6 +4,7 @@ import ./dilution { can_weigh_no_carrier, carriers, design, largest_carrier }
 import ./formula { Formula, Nutrient }
 import ./mill { Mill }
 import ./nutrition { Approved, approve, meets_limit }
+import ./steering { round_off }
 import ./top_up { common_increment, is_between_increments }
 import ./units { Percent, PercentPoints }
 
@@ -101,7 +102,7 @@ pub fn complete(take draft: Draft, nutrients: [Nutrient], good_enough: Percent) 
     add_premixes(edit draft, tiny, good_enough)
   }
 
-  batch = draft.finish() else fail Refusal.cannot_fill
+  batch = round_off(draft) else fail Refusal.cannot_fill
   approve(batch, nutrients) else fail Refusal.outside_limits(batch)
 }
 

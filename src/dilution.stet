@@ -48,8 +48,8 @@ pub fn design(draft: Draft, additives: [Text], carrier: Str, good_enough: Percen
     premix = Premix.blend(amounts, carrier, size, draft.mill, draft.leeway.raises_in_premixes)
       else continue
     dose = draft.dose_of(premix, draft.mill.tolerance) else continue
-    if is_within(dose.error, good_enough) { return dose }
-    if dose.error < (best?.error else F64.infinity()) { best = dose }
+    if is_within(dose.error(), good_enough) { return dose }
+    if dose.error() < (best?.error() else F64.infinity()) { best = dose }
   }
 
   best

@@ -353,3 +353,22 @@ test "a routes.csv that can't be read isn't taken for a missing one" with scenar
     expect read_file("out/batches.csv") is none
   })
 }
+
+test "limestone and dical share what the major scale leaves, but salt alone can't" with scenarios {
+  with_pig_feed(() => {
+    write_routes("corn,major\n Soy ,MAJOR\nlimestone,minor\ndical,minor\nsalt,minor\nsalt,micro\n")
+    expect run_command("in out") == CommandResult {
+      exit_code: 1,
+      stdout: "Released 1 of 2 formulas, with 0 premixes.\n"
+        + "Withheld sow: no rounding was found that totals 1000 kg with every ingredient within 5%; "
+        + "try another batch weight.\n",
+    }
+
+    expect saved("batches.csv").lines()[1..] == [
+      "pig,1000,1,corn,major,750",
+      "pig,1000,2,soy,major,218",
+      "pig,1000,3,limestone,minor,16.5",
+      "pig,1000,4,dical,minor,15.5",
+    ]
+  })
+}

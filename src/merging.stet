@@ -8,6 +8,7 @@ import ./plan { Outcome }
 import ./premix { Premix }
 import ./premix_list { premixes_used }
 import ./sharing { allowance }
+import ./steering { round_off }
 
 pub spec fn is_made_at(outcome: Outcome, mill: Mill) -> Bool {
   if outcome is :released(approved) { identical(approved.batch.mill, mill) }
@@ -111,7 +112,7 @@ fn finish_with(
     dose = try draft.dose_of(premix, allowance(draft.mill))
     var dosed = copy draft
     dosed.add(dose)
-    finished[at] = try approve(try dosed.finish(), nutrients)
+    finished[at] = try approve(try round_off(dosed), nutrients)
   }
 
   finished

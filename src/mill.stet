@@ -25,6 +25,8 @@ pub spec fn Mill.can_feed(self, ingredient: Str, steps: [Step]) -> Bool {
 }
 
 pub fn Mill.route(self, ingredient: Str) -> [Scale] {
+  from self
+
   route = @routes.get(ingredient) else return @scales
   route
 }

@@ -49,16 +49,19 @@ pub fn convert_all(formulas: [Formula], nutrients: [Nutrient], mill: Mill) -> Li
     not fails_alone(only, nutrients, mill)
   }
 
-  // Raising is a last resort, and changes nothing in a batch that's released without it.
+  // Fitting and raising change nothing in a batch that's released without them.
   claim if convert_round(formulas, nutrients, mill, :plain, []) returns unraised {
     every at, outcome in unraised {
       if outcome is :released(_) { identical(result[at], outcome) }
     }
   }
 
-  first = convert_round(formulas, nutrients, mill, :plain, [])
-  second = retry_withheld(first, formulas, nutrients, mill, :premixes_raised)
-  retry_withheld(second, formulas, nutrients, mill, :raised)
+  var outcomes = convert_round(formulas, nutrients, mill, :plain, [])
+  for leeway in Leeway.all[1..] {
+    outcomes = retry_withheld(outcomes, formulas, nutrients, mill, leeway)
+  }
+
+  outcomes
 }
 
 // Converts the formulas with one kind of leeway. They may use the premixes of earlier rounds.
@@ -98,7 +101,8 @@ fn convert_round(
   outcomes
 }
 
-// The withheld formulas that this leeway releases get a round of their own, to share premixes.
+// The withheld formulas that this leeway releases get a round of their own, to share premixes. The
+// last round with no raising takes the rest too, since another's premix may spare them a raise.
 fn retry_withheld(
   before: [Outcome],
   formulas: [Formula],
@@ -123,12 +127,11 @@ fn retry_withheld(
       is_retry_of(now, before[place], formulas[place], nutrients, mill, leeway)
     }
 
-    invariant every place in places {
-      0 <= place < at and before[place] is :withheld(_, _) and outcomes[place] is :released(_)
-    }
+    invariant every place in places { 0 <= place < at and before[place] is :withheld(_, _) }
 
     outcomes.push(retry_alone(before[at], formula, nutrients, mill, leeway))
-    if before[at] is :withheld(_, _) and outcomes[at] is :released(_) { places.push(at) }
+    is_admitted = outcomes[at] is :released(_) or not leeway.raises_in_premixes
+    if before[at] is :withheld(_, _) and is_admitted { places.push(at) }
   }
 
   // They're sorted so that the order of the file never breaks a tie.
@@ -140,7 +143,7 @@ fn retry_withheld(
       is_retry_of(now, before[place], formulas[place], nutrients, mill, leeway)
     }
 
-    outcomes[at] = round[turn]
+    if round[turn] is :released(_) { outcomes[at] = round[turn] }
   }
 
   outcomes

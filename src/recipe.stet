@@ -2,6 +2,7 @@
 import ./mill { Mill }
 import ./rounding { Amount, round_to_total }
 import ./scales { Step }
+import ./top_up { weigh_exactly }
 import ./units { Weight }
 
 pub data Line { ingredient: Text, steps: List<Step> }
@@ -30,6 +31,10 @@ pub fn Recipe.weight_of(self, ingredient: Str) -> Int {
   @lines.sum(line => if line.ingredient == ingredient { line.weight() } else { 0 })
 }
 
+pub fn largest_first(ideals: Map<Text, F64>) -> List<Text> {
+  ideals.keys().sorted().sorted_by(ingredient => -ideals[ingredient])
+}
+
 // Rounds the ideal milligrams of each ingredient to fill the target. The largest comes first.
 pub fn Recipe.fill(
   ideals: Map<Text, F64>,
@@ -43,11 +48,30 @@ pub fn Recipe.fill(
       and every line in recipe.lines { ideals.has(line.ingredient) }
   }
 
-  ingredients = ideals.keys().sorted().sorted_by(ingredient => -ideals[ingredient])
+  ingredients = largest_first(ideals)
   amounts = ingredients.map(name => Amount { ideal: ideals[name], route: mill.route(name) })
   weighings = try round_to_total(amounts, target, mill.tolerance, may_raise)
   var lines = List<Line>()
   for at, steps in weighings { lines.push(Line { ingredient: ingredients[at], steps }) }
 
   Recipe { target, lines }
+}
+
+// Weighs just these milligrams of each ingredient. Returns none if they miss the target, or if a
+// route can't weigh one.
+pub fn Recipe.exactly(ingredients: [Text], weights: [Int], target: Weight, mill: Mill) -> Recipe? {
+  proved require ingredients.all_distinct(name => name)
+  claim if result is some(recipe) {
+    recipe.target == target
+      and recipe.is_weighed_at(mill)
+      and every line in recipe.lines { ingredients.has(line.ingredient) }
+  }
+
+  var lines = List<Line>()
+  for at, ingredient in ingredients {
+    steps = try weigh_exactly(mill.route(ingredient), try Weight.of(weights[at]))
+    lines.push(Line { ingredient, steps })
+  }
+
+  if lines.sum(line => line.weight()) == target { Recipe { target, lines } } else { none }
 }

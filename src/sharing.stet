@@ -51,7 +51,7 @@ fn reuse(draft: Draft, made: [Premix]) -> Dose? {
     }
   }
 
-  doses.min_by(dose => (-dose.premix.recipe.lines.size, dose.error))
+  doses.min_by(dose => (-dose.premix.recipe.lines.size, dose.error()))
 }
 
 // Each later formula votes for the additives on which it agrees with the draft, once for each
