@@ -102,7 +102,7 @@ pub fn complete(take draft: Draft, nutrients: [Nutrient], good_enough: Percent) 
     add_premixes(edit draft, tiny, good_enough)
   }
 
-  batch = round_off(draft) else fail Refusal.cannot_fill
+  batch = round_off(draft, nutrients) else fail Refusal.cannot_fill
   approve(batch, nutrients) else fail Refusal.outside_limits(batch)
 }
 

@@ -18,15 +18,14 @@ fn saved(name: Str) -> Text { read_file("out/{name}") else panic("it wasn't save
 
 test "a withheld formula gives exit code 1, and its earlier batch is gone" with scenarios {
   with_example(() => {
-    limits = read_file("in/limits.csv") else panic("the example has limits")
     drop_limits()
     expect run_command("in out").exit_code == 0
     expect saved("batches.csv").contains("layer") and saved("withheld.csv") == "formula,reason\n"
 
-    write_file("in/limits.csv", limits)
+    write_limits("layer,protein %,18,\n")
     result = run_command("in out")
     expect result.exit_code == 1
-      and result.stdout.contains("Withheld layer: rounding takes protein")
+      and result.stdout.contains("Withheld layer: protein % is 17.070737 even before rounding")
     expect saved("batches.csv").contains("horse") and not saved("batches.csv").contains("layer")
   })
 }
@@ -58,8 +57,12 @@ test "the options reach the conversion" with scenarios {
     _ = run_command("in out --premix-batch 25")
     expect saved("premixes.csv").lines()[1..].all(row => row.split(',').get(1) == "25")
 
-    // The layer's soybean meal moves to the minor scale.
+    // The layer's 120.4 kg of soybean meal moves to the minor scale.
+    drop_limits()
+    expect run_command("in out").exit_code == 0
+    expect saved("batches.csv").contains(",soybean meal,major,120\n")
     expect run_command("in out --tolerance 0.2").exit_code == 0
+    expect saved("batches.csv").contains(",soybean meal,minor,40.15\n")
   })
 }
 
@@ -74,7 +77,7 @@ test "--agreement decides whether a horse with 6% more selenium shares a premix"
     expect run_command("in out --agreement 4").stdout.contains(is_shared)
 
     by_default = run_command("in out").stdout
-    expect by_default.starts_with("Released 2 of 3") and not by_default.contains(is_shared)
+    expect by_default.starts_with("Released 3 of 3") and not by_default.contains(is_shared)
     expect run_command("in out --agreement 1").stdout == by_default
     expect run_command("in out --agreement 101").exit_code == 2
   })
@@ -370,5 +373,54 @@ test "limestone and dical share what the major scale leaves, but salt alone can'
       "pig,1000,3,limestone,minor,16.5",
       "pig,1000,4,dical,minor,15.5",
     ]
+  })
+}
+
+test "a formula that starts 0.1% outside a limit is steered in, but not 0.2%" with scenarios {
+  with_pig_feed(() => {
+    write_formulas(
+      "layer,1000,corn,69.96\nlayer,,soy,30.04\ngrower,2000,corn,70.1\ngrower,,soy,29.9\n"
+        + "starter,4000,corn,70.05\nstarter,,soy,29.95\n"
+    )
+    write_limits("layer,protein,20.01,\ngrower,protein,20,\nstarter,protein,20,\n")
+    expect run_command("in out") == CommandResult {
+      exit_code: 1,
+      stdout: "Released 2 of 3 formulas, with 0 premixes.\n"
+        + "Withheld grower: protein is 19.96 even before rounding, below its minimum of 20.\n",
+    }
+
+    expect saved("drift.csv").contains("\nstarter,released,protein,19.98,20,")
+  })
+}
+
+fn write_limits(rows: Str) {
+  write_file("in/limits.csv", "formula,nutrient,min,max\n{rows}")
+}
+
+test "a narrow limit is met by a top-up, only where the route has one" with scenarios {
+  with_pig_feed(() => {
+    write_formulas(
+      "layer,1000,corn,69.96\nlayer,,soy,30.04\nduck,1000,wheat,69.96\nduck,,canola,30.04\n"
+    )
+    write_limits("layer,protein,20.01,20.05\nduck,protein,20.01,20.05\n")
+    write_routes("corn,major\nsoy,major\ncanola,major\ncanola,minor\n")
+    expect run_command("in out") == CommandResult {
+      exit_code: 1,
+      stdout: "Released 1 of 2 formulas, with 0 premixes.\n"
+        + "Withheld layer: rounding takes protein from 20.016 to 20, below its minimum of 20.01 "
+        + "(soy goes from 300.4 kg to 300 kg).\n",
+    }
+
+    expect saved("batches.csv").ends_with(",canola,major,298\nduck,1000,4,canola,minor,2.4\n")
+  })
+}
+
+const least_cost: [(Str, [u8])] = embed "../test/least_cost/"
+
+test "ten least-cost formulas are released, though each sits on seven limits" with scenarios {
+  scenarios.run(main, autostart: false, () => {
+    for (name, contents) in least_cost { write_file("in/{name}", contents) }
+    expect run_command("in out")
+      == CommandResult { exit_code: 0, stdout: "Released 10 of 10 formulas, with 0 premixes.\n" }
   })
 }

@@ -112,7 +112,7 @@ fn finish_with(
     dose = try draft.dose_of(premix, allowance(draft.mill))
     var dosed = copy draft
     dosed.add(dose)
-    finished[at] = try approve(try round_off(dosed), nutrients)
+    finished[at] = try approve(try round_off(dosed, nutrients), nutrients)
   }
 
   finished

@@ -98,6 +98,26 @@ fn compare(level: Fraction, bound: Level) -> Int {
   level.numerator.mul_int(level_scale).compare(level.denominator.mul_int(bound.units))
 }
 
+// Exported percentages often leave a formula a hair outside a limit. One that's outside any by more
+// than 0.1% of that bound's size is a mistake, which steering would hide.
+pub fn starts_near_limits(formula: Formula, nutrients: [Nutrient]) -> Bool {
+  for nutrient in nutrients {
+    limit = formula.limits.get(nutrient.name) else continue
+    level = original_level(formula, nutrient)
+    if breach(level, limit) is some(:below(bound) | :above(bound)) and not is_near(level, bound) {
+      return false
+    }
+  }
+
+  true
+}
+
+fn is_near(level: Fraction, bound: Level) -> Bool {
+  scaled_bound = level.denominator.mul_int(bound.units)
+  miss = level.numerator.mul_int(level_scale).sub(scaled_bound).abs()
+  miss.mul_int(1000).compare(scaled_bound.abs()) <= 0
+}
+
 fn is_within_limit(batch: Batch, nutrient: Nutrient) -> Bool {
   claim result == meets_limit(batch, nutrient)
 

@@ -43,11 +43,14 @@ test "a released formula has a batch, a premix and its drift" {
   expect report.summary() == "Released 1 of 1 formula, with 1 premix.\n{premix} is for grower."
 }
 
+// Soy comes in whole kilograms, so it can't be steered to between 14.4 and 14.448 of protein.
+fn coarse_soy() -> Mill { routed([("soy", "major")]) }
+
 test "a withheld formula has its drift and a reason, and no recipes" {
-  report = report_on(grower(Limit { min: 14.41 }))
+  report = report_on(grower(Limit { min: 14.41, max: 14.44 }), coarse_soy())
   expect report.rows(:batches).is_empty() and report.rows(:premixes).is_empty()
   expect report.rows(:drift)[0]
-    == "grower,withheld,protein,14.4192,14.4,-0.0192,-0.133156,14.41,,no"
+    == "grower,withheld,protein,14.4192,14.4,-0.0192,-0.133156,14.41,14.44,no"
   expect report.rows(:withheld) == [
     "grower,rounding takes protein from 14.4192 to 14.4, below its minimum of 14.41 "
       + "(soy goes from 300.4 kg to 300 kg)",
@@ -79,10 +82,10 @@ test "every broken limit is explained, with its cause, and never looks as if it 
   var low = Nutrient { name: "low" }, high = Nutrient { name: "high" }
   low.levels["soy"] = 0.333333
   high.levels["bran"] = 1.000001
-  feed.limits["low"] = Limit { min: 0.1 }
+  feed.limits["low"] = Limit { min: 0.1, max: 0.1003 }
   feed.limits["high"] = Limit { max: 0.10097 }
   :withheld(_, refusal) =
-    plan.convert_all([feed], [low, high], small_mill())[0] else panic("it breaks both")
+    plan.convert_all([feed], [low, high], coarse_soy())[0] else panic("it breaks both")
 
   // The premix brings 4.97 kg of the bran.
   expect explain(feed, refusal, [low, high], small_mill())
@@ -116,9 +119,10 @@ test "a broken limit is the reason, though a more accurate dilution runs out of 
   ])
   expect report_on(feed).reasons().is_empty()
 
-  feed.limits["protein"] = Limit { min: 14.41 }
-  expect reason(feed).starts_with("rounding takes protein from 14.4192 to 14.4, below its minimum")
-  expect report_on(feed).rows(:drift).size == 2
+  feed.limits["protein"] = Limit { min: 14.41, max: 14.44 }
+  expect reason(feed, coarse_soy())
+    .starts_with("rounding takes protein from 14.4192 to 14.4, below its minimum")
+  expect report_on(feed, coarse_soy()).rows(:drift).size == 2
 }
 
 test "a premix that the search misses isn't said not to exist" {

@@ -1,25 +1,37 @@
 // Chooses a draft's rounding: the plain one if it will do, and otherwise one that's rounded to fit.
 import ./batch { Batch, Draft }
-import ./fitting { fit }
+import ./fitting { Aim, fit }
+import ./formula { Nutrient }
+import ./nutrition { approve, starts_near_limits }
 
-// Returns none if no rounding reaches the total.
-pub fn round_off(draft: Draft) -> Batch? {
+// Returns a batch that's inside the limits if one is found, and otherwise the first that reaches
+// the total, if any does.
+pub fn round_off(draft: Draft, nutrients: [Nutrient]) -> Batch? {
   plain = draft.finish()
 
   // Rounding to fit is no way round a premix or a raise, for an amount that no scale weighs.
   if not draft.leeway.may_fit or not draft.tiny().is_empty() { return plain }
-  plain else fit_batch(draft)
+  if plain is some(batch) and approve(batch, nutrients) is not none { return plain }
+  may_steer = not draft.formula.limits.is_empty() and starts_near_limits(draft.formula, nutrients)
+  steered = if may_steer { fit_batch(draft, nutrients) } else { none }
+  steered else plain else fit_batch(draft, [])
 }
 
-fn fit_batch(draft: Draft) -> Batch? {
+// Rounds to fit the total, and the formula's limits on these nutrients.
+fn fit_batch(draft: Draft, nutrients: [Nutrient]) -> Batch? {
   formula = draft.formula
+  var aims = List<Aim>()
+  for nutrient in nutrients {
+    if formula.limits.get(nutrient.name) is some(limit) { aims.push(Aim { nutrient, limit }) }
+  }
+
   weights = try fit(
     draft.parts(),
     formula.ideals(),
     formula.batch_weight,
     draft.mill.tolerance,
-    [],
-    tried => draft.finish_at(tried) is not none,
+    aims,
+    tried => draft.finish_at(tried) is some(batch) and approve(batch, nutrients) is not none,
   )
   draft.finish_at(weights)
 }
