@@ -56,8 +56,9 @@ pub fn convert_all(formulas: [Formula], nutrients: [Nutrient], mill: Mill) -> Li
     }
   }
 
-  var outcomes = convert_round(formulas, nutrients, mill, :plain, [])
-  for leeway in Leeway.all[1..] {
+  first = convert_round(formulas, nutrients, mill, :plain, [])
+  var outcomes = fit_withheld(first, formulas, nutrients, mill)
+  for leeway in Leeway.all[2..] {
     outcomes = retry_withheld(outcomes, formulas, nutrients, mill, leeway)
   }
 
@@ -101,8 +102,36 @@ fn convert_round(
   outcomes
 }
 
-// The withheld formulas that this leeway releases get a round of their own, to share premixes. The
-// last round with no raising takes the rest too, since another's premix may spare them a raise.
+// Every withheld formula gets a round of fitting, even if it would fail by itself, since another's
+// premix may spare it a raise.
+fn fit_withheld(
+  before: [Outcome],
+  formulas: [Formula],
+  nutrients: [Nutrient],
+  mill: Mill,
+) -> List<Outcome> {
+  places = List.filled_by(before.size, at => at).filter(at => before[at] is :withheld(_, _))
+  round =
+    convert_round(places.map(at => formulas[at]), nutrients, mill, :fitted, premixes_made(before))
+  var outcomes = copy before
+  for turn, at in places { outcomes[at] = after_fitting(before[at], round[turn]) }
+  outcomes
+}
+
+fn after_fitting(was: Outcome, now: Outcome) -> Outcome {
+  if was is :withheld(formula, earlier) and now is :withheld(_, refusal) {
+    :withheld(formula, earlier.unless_disproved_by(refusal))
+  } else {
+    now
+  }
+}
+
+// They're sorted so that the order of the file never breaks a tie.
+fn premixes_made(outcomes: [Outcome]) -> List<Premix> {
+  premixes_used(outcomes).map(used => used.premix).sorted_by(premix => premix.name[..])
+}
+
+// The withheld formulas that this leeway releases get a round of their own, to share premixes.
 fn retry_withheld(
   before: [Outcome],
   formulas: [Formula],
@@ -127,15 +156,15 @@ fn retry_withheld(
       is_retry_of(now, before[place], formulas[place], nutrients, mill, leeway)
     }
 
-    invariant every place in places { 0 <= place < at and before[place] is :withheld(_, _) }
+    invariant every place in places {
+      0 <= place < at and before[place] is :withheld(_, _) and outcomes[place] is :released(_)
+    }
 
     outcomes.push(retry_alone(before[at], formula, nutrients, mill, leeway))
-    is_admitted = outcomes[at] is :released(_) or not leeway.raises_in_premixes
-    if before[at] is :withheld(_, _) and is_admitted { places.push(at) }
+    if before[at] is :withheld(_, _) and outcomes[at] is :released(_) { places.push(at) }
   }
 
-  // They're sorted so that the order of the file never breaks a tie.
-  made = premixes_used(before).map(used => used.premix).sorted_by(premix => premix.name[..])
+  made = premixes_made(before)
   round = convert_round(places.map(at => formulas[at]), nutrients, mill, leeway, made)
   for turn, at in places {
     invariant outcomes.size == formulas.size
@@ -143,7 +172,7 @@ fn retry_withheld(
       is_retry_of(now, before[place], formulas[place], nutrients, mill, leeway)
     }
 
-    if round[turn] is :released(_) { outcomes[at] = round[turn] }
+    outcomes[at] = round[turn]
   }
 
   outcomes

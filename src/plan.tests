@@ -1,4 +1,4 @@
-import ./fixtures { corn_with, kg, scale, small_mill }
+import ./fixtures { corn_with, kg, routed, scale, small_mill }
 import ./formula { Limit, Share }
 import ./premix_list { premixes_used }
 import ./scales { Scale }
@@ -241,4 +241,44 @@ test "a formula that needs no raising keeps its batch beside one that does" {
   alone = convert_all([large], [], small_mill())[0]
   expect convert_all([large, small], [], small_mill())[0] == alone
   expect shared_by([large, small]) == ["b12 bran: large", "b12 bran: small"]
+}
+
+// The soy rounds down to 300 kg, so this has to be steered.
+fn short_of_soy(take formula: Formula) -> Formula {
+  formula.shares["soy"] = 30.04
+  formula.shares["corn"] -= 30.04
+  formula.limits["soy"] = Limit { min: 30.04 }
+  formula
+}
+
+fn soy_level() -> Nutrient {
+  var soy = Nutrient { name: "soy" }
+  soy.levels["soy"] = 100
+  soy
+}
+
+test "formulas that are steered share premixes, with each other and with those that aren't" {
+  formulas = [
+    with_minerals("a", 0.002, 0.001),
+    short_of_soy(with_minerals("b", 0.004, 0.002)),
+    short_of_soy(with_minerals("c", 0.001, 0.003, [("lime", 5)])),
+    short_of_soy(with_minerals("d", 0.001, 0.003, [("lime", 7)])),
+  ]
+  expect shared_by(formulas, [soy_level()]) == ["bran iodine zinc: a b", "iodine lime zinc: c d"]
+}
+
+test "fitting comes before raising, and a raised amount may still be fitted" {
+  (carrier, direct_zinc) = each(("bran", 0), ("oats", 50_000))
+  feed = short_of_soy(corn_with("feed", [(carrier, 5), ("zinc", 0.0048)]))
+  batch = batch_of(convert_all([feed], [soy_level()], small_mill())[0])
+  expect batch.direct.weight_of("zinc") == direct_zinc and batch.supplied("soy") >= 300.4e6
+}
+
+test "a formula that only another's premix can supply is steered too" {
+  // No round dose of a premix that the minor scale can weigh comes this close to 20.06 g of zinc.
+  mill = Mill { ..routed([("zinc", "minor"), ("(premix)", "micro")]), tolerance: 0.01 }
+  odd = short_of_soy(corn_with("odd", [("bran", 5), ("zinc", 0.002006)]))
+  even = corn_with("even", [("bran", 5), ("zinc", 0.002)])
+  expect convert_all([odd], [soy_level()], mill)[0] is :withheld(_, :cannot_dilute(_))
+  expect shared_by([even, odd], [soy_level()], mill) == ["bran zinc: even odd"]
 }
