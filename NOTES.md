@@ -21,7 +21,7 @@
 11. Raising is a last resort: a formula that can be released without it is released without it.
 12. No step, in a batch or a premix, is on a scale that its ingredient or dose doesn't reach.
 13. Rounding to fit never passes the tolerance, misses a total, or releases a batch outside its limits.
-14. Rounding to fit only adds releases: a formula that the plain rounding releases, raised or not, is released.
+14. Without routes.csv, a formula that the plain rounding releases, raised or not, is released.
 15. A formula that starts outside any limit by more than 0.1% of that bound's size is never steered to its limits.
 
 ## Other rules
@@ -39,6 +39,7 @@
 - Of the roundings that are found, the one with the least sum of squared relative errors is taken, however
   many top-ups it has. The sum is over the formula's ingredients, counting what premixes bring.
 - A premix is rounded to fit only to reach its total. To meet a limit, its dose moves, and not its blend.
+  With routes, that's tried before its additives are split among several premixes, even in a plain round.
 - A formula that's too far outside a limit to be steered is still rounded to fit its total, if the plain
   rounding misses that. A bound of 0 has no margin.
 - A batch lists its ingredients largest first, and then its premixes.

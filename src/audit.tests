@@ -208,8 +208,14 @@ fn check_agreement(formula: Formula, premix: Premix, dose: Int, mill: Mill, leew
 
   expect worst <= F64(mill.agreement) + 1e-9
     or round_doses(mill).any(
-      size => Premix.blend(wanted, premix.carrier, F64(size), mill, leeway.raises_in_premixes)?.name
-        == premix.name
+      size => Premix.blend(
+        wanted,
+        premix.carrier,
+        F64(size),
+        mill,
+        leeway.raises_in_premixes,
+        may_fit: true,
+      )?.name == premix.name
     )
 }
 

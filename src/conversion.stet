@@ -113,12 +113,22 @@ fn add_premixes(edit draft: Draft, additives: [Text], good_enough: Percent) {
   claim identical(draft.formula, (old draft).formula) and identical(draft.mill, (old draft).mill)
   claim if fails refusal { refusal is :cannot_dilute(name) and additives.has(name) }
 
-  for carrier in carriers(draft) {
-    dose = design(draft, additives, carrier, good_enough) else continue
-    return draft.add(dose)
+  for may_fit in fitting_tries(draft) {
+    for carrier in carriers(draft) {
+      dose = design(draft, additives, carrier, good_enough, may_fit) else continue
+      return draft.add(dose)
+    }
   }
 
   if additives is [only] { fail Refusal.cannot_dilute(only) }
   add_premixes(edit draft, additives[..additives.size / 2], good_enough)
   add_premixes(edit draft, additives[additives.size / 2..], good_enough)
+}
+
+// Whether each try at a premix may round it to fit. A carrier's coarse route is no reason to split
+// the additives, so even a plain round fits first. With no routes it mustn't, since another premix
+// could cost a formula the batch that the plain rounding gives it.
+fn fitting_tries(draft: Draft) -> List<Bool> {
+  if draft.leeway.may_fit { return [true] }
+  if draft.mill.routes.is_empty() { [false] } else { [false, true] }
 }

@@ -36,7 +36,13 @@ pub fn largest_carrier(draft: Draft) -> Text? {
 
 // Returns the dose that's nearest to the usual rate, of those whose error is good enough. If none
 // is, it returns the most accurate one that's within the mill's tolerance.
-pub fn design(draft: Draft, additives: [Text], carrier: Str, good_enough: Percent) -> Dose? {
+pub fn design(
+  draft: Draft,
+  additives: [Text],
+  carrier: Str,
+  good_enough: Percent,
+  may_fit: Bool,
+) -> Dose? {
   claim if result is some(dose) { draft.accepts(dose) }
 
   amounts = Map.of(additives, name => (name, draft.left[name]))
@@ -45,8 +51,9 @@ pub fn design(draft: Draft, additives: [Text], carrier: Str, good_enough: Percen
   preferred = min(F64(draft.formula.batch_weight) * usual_rate, draft.left[carrier] / 4.0)
   var best: Dose? = none
   for size in dose_sizes(draft).sorted_by(size => max(size / preferred, preferred / size)) {
-    premix = Premix.blend(amounts, carrier, size, draft.mill, draft.leeway.raises_in_premixes)
-      else continue
+    premix = Premix.blend(
+      amounts, carrier, size, draft.mill, draft.leeway.raises_in_premixes, may_fit,
+    ) else continue
     dose = draft.dose_of(premix, draft.mill.tolerance) else continue
     if is_within(dose.error(), good_enough) { return dose }
     if dose.error() < (best?.error() else F64.infinity()) { best = dose }

@@ -118,8 +118,11 @@ fn fit_withheld(
   outcomes
 }
 
+// Fitting may find the premix that the plain rounding didn't, so its reason replaces that one.
 fn after_fitting(was: Outcome, now: Outcome) -> Outcome {
-  if was is :withheld(formula, earlier) and now is :withheld(_, refusal) {
+  if was is :withheld(formula, earlier)
+      and earlier is not :cannot_dilute(_)
+      and now is :withheld(_, refusal) {
     :withheld(formula, earlier.unless_disproved_by(refusal))
   } else {
     now

@@ -282,3 +282,17 @@ test "a formula that only another's premix can supply is steered too" {
   expect convert_all([odd], [soy_level()], mill)[0] is :withheld(_, :cannot_dilute(_))
   expect shared_by([even, odd], [soy_level()], mill) == ["bran zinc: even odd"]
 }
+
+test "a coarse carrier doesn't split the additives into a premix each" {
+  feed = corn_with("a", [("bran", 5), ("zinc", 0.0041), ("iron", 0.0041), ("copper", 0.0041)])
+  expect shared_by([feed], mill: routed([("bran", "major"), ("(premix)", "minor")]))
+    == ["bran copper iron zinc: a"]
+}
+
+test "a premix that fitting found isn't said to be missing, and other reasons stand" {
+  feed = corn_with("a", [])
+  missing: Outcome = :withheld(feed, :cannot_dilute("zinc"))
+  unfilled: Outcome = :withheld(feed, :cannot_fill)
+  expect after_fitting(missing, unfilled) == unfilled
+    and after_fitting(unfilled, missing) == unfilled
+}

@@ -20,6 +20,7 @@ pub fn Premix.blend(
   dose: F64,
   mill: Mill,
   may_raise: Bool = false,
+  may_fit: Bool = false,
 ) -> Premix? {
   require not additives.has(carrier)
   claim if result is some(premix) { premix.suits(mill) }
@@ -33,7 +34,12 @@ pub fn Premix.blend(
 
   if room <= 0.0 { return none }
   ideals[carrier] = room
-  recipe = try Recipe.fill(ideals, mill.premix_weight, mill, may_raise)
+  var filled = Recipe.fill(ideals, mill.premix_weight, mill, may_raise)
+  if filled is none and may_fit {
+    filled = Recipe.fit(ideals, mill.premix_weight, mill, may_raise)
+  }
+
+  recipe = try filled
   Premix { name: name_of(recipe), carrier, recipe }
 }
 

@@ -1,4 +1,4 @@
-import ./fixtures { blend, show_recipe, small_mill }
+import ./fixtures { blend, routed, show_recipe, small_mill }
 
 test "additives are scaled up to a batch of premix, and the carrier fills it" {
   premix = blend([("zinc", 30.0), ("iodine", 1.5)], "bran", 2000.0) else panic("it can be weighed")
@@ -27,4 +27,26 @@ test "blends are the same only if every weight is" {
     (blend([("zinc", 30.0), ("drug", 2.0)], "bran", 2000.0), false),
   )
   expect other?.is_same_blend(minerals) == is_same
+}
+
+// Each additive's grams in a dose of 1 kg, with the bran on the major scale alone.
+fn on_coarse_bran(grams: [(Str, F64)], may_fit: Bool, may_raise: Bool = false) -> Text {
+  additives = Map.of(grams, additive => (Text(additive.0), additive.1 * 1000.0))
+  premix = Premix.blend(additives, "bran", 1e6, routed([("bran", "major")]), may_raise, may_fit)
+    else return "none"
+  show_recipe(premix.recipe)
+}
+
+test "additives share the remainder that a coarse carrier leaves" {
+  grams: [(Str, F64)] = [("zinc", 41.0), ("iron", 41.0), ("copper", 41.0)]
+  expect on_coarse_bran(grams, may_fit: false) == "none"
+  expect on_coarse_bran(grams, may_fit: true)
+    == "bran 88 major, copper 4 micro, iron 4 micro, zinc 4 micro"
+}
+
+test "fitting a premix doesn't raise an additive, unless that's allowed too" {
+  grams: [(Str, F64)] = [("zinc", 41.0), ("iron", 41.0), ("copper", 41.0), ("b12", 0.48)]
+  expect on_coarse_bran(grams, may_fit: true) == "none"
+    and on_coarse_bran(grams, may_fit: false, may_raise: true) == "none"
+  expect on_coarse_bran(grams, may_fit: true, may_raise: true).ends_with("b12 0.05 micro")
 }

@@ -1,9 +1,10 @@
 // Ingredients in weighing steps that add up to a target.
+import ./fitting { Part }
 import ./mill { Mill }
 import ./rounding { Amount, round_to_total }
-import ./scales { Step }
+import ./scales { Step, assign }
 import ./top_up { weigh_exactly }
-import ./units { Weight }
+import ./units { Weight, is_within, relative_error }
 
 pub data Line { ingredient: Text, steps: List<Step> }
 
@@ -55,6 +56,33 @@ pub fn Recipe.fill(
   for at, steps in weighings { lines.push(Line { ingredient: ingredients[at], steps }) }
 
   Recipe { target, lines }
+}
+
+// Like `fill`, but any of the ingredients may move to make up the target.
+pub fn Recipe.fit(ideals: Map<Text, F64>, target: Weight, mill: Mill, may_raise: Bool) -> Recipe? {
+  claim if result is some(recipe) {
+    recipe.target == target
+      and recipe.is_weighed_at(mill)
+      and every line in recipe.lines { ideals.has(line.ingredient) }
+  }
+
+  for name, ideal in ideals {
+    if assign(mill.route(name), ideal, mill.tolerance, may_raise) is none { return none }
+  }
+
+  ingredients = largest_first(ideals)
+  parts = ingredients.map(name => Part.pure(name, mill.route(name)))
+  weights = try fitting.fit(parts, ideals, target, mill.tolerance, [], tried => {
+    Recipe.exactly(ingredients, tried, target, mill) is some(recipe)
+      and recipe.lines.all(
+        line => is_within(
+          relative_error(F64(line.weight()), ideals[line.ingredient]),
+          mill.tolerance,
+        )
+      )
+  })
+
+  Recipe.exactly(ingredients, weights, target, mill)
 }
 
 // Weighs just these milligrams of each ingredient. Returns none if they miss the target, or if a

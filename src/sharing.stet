@@ -74,7 +74,8 @@ fn design_in_common(draft: Draft, later: [Needs]) -> Dose? {
 
   for blend in votes.entry_list().sorted_by(entry => -entry.value * entry.key.0.size) {
     (additives, carrier) = blend.key
-    return design(draft, additives, carrier, rounding_allowance(draft.mill)) else continue
+    return design(draft, additives, carrier, rounding_allowance(draft.mill), draft.leeway.may_fit)
+      else continue
   }
 
   none
