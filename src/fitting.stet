@@ -127,7 +127,7 @@ fn Search.add(edit self, factors: [F64], range: Range) {
 // between them comes first, since the finer ones have to make up the rest of the total.
 fn Search.add_sums(edit self, total: Weight) {
   units = @parts.map(part => common_increment(part.route))
-  order = List.filled_by(units.size, at => at).sorted_by(at => (-units[at], @gauges[at].length))
+  order = List.filled_by(units.size, at => at).sorted_by(at => -units[at])
   var unit = 0
   for place, at in order {
     unit = unit.gcd(units[at])
@@ -138,7 +138,11 @@ fn Search.add_sums(edit self, total: Weight) {
     @add(only(order.size, order[..place + 1]), if is_last { whole } else { unbounded() })
   }
 
-  for at in order { @grids.push(Grid { gauge: at, unit: units[at] }) }
+  // Then come the parts whose increments are the largest share of them, since theirs are the errors
+  // that tell one branch from another.
+  for at in order.sorted_by(at => -F64(units[at]) / @gauges[at].length) {
+    @grids.push(Grid { gauge: at, unit: units[at] })
+  }
 }
 
 // A side that's still to be tried, and a floor under the squared distance of any point in it.
