@@ -179,6 +179,10 @@ pub fn Draft.finish(self) -> Batch? {
   Batch { formula: @formula, mill: @mill, leeway: @leeway, direct, doses: @doses }
 }
 
+pub fn Draft.has_raised_amount(self) -> Bool {
+  not @mill.can_weigh_each(@left) or @doses.any(dose => dose.premix.is_raised)
+}
+
 // What rounding to fit may move: the ingredients that are left, and then the doses.
 pub fn Draft.parts(self) -> List<Part> {
   var parts = List<Part>()

@@ -12,7 +12,7 @@ import ./top_up { common_increment, weigh_exactly }
 import ./units { Percent, Weight }
 
 // The search gives up after this many branches, or this many more once it has found a rounding.
-const max_branches = 5000
+const max_branches = 2000
 const max_branches_to_improve = 500
 
 // A branch skips at most this many increments that a route can't weigh. The next one skips more.

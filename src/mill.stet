@@ -1,5 +1,5 @@
 // The equipment and the settings that all formulas are converted for.
-import ./scales { Scale, Step, are_on }
+import ./scales { Scale, Step, are_on, assign }
 import ./units { Percent, Weight }
 
 // Every premix's dose is routed under this name.
@@ -33,4 +33,9 @@ pub fn Mill.route(self, ingredient: Str) -> [Scale] {
 
 pub fn Mill.smallest_step(self, ingredient: Str) -> Int {
   @route(ingredient).map(scale => scale.smallest_step()).min() else panic("a route has a scale")
+}
+
+// Whether each of these amounts is one that a scale on its route weighs by itself.
+pub fn Mill.can_weigh_each(self, ideals: Map<Text, F64>, may_raise: Bool = false) -> Bool {
+  ideals.all((name, ideal) => assign(@route(name), ideal, @tolerance, may_raise) is not none)
 }

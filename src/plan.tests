@@ -296,3 +296,9 @@ test "a premix that fitting found isn't said to be missing, and other reasons st
   expect after_fitting(missing, unfilled) == unfilled
     and after_fitting(unfilled, missing) == unfilled
 }
+
+test "a batch with a raised premix is still steered" {
+  feed = short_of_soy(corn_with("feed", [("bran", 5), ("b12", 0.0000024)]))
+  expect batch_of(convert_all([feed], [soy_level()], small_mill())[0]).leeway
+    == :premixes_raised_and_fitted
+}

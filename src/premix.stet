@@ -4,7 +4,12 @@ import sha256
 import ./mill { Mill }
 import ./recipe { Recipe }
 
-pub type Premix { pub readonly name: Text, pub readonly carrier: Text, pub readonly recipe: Recipe }
+pub type Premix {
+  pub readonly name: Text,
+  pub readonly carrier: Text,
+  pub readonly recipe: Recipe,
+  pub readonly is_raised: Bool,
+}
   claim is_premix_name(@name)
 
 // It's made on this mill's scales, in batches of the weight that the mill asked for.
@@ -40,7 +45,8 @@ pub fn Premix.blend(
   }
 
   recipe = try filled
-  Premix { name: name_of(recipe), carrier, recipe }
+  is_raised = may_raise and not mill.can_weigh_each(ideals)
+  Premix { name: name_of(recipe), carrier, recipe, is_raised }
 }
 
 // Bags of premix outlast a run. A serial number could mean another blend next time, so the name is

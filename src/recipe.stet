@@ -2,7 +2,7 @@
 import ./fitting { Part }
 import ./mill { Mill }
 import ./rounding { Amount, round_to_total }
-import ./scales { Step, assign }
+import ./scales { Step }
 import ./top_up { weigh_exactly }
 import ./units { Weight, is_within, relative_error }
 
@@ -66,10 +66,7 @@ pub fn Recipe.fit(ideals: Map<Text, F64>, target: Weight, mill: Mill, may_raise:
       and every line in recipe.lines { ideals.has(line.ingredient) }
   }
 
-  for name, ideal in ideals {
-    if assign(mill.route(name), ideal, mill.tolerance, may_raise) is none { return none }
-  }
-
+  if not mill.can_weigh_each(ideals, may_raise) { return none }
   ingredients = largest_first(ideals)
   parts = ingredients.map(name => Part.pure(name, mill.route(name)))
   weights = try fitting.fit(parts, ideals, target, mill.tolerance, [], tried => {

@@ -8,13 +8,19 @@ import ./nutrition { approve, starts_near_limits }
 // the total, if any does.
 pub fn round_off(draft: Draft, nutrients: [Nutrient]) -> Batch? {
   plain = draft.finish()
-
-  // Rounding to fit is no way round a premix or a raise, for an amount that no scale weighs.
-  if not draft.leeway.may_fit or not draft.tiny().is_empty() { return plain }
+  if not should_fit(draft) { return plain }
   if plain is some(batch) and approve(batch, nutrients) is not none { return plain }
   may_steer = not draft.formula.limits.is_empty() and starts_near_limits(draft.formula, nutrients)
   steered = if may_steer { fit_batch(draft, nutrients) } else { none }
   steered else plain else fit_batch(draft, [])
+}
+
+fn should_fit(draft: Draft) -> Bool {
+  // Fitting is no way round a premix or a raise, for an amount that no scale weighs.
+  if not draft.leeway.may_fit or not draft.tiny().is_empty() { return false }
+
+  // If a raising round raised nothing, it would only repeat a search that has failed.
+  not draft.leeway.raises_in_premixes or draft.has_raised_amount()
 }
 
 // Rounds to fit the total, and the formula's limits on these nutrients.
