@@ -47,9 +47,11 @@ pub fn fit(
   supplies = ideals.keys()
     .sorted()
     .map(name => parts.map(part => (part.makeup.get(name) else 0.0) / ideals[name]))
-  var search = Search(parts, supplies)
-  search.add_sums(total)
   margin = F64(tolerance) / 100.0
+  var units = List<Weight>()
+  for part in parts { units.push(try part.unit(ideals, margin)) }
+  var search = Search(parts, units, supplies)
+  search.add_sums(total)
   for supply in supplies {
     search.add(supply, Range { low: 1.0 - margin, high: 1.0 + margin })
   }
@@ -61,6 +63,19 @@ pub fn fit(
   }
 
   search.run(accepts)
+}
+
+// Every weight that it can have is a multiple of this. A scale whose minimum it can't reach doesn't
+// count, or the search would wade through weights that can't be weighed.
+fn Part.unit(self, ideals: Map<Text, F64>, margin: F64) -> Weight? {
+  var heaviest = F64.infinity()
+  for name, fraction in @makeup {
+    heaviest = min(heaviest, ideals[name] * (1.0 + margin) / fraction)
+  }
+
+  Weight.of(
+    common_increment(@route.filter(scale => F64(scale.smallest_step()) <= heaviest + noise))
+  )
 }
 
 fn Part.level_of(self, nutrient: Nutrient) -> F64 {
@@ -76,6 +91,7 @@ data Grid { gauge: Int, unit: Int }
 // squared errors, less the part that no weights avoid. The first gauges read each part's weight.
 type Search {
   parts: [Part],
+  units: List<Weight>,
   axes: List<List<F64>>,  // the milligrams of each part in a step of 1 along each axis
   start: List<F64>,
   gauges: List<Gauge> = [],
@@ -84,7 +100,7 @@ type Search {
 }
 
 // The axes come from the Gram-Schmidt process. Parts only overlap where a dose brings a carrier.
-fn Search.new(parts: [Part], supplies: [List<F64>]) -> Search {
+fn Search.new(parts: [Part], take units: List<Weight>, supplies: [List<F64>]) -> Search {
   var axes = List<List<F64>>(), effects = List<List<F64>>()
   for at in 0..parts.size {
     var axis = only(parts.size, [at]), effect = supplies.map(supply => supply[at])
@@ -99,7 +115,7 @@ fn Search.new(parts: [Part], supplies: [List<F64>]) -> Search {
     effects.push(effect.map(share => share / length))
   }
 
-  var search = Search { parts, axes, start: effects.map(effect => math.sum(effect)) }
+  var search = Search { parts, units, axes, start: effects.map(effect => math.sum(effect)) }
   for at, part in parts {
     smallest =
       part.route.map(scale => scale.smallest_step()).min() else panic("a route has a scale")
@@ -126,13 +142,12 @@ fn Search.add(edit self, factors: [F64], range: Range) {
 // Lists what has to fall on an increment, in the order to settle it. What the coarse scales weigh
 // between them comes first, since the finer ones have to make up the rest of the total.
 fn Search.add_sums(edit self, total: Weight) {
-  units = @parts.map(part => common_increment(part.route))
-  order = List.filled_by(units.size, at => at).sorted_by(at => -units[at])
+  order = List.filled_by(@units.size, at => at).sorted_by(at => -@units[at])
   var unit = 0
   for place, at in order {
-    unit = unit.gcd(units[at])
+    unit = unit.gcd(@units[at])
     is_last = place == order.size - 1
-    if not is_last and units[order[place + 1]] % unit == 0 { continue }
+    if not is_last and @units[order[place + 1]] % unit == 0 { continue }
     @grids.push(Grid { gauge: @gauges.size, unit })
     whole = Range { low: F64(total), high: F64(total) }
     @add(only(order.size, order[..place + 1]), if is_last { whole } else { unbounded() })
@@ -140,8 +155,8 @@ fn Search.add_sums(edit self, total: Weight) {
 
   // Then come the parts whose increments are the largest share of them, since theirs are the errors
   // that tell one branch from another.
-  for at in order.sorted_by(at => -F64(units[at]) / @gauges[at].length) {
-    @grids.push(Grid { gauge: at, unit: units[at] })
+  for at in order.sorted_by(at => -F64(@units[at]) / @gauges[at].length) {
+    @grids.push(Grid { gauge: at, unit: @units[at] })
   }
 }
 
@@ -217,7 +232,7 @@ fn Search.gap_in_route(self, weights: [Int]) -> Gap? {
   for at, weight in weights {
     route = @parts[at].route
     if can_weigh(route, weight) { continue }
-    unit = common_increment(route)
+    unit = @units[at]
     return Gap { gauge: at, below: skip(route, weight, -unit), above: skip(route, weight, unit) }
   }
 
@@ -227,9 +242,9 @@ fn Search.gap_in_route(self, weights: [Int]) -> Gap? {
 // Weights that miss a limit by less than the noise look as if they fit. This splits off their
 // neighbors, a side of one part at a time, and returns none when only they are left.
 fn Search.gap_beside(self, weights: [Int], ranges: [Range]) -> Gap? {
-  for at, part in @parts {
+  for at in 0..weights.size {
     weight = F64(weights[at])
-    unit = F64(common_increment(part.route))
+    unit = F64(@units[at])
     if ranges[at].low < weight {
       return Gap { gauge: at, below: weight - unit, above: weight }
     }
@@ -244,8 +259,8 @@ fn Search.gap_beside(self, weights: [Int], ranges: [Range]) -> Gap? {
 
 fn Search.weights(self, point: [F64]) -> List<Int>? {
   var weights = List<Int>()
-  for at, part in @parts {
-    unit = F64(common_increment(part.route))
+  for at in 0..@parts.size {
+    unit = F64(@units[at])
     weights.push(try ((@gauges[at].reading(point) / unit).round() * unit).to_int())
   }
 

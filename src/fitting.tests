@@ -35,6 +35,11 @@ test "a weight that falls between one step's capacity and two steps' minimum is 
   expect fitted([(51.2, [narrow]), (48.8, [minor()])], 100) == "52 48"
 }
 
+test "a fine scale whose minimum is out of reach doesn't use up the search" {
+  route = [scale("large", 2000, 0.000001, 500), scale("small", 50, 0.5, 1)]
+  expect fitted([(20.2, route), (30.4, route), (49.4, route)], 100) == "20 30.5 49.5"
+}
+
 test "a dose brings carrier, and stays in the range that it's allowed" {
   route = [scale("kg", 100, 1, 1)]
   ideals = Map.of_pairs([(Text("bran"), 79.6e6), (Text("zinc"), 20.4e6)])
