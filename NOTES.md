@@ -41,7 +41,7 @@
 - A premix is rounded to fit only to reach its total. To meet a limit, its dose moves, and not its blend.
   With routes, that's tried before its additives are split among several premixes, even in a plain round.
 - A formula that's too far outside a limit to be steered is still rounded to fit its total, if the plain
-  rounding misses that. A bound of 0 has no margin.
+  rounding misses that. Once it has a batch, it gets no more rounds of fitting. A bound of 0 has no margin.
 - A batch lists its ingredients largest first, and then its premixes.
 - The carrier that comes in a premix is taken off the carrier's own line in the batch. Enough has to
   be left to weigh, so a premix never takes all of a formula's carrier.

@@ -4,7 +4,7 @@ import ./conversion { Refusal, complete, convert_alone, start }
 import ./formula { Formula, Nutrient }
 import ./merging { drop_spare_premixes }
 import ./mill { Mill }
-import ./nutrition { Approved, meets_every_limit }
+import ./nutrition { Approved, meets_every_limit, starts_near_limits }
 import ./premix { Premix }
 import ./premix_list { premixes_used }
 import ./sharing { Needs, add_shared, rounding_allowance }
@@ -102,15 +102,23 @@ fn convert_round(
   outcomes
 }
 
-// Every withheld formula gets a round of fitting, even if it would fail by itself, since another's
-// premix may spare it a raise.
+// Once a formula that's too far outside its limits has a batch, there's nothing to fit. A try could
+// only give it another premix, which might hide the mistake by chance.
+fn gets_retry(outcome: Outcome, nutrients: [Nutrient], leeway: Leeway) -> Bool {
+  :withheld(formula, refusal) = outcome else return false
+  not leeway.may_fit or refusal is not :outside_limits(_) or starts_near_limits(formula, nutrients)
+}
+
+// The withheld formulas get a round of fitting, even those that would fail by themselves, since
+// another's premix may spare one a raise.
 fn fit_withheld(
   before: [Outcome],
   formulas: [Formula],
   nutrients: [Nutrient],
   mill: Mill,
 ) -> List<Outcome> {
-  places = List.filled_by(before.size, at => at).filter(at => before[at] is :withheld(_, _))
+  places =
+    List.filled_by(before.size, at => at).filter(at => gets_retry(before[at], nutrients, :fitted))
   round =
     convert_round(places.map(at => formulas[at]), nutrients, mill, :fitted, premixes_made(before))
   var outcomes = copy before
@@ -191,6 +199,7 @@ fn retry_alone(
   proved require settles(was, formula, nutrients, mill, :plain)
   claim is_retry_of(result, was, formula, nutrients, mill, leeway)
 
+  if not gets_retry(was, nutrients, leeway) { return was }
   :withheld(_, earlier) = was else return was
   now = settle_alone(formula, nutrients, mill, leeway)
   if now is :withheld(_, refusal) {

@@ -302,3 +302,10 @@ test "a batch with a raised premix is still steered" {
   expect batch_of(convert_all([feed], [soy_level()], small_mill())[0]).leeway
     == :premixes_raised_and_fitted
 }
+
+test "a formula that's too far outside a limit doesn't get in by a steered formula's premix" {
+  (mistaken, zinc) = with_zinc_limit(with_minerals("b", 0.002, 0.001), Limit { min: 20.05 })
+  richer = short_of_soy(with_minerals("a", 0.00202, 0.001))
+  outcomes = convert_all([richer, mistaken], [zinc, soy_level()], small_mill())
+  expect outcomes[0] is :released(_) and outcomes[1] is :withheld(_, :outside_limits(_))
+}
