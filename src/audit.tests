@@ -10,6 +10,7 @@ import ./plan { convert_all }
 import ./premix { Premix }
 import ./report { Output, Report }
 import ./scales { Scale }
+import ./steering { round_off }
 import ./units { Kilograms, Level, Percent, PercentPoints }
 import ./premix_list { PremixUse, premixes_used }
 
@@ -35,6 +36,36 @@ fn random_mill(edit rng: random.Rng) -> Mill {
     tolerance: Percent(pick(edit rng, [1, 5, 5, 20])),
     agreement: Percent(pick(edit rng, [0, 1, 1, 3])),
   }
+}
+
+// Most ingredients, and the doses, reach only some of the scales. Additives keep the finest.
+fn with_random_routes(edit rng: random.Rng, mill: Mill) -> Mill {
+  var routes = Map<Text, List<Scale>>()
+  for name in bulk + additives + ["corn", any_premix] {
+    route = mill.scales.filter(scale => {
+      rng.below(2) == 0 or (additives.has(name) and scale == mill.scales.last())
+    })
+
+    if not route.is_empty() { routes[name] = route }
+  }
+
+  Mill { ..mill, routes }
+}
+
+// Makes each minimum the formula's own level, to six places, as a least-cost formula's is.
+fn sit_on_limits(edit formula: Formula, nutrients: [Nutrient]) {
+  for nutrient in nutrients {
+    level = level_of(formula, nutrient)
+    formula.limits[nutrient.name] = Limit {
+      min: Level.from_float(level, :half_even),
+      max: Level.from_float(level * 1.02, :ceiling),
+    }
+  }
+}
+
+fn level_of(formula: Formula, nutrient: Nutrient) -> F64 {
+  formula.shares.keys()
+    .sum(key => F64(formula.shares[key]) / 100.0 * F64(nutrient.levels.get(key) else 0))
 }
 
 // How many thousandths some additives are above their usual proportion. The range reaches past
@@ -66,14 +97,17 @@ fn random_formula(
 
   batch_weight = pick(edit rng, [300, 1000, 1500]) * 1_000_000
   if zinc_milligrams is some(amount) {
-    shares["zinc"] = PercentPoints.from_float(amount / F64(batch_weight) * 100.0, :ceiling)
+    share = PercentPoints.from_float(amount / F64(batch_weight) * 100.0, :ceiling)
       else panic("it's small")
+
+    // A coarse scale's minimum may be more than the batch has room for.
+    shares["zinc"] = min(share, 99 - shares.values().sum())
   }
 
   shares["corn"] = 100 - shares.values().sum()
   var formula = Formula { name, batch_weight, shares }
   nutrient = nutrients[rng.below(nutrients.size)]
-  level = shares.keys().sum(key => F64(shares[key]) / 100.0 * F64(nutrient.levels.get(key) else 0))
+  level = level_of(formula, nutrient)
   margin = F64(pick(edit rng, [1, 5, 50])) / 1000.0
   formula.limits[nutrient.name] = Limit {
     min: Level.from_float(level * (1.0 - margin), :floor),
@@ -85,11 +119,11 @@ fn random_formula(
 
 // Up to 8% under the least that the scales can weigh, or that a premix can supply.
 fn just_too_little(edit rng: random.Rng, mill: Mill) -> F64 {
-  smallest = F64(mill.smallest_step(any_premix))
+  smallest = F64(mill.smallest_step("zinc"))
   least = if rng.below(2) == 0 {
     smallest
   } else {
-    smallest * min(smallest / F64(mill.premix_weight), 1.0)
+    smallest * min(F64(mill.smallest_step(any_premix)) / F64(mill.premix_weight), 1.0)
   }
 
   least * F64(920 + rng.below(80)) / 1000.0
@@ -120,6 +154,8 @@ fn read_recipes(report: Report, output: Output) -> Map<Text, Map<Text, Int>> {
 
     scale =
       report.mill.scales.first_where(scale => scale.name == row[4]) else panic("no such scale")
+    source = if row[3].starts_with("PM-") { "(premix)" } else { row[3][..] }
+    if report.mill.routes.get(source) is some(route) { expect route.has(scale) }
     weight = Kilograms.read(row[5])?.units else panic("not a weight")
     expect scale.minimum <= weight <= scale.capacity and weight % scale.increment == 0
     recipes.get_or_insert(row[0], Map()).get_or_insert(row[3], 0) += weight
@@ -158,8 +194,7 @@ fn check_batch(
   for at, nutrient in report.nutrients {
     level = percents.keys().sum(key => percents[key] / 100.0 * F64(nutrient.levels.get(key) else 0))
     expect drift[at][4].to_float() is some(shown) and (shown - level).abs() < 1e-6
-    original = formula.shares.keys()
-      .sum(key => F64(formula.shares[key]) / 100.0 * F64(nutrient.levels.get(key) else 0))
+    original = level_of(formula, nutrient)
     expect drift[at][3].to_float() is some(was) and (was - original).abs() < 1e-6
     expect drift[at][5].to_float() is some(moved) and (moved - (level - original)).abs() < 1e-6
     expect drift[at][1] == "released" and drift[at][2] == nutrient.name and drift[at][9] == "yes"
@@ -179,9 +214,11 @@ fn check_refusal(formula: Formula, report: Report) {
     level = Level.read(row[4]) else panic("not a level")
     limit = formula.limits[row[2]]
     expect Level.read(row[7]) == limit.min and Level.read(row[8]) == limit.max
-    is_below = limit.min is some(least) and level <= least
-    is_above = limit.max is some(most) and level >= most
-    expect is_below or is_above
+    is_low = limit.min is some(least) and level <= least
+    is_high = limit.max is some(most) and level >= most
+    expect is_low or is_high
+    is_below = is_below or is_low
+    is_above = is_above or is_high
   }
 
   expect reason.contains("below its minimum") == is_below
@@ -228,7 +265,8 @@ fn could_swap(batch: Batch, premix: Premix, other: Premix, report: Report) -> Bo
 
   allowance = min(report.mill.agreement, report.mill.tolerance)
   draft.add(draft.dose_of(other, allowance) else return false)
-  draft.finish() is some(swapped) and approve(swapped, report.nutrients) is not none
+  round_off(draft, report.nutrients) is some(swapped)
+    and approve(swapped, report.nutrients) is not none
 }
 
 fn additives_of(premix: Premix) -> List<Text> {
@@ -277,13 +315,21 @@ fn report_on(formulas: [Formula], nutrients: [Nutrient], mill: Mill) -> Report {
 }
 
 // Returns how many of the six formulas were released, and how many premixes they share.
-fn audit(seed: u32, skew: Skew = 8, is_short_of_zinc: Bool = false) -> (Int, Int) {
+fn audit(
+  seed: u32,
+  skew: Skew = 8,
+  is_short_of_zinc: Bool = false,
+  is_routed: Bool = false,
+  is_least_cost: Bool = false,
+) -> (Int, Int) {
   var rng = random.new(seed), formulas = List<Formula>()
-  mill = random_mill(edit rng)
+  var mill = random_mill(edit rng)
+  if is_routed { mill = with_random_routes(edit rng, mill) }
   nutrients = random_nutrients(edit rng)
   for number in 0..6 {
     zinc = if is_short_of_zinc { some(just_too_little(edit rng, mill)) } else { none }
     formulas.push(random_formula(edit rng, "f{number}", nutrients, skew, zinc))
+    if is_least_cost { sit_on_limits(edit formulas[number], nutrients) }
   }
 
   report = report_on(formulas, nutrients, mill)
@@ -336,13 +382,13 @@ test "the audit sees plenty of released formulas and shared premixes" {
   counts = List.filled_by(100, seed => audit(u32(seed)))
 
   // The proofs allow a search to give up, so these floors are the whole of what it finds.
-  expect counts.sum(count => count.0) >= 417 and counts.sum(count => count.1) >= 142
+  expect counts.sum(count => count.0) >= 467 and counts.sum(count => count.1) >= 153
 }
 
 test "proportions between the agreement and the tolerance keep the rules" {
   set_time_limit(120s)
   counts = List.filled_by(40, seed => audit(u32(seed), skew: 70))
-  expect counts.sum(count => count.0) >= 183 and counts.sum(count => count.1) >= 81
+  expect counts.sum(count => count.0) >= 195 and counts.sum(count => count.1) >= 81
 }
 
 test "amounts just under a minimum keep the rules" (seed: u32) {
@@ -353,5 +399,21 @@ test "amounts just under a minimum keep the rules" (seed: u32) {
 test "the audit sees plenty of raised amounts" {
   set_time_limit(120s)
   counts = List.filled_by(40, seed => audit(u32(seed), is_short_of_zinc: true))
-  expect counts.sum(count => count.0) >= 147 and counts.sum(count => count.1) >= 49
+  expect counts.sum(count => count.0) >= 168 and counts.sum(count => count.1) >= 57
+}
+
+test "routes and least-cost limits keep the rules" (
+  seed: u32,
+  skew: Skew,
+  is_short_of_zinc: Bool,
+  is_routed: Bool,
+) {
+  set_time_limit(120s)
+  _ = audit(seed, skew, is_short_of_zinc, is_routed, is_least_cost: true)
+}
+
+test "the audit sees plenty of batches that are rounded to fit their routes and limits" {
+  set_time_limit(120s)
+  counts = List.filled_by(15, seed => audit(u32(seed), is_routed: true, is_least_cost: true))
+  expect counts.sum(count => count.0) >= 48 and counts.sum(count => count.1) >= 18
 }
