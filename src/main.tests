@@ -57,12 +57,11 @@ test "the options reach the conversion" with scenarios {
     _ = run_command("in out --premix-batch 25")
     expect saved("premixes.csv").lines()[1..].all(row => row.split(',').get(1) == "25")
 
-    // The layer's 120.4 kg of soybean meal moves to the minor scale.
-    drop_limits()
-    expect run_command("in out").exit_code == 0
-    expect saved("batches.csv").contains(",soybean meal,major,120\n")
-    expect run_command("in out --tolerance 0.2").exit_code == 0
-    expect saved("batches.csv").contains(",soybean meal,minor,40.15\n")
+    // The layer's 331.3375 kg of corn reaches only the major scale, where it's 0.102% short.
+    expect run_command("in out --tolerance 0.11").stdout
+      .contains("Withheld layer: no rounding was found")
+    expect run_command("in out --tolerance 0.1").stdout
+      .contains("Withheld layer: no scale on its route can weigh corn")
   })
 }
 
