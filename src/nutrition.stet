@@ -76,8 +76,16 @@ pub fn weighed_level(batch: Batch, nutrient: Nutrient) -> Fraction {
   Fraction { numerator: total, denominator }
 }
 
+// A formula's billionths of a point, each times its ingredient's level in millionths.
+spec fn original_content(formula: Formula, nutrient: Nutrient) -> Int {
+  formula.shares.entry_list().sum(share => share.value.units * nutrient.level_in(share.key).units)
+}
+
 // The level that the formula's percentages give.
 pub fn original_level(formula: Formula, nutrient: Nutrient) -> Fraction {
+  claim result.numerator.value() == original_content(formula, nutrient)
+  claim result.denominator.value() == 100_000_000_000 * 1_000_000
+
   var total = Integer.from_int(0)
   for ingredient, share in formula.shares {
     total = total.add(product(share.units, nutrient.level_in(ingredient).units))
@@ -98,13 +106,32 @@ fn compare(level: Fraction, bound: Level) -> Int {
   level.numerator.mul_int(level_scale).compare(level.denominator.mul_int(bound.units))
 }
 
+pub spec fn may_be_steered(formula: Formula, nutrients: [Nutrient]) -> Bool {
+  every nutrient in nutrients { meets_widened_limit(formula, nutrient) }
+}
+
+// The percentages meet the limit, if each bound is moved outward by a thousandth of its size.
+spec fn meets_widened_limit(formula: Formula, nutrient: Nutrient) -> Bool {
+  limit = formula.limits.get(nutrient.name) else return true
+  held = 1000 * original_content(formula, nutrient)
+  whole = 100_000_000_000
+  (if limit.min is some(least) { held >= (1000 * least.units - least.units.abs()) * whole })
+    and (if limit.max is some(most) { held <= (1000 * most.units + most.units.abs()) * whole })
+}
+
 // Exported percentages often leave a formula a hair outside a limit. One that's outside any by more
 // than 0.1% of that bound's size is a mistake, which steering would hide.
 pub fn starts_near_limits(formula: Formula, nutrients: [Nutrient]) -> Bool {
+  claim result == may_be_steered(formula, nutrients)
+
   for nutrient in nutrients {
     limit = formula.limits.get(nutrient.name) else continue
     level = original_level(formula, nutrient)
-    if breach(level, limit) is some(:below(bound) | :above(bound)) and not is_near(level, bound) {
+    if limit.min is some(least) and compare(level, least) < 0 and not is_near(level, least) {
+      return false
+    }
+
+    if limit.max is some(most) and compare(level, most) > 0 and not is_near(level, most) {
       return false
     }
   }

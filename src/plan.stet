@@ -4,7 +4,7 @@ import ./conversion { Refusal, complete, convert_alone, start }
 import ./formula { Formula, Nutrient }
 import ./merging { drop_spare_premixes }
 import ./mill { Mill }
-import ./nutrition { Approved, meets_every_limit, starts_near_limits }
+import ./nutrition { Approved, may_be_steered, meets_every_limit, starts_near_limits }
 import ./premix { Premix }
 import ./premix_list { premixes_used }
 import ./sharing { Needs, add_shared, rounding_allowance }
@@ -58,11 +58,10 @@ pub fn convert_all(formulas: [Formula], nutrients: [Nutrient], mill: Mill) -> Li
 
   first = convert_round(formulas, nutrients, mill, :plain, [])
   var outcomes = fit_withheld(first, formulas, nutrients, mill)
-  for leeway in Leeway.all[2..] {
-    outcomes = retry_withheld(outcomes, formulas, nutrients, mill, leeway)
-  }
-
-  outcomes
+  outcomes = retry_withheld(outcomes, formulas, nutrients, mill, :premixes_raised)
+  outcomes = retry_withheld(outcomes, formulas, nutrients, mill, :premixes_raised_and_fitted)
+  outcomes = retry_withheld(outcomes, formulas, nutrients, mill, :raised)
+  retry_withheld(outcomes, formulas, nutrients, mill, :raised_and_fitted)
 }
 
 // Converts the formulas with one kind of leeway. They may use the premixes of earlier rounds.
@@ -79,9 +78,8 @@ fn convert_round(
   claim every at, outcome in result {
     if outcome is :withheld(_, refusal) {
       fails_with(leeway, formulas[at], nutrients, mill)
-        and if breaks_limits_with(leeway, formulas[at], nutrients, mill) {
-          refusal is :outside_limits(_)
-        }
+        and (refusal is :outside_limits(_))
+          == breaks_limits_with(leeway, formulas[at], nutrients, mill)
     }
   }
 
@@ -105,8 +103,21 @@ fn convert_round(
 // Once a formula that's too far outside its limits has a batch, there's nothing to fit. A try could
 // only give it another premix, which might hide the mistake by chance.
 fn gets_retry(outcome: Outcome, nutrients: [Nutrient], leeway: Leeway) -> Bool {
+  claim result
+    == (outcome is :withheld(formula, refusal)
+      and is_worth_trying(leeway, formula, nutrients, refusal is :outside_limits(_)))
+
   :withheld(formula, refusal) = outcome else return false
   not leeway.may_fit or refusal is not :outside_limits(_) or starts_near_limits(formula, nutrients)
+}
+
+spec fn is_worth_trying(
+  leeway: Leeway,
+  formula: Formula,
+  nutrients: [Nutrient],
+  is_made: Bool,
+) -> Bool {
+  if leeway.may_fit and is_made { may_be_steered(formula, nutrients) }
 }
 
 // The withheld formulas get a round of fitting, even those that would fail by themselves, since
@@ -117,12 +128,52 @@ fn fit_withheld(
   nutrients: [Nutrient],
   mill: Mill,
 ) -> List<Outcome> {
+  proved require before.size == formulas.size
+  proved require every at in 0..formulas.size {
+    settles(before[at], formulas[at], nutrients, mill, :plain)
+  }
+
+  claim result.size == formulas.size
+  claim every at, now in result {
+    is_retry_of(now, before[at], formulas[at], nutrients, mill, :fitted)
+  }
+
+  claim if formulas is [only] and before[0] is :withheld(_, _) and result[0] is :released(_) {
+    not fails_with(:fitted, only, nutrients, mill)
+  }
+
   places =
     List.filled_by(before.size, at => at).filter(at => gets_retry(before[at], nutrients, :fitted))
-  round =
-    convert_round(places.map(at => formulas[at]), nutrients, mill, :fitted, premixes_made(before))
+  made = premixes_made(before)
+  round = convert_round(places.map(at => formulas[at]), nutrients, mill, :fitted, made)
+  prove if formulas.size == 1 and before[0] is :withheld(_, _) { made.is_empty() }
+  prove if formulas is [only]
+      and not places.is_empty()
+      and round[0] is :released(_)
+      and made.is_empty() {
+    not fails_with(:fitted, only, nutrients, mill)
+  } by {
+    prove places == [0]
+  }
+
   var outcomes = copy before
-  for turn, at in places { outcomes[at] = after_fitting(before[at], round[turn]) }
+  for turn, at in places {
+    invariant outcomes.size == formulas.size
+    invariant every place, now in outcomes {
+      if places[..turn].has(place) {
+        is_retry_of(now, before[place], formulas[place], nutrients, mill, :fitted)
+      } else {
+        identical(now, before[place])
+      }
+    }
+
+    invariant if formulas.size == 1 and turn > 0 and outcomes[0] is :released(_) {
+      round[0] is :released(_)
+    }
+
+    outcomes[at] = after_fitting(before[at], round[turn])
+  }
+
   outcomes
 }
 
@@ -139,6 +190,8 @@ fn after_fitting(was: Outcome, now: Outcome) -> Outcome {
 
 // They're sorted so that the order of the file never breaks a tie.
 fn premixes_made(outcomes: [Outcome]) -> List<Premix> {
+  claim if every outcome in outcomes { outcome is :withheld(_, _) } { result.is_empty() }
+
   premixes_used(outcomes).map(used => used.premix).sorted_by(premix => premix.name[..])
 }
 
@@ -150,7 +203,7 @@ fn retry_withheld(
   mill: Mill,
   leeway: Leeway,
 ) -> List<Outcome> {
-  proved require before.size == formulas.size
+  proved require leeway.raises_in_premixes and before.size == formulas.size
   proved require every at in 0..formulas.size {
     settles(before[at], formulas[at], nutrients, mill, :plain)
   }
@@ -177,12 +230,20 @@ fn retry_withheld(
 
   made = premixes_made(before)
   round = convert_round(places.map(at => formulas[at]), nutrients, mill, leeway, made)
+  prove every at in places {
+    before[at] is :withheld(_, earlier)
+      and is_worth_trying(leeway, formulas[at], nutrients, earlier is :outside_limits(_))
+      and not fails_with(leeway, formulas[at], nutrients, mill)
+  }
+
   for turn, at in places {
     invariant outcomes.size == formulas.size
     invariant every place, now in outcomes {
       is_retry_of(now, before[place], formulas[place], nutrients, mill, leeway)
     }
 
+    prove round[turn] is :released(_)
+      and settles(round[turn], formulas[at], nutrients, mill, :plain)
     outcomes[at] = round[turn]
   }
 
@@ -209,8 +270,9 @@ fn retry_alone(
   }
 }
 
-// A released formula is left alone. A withheld one is released just if this leeway gives it a
-// batch of its own, and once a try has reached a batch, its reason stays a limit.
+// A released formula is left alone. A withheld one that's worth trying is released if this leeway
+// gives it a batch of its own, and with raising, only then. Its reason is a limit just if a try has
+// reached a batch.
 spec fn is_retry_of(
   now: Outcome,
   was: Outcome,
@@ -220,11 +282,14 @@ spec fn is_retry_of(
   leeway: Leeway,
 ) -> Bool {
   :withheld(_, earlier) = was else return identical(now, was)
-  has_reached_batch =
-    earlier is :outside_limits(_) or breaks_limits_with(leeway, formula, nutrients, mill)
-  settles(now, formula, nutrients, mill, :plain)
-    and (now is :withheld(_, _)) == fails_with(leeway, formula, nutrients, mill)
-    and if now is :withheld(_, refusal) and has_reached_batch { refusal is :outside_limits(_) }
+  was_made = earlier is :outside_limits(_)
+  if not is_worth_trying(leeway, formula, nutrients, was_made) { return identical(now, was) }
+  settles(now, formula, nutrients, mill, :plain) and match now {
+    :released(_) => leeway == :fitted or not fails_with(leeway, formula, nutrients, mill)
+    :withheld(_, refusal) => fails_with(leeway, formula, nutrients, mill)
+      and (refusal is :outside_limits(_))
+        == (was_made or breaks_limits_with(leeway, formula, nutrients, mill))
+  }
 }
 
 // Both tries at a batch with no other formula in view come to nothing.
@@ -244,8 +309,17 @@ spec fn breaks_limits_with(
     or (convert_alone(formula, nutrients, mill, leeway) fails :outside_limits(_))
 }
 
+// It fails in every round, apart from any round of fitting that it isn't worth.
 spec fn fails_alone(formula: Formula, nutrients: [Nutrient], mill: Mill) -> Bool {
-  every leeway in Leeway.all { fails_with(leeway, formula, nutrients, mill) }
+  every leeway in Leeway.all {
+    was_made = any earlier in Leeway.all {
+      Int(earlier) < Int(leeway) and breaks_limits_with(earlier, formula, nutrients, mill)
+    }
+
+    if is_worth_trying(leeway, formula, nutrients, was_made) {
+      fails_with(leeway, formula, nutrients, mill)
+    }
+  }
 }
 
 spec fn breaks_limits_alone(formula: Formula, nutrients: [Nutrient], mill: Mill) -> Bool {
@@ -272,9 +346,8 @@ pub proof fn sharing_never_withholds(
 fn settle_alone(formula: Formula, nutrients: [Nutrient], mill: Mill, leeway: Leeway) -> Outcome {
   claim settles(result, formula, nutrients, mill, leeway)
   claim (result is :withheld(_, _)) == fails_with(leeway, formula, nutrients, mill)
-  claim if result is :withheld(_, refusal)
-      and breaks_limits_with(leeway, formula, nutrients, mill) {
-    refusal is :outside_limits(_)
+  claim if result is :withheld(_, refusal) {
+    (refusal is :outside_limits(_)) == breaks_limits_with(leeway, formula, nutrients, mill)
   }
 
   approved = convert_sharing(formula, nutrients, mill, leeway, [], []) catch first {

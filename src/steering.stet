@@ -2,11 +2,28 @@
 import ./batch { Batch, Draft }
 import ./fitting { Aim, fit }
 import ./formula { Nutrient }
-import ./nutrition { approve, starts_near_limits }
+import ./nutrition { approve, may_be_steered, meets_limit, starts_near_limits }
 
 // Returns a batch that's inside the limits if one is found, and otherwise the first that reaches
 // the total, if any does.
 pub fn round_off(draft: Draft, nutrients: [Nutrient]) -> Batch? {
+  claim if result is some(batch) {
+    identical(batch.formula, draft.formula) and identical(batch.mill, draft.mill)
+  }
+
+  // The plain rounding comes first, and fitting never loses a batch that it reached.
+  claim if draft.finish() is some(plain) {
+    result is not none
+      and if every nutrient in nutrients { meets_limit(plain, nutrient) } {
+        identical(result, some(plain))
+      }
+  }
+
+  // A formula that starts too far outside a limit gets a batch that takes no notice of its limits.
+  claim if result is not none and not may_be_steered(draft.formula, nutrients) {
+    identical(result, draft.finish() else fit_batch(draft, []))
+  }
+
   plain = draft.finish()
   if not should_fit(draft) { return plain }
   if plain is some(batch) and approve(batch, nutrients) is not none { return plain }
@@ -25,6 +42,10 @@ fn should_fit(draft: Draft) -> Bool {
 
 // Rounds to fit the total, and the formula's limits on these nutrients.
 fn fit_batch(draft: Draft, nutrients: [Nutrient]) -> Batch? {
+  claim if result is some(batch) {
+    identical(batch.formula, draft.formula) and identical(batch.mill, draft.mill)
+  }
+
   formula = draft.formula
   var aims = List<Aim>()
   for nutrient in nutrients {
