@@ -61,6 +61,7 @@ fn design_in_common(draft: Draft, later: [Needs]) -> Dose? {
 
   tiny = draft.tiny().map(name => (name, draft.left[name]))
   own_carriers = carriers(draft)
+  if own_carriers.is_empty() { return none }
   var votes = Map<(List<Text>, Text), Int>()
   for other in later {
     agreed = largest_agreement(tiny, other.ideals, allowance(draft.mill))
