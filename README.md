@@ -7,13 +7,14 @@ too small to weigh go into premixes, which formulas share where their proportion
     tmp/weighings example tmp/recipes
 
 ```
-Released 2 of 3 formulas, with 2 premixes.
+Released 3 of 3 formulas, with 3 premixes.
 PM-29028A10536A is for beef grower, horse.
 PM-8DB237B14C46 is for beef grower.
-Withheld layer: rounding takes protein % from 17.070738 to 17.03975, below its minimum of 17.05 (soybean meal goes from 120.4 kg to 120 kg).
+PM-84A881A33547 is for layer.
 ```
 
 The cattle and the horses share their vitamins. The monensin, which poisons horses, is premixed apart.
+The layer's plain rounding would be short of protein, so its batch is [rounded to fit](#rounding-to-fit).
 
 Before a formula is withheld, amounts that are just too small are raised to a scale's smallest step, in
 its premixes or its batch, if that's within the tolerance. With a minimum of 50 g and no carrier,
@@ -22,7 +23,7 @@ its premixes or its batch, if that's within the tolerance. With a minimum of 50 
 | Option | Default | Meaning |
 |-|-|-|
 | `--premix-batch KG` | 100 | The weight of a batch of premix. |
-| `--tolerance PERCENT` | 5 | How far rounding may move an ingredient. One is premixed if, on every scale, its nearest increment is further off, or below the minimum. |
+| `--tolerance PERCENT` | 5 | How far rounding may move an ingredient. One is premixed if, on every scale of its route, its nearest increment is further off, or below the minimum. |
 | `--agreement PERCENT` | 1 | How far another formula's premix may move each of its additives. The carrier is held to the tolerance. |
 
 It exits with 0 if every formula is released, 1 if some are withheld (the rest are still written),
@@ -30,7 +31,8 @@ It exits with 0 if every formula is released, 1 if some are withheld (the rest a
 be printed, the files are saved, but the code may be 101, or 141 for a closed pipe.
 
 ## Input
-A folder of four comma-separated UTF-8 files, as in [example/](example). Every column has to be there.
+A folder of comma-separated UTF-8 files, as in [example/](example). Only routes.csv may be left out,
+and every column has to be there.
 
 | File | Columns | |
 |-|-|-|
@@ -38,12 +40,32 @@ A folder of four comma-separated UTF-8 files, as in [example/](example). Every c
 | ingredients.csv | ingredient, carrier, then one for each nutrient | `yes` marks a bulk ingredient that may dilute a premix. A nutrient is a concentration in any unit, and blank is 0. |
 | formulas.csv | formula, batch_kg, ingredient, percent | Only a formula's first row needs batch_kg. Its percentages have to total exactly 100. |
 | limits.csv | formula, nutrient, min, max | Either bound may be blank, but not both. The file may have no rows. |
+| routes.csv | ingredient, scale | A row for each scale that an ingredient reaches. One with no row reaches every scale. `(premix)` routes every premix's dose, so with this file no ingredient may have that name. |
 
 Empty rows and empty columns are accepted, but anything under a blank heading is bad input. An extra
 column with a heading, such as `note`, is a nutrient in ingredients.csv, and is ignored in the others.
 
 **A figure that's typed under such a heading in limits.csv isn't enforced.** In
 `formula,nutrient,min,max,note`, the row `horse,selenium,0.1,,0.5` sets no maximum.
+
+## Rounding to fit
+The plain rounding puts each ingredient on its nearest increment, and one takes up the remainder. If that
+misses the total or breaks a limit, every ingredient and dose may move within the tolerance, change scales
+or be topped up, on its route. A dose of another formula's premix also keeps within the agreement. Of the
+roundings found, the one with the least sum of squared relative errors is taken, even if it has more top-ups.
+A premix is filled the same way. Raising comes after all that.
+
+A formula that starts outside a limit by up to 0.1% of the bound's size is steered in too. One that's further
+outside any limit is never steered, so you'll see it unless its batch happens to be inside.
+
+**How far the search goes.** It's a branch and bound over the weights of all the ingredients and doses. It
+stops when nothing better is possible, after 2,000 branches, or 500 after its first rounding.
+- Of 3,000 drawn formulas like those in [test/least_cost/](test/least_cost), with about 11 ingredients and 7
+  limits to sit on, it released all. It did the same with nine traces premixed in each. Sixty take under half a second.
+- It often gives up on 20 or more ingredients that sit on 15 or more limits at once, or where a minimum
+  equals its maximum. Giving up takes 0.1 s for 11 ingredients, about 1 s for 100, and minutes for 400.
+- It moves a premix's dose, but doesn't change its blend or dilution to suit a batch's total or limits. Only
+  round doses are tried, so a weak premix may be missed if both its carrier and its dose have coarse scales.
 
 ## Output
 The output folder is replaced whole, so it may hold nothing but an earlier run's files. It can't be
@@ -64,6 +86,7 @@ Proved for every input:
 - Every batch of feed totals its formula's weight exactly, and every premix totals `--premix-batch`.
 - Every step is on one of the mill's scales, and is a whole number of that scale's increments, from
   its minimum to its capacity.
+- Every step, in a batch or a premix, is on the route of its ingredient or dose.
 - No batch holds an ingredient that its formula lacks, either directly or in a premix. No batch or
   premix has two lines for one of ingredients.csv's ingredients.
 - Every premix that a batch calls for is listed once, and no other is. No formula, and no ingredient
@@ -71,32 +94,40 @@ Proved for every input:
 - Every limit that's read has a minimum or a maximum.
 - Every formula is either released or withheld, and a released one totals 100%.
 - A formula that would be released from a file of its own is released beside any others.
-- A formula that the first round of the search releases keeps that very batch. Raising is for the
-  later rounds, and no formula is withheld until it has failed by itself in those too.
+- A formula that the first round of the search releases keeps that very batch. Fitting a batch and
+  raising are for the later rounds, and no formula is withheld until it has failed by itself in those too.
+  Only one that's too far outside its limits, and already has a batch, skips the rounds of fitting.
+- In any try, a plain rounding that's inside the limits is the one that's taken.
+- A formula that starts more than 0.1% outside a limit gets the plain rounding, or one that's fitted with
+  no limits given. That margin is judged exactly.
 - A formula is withheld only if one of these is so, and the kind of reason that it gets is that one.
-  What a scale weighs, and which roundings are found, are judged without raising:
+  What a scale weighs, and which roundings are found, are judged without raising or fitting:
   - Its percentages don't total 100.
   - Its batch, or a premix batch that it needs, falls between the scales' increments.
   - A batch of that very formula breaks one of its limits.
-  - It has an ingredient that no scale weighs, and none that's marked as a carrier.
-  - It has an ingredient that no scale weighs, and only carriers that no scale weighs.
+  - It has an ingredient that no scale on its route weighs, and none that's marked as a carrier.
+  - It has an ingredient that no scale on its route weighs, and only carriers of which that's so too.
   - The search for a rounding found none, or it needs a premix. How hard those are searched for is
     only tested.
-- If a try at a formula by itself gets as far as a batch, with raising or without, it's withheld for
+- If a try at a formula by itself gets as far as a batch, in any round, it's withheld for
   nothing but a limit.
 
-Checked on every batch at run time, raised or not. What's proved is that each check is exact, and
+Checked on every batch at run time, however it was rounded. What's proved is that each check is exact, and
 that no batch gets out without it:
 - Every ingredient of the formula arrives, to within `--tolerance`, counting what premixes bring.
 - Every limit that the formula states is met.
 - Premixes with the same name are the same blend. If two hashes ever collided, the run would panic.
 
 Only tested:
-- Reading the numbers and the rows of the input, and writing the recipes as CSV.
+- Reading the numbers and the rows of the input, routes.csv included, and writing the recipes as CSV.
 - That anything under a blank heading is refused.
 - Which amounts no scale weighs, which are raised, and that the first round raises none.
+- That without routes.csv the plain rounds fit nothing, and so release all that they did before there was fitting.
+- That fitting finds a rounding, that it steers in a formula that's within 0.1%, and that it finds the
+  least error. On small problems, that's compared with trying every weight.
+- That the same input gives the same output, and which batch a withheld formula's reason describes.
 - That a premix is diluted with a marked carrier, and that no batch lists a premix twice.
-- That a premix that was made for another formula keeps within `--agreement`.
+- That a premix that was made for another formula keeps within `--agreement`, even if its dose is moved.
 - That recipes and shared premixes get found. The search isn't exhaustive, so it may miss a
   rounding or a premix, or make more premixes than it has to.
 - That no premix is made whose formulas could all take another from the same round.
