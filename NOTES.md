@@ -1,9 +1,11 @@
 # Notes
 
 ## Open questions
-- Which is "the first such batch", for a formula that's withheld on a limit? The plain rounding has always
-  tried two dilutions of a formula's own premixes, and described the more accurate one. "Today's reasons
-  stand", so the two count as one try, and that's still the batch that's described.
+- Should a stocked premix be used if its batch_kg isn't `--premix-batch`? Every premix in premixes.csv
+  totals that weight, and the stock is listed "like any other", so for now it's left unused.
+- Should stock.csv's names be checked against their blends? A name is a hash of the ingredients as they were
+  spelled, so that would refuse good bags once an ingredient is respelled. For now the file is trusted, unless
+  the run makes the very blend that the name belongs to. So an edit that keeps the total may go unnoticed.
 
 ## Rules that must always hold
 1. Every batch, of feed or of premix, totals its target weight exactly.
@@ -23,6 +25,8 @@
 13. Rounding to fit never passes the tolerance, misses a total, or releases a batch outside its limits.
 14. Without routes.csv, a formula that the plain rounding releases, raised or not, is released.
 15. A formula that starts outside any limit by more than 0.1% of that bound's size is never steered to its limits.
+16. If the try on stock alone releases a formula without raising, it gets no new premix.
+17. Without stock.csv, every answer is as it was before there was stock.
 
 ## Other rules
 - The controller imports CSV.
@@ -41,7 +45,8 @@
 - A premix is rounded to fit only to reach its total. To meet a limit, its dose moves, and not its blend.
   With routes, that's tried before its additives are split among several premixes, even in a plain round.
 - A formula that's too far outside a limit to be steered is still rounded to fit its total, if the plain
-  rounding misses that. Once it has a batch, it gets no more rounds of fitting. A bound of 0 has no margin.
+  rounding misses that. Once it has a batch without the stock, it gets no more rounds of fitting. A bound
+  of 0 has no margin.
 - A batch lists its ingredients largest first, and then its premixes.
 - The carrier that comes in a premix is taken off the carrier's own line in the batch. Enough has to
   be left to weigh, so a premix never takes all of a formula's carrier.
@@ -54,21 +59,26 @@
 - Formulas whose own amounts round to the very same blend get one premix, and are held only to the
   tolerance. The agreement limits a blend that was made for another formula, even if its dose is moved to fit.
 - A premix is dropped if all its formulas can take one other premix in its place, within the agreement
-  and their limits. That's done apart for the formulas of each round.
+  and their limits. That's done apart for the formulas of each round. The stock is tried first as that
+  other premix, and a stocked premix is never dropped, even for another.
 - Additives too far apart in size for one dilution get separate premixes. A premix never holds
   another, so a formula with an amount that one dilution can't reach is withheld.
 - Formulas are tried in rounds: with no raising, then with amounts raised in their premixes, and last in
   their batches too, so 48 g is premixed even if a trace is raised. Each of those has a round of plain
   rounding, and then one of rounding to fit. In a round, a formula that fails with shared premixes is
-  tried again with its own.
+  tried again without the stock, and then with its own.
+- The try on stock alone opens the first round, and again the first that raises in batches. If the preferred
+  premixes leave an additive out or break a limit, it goes on to the next. A formula that's too far outside
+  a limit to be steered stops at its first batch.
 - The formulas of a later round share premixes too, but only once the others are settled. So they may use
   the others' premixes, and never change the others' batches, even if that would save a premix.
 - Raising is tried whatever the formula failed for, so it may bring a batch inside a limit.
 - An amount is raised only if no scale weighs it as it is, and to the lightest step that any scale has
   above it. What's left of a carrier after its premixes may be raised too.
 - A withheld formula's reason is the one it would get in a file of its own. If any try reached a batch,
-  it's a limit, and the batch is that of the earliest round. Otherwise it's why the formula can't be
-  made without raising.
+  it's a limit. Otherwise it's why the formula can't be made without raising.
+- The batch that a reason describes is that of the earliest round, at the more accurate of its two dilutions.
+  A batch that was offered the stock is described only if no other try reached one.
 - A reason suggests a weight for `--premix-batch` only if the formula has a batch at it, limits aside.
 - Limits include their ends, and are judged on the exact weighed level, not on the six places shown.
   A formula that starts outside a limit is released only if its batch is inside.
@@ -79,6 +89,11 @@
 - An ingredient or a formula that's named like a premix (`PM-` and 12 hex digits, in any case) stops
   the whole run, even if this run makes no such premix, since bags from earlier runs may be in stock.
 - A routes.csv with headings and no rows routes nothing. One with no headings, or a link to nothing, is bad input.
+- The same goes for stock.csv. It's also bad input if it has an unknown ingredient or scale, a name that isn't
+  a premix's, a step number twice in one premix, or steps that don't total their batch_kg.
+- A stocked premix keeps its steps. Where today's scales or routes rule them out, the same weight is listed in
+  other steps, and if there are none, the premix is left unused. So is one with nothing but its carrier.
+- Of two marked ingredients that are equally heavy in a stocked premix, the first by name is the carrier.
 - Weights run from 1 mg to 1,000 tonnes. Percentages have up to nine decimal places, and nutrient
   levels six. A number with more is refused, not rounded.
 - A scale isn't used for an amount that would take it more than 1,000 steps.
