@@ -12,10 +12,11 @@ pub fn read_files(folder: Path) -> Files {
     formulas: io.read_text("{folder}/formulas.csv"),
     limits: io.read_text("{folder}/limits.csv"),
     routes: read_if_present("{folder}/routes.csv"),
+    stock: read_if_present("{folder}/stock.csv"),
   }
 }
 
-// A link to nothing is present, and fails, since it would otherwise lift every route in silence.
+// A link to nothing is present, and fails, or every route or stocked premix would go in silence.
 fn read_if_present(path: Path) -> Text? {
   if io.exists(path) { io.read_text(path) } else { none }
 }

@@ -5,6 +5,8 @@ import ./mill { Routes, any_premix }
 import ./premix { is_premix_name }
 import ./scales { Scale }
 import ./sheet { Names, Row, Sheet }
+import ./stock { Listing, Weighing }
+import ./units { kilograms }
 
 // The text of each file.
 pub data Files {
@@ -13,6 +15,7 @@ pub data Files {
   formulas: Text,
   limits: Text,
   routes: Text? = none,
+  stock: Text? = none,
 }
 
 pub data Inputs {
@@ -21,6 +24,7 @@ pub data Inputs {
   carriers: Set<Text>,
   nutrients: List<Nutrient>,
   formulas: List<Formula>,
+  stock: List<Listing>,
 }
 
 pub fn parse(files: Files) -> Inputs {
@@ -44,12 +48,14 @@ pub fn parse(files: Files) -> Inputs {
     Map()
   }
 
+  stock = if files.stock is some(text) { parse_stock(text, ingredients.names, scales) } else { [] }
   Inputs {
     scales,
     routes,
     carriers: ingredients.carriers,
     nutrients: ingredients.nutrients,
     formulas: formulas.values(),
+    stock,
   }
 }
 
@@ -184,11 +190,17 @@ fn add_limits(text: Str, edit formulas: Map<Text, Formula>, nutrients: [Nutrient
   }
 }
 
+fn names_of(scales: [Scale]) -> Names {
+  var names = Names("scales.csv")
+  for scale in scales { _ = names.add(scale.name) }
+  names
+}
+
 fn parse_routes(text: Str, take ingredients: Names, scales: [Scale]) -> Routes {
   sheet = Sheet.parse("routes.csv", text, ["ingredient", "scale"])
   _ = ingredients.add(any_premix)
-  var scale_names = Names("scales.csv"), reached = Map<Text, Set<Text>>()
-  for scale in scales { _ = scale_names.add(scale.name) }
+  scale_names = names_of(scales)
+  var reached = Map<Text, Set<Text>>()
   for row in sheet.rows {
     ingredient = ingredients.find(row, "ingredient")
     scale = scale_names.find(row, "scale")
@@ -204,4 +216,48 @@ fn parse_routes(text: Str, take ingredients: Names, scales: [Scale]) -> Routes {
   }
 
   routes
+}
+
+fn parse_stock(text: Str, ingredients: Names, scales: [Scale]) -> List<Listing> {
+  columns: [Str] = ["premix", "batch_kg", "step", "ingredient", "scale", "kg"]
+  sheet = Sheet.parse("stock.csv", text, columns)
+  var names = Names("stock.csv"), rows = Map<Text, List<Row>>()
+  for row in sheet.rows {
+    name = names.add(row.name("premix"))
+    if not is_premix_name(name) { fail row.misfit("premix", "PM- and 12 hex digits") }
+    rows.get_or_insert(name, []).push(row)
+  }
+
+  rows.map((name, own) => parse_listing(name, own, ingredients, scales))
+}
+
+fn parse_listing(name: Str, rows: [Row], ingredients: Names, scales: [Scale]) -> Listing {
+  first_row = rows[0]
+  batch_weight = first_row.weight("batch_kg")
+    else fail first_row.error("the first row of {name} needs a batch_kg")
+  scale_names = names_of(scales)
+  var numbered = Map<Int, Weighing>()
+  for row in rows {
+    if row.weight("batch_kg") is some(other) and other != batch_weight {
+      fail row.error("{name} already has another batch_kg")
+    }
+
+    number = row.ordinal("step")
+    if numbered.has(number) { fail row.error("{name} lists step {number} twice") }
+    ingredient = ingredients.find(row, "ingredient")
+    scale_name = scale_names.find(row, "scale")
+    scale = scales.first_where(one => one.name == scale_name) else panic("its name was found")
+    weight = row.weight("kg") else fail row.error("kg is blank")
+    numbered[number] = Weighing { ingredient, scale, weight }
+  }
+
+  steps = numbered.keys().sorted().map(number => numbered[number])
+  total = steps.sum(step => Int(step.weight))
+  if total != batch_weight {
+    fail first_row.error(
+      "{name}'s steps total {kilograms(total)} kg, not {kilograms(batch_weight)} kg"
+    )
+  }
+
+  Listing { name, batch_weight, steps }
 }

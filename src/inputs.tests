@@ -235,3 +235,43 @@ test "an ingredient may be called (premix) only if there's no routes.csv" {
   expect problem(with_routes("", ingredients: "{name},,"))
     == "ingredients.csv, line 5: {name} stands for every premix in routes.csv, so rename it"
 }
+
+fn with_stock(rows: Str) -> Files {
+  Files { ..files(), stock: "premix,batch_kg,step,ingredient,scale,kg\n{rows}" }
+}
+
+test "stock.csv is read whatever its case and the order of its rows" {
+  rows = "PM-00000000000a,100,2, SALT ,Major,0.5\nPM-00000000000B,50,1,corn,major,50\n"
+    + "pm-00000000000A,,1,corn,major,99.5\n,,,,,\n"
+  [first, second] = parse(with_stock(rows)).stock else panic("there are two premixes")
+  expect first.name == "PM-00000000000a" and first.batch_weight == kg(100)
+  expect first.steps.map(step => "{step.ingredient} {step.scale.name} {kilograms(step.weight)}")
+    == ["Corn major 99.5", "Salt major 0.5"]
+  expect second.name == "PM-00000000000B" and second.batch_weight == kg(50)
+}
+
+test "stock.csv may have no rows, but needs its headings" {
+  expect parse(with_stock("")).stock.is_empty()
+  expect problem(Files { ..files(), stock: "" }) == "stock.csv: there's no column called premix"
+}
+
+test "mistakes in stock.csv" {
+  name = "PM-00000000000A"
+  (row, message) = each(
+    (",100,2,salt,major,1", "line 3: premix is blank"),
+    ("Layer,1,1,salt,major,1", "line 3: premix must be PM- and 12 hex digits, not \"Layer\""),
+    (
+      "{name},100,2,salt,major,1\nPM-00000000000B,,1,salt,major,1",
+      "line 4: the first row of PM-00000000000B needs a batch_kg",
+    ),
+    ("{name},50,2,salt,major,1", "line 3: {name} already has another batch_kg"),
+    ("{name},100,0,salt,major,1", "line 3: step must be a whole number from 1 up, not \"0\""),
+    ("{name},100,1,salt,major,1", "line 3: {name} lists step 1 twice"),
+    ("{name},100,2,zinc,major,1", "line 3: ingredients.csv has no ingredient called zinc"),
+    ("{name},100,2,salt,micro,1", "line 3: scales.csv has no scale called micro"),
+    ("{name},100,2,salt,major,", "line 3: kg is blank"),
+    ("{name},100,2,salt,major,1.5", "line 2: {name}'s steps total 100.5 kg, not 100 kg"),
+    ("", "line 2: {name}'s steps total 99 kg, not 100 kg"),
+  )
+  expect problem(with_stock("{name},100,1,corn,major,99\n{row}")) == "stock.csv, {message}"
+}

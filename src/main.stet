@@ -13,7 +13,8 @@ import ./units { Kilograms, Percent }
 
 // Converts percentage feed formulas into batches that a mill's scales can weigh.
 data Options {
-  // a folder with scales.csv, ingredients.csv, formulas.csv, limits.csv and any routes.csv
+  // a folder with scales.csv, ingredients.csv, formulas.csv, limits.csv, and any routes.csv and
+  // stock.csv
   input: cli.File,
   output: cli.File,                 // the folder to make or replace
   premix_batch: PremixBatch = 100,  // the weight of a batch of premix

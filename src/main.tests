@@ -423,3 +423,47 @@ test "ten least-cost formulas are released, though each sits on seven limits" wi
       == CommandResult { exit_code: 0, stdout: "Released 10 of 10 formulas, with 0 premixes.\n" }
   })
 }
+
+// A mill whose smallest step is 100 g, with a premix of twice as much selenite as iodate in stock.
+fn with_stocked_mill(scene: fn()) {
+  scenarios.run(main, autostart: false, () => {
+    write_file(
+      "in/scales.csv",
+      "scale,capacity_kg,increment_kg,minimum_kg\nmajor,2000,1,10\nminor,100,0.1,1\nmicro,10,0.01,0.1\n",
+    )
+    write_file(
+      "in/ingredients.csv",
+      "ingredient,carrier,protein,selenium,iodine\ncorn,,8,,\nbran,yes,16,,\nselenite,,,10000,\niodate,,,,100000\n",
+    )
+    write_formulas(trace_feed("pig", 2000, 0.002))
+    drop_limits()
+    write_stock(two_to_one)
+    scene()
+  })
+}
+
+const two_to_one = "PM-408EE1490474,100,1,bran,minor,99.4\n"
+  + "PM-408EE1490474,100,2,selenite,micro,0.4\nPM-408EE1490474,100,3,iodate,micro,0.2\n"
+
+fn write_stock(rows: Str) {
+  write_file("in/stock.csv", "premix,batch_kg,step,ingredient,scale,kg\n{rows}")
+}
+
+// The rows of a formula with 0.001% of iodate.
+fn trace_feed(name: Str, batch_kg: Int, selenite: Percent) -> Text {
+  "{name},{batch_kg},corn,{89.999 - selenite}\n{name},{batch_kg},bran,10\n"
+    + "{name},{batch_kg},selenite,{selenite}\n{name},{batch_kg},iodate,0.001\n"
+}
+
+test "a mistake in stock.csv is bad input" with scenarios {
+  with_stocked_mill(() => {
+    write_stock(two_to_one.replace("0.2", "lots"))
+    expect run_command("in out") == CommandResult {
+      exit_code: 2,
+      stderr: "weighings: stock.csv, line 4: kg must be a number from 0.000001 to 1000000, with up to "
+        + "6 decimal places, not \"lots\"\n",
+    }
+
+    expect read_file("out/batches.csv") is none
+  })
+}

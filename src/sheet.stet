@@ -98,6 +98,11 @@ pub fn Row.level(self, column: Str) -> Level? {
     else fail @misfit(column, "a number with up to 12 digits and 6 decimal places")
 }
 
+pub fn Row.ordinal(self, column: Str) -> Int {
+  if @cell(column).to_int() is some(number) and number >= 1 { return number }
+  fail @misfit(column, "a whole number from 1 up")
+}
+
 pub fn Row.percent(self, column: Str) -> Percent {
   digits = @cell(column).trim_suffix("%").trim()
   if PercentPoints.read(digits) is some(points) and Percent.of(points) is some(percent) {
