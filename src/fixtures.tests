@@ -4,6 +4,7 @@ import ./mill { Mill }
 import ./premix { Premix }
 import ./recipe { Recipe }
 import ./scales { Scale, Step }
+import ./stock { Listing, Weighing }
 import ./units { Kilograms, Weight }
 
 pub fn kg(amount: Kilograms) -> Weight { amount.units }
@@ -57,4 +58,15 @@ pub fn blend(grams: [(Str, F64)], carrier: Str, dose_grams: F64) -> Premix? {
   var additives = Map<Text, F64>()
   for (name, amount) in grams { additives[name] = amount * 1000.0 }
   Premix.blend(additives, carrier, dose_grams * 1000.0, small_mill())
+}
+
+// A premix in stock.csv, from each step's ingredient, scale and weight.
+pub fn listing(name: Str, rows: [(Str, Str, Kilograms)]) -> Listing {
+  steps = rows.map(((ingredient, scale_name, amount)) => Weighing {
+    ingredient,
+    scale: three_scales().first_where(one => one.name == scale_name) else panic("no such scale"),
+    weight: kg(amount),
+  })
+
+  Listing { name, batch_weight: steps.sum(step => Int(step.weight)), steps }
 }

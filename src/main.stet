@@ -76,7 +76,7 @@ fn convert(options: Options) -> Report {
     tolerance: options.tolerance,
     agreement: options.agreement,
     routes: given.routes,
-  }
+  }.with_stock(given.stock)
 
   outcomes = plan.convert_all(given.formulas, given.nutrients, mill)
   Report { outcomes, nutrients: given.nutrients, mill }

@@ -467,3 +467,32 @@ test "a mistake in stock.csv is bad input" with scenarios {
     expect read_file("out/batches.csv") is none
   })
 }
+
+test "unused stock is named after the other premixes, and before a withheld formula"
+    with scenarios {
+  with_stocked_mill(() => {
+    write_formulas(trace_feed("pig", 2000, 0.00212) + "sow,2000,corn,89\nsow,2000,bran,10\n")
+    expect run_command("in out") == CommandResult {
+      exit_code: 1,
+      stdout: "Released 1 of 2 formulas, with 1 premix.\nPM-DDAD2C7CD03A is for pig.\n"
+        + "PM-408EE1490474 is in stock, but no formula uses it.\n"
+        + "Withheld sow: its percentages total 99%, not 100%.\n",
+    }
+
+    expect not saved("premixes.csv").contains("PM-408EE1490474")
+  })
+}
+
+test "unused stock goes in order of name, even if it has no carrier, and isn't a fault"
+    with scenarios {
+  with_stocked_mill(() => {
+    write_formulas("pig,2000,corn,100\n")
+    write_stock(two_to_one + two_to_one.replace("PM-408E", "pm-008e").replace("bran", "corn"))
+    expect run_command("in out") == CommandResult {
+      exit_code: 0,
+      stdout: "Released 1 of 1 formula, with 0 premixes.\n"
+        + "pm-008eE1490474 is in stock, but no formula uses it.\n"
+        + "PM-408EE1490474 is in stock, but no formula uses it.\n",
+    }
+  })
+}

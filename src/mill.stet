@@ -1,5 +1,6 @@
 // The equipment and the settings that all formulas are converted for.
 import ./scales { Scale, Step, are_on, assign }
+import ./stock { Listing, Stock }
 import ./units { Percent, Weight }
 
 // Every premix's dose is routed under this name.
@@ -15,9 +16,14 @@ pub data Mill {
   tolerance: Percent,     // how far rounding may move an ingredient
   agreement: Percent,     // how far sharing a premix may move one
   routes: Routes = Map(),
+  stock: Frozen<Stock> = Frozen.of(Stock.empty()),  // shared, since every batch keeps its mill
 }
   where scales.size > 0,
     every _, route in routes { route.size > 0 and route.all(scale => scales.has(scale)) }
+
+pub fn Mill.with_stock(self, listings: [Listing]) -> Mill {
+  Mill { ..self, stock: Frozen.of(Stock(listings, self)) }
+}
 
 // Each step is on one of the mill's scales, and on the ingredient's route if it has one.
 pub spec fn Mill.can_feed(self, ingredient: Str, steps: [Step]) -> Bool {

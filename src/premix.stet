@@ -9,12 +9,20 @@ pub type Premix {
   pub readonly carrier: Text,
   pub readonly recipe: Recipe,
   pub readonly is_raised: Bool,
+  pub readonly is_stocked: Bool,
 }
   claim is_premix_name(@name)
 
 // It's made on this mill's scales, in batches of the weight that the mill asked for.
 pub spec fn Premix.suits(self, mill: Mill) -> Bool {
   @recipe.target == mill.premix_weight and @recipe.is_weighed_at(mill)
+}
+
+// It keeps the name that's on its bags.
+pub fn Premix.from_stock(name: Str, carrier: Str, take recipe: Recipe) -> Premix {
+  require is_premix_name(name)
+
+  Premix { name, carrier, recipe, is_raised: false, is_stocked: true }
 }
 
 // Makes a premix of which `dose` milligrams hold the additives' milligrams. Returns none if the
@@ -46,7 +54,7 @@ pub fn Premix.blend(
 
   recipe = try filled
   is_raised = may_raise and not mill.can_weigh_each(ideals)
-  Premix { name: name_of(recipe), carrier, recipe, is_raised }
+  Premix { name: name_of(recipe), carrier, recipe, is_raised, is_stocked: false }
 }
 
 // Bags of premix outlast a run. A serial number could mean another blend next time, so the name is

@@ -100,3 +100,9 @@ pub fn Recipe.exactly(ingredients: [Text], weights: [Int], target: Weight, mill:
 
   if lines.sum(line => line.weight()) == target { Recipe { target, lines } } else { none }
 }
+
+// Takes each ingredient's steps as they are. Returns none if they miss the target.
+pub fn Recipe.of_steps(steps: Map<Text, List<Step>>, target: Weight) -> Recipe? {
+  lines = steps.keys().map(ingredient => Line { ingredient, steps: steps[ingredient] })
+  if lines.sum(line => line.weight()) == target { Recipe { target, lines } } else { none }
+}

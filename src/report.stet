@@ -140,7 +140,13 @@ pub fn Report.summary(self) -> Text {
       + "with {premixes.size.with_noun("premix", "premixes")}.",
   ]
   for used in premixes {
-    lines.push("{used.premix.name} is for {used.formulas.join(", ")}.")
+    label = if used.premix.is_stocked { " (in stock)" } else { "" }
+    lines.push("{used.premix.name}{label} is for {used.formulas.join(", ")}.")
+  }
+
+  used_names = Set.of(premixes.map(used => used.premix.name))
+  for name in @mill.stock.names {
+    if not used_names.has(name) { lines.push("{name} is in stock, but no formula uses it.") }
   }
 
   for (name, reason) in reasons { lines.push("Withheld {name}: {reason}.") }
