@@ -122,8 +122,7 @@ pub fn Draft.tiny(self) -> List<Text> {
 // Returns a dose that supplies all that's left of each of the premix's additives, to within the
 // allowance. There's none if the formula lacks any part of the premix, or can't spare the carrier.
 pub fn Draft.dose_of(self, premix: Premix, allowance: Percent) -> Dose? {
-  proved require premix.suits(@mill)
-  claim if result is some(dose) { @accepts(dose) }
+  claim if result is some(dose) and premix.suits(@mill) { @accepts(dose) }
 
   // Each additive calls for a dose of its own. They're all equal if the proportions are the same.
   var least = F64.infinity(), most = 0.0

@@ -6,8 +6,8 @@ import ./mill { Mill }
 import ./nutrition { Approved, approve }
 import ./plan { Outcome }
 import ./premix { Premix }
-import ./premix_list { premixes_used }
-import ./sharing { allowance }
+import ./premix_list { new_premixes }
+import ./sharing { allowance, offers }
 import ./steering { round_off }
 
 pub spec fn is_made_at(outcome: Outcome, mill: Mill) -> Bool {
@@ -24,13 +24,14 @@ spec fn can_replace(approved: Approved, was: Outcome, nutrients: [Nutrient]) -> 
     and approved.is_for(earlier.batch.formula, nutrients, earlier.batch.mill)
 }
 
-// A premix is spare if all its formulas can take one other premix in its place.
+// A new premix is spare if all its formulas can take one other premix in its place. A stocked one
+// never is.
 pub fn drop_spare_premixes(edit outcomes: List<Outcome>, nutrients: [Nutrient], mill: Mill) {
   proved require every outcome in outcomes { is_made_at(outcome, mill) }
   claim outcomes.size == (old outcomes).size
   claim every at, now in outcomes { stands_for(now, (old outcomes)[at], nutrients) }
 
-  var kept = premixes_used(outcomes).map(used => used.premix).sorted_by(premix => premix.name[..])
+  var kept = new_premixes(outcomes)
   var is_settled = false
   while not is_settled {
     is_settled = true
@@ -72,6 +73,11 @@ fn do_without(
     if approved.batch.doses.any(dose => dose.premix.name == premix.name) {
       drafts.push((at, without(approved.batch, premix)))
     }
+  }
+
+  (_, first) = try drafts.min_by(((_, draft)) => draft.formula.name[..])
+  for dose in offers(first, mill.stock.premixes) {
+    return finish_with(dose.premix, drafts, nutrients) else continue
   }
 
   for other in kept {

@@ -6,7 +6,7 @@ import ./merging { drop_spare_premixes }
 import ./mill { Mill }
 import ./nutrition { Approved, may_be_steered, meets_every_limit, starts_near_limits }
 import ./premix { Premix }
-import ./premix_list { premixes_used }
+import ./premix_list { new_premixes }
 import ./sharing { Needs, add_shared, rounding_allowance }
 
 pub type Outcome = released(Approved) | withheld(Formula, Refusal)
@@ -72,7 +72,6 @@ fn convert_round(
   leeway: Leeway,
   made: [Premix],
 ) -> List<Outcome> {
-  proved require every premix in made { premix.suits(mill) }
   claim result.size == formulas.size
   claim every at in 0..formulas.size { settles(result[at], formulas[at], nutrients, mill, leeway) }
   claim every at, outcome in result {
@@ -144,7 +143,7 @@ fn fit_withheld(
 
   places =
     List.filled_by(before.size, at => at).filter(at => gets_retry(before[at], nutrients, :fitted))
-  made = premixes_made(before)
+  made = new_premixes(before)
   round = convert_round(places.map(at => formulas[at]), nutrients, mill, :fitted, made)
   prove if formulas.size == 1 and before[0] is :withheld(_, _) { made.is_empty() }
   prove if formulas is [only]
@@ -188,13 +187,6 @@ fn after_fitting(was: Outcome, now: Outcome) -> Outcome {
   }
 }
 
-// They're sorted so that the order of the file never breaks a tie.
-fn premixes_made(outcomes: [Outcome]) -> List<Premix> {
-  claim if every outcome in outcomes { outcome is :withheld(_, _) } { result.is_empty() }
-
-  premixes_used(outcomes).map(used => used.premix).sorted_by(premix => premix.name[..])
-}
-
 // The withheld formulas that this leeway releases get a round of their own, to share premixes.
 fn retry_withheld(
   before: [Outcome],
@@ -228,7 +220,7 @@ fn retry_withheld(
     if before[at] is :withheld(_, _) and outcomes[at] is :released(_) { places.push(at) }
   }
 
-  made = premixes_made(before)
+  made = new_premixes(before)
   round = convert_round(places.map(at => formulas[at]), nutrients, mill, leeway, made)
   prove every at in places {
     before[at] is :withheld(_, earlier)
@@ -373,7 +365,6 @@ fn convert_together(
   leeway: Leeway,
   earlier: [Premix],
 ) -> Map<Int, Approved> {
-  proved require every premix in earlier { premix.suits(mill) }
   claim every at, approved in result {
     0 <= at < formulas.size
       and formulas[at].totals(100)
@@ -385,11 +376,11 @@ fn convert_together(
   }
 
   // Formulas with the most tiny ingredients go first, since others can use parts of what they need.
-  tiny_counts = formulas.map(formula => Draft(formula, mill, leeway).tiny().size)
+  all_needs = formulas.map(formula => Needs(Draft(formula, mill, leeway)))
   order = List
     .filled_by(formulas.size, at => at)
-    .sorted_by(at => (-tiny_counts[at], formulas[at].name[..]))
-  needs = order.map(at => Needs(Draft(formulas[at], mill, leeway)))
+    .sorted_by(at => (-all_needs[at].tiny_count(), formulas[at].name[..]))
+  needs = order.map(at => all_needs[at])
   var batches = Map<Int, Approved>(), made = copy earlier
   for turn, at in order {
     invariant if turn == 0 { made.size == earlier.size and batches.is_empty() }
@@ -405,13 +396,17 @@ fn convert_together(
       continue
     }
 
-    for dose in approved.batch.doses { made.push_unique(dose.premix) }
+    for dose in approved.batch.doses {
+      if not dose.premix.is_stocked { made.push_unique(dose.premix) }
+    }
+
     batches[at] = approved
   }
 
   batches
 }
 
+// If the formula fails with the stock, it gets the try that it would have had with none.
 fn convert_sharing(
   formula: Formula,
   nutrients: [Nutrient],
@@ -420,12 +415,30 @@ fn convert_sharing(
   made: [Premix],
   later: [Needs],
 ) -> Approved {
-  proved require every premix in made { premix.suits(mill) }
   claim if succeeds {
     formula.totals(100) and result.is_for(formula, nutrients, mill)
   }
 
-  var draft = start(formula, mill, leeway)
-  add_shared(edit draft, made, later)
-  complete(draft, nutrients, rounding_allowance(mill))
+  draft = start(formula, mill, leeway)
+  stock = mill.stock.premixes
+  complete_sharing(draft, nutrients, stock, made, later) catch refusal {
+    if stock.is_empty() { fail refusal }
+    complete_sharing(draft, nutrients, [], made, later)
+  }
+}
+
+fn complete_sharing(
+  take draft: Draft,
+  nutrients: [Nutrient],
+  stock: [Premix],
+  made: [Premix],
+  later: [Needs],
+) -> Approved {
+  claim if succeeds {
+    result.is_for((old draft).formula, nutrients, (old draft).mill)
+  }
+
+  add_shared(edit draft, stock, made, later)
+  good_enough = rounding_allowance(draft.mill)
+  complete(draft, nutrients, good_enough)
 }

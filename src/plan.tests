@@ -1,8 +1,9 @@
-import ./fixtures { corn_with, kg, routed, scale, small_mill }
+import ./fixtures { corn_with, kg, listing, routed, scale, small_mill }
 import ./formula { Limit, Share }
 import ./premix_list { premixes_used }
 import ./scales { Scale }
-import ./units { Percent, PercentPoints }
+import ./stock { Listing }
+import ./units { Kilograms, Percent, PercentPoints }
 
 // Describes each premix by its ingredients and the formulas that use it.
 fn shared_by(
@@ -308,4 +309,54 @@ test "a formula that's too far outside a limit doesn't get in by a steered formu
   richer = short_of_soy(with_minerals("a", 0.00202, 0.001))
   outcomes = convert_all([richer, mistaken], [zinc, soy_level()], small_mill())
   expect outcomes[0] is :released(_) and outcomes[1] is :withheld(_, :outside_limits(_))
+}
+
+// 100 kg of premix, of which bran makes up the rest. Its name ends in this letter.
+fn bags(letter: Str, additives: [(Str, Kilograms)]) -> Listing {
+  steps = additives.map(((name, amount)) => (name, "micro", amount))
+  listing("PM-00000000000{letter}", steps + [("bran", "minor", 100 - additives.sum(one => one.1))])
+}
+
+// For each formula, the letters of its stocked premixes, and the additives of its new ones.
+fn taken(formulas: [Formula], stock: [Listing], nutrients: [Nutrient] = []) -> List<Text> {
+  convert_all(formulas, nutrients, small_mill().with_stock(stock))
+    .map(outcome => batch_of(outcome).doses.map(dose => label(dose.premix)).join(", "))
+}
+
+fn label(premix: Premix) -> Text {
+  if premix.is_stocked { return premix.name.last_bytes(1) }
+  names = premix.recipe.lines.map(line => line.ingredient).filter(name => name != premix.carrier)
+  "new {names.sorted().join(" ")}"
+}
+
+fn minerals(letter: Str, zinc: Kilograms = 1, iodine: Kilograms = 0.5) -> Listing {
+  bags(letter, [("zinc", zinc), ("iodine", iodine)])
+}
+
+test "the stocked premix with the most additives wins, then the most accurate, then the first" {
+  feed = with_minerals("a", 0.002, 0.001)
+  singles = [bags("A", [("zinc", 1)]), bags("B", [("iodine", 0.5)])]
+  expect taken([feed], singles) == ["A, B"]
+  expect taken([feed], singles + [minerals("C", zinc: 1.01)]) == ["C"]
+  expect taken([feed], [minerals("C", zinc: 1.01), minerals("D")]) == ["D"]
+  expect taken([feed], [minerals("E", 2, 1), minerals("d"), minerals("F")]) == ["d"]
+}
+
+test "stock isn't taken if it has an ingredient or a carrier that the formula lacks" {
+  drugged = bags("A", [("zinc", 1), ("iodine", 0.5), ("monensin", 0.05)])
+  expect taken([with_minerals("horse", 0.002, 0.001)], [drugged]) == ["new iodine zinc"]
+  expect taken([with_minerals("layer", 0.002, 0.001, [("lime", 5)])], [minerals("A")])
+    == ["new iodine zinc"]
+}
+
+test "a formula may have both kinds, if the stock holds half of what it has to premix" {
+  three = with_minerals("a", 0.002, 0.001, [("bran", 5), ("iron", 0.003)])
+  expect taken([three], [minerals("A")]) == ["A, new iron"]
+  expect taken([three], [bags("A", [("zinc", 1)])]) == ["new iodine iron zinc"]
+}
+
+test "a stocked premix isn't dropped for a new one that would suit its formulas too" {
+  formulas = [with_minerals("a", 0.00203, 0.001), with_minerals("b", 0.00206, 0.001)]
+  expect shared_by(formulas) == ["bran iodine zinc: a b"]
+  expect taken(formulas, [minerals("A")]) == ["A", "new iodine zinc"]
 }

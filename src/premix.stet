@@ -18,6 +18,15 @@ pub spec fn Premix.suits(self, mill: Mill) -> Bool {
   @recipe.target == mill.premix_weight and @recipe.is_weighed_at(mill)
 }
 
+pub fn Premix.can_be_made_at(self, mill: Mill) -> Bool {
+  claim result == @suits(mill)
+
+  @recipe.target == mill.premix_weight
+    and @recipe.lines.all(
+      line => line.steps.all(step => mill.route(line.ingredient).has(step.scale))
+    )
+}
+
 // It keeps the name that's on its bags.
 pub fn Premix.from_stock(name: Str, carrier: Str, take recipe: Recipe) -> Premix {
   require is_premix_name(name)

@@ -60,6 +60,28 @@ pub fn premixes_used(outcomes: [Outcome]) -> List<PremixUse> {
   by_name.values()
 }
 
+// The premixes that the batches call for, apart from those in stock. They're sorted so that the
+// order of the file never breaks a tie.
+pub fn new_premixes(outcomes: [Outcome]) -> List<Premix> {
+  claim every premix in result { not premix.is_stocked and is_called_for(premix, outcomes) }
+
+  var by_name = Map<Text, Premix>()
+  for outcome in outcomes {
+    invariant every _, premix in by_name {
+      not premix.is_stocked and is_called_for(premix, outcomes)
+    }
+
+    :released(approved) = outcome else continue
+    for dose in approved.batch.doses {
+      if not dose.premix.is_stocked and not by_name.has(dose.premix.name) {
+        by_name[dose.premix.name] = dose.premix
+      }
+    }
+  }
+
+  by_name.values().sorted_by(premix => premix.name[..])
+}
+
 fn add_uses(edit by_name: Map<Text, PremixUse>, batch: Batch) {
   claim every dose in batch.doses { has_premix(by_name, dose.premix) }
   claim every name, was in old by_name {

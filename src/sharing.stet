@@ -8,22 +8,27 @@ import ./units { Percent, is_within }
 // What a formula that hasn't been converted yet will need.
 pub type Needs { ideals: Map<Text, F64>, tiny: Set<Text>, carriers: List<Text> }
 
-pub fn Needs.new(draft: Draft) -> Needs {
+// It won't need what the stock supplies.
+pub fn Needs.new(take draft: Draft) -> Needs {
+  while reuse(draft, draft.mill.stock.premixes) is some(dose) { draft.add(dose) }
   Needs { ideals: draft.left, tiny: Set.of(draft.tiny()), carriers: carriers(draft) }
 }
+
+pub fn Needs.tiny_count(self) -> Int { @tiny.size }
 
 // A premix's own rounding may use this much of the agreement. The rest is for those who share it.
 pub fn rounding_allowance(mill: Mill) -> Percent { allowance(mill).div(4, :down) }
 
 pub fn allowance(mill: Mill) -> Percent { min(mill.agreement, mill.tolerance) }
 
-// Adds to the draft the premixes that it can share with earlier formulas, or with later ones.
-pub fn add_shared(edit draft: Draft, made: [Premix], later: [Needs]) {
-  proved require every premix in made { premix.suits(draft.mill) }
+// Adds to the draft the premixes that it can take from the stock, or share with earlier formulas
+// or with later ones.
+pub fn add_shared(edit draft: Draft, stock: [Premix], made: [Premix], later: [Needs]) {
   claim identical(draft.formula, (old draft).formula) and identical(draft.mill, (old draft).mill)
 
   while not draft.tiny().is_empty() {
-    dose = reuse(draft, made) else design_in_common(draft, later) else break
+    dose =
+      reuse(draft, stock) else reuse(draft, made) else design_in_common(draft, later) else break
     draft.add(dose)
   }
 }
@@ -34,24 +39,33 @@ fn is_worth_sharing(additive_count: Int, tiny_count: Int) -> Bool {
   additive_count * 2 >= tiny_count
 }
 
-// Picks the premix with the most additives, and the most accurate of those.
-fn reuse(draft: Draft, made: [Premix]) -> Dose? {
-  proved require every premix in made { premix.suits(draft.mill) }
+fn reuse(draft: Draft, premixes: [Premix]) -> Dose? {
   claim if result is some(dose) { draft.accepts(dose) }
+
+  offers(draft, premixes).first()
+}
+
+// The doses that the draft could take. Those with the most additives come first, and the most
+// accurate of those. Equals keep their order.
+pub fn offers(draft: Draft, premixes: [Premix]) -> List<Dose> {
+  claim every dose in result { draft.accepts(dose) }
 
   tiny = Set.of(draft.tiny())
   var doses = List<Dose>()
-  for premix in made {
+  for premix in premixes {
     invariant every dose in doses { draft.accepts(dose) }
 
     lines = premix.recipe.lines
     if is_worth_sharing(lines.size - 1, tiny.size)
         and lines.any(line => tiny.has(line.ingredient)) {
-      doses.push(draft.dose_of(premix, allowance(draft.mill)) else continue)
+      dose = draft.dose_of(premix, allowance(draft.mill)) else continue
+
+      // A stocked premix may have been made at another `--premix-batch`.
+      if premix.can_be_made_at(draft.mill) { doses.push(dose) }
     }
   }
 
-  doses.min_by(dose => (-dose.premix.recipe.lines.size, dose.error()))
+  doses.sorted_by(dose => (-dose.premix.recipe.lines.size, dose.error()))
 }
 
 // Each later formula votes for the additives on which it agrees with the draft, once for each
