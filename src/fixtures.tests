@@ -68,5 +68,5 @@ pub fn listing(name: Str, rows: [(Str, Str, Kilograms)]) -> Listing {
     weight: kg(amount),
   })
 
-  Listing { name, batch_weight: steps.sum(step => Int(step.weight)), steps }
+  Listing { name, batch_weight: steps.sum(step => Int(step.weight)), steps, line: 2 }
 }

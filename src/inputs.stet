@@ -259,5 +259,5 @@ fn parse_listing(name: Str, rows: [Row], ingredients: Names, scales: [Scale]) ->
     )
   }
 
-  Listing { name, batch_weight, steps }
+  Listing { name, batch_weight, steps, line: first_row.line }
 }

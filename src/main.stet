@@ -7,6 +7,7 @@ import ./folders
 import ./inputs { Inputs }
 import ./mill { Mill }
 import ./plan
+import ./premix_list { check_stocked_names }
 import ./report { Report }
 import ./sheet { InputError }
 import ./units { Kilograms, Percent }
@@ -79,6 +80,7 @@ fn convert(options: Options) -> Report {
   }.with_stock(given.stock)
 
   outcomes = plan.convert_all(given.formulas, given.nutrients, mill)
+  check_stocked_names(outcomes, mill.stock.value)
   Report { outcomes, nutrients: given.nutrients, mill }
 }
 

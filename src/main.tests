@@ -566,3 +566,33 @@ test "stock that was made at another --premix-batch is left unused" with scenari
     expect saved("premixes.csv").lines()[1..].all(row => row.split(',').get(1) == "50")
   })
 }
+
+test "a stocked premix keeps the name on its bags when an ingredient is respelled" with scenarios {
+  with_stocked_mill(() => {
+    ingredients = read_file("in/ingredients.csv") else panic("it was written")
+    write_file("in/ingredients.csv", ingredients.replace("bran", "Bran"))
+
+    // With no agreement, the stock is only reached as the blend that the pig would get anyway.
+    write_formulas(trace_feed("pig", 2000, 0.002000001))
+    expect run_command(each("in out", "in out --agreement 0")).stdout == pig_on_stock
+    expect saved("premixes.csv").contains("\nPM-408EE1490474,100,1,Bran,minor,99.4\n")
+  })
+}
+
+test "stock that has a new premix's name, but not its blend, is bad input" with scenarios {
+  with_stocked_mill(() => {
+    // The sow would take the bags for what stock.csv says they are.
+    write_formulas(trace_feed("pig", 2000, 0.002) + trace_feed("sow", 2000, 0.0005))
+    name = each("PM-408EE1490474", "pm-408ee1490474")
+    write_stock(
+      "{name},100,1,bran,minor,99.4\n{name},100,2,selenite,micro,0.2\n"
+        + "{name},100,3,iodate,micro,0.4\n"
+    )
+    expect run_command("in out") == CommandResult {
+      exit_code: 2,
+      stderr: "weighings: stock.csv, line 2: {name} is the name of another blend\n",
+    }
+
+    expect read_file("out/batches.csv") is none
+  })
+}

@@ -360,3 +360,10 @@ test "a stocked premix isn't dropped for a new one that would suit its formulas 
   expect shared_by(formulas) == ["bran iodine zinc: a b"]
   expect taken(formulas, [minerals("A")]) == ["A", "new iodine zinc"]
 }
+
+test "a new blend that equals a stocked one is that one, though it wasn't worth offering" {
+  // One dilution can't suit all three, so the B12 gets a premix of its own.
+  feed = corn_with("feed", [("bran", 5), ("zinc", 0.004), ("iron", 0.004), ("b12", 0.000003)])
+  expect taken([feed], []) == ["new b12, new iron zinc"]
+  expect taken([feed], [bags("A", [("b12", 0.05)])]) == ["A, new iron zinc"]
+}

@@ -35,7 +35,7 @@ pub fn Premix.from_stock(name: Str, carrier: Str, take recipe: Recipe) -> Premix
 }
 
 // Makes a premix of which `dose` milligrams hold the additives' milligrams. Returns none if the
-// mill can't weigh a batch of it.
+// mill can't weigh a batch of it. If that very blend is in stock, it's the stocked premix.
 pub fn Premix.blend(
   additives: Map<Text, F64>,
   carrier: Str,
@@ -63,7 +63,8 @@ pub fn Premix.blend(
 
   recipe = try filled
   is_raised = may_raise and not mill.can_weigh_each(ideals)
-  Premix { name: name_of(recipe), carrier, recipe, is_raised, is_stocked: false }
+  name = mill.stock.name_for(recipe) else name_of(recipe)
+  Premix { name, carrier, recipe, is_raised, is_stocked: mill.stock.has(name) }
 }
 
 // Bags of premix outlast a run. A serial number could mean another blend next time, so the name is
@@ -84,7 +85,7 @@ pub fn is_premix_name(name: Str) -> Bool {
     and every at in 3..15 { name[at].to_digit(16) is not none }
 }
 
-fn composition(recipe: Recipe) -> Text {
+pub fn composition(recipe: Recipe) -> Text {
   recipe.lines.map(line => "{line.ingredient}\t{line.weight()}").sorted().join("\n")
 }
 

@@ -2,6 +2,7 @@
 import ./batch { Batch }
 import ./plan { Outcome }
 import ./premix { Premix }
+import ./stock { Stock }
 
 pub data PremixUse { premix: Premix, formulas: List<Text> = [] }
 
@@ -99,5 +100,23 @@ fn add_uses(edit by_name: Map<Text, PremixUse>, batch: Batch) {
     edit used = by_name.get_or_insert(dose.premix.name, PremixUse { premix: dose.premix })
     if not used.premix.is_same_blend(dose.premix) { panic("two blends have the same hash") }
     used.formulas.push(batch.formula.name)
+  }
+}
+
+// No batch calls for bags by name and expects another blend than stock.csv says they hold.
+pub spec fn agree_with_stock(outcomes: [Outcome], stock: Stock) -> Bool {
+  every outcome in outcomes {
+    if outcome is :released(approved) {
+      every dose in approved.batch.doses { stock.agrees_with(dose.premix) }
+    }
+  }
+}
+
+pub fn check_stocked_names(outcomes: [Outcome], stock: Stock) {
+  claim succeeds == agree_with_stock(outcomes, stock)
+
+  for outcome in outcomes {
+    :released(approved) = outcome else continue
+    for dose in approved.batch.doses { stock.check_name(dose.premix) }
   }
 }

@@ -145,7 +145,8 @@ pub fn Report.summary(self) -> Text {
   }
 
   used_names = Set.of(premixes.map(used => used.premix.name))
-  for name in @mill.stock.names {
+  for _, listing in @mill.stock.listings {
+    name = listing.name
     if not used_names.has(name) { lines.push("{name} is in stock, but no formula uses it.") }
   }
 

@@ -8,9 +8,9 @@ pub data InputError { message: Text }
 pub type Sheet { file: Text, pub readonly headings: List<Text>, pub readonly rows: List<Row> }
 
 // Its cells are found by their headings, in any case.
-pub type Row { file: Text, line: Int, cells: Map<Text, Text> }
+pub type Row { file: Text, pub readonly line: Int, cells: Map<Text, Text> }
 
-fn error_at(file: Str, line: Int, problem: Str) -> InputError {
+pub fn error_at(file: Str, line: Int, problem: Str) -> InputError {
   InputError { message: "{file}, line {line}: {problem}" }
 }
 

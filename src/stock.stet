@@ -1,8 +1,9 @@
 // The premixes that the mill has already made.
 import ./mill { Mill }
-import ./premix { Premix }
+import ./premix { Premix, composition, is_premix_name }
 import ./recipe { Recipe }
 import ./scales { Scale, Step }
+import ./sheet { error_at }
 import ./top_up { weigh_exactly }
 import ./units { Weight }
 
@@ -10,20 +11,69 @@ import ./units { Weight }
 pub data Weighing { ingredient: Text, scale: Scale, weight: Weight }
 
 // A premix as stock.csv gives it.
-pub data Listing { name: Text, batch_weight: Weight, steps: List<Weighing> }
+pub data Listing { name: Text, batch_weight: Weight, steps: List<Weighing>, line: Int }
 
-// Both lists are in order of name. A premix that has no carrier, or that the mill couldn't make
-// again, has only its name here.
-pub type Stock { pub readonly names: List<Text> = [], pub readonly premixes: List<Premix> = [] }
+pub type Stock {
+  // By name in capitals, and in that order.
+  pub readonly listings: Map<Text, Listing> = Map(),
+  // In the same order, less any that has no carrier or that the scales can't weigh.
+  pub readonly premixes: List<Premix> = [],
+  // The first position in `premixes` of each composition.
+  positions: Map<Text, Int> = Map(),
+}
 
 pub fn Stock.empty() -> Stock { Stock {} }
 
 pub fn Stock.new(listings: [Listing], mill: Mill) -> Stock {
-  in_order = listings.sorted_by(listing => listing.name.upper_ascii())
-  Stock {
-    names: in_order.map(listing => listing.name),
-    premixes: in_order.filter_map(listing => listing.premix(mill)),
+  var stock = Stock {}
+  for listing in listings.sorted_by(one => one.name.upper_ascii()) {
+    stock.listings[listing.name.upper_ascii()] = listing
+    premix = listing.premix(mill) else continue
+    _ = stock.positions.get_or_insert(composition(premix.recipe), stock.premixes.size)
+    stock.premixes.push(premix)
   }
+
+  stock
+}
+
+pub fn Stock.has(self, name: Str) -> Bool { @listings.has(name.upper_ascii()) }
+
+// The name on the bags of this blend, which isn't its hash if an ingredient has been respelled.
+pub fn Stock.name_for(self, recipe: Recipe) -> Text? {
+  claim if result is some(name) { is_premix_name(name) }
+
+  if @premixes.is_empty() { return none }
+  @premixes[try @positions.get(composition(recipe))].name
+}
+
+// If the stock has bags of this name, they hold this blend.
+pub spec fn Stock.agrees_with(self, premix: Premix) -> Bool {
+  if @listings.get(premix.name.upper_ascii()) is some(listing) {
+    listing.batch_weight == premix.recipe.target and every line in premix.recipe.lines {
+      line.steps.sum(step => step.weight)
+        == listing.steps.sum(step => if step.ingredient == line.ingredient {
+          Int(step.weight)
+        } else {
+          0
+        })
+    }
+  }
+}
+
+// A new blend can only hash to the name of different bags if stock.csv has those bags wrong.
+pub fn Stock.check_name(self, premix: Premix) {
+  claim succeeds == @agrees_with(premix)
+
+  listing = @listings.get(premix.name.upper_ascii()) else return
+  is_same = listing.batch_weight == premix.recipe.target
+    and premix.recipe.lines.all(line => line.weight() == listing.weight_of(line.ingredient))
+  if not is_same {
+    fail error_at("stock.csv", listing.line, "{listing.name} is the name of another blend")
+  }
+}
+
+fn Listing.weight_of(self, ingredient: Str) -> Int {
+  @steps.sum(step => if step.ingredient == ingredient { Int(step.weight) } else { 0 })
 }
 
 fn Listing.premix(self, mill: Mill) -> Premix? {
