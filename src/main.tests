@@ -596,3 +596,11 @@ test "stock that has a new premix's name, but not its blend, is bad input" with 
     expect read_file("out/batches.csv") is none
   })
 }
+
+test "a dose of the stock is rounded to fit before the formula gets a new premix" with scenarios {
+  with_stocked_mill(() => {
+    write_formulas(trace_feed("pig", 2000, 0.002008))
+    write_limits("pig,selenium,0.2008,\n")
+    expect run_command("in out") == released(pig_on_stock)
+  })
+}

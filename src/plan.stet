@@ -8,6 +8,7 @@ import ./nutrition { Approved, may_be_steered, meets_every_limit, starts_near_li
 import ./premix { Premix }
 import ./premix_list { new_premixes }
 import ./sharing { Needs, add_shared, rounding_allowance }
+import ./stock_first { convert_on_stock }
 
 pub type Outcome = released(Approved) | withheld(Formula, Refusal)
 
@@ -284,9 +285,10 @@ spec fn is_retry_of(
   }
 }
 
-// Both tries at a batch with no other formula in view come to nothing.
+// Every try at a batch with no other formula in view comes to nothing.
 spec fn fails_with(leeway: Leeway, formula: Formula, nutrients: [Nutrient], mill: Mill) -> Bool {
-  (convert_sharing(formula, nutrients, mill, leeway, [], []) fails)
+  convert_on_stock(formula, nutrients, mill, leeway) is none
+    and (convert_sharing(formula, nutrients, mill, leeway, [], []) fails)
     and (convert_alone(formula, nutrients, mill, leeway) fails)
 }
 
@@ -333,13 +335,17 @@ pub proof fn sharing_never_withholds(
   }
 }
 
-// The first try is the one that a file with no other formulas would get. Without it, adding a
+// These are the tries that a file with no other formulas would get. Without them all, adding a
 // formula could get this one withheld.
 fn settle_alone(formula: Formula, nutrients: [Nutrient], mill: Mill, leeway: Leeway) -> Outcome {
   claim settles(result, formula, nutrients, mill, leeway)
   claim (result is :withheld(_, _)) == fails_with(leeway, formula, nutrients, mill)
   claim if result is :withheld(_, refusal) {
     (refusal is :outside_limits(_)) == breaks_limits_with(leeway, formula, nutrients, mill)
+  }
+
+  if convert_on_stock(formula, nutrients, mill, leeway) is some(stocked) {
+    return :released(stocked)
   }
 
   approved = convert_sharing(formula, nutrients, mill, leeway, [], []) catch first {
@@ -372,18 +378,24 @@ fn convert_together(
   }
 
   claim if formulas is [only] and earlier.is_empty() and result.has(0) {
-    convert_sharing(only, nutrients, mill, leeway, [], []) succeeds
+    not fails_with(leeway, only, nutrients, mill)
+  }
+
+  var batches = Map<Int, Approved>()
+  for at, formula in formulas {
+    batches[at] = convert_on_stock(formula, nutrients, mill, leeway) else continue
   }
 
   // Formulas with the most tiny ingredients go first, since others can use parts of what they need.
   all_needs = formulas.map(formula => Needs(Draft(formula, mill, leeway)))
   order = List
     .filled_by(formulas.size, at => at)
+    .filter(at => not batches.has(at))
     .sorted_by(at => (-all_needs[at].tiny_count(), formulas[at].name[..]))
   needs = order.map(at => all_needs[at])
-  var batches = Map<Int, Approved>(), made = copy earlier
+  var made = copy earlier
   for turn, at in order {
-    invariant if turn == 0 { made.size == earlier.size and batches.is_empty() }
+    invariant if turn == 0 { made.size == earlier.size }
 
     approved = convert_sharing(
       formulas[at],

@@ -367,3 +367,16 @@ test "a new blend that equals a stocked one is that one, though it wasn't worth 
   expect taken([feed], []) == ["new b12, new iron zinc"]
   expect taken([feed], [bags("A", [("b12", 0.05)])]) == ["A, new iron zinc"]
 }
+
+test "a formula that's on stock alone has no say in another's new premix" {
+  // The two agree on the zinc and the iodine, which would be split off for them to share.
+  stocked = with_minerals("b", 0.002, 0.001, [("bran", 5), ("drug", 0.001)])
+  other = with_minerals("a", 0.002, 0.001, [("bran", 5), ("iron", 0.003)])
+  drugged = bags("A", [("zinc", 1), ("iodine", 0.5), ("drug", 0.5)])
+  expect taken([other, stocked], [drugged]) == ["new iodine iron zinc", "A"]
+}
+
+test "48 g gets a new premix beside the stock, and isn't raised to do without one" {
+  feed = with_minerals("a", 0.002, 0.001, [("bran", 5), ("iron", 0.0048)])
+  expect taken([feed], [minerals("A")]) == ["A, new iron"]
+}
