@@ -178,6 +178,8 @@ pub fn Draft.finish(self) -> Batch? {
   Batch { formula: @formula, mill: @mill, leeway: @leeway, direct, doses: @doses }
 }
 
+pub fn Draft.premix_names(self) -> List<Text> { @doses.map(dose => dose.premix.name) }
+
 pub fn Draft.has_raised_amount(self) -> Bool {
   not @mill.can_weigh_each(@left) or @doses.any(dose => dose.premix.is_raised)
 }

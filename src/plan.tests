@@ -380,3 +380,26 @@ test "48 g gets a new premix beside the stock, and isn't raised to do without on
   feed = with_minerals("a", 0.002, 0.001, [("bran", 5), ("iron", 0.0048)])
   expect taken([feed], [minerals("A")]) == ["A, new iron"]
 }
+
+test "the try on stock goes on to smaller premixes, if the largest leaves an additive out" {
+  feed = with_minerals("a", 0.002, 0.001, [("bran", 5), ("iron", 0.003), ("copper", 0.001)])
+  largest = bags("A", [("zinc", 1), ("iodine", 0.5), ("iron", 1.5)])
+  expect taken([feed], [largest, minerals("B")]) == ["A, new copper"]
+  expect taken([feed], [largest, minerals("B"), bags("C", [("iron", 1.5), ("copper", 0.5)])])
+    == ["B, C"]
+}
+
+test "the try on stock goes on past a broken limit, unless the formula starts too far outside" {
+  // The most accurate dose has 20 g of zinc, and the other has 20.1 g.
+  stock = [minerals("A"), minerals("B", zinc: 1.01)]
+  feed = with_minerals("a", 0.002, 0.001)
+  (near, zinc) = with_zinc_limit(feed, Limit { min: 20.02 })
+  var iodine = Nutrient { name: "I" }, capped = near
+  iodine.levels["iodine"] = 1_000_000
+  capped.limits["I"] = Limit { max: 10 }
+  expect taken([capped], stock, [zinc, iodine]) == ["B"]
+
+  (far, _) = with_zinc_limit(feed, Limit { min: 20.05 })
+  expect convert_all([far], [zinc], small_mill().with_stock(stock))[0]
+    is :withheld(_, :outside_limits(_))
+}

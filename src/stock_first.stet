@@ -3,9 +3,12 @@ import ./batch { Batch, Draft, Leeway }
 import ./conversion { start }
 import ./formula { Formula, Nutrient }
 import ./mill { Mill }
-import ./nutrition { Approved, approve }
+import ./nutrition { Approved, approve, starts_near_limits }
 import ./sharing { offers }
 import ./steering { round_off }
+
+// The try gives up after this many choices of premixes, counting those that are incomplete.
+const max_choices = 50
 
 // The try is rounded to fit if need be, so it's only made in the first round, and in the first that
 // raises in batches. It makes no premix, so any other round would repeat one of those.
@@ -32,8 +35,27 @@ pub fn batch_on_stock(
   round: Leeway,
 ) -> Batch? {
   if mill.stock.premixes.is_empty() { return none }
-  var draft = start(formula, mill, try leeway_on_stock(round)) catch _ { return none }
-  if draft.tiny().is_empty() { return none }
-  while not draft.tiny().is_empty() { draft.add(try offers(draft, mill.stock.premixes).first()) }
-  round_off(draft, nutrients)
+  whole = start(formula, mill, try leeway_on_stock(round)) catch _ { return none }
+  if whole.tiny().is_empty() { return none }
+
+  // The preferred premixes may leave an additive out or break a limit, where the next would do.
+  var open: List<Draft> = [whole], seen = Set<List<Text>>(), first: Batch? = none
+  while seen.size < max_choices and open.pop() is some(draft) {
+    if not seen.add(draft.premix_names().sorted()) { continue }
+    if not draft.tiny().is_empty() {
+      for dose in reverse offers(draft, mill.stock.premixes) {
+        var dosed = copy draft
+        dosed.add(dose)
+        open.push(dosed)
+      }
+    } else if round_off(draft, nutrients) is some(batch) {
+      if approve(batch, nutrients) is not none { return batch }
+
+      // To go on would be to steer a mistake in, by the choice of premix.
+      if not starts_near_limits(formula, nutrients) { return batch }
+      first = first else batch
+    }
+  }
+
+  first
 }
