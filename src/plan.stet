@@ -287,7 +287,7 @@ spec fn is_retry_of(
 
 // Every try at a batch with no other formula in view comes to nothing.
 spec fn fails_with(leeway: Leeway, formula: Formula, nutrients: [Nutrient], mill: Mill) -> Bool {
-  convert_on_stock(formula, nutrients, mill, leeway) is none
+  (convert_on_stock(formula, nutrients, mill, leeway) fails)
     and (convert_sharing(formula, nutrients, mill, leeway, [], []) fails)
     and (convert_alone(formula, nutrients, mill, leeway) fails)
 }
@@ -299,7 +299,8 @@ spec fn breaks_limits_with(
   nutrients: [Nutrient],
   mill: Mill,
 ) -> Bool {
-  (convert_sharing(formula, nutrients, mill, leeway, [], []) fails :outside_limits(_))
+  (convert_on_stock(formula, nutrients, mill, leeway) fails :outside_limits(_))
+    or (convert_sharing(formula, nutrients, mill, leeway, [], []) fails :outside_limits(_))
     or (convert_alone(formula, nutrients, mill, leeway) fails :outside_limits(_))
 }
 
@@ -344,13 +345,11 @@ fn settle_alone(formula: Formula, nutrients: [Nutrient], mill: Mill, leeway: Lee
     (refusal is :outside_limits(_)) == breaks_limits_with(leeway, formula, nutrients, mill)
   }
 
-  if convert_on_stock(formula, nutrients, mill, leeway) is some(stocked) {
-    return :released(stocked)
-  }
-
-  approved = convert_sharing(formula, nutrients, mill, leeway, [], []) catch first {
-    convert_alone(formula, nutrients, mill, leeway) catch second {
-      return :withheld(formula, second.unless_disproved_by(first))
+  approved = convert_on_stock(formula, nutrients, mill, leeway) catch on_stock {
+    convert_sharing(formula, nutrients, mill, leeway, [], []) catch first {
+      convert_alone(formula, nutrients, mill, leeway) catch second {
+        return :withheld(formula, second.unless_disproved_by(first).unless_disproved_by(on_stock))
+      }
     }
   }
 
@@ -383,7 +382,7 @@ fn convert_together(
 
   var batches = Map<Int, Approved>()
   for at, formula in formulas {
-    batches[at] = convert_on_stock(formula, nutrients, mill, leeway) else continue
+    batches[at] = convert_on_stock(formula, nutrients, mill, leeway) catch _ { continue }
   }
 
   // Formulas with the most tiny ingredients go first, since others can use parts of what they need.
@@ -433,9 +432,11 @@ fn convert_sharing(
 
   draft = start(formula, mill, leeway)
   stock = mill.stock.premixes
-  complete_sharing(draft, nutrients, stock, made, later) catch refusal {
-    if stock.is_empty() { fail refusal }
-    complete_sharing(draft, nutrients, [], made, later)
+  complete_sharing(draft, nutrients, stock, made, later) catch first {
+    if stock.is_empty() { fail first }
+    complete_sharing(draft, nutrients, [], made, later) catch second {
+      fail second.unless_disproved_by(first)
+    }
   }
 }
 

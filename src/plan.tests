@@ -403,3 +403,13 @@ test "the try on stock goes on past a broken limit, unless the formula starts to
   expect convert_all([far], [zinc], small_mill().with_stock(stock))[0]
     is :withheld(_, :outside_limits(_))
 }
+
+test "a limit is the reason if only the stock gives a batch" {
+  // No round dose of a premix that the minor scale can weigh comes this close to 20.06 g of zinc.
+  mill = Mill { ..routed([("zinc", "minor"), ("(premix)", "micro")]), tolerance: 0.01 }
+  others: List<(Str, Share)> = each([("bran", 5)], [("bran", 5), ("iron", 0.003)])
+  (feed, zinc) = with_zinc_limit(corn_with("odd", others + [("zinc", 0.002006)]), Limit { max: 20 })
+  expect convert_all([feed], [zinc], mill)[0] is :withheld(_, :cannot_dilute(_))
+  expect convert_all([feed], [zinc], mill.with_stock([bags("A", [("zinc", 1)])]))[0]
+    is :withheld(_, :outside_limits(_))
+}

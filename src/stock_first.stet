@@ -1,6 +1,6 @@
 // Tries a formula on the stock alone, before it gets any new premix.
 import ./batch { Batch, Draft, Leeway }
-import ./conversion { start }
+import ./conversion { Refusal, start }
 import ./formula { Formula, Nutrient }
 import ./mill { Mill }
 import ./nutrition { Approved, approve, starts_near_limits }
@@ -18,22 +18,19 @@ table leeway_on_stock(round: Leeway) -> Leeway? {
   else    => none
 }
 
+// Of its refusals, only a broken limit is worth reporting.
 pub fn convert_on_stock(
   formula: Formula,
   nutrients: [Nutrient],
   mill: Mill,
   round: Leeway,
-) -> Approved? {
-  approve(try batch_on_stock(formula, nutrients, mill, round), nutrients)
+) -> Approved {
+  batch = batch_on_stock(formula, nutrients, mill, round) else fail Refusal.cannot_fill
+  approve(batch, nutrients) else fail Refusal.outside_limits(batch)
 }
 
 // The batch may be outside its limits. A formula that needs no premix has none here.
-pub fn batch_on_stock(
-  formula: Formula,
-  nutrients: [Nutrient],
-  mill: Mill,
-  round: Leeway,
-) -> Batch? {
+fn batch_on_stock(formula: Formula, nutrients: [Nutrient], mill: Mill, round: Leeway) -> Batch? {
   if mill.stock.premixes.is_empty() { return none }
   whole = start(formula, mill, try leeway_on_stock(round)) catch _ { return none }
   if whole.tiny().is_empty() { return none }
