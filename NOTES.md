@@ -14,7 +14,8 @@
 4. No batch is released outside its formula's nutrient limits, and no stated limit goes unchecked.
 5. No ingredient is lost or overdosed: each arrives to within the tolerance, counting what premixes bring.
    No recipe lists one twice.
-6. Every formula is either released, or withheld with a reason that's true of it. Sharing is never the cause.
+6. Every formula is either released, or withheld with a reason that's true of it. Sharing is never the cause,
+   and nor is the stock.
 7. The controller never gets batches from one run with premixes from another.
 8. A premix's name means one blend, and never an ingredient or a formula.
 9. No figure under a blank heading is ever passed over in silence.
@@ -45,8 +46,7 @@
 - A premix is rounded to fit only to reach its total. To meet a limit, its dose moves, and not its blend.
   With routes, that's tried before its additives are split among several premixes, even in a plain round.
 - A formula that's too far outside a limit to be steered is still rounded to fit its total, if the plain
-  rounding misses that. Once it has a batch without the stock, it gets no more rounds of fitting. A bound
-  of 0 has no margin.
+  rounding misses that. Once it has a batch, it gets no more rounds of fitting. A bound of 0 has no margin.
 - A batch lists its ingredients largest first, and then its premixes.
 - The carrier that comes in a premix is taken off the carrier's own line in the batch. Enough has to
   be left to weigh, so a premix never takes all of a formula's carrier.
@@ -72,6 +72,8 @@
   a limit to be steered stops at its first batch.
 - The formulas of a later round share premixes too, but only once the others are settled. So they may use
   the others' premixes, and never change the others' batches, even if that would save a premix.
+- A formula gets the batch that it would have with no stock.csv, if that spares it being withheld, a raise,
+  or any new premix. Its blends that are in stock count as stocked.
 - Raising is tried whatever the formula failed for, so it may bring a batch inside a limit.
 - An amount is raised only if no scale weighs it as it is, and to the lightest step that any scale has
   above it. What's left of a carrier after its premixes may be raised too.

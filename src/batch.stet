@@ -82,6 +82,17 @@ pub fn Batch.supplied(self, ingredient: Str) -> F64 {
   F64(@direct.weight_of(ingredient)) + @doses.sum(dose => dose.supplied(ingredient))
 }
 
+pub fn Batch.has_new_premix(self) -> Bool { @doses.any(dose => not dose.premix.is_stocked) }
+
+// The same batch at a mill that differs only in its stock, which may have some of these blends.
+pub fn Batch.moved_to(self, mill: Mill) -> Batch {
+  proved require identical(@mill, Mill { ..mill, stock: @mill.stock })
+  claim identical(result.formula, @formula) and identical(result.mill, mill)
+
+  doses = @doses.map(dose => Dose { ..dose, premix: dose.premix.as_known_at(mill) })
+  Batch { ..self, mill, doses }
+}
+
 // A batch whose premixes are being chosen. `left` has the milligrams that they don't yet supply.
 pub type Draft {
   pub readonly formula: Formula,

@@ -25,6 +25,8 @@ pub fn Mill.with_stock(self, listings: [Listing]) -> Mill {
   Mill { ..self, stock: Frozen.of(Stock(listings, self)) }
 }
 
+pub fn Mill.without_stock(self) -> Mill { Mill { ..self, stock: Frozen.of(Stock.empty()) } }
+
 // Each step is on one of the mill's scales, and on the ingredient's route if it has one.
 pub spec fn Mill.can_feed(self, ingredient: Str, steps: [Step]) -> Bool {
   are_on(steps, @scales) and if @routes.get(ingredient) is some(route) { are_on(steps, route) }

@@ -1,6 +1,7 @@
 // Converts all of a mill's formulas together.
 import ./batch { Batch, Draft, Leeway }
 import ./conversion { Refusal, complete, convert_alone, start }
+import ./fallback { better_of, could_be_better }
 import ./formula { Formula, Nutrient }
 import ./merging { drop_spare_premixes }
 import ./mill { Mill }
@@ -43,6 +44,22 @@ pub fn convert_all(formulas: [Formula], nutrients: [Nutrient], mill: Mill) -> Li
   claim every at, outcome in result {
     if outcome is :withheld(_, refusal) and breaks_limits_alone(formulas[at], nutrients, mill) {
       refusal is :outside_limits(_)
+    }
+  }
+
+  outcomes = convert_in_rounds(formulas, nutrients, mill)
+  if mill.stock.listings.is_empty() or not outcomes.any(could_be_better) { return outcomes }
+  unstocked = convert_in_rounds(formulas, nutrients, mill.without_stock())
+  List.filled_by(formulas.size, at => better_of(outcomes[at], unstocked[at], nutrients, mill))
+}
+
+fn convert_in_rounds(formulas: [Formula], nutrients: [Nutrient], mill: Mill) -> List<Outcome> {
+  claim result.size == formulas.size
+  claim every at in 0..formulas.size { settles(result[at], formulas[at], nutrients, mill, :plain) }
+  claim every at, outcome in result {
+    if outcome is :withheld(_, refusal) {
+      fails_alone(formulas[at], nutrients, mill)
+        and if breaks_limits_alone(formulas[at], nutrients, mill) { refusal is :outside_limits(_) }
     }
   }
 

@@ -413,3 +413,16 @@ test "a limit is the reason if only the stock gives a batch" {
   expect convert_all([feed], [zinc], mill.with_stock([bags("A", [("zinc", 1)])]))[0]
     is :withheld(_, :outside_limits(_))
 }
+
+test "a formula isn't withheld because the one that it shared with has moved to the stock" {
+  // No round dose of a premix that the minor scale can weigh comes this close to 20.06 g of zinc.
+  mill = Mill { ..routed([("zinc", "minor"), ("(premix)", "micro")]), tolerance: 0.01 }
+  odd = corn_with("odd", [("bran", 5), ("zinc", 0.002006)])
+  even = corn_with("even", [("bran", 5), ("lime", 1), ("zinc", 0.002)])
+  limy = listing("PM-00000000000A", [("lime", "major", 99), ("zinc", "minor", 1)])
+  stocked = mill.with_stock([limy])
+  expect convert_in_rounds([even, odd], [], stocked)[1] is :withheld(_, _)
+  expect convert_all([even, odd], [], stocked)
+      .map(outcome => label(batch_of(outcome).doses[0].premix))
+    == ["A", "new zinc"]
+}

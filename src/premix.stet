@@ -35,7 +35,7 @@ pub fn Premix.from_stock(name: Str, carrier: Str, take recipe: Recipe) -> Premix
 }
 
 // Makes a premix of which `dose` milligrams hold the additives' milligrams. Returns none if the
-// mill can't weigh a batch of it. If that very blend is in stock, it's the stocked premix.
+// mill can't weigh a batch of it.
 pub fn Premix.blend(
   additives: Map<Text, F64>,
   carrier: Str,
@@ -63,8 +63,15 @@ pub fn Premix.blend(
 
   recipe = try filled
   is_raised = may_raise and not mill.can_weigh_each(ideals)
-  name = mill.stock.name_for(recipe) else name_of(recipe)
-  Premix { name, carrier, recipe, is_raised, is_stocked: mill.stock.has(name) }
+  Premix { name: name_of(recipe), carrier, recipe, is_raised, is_stocked: false }.as_known_at(mill)
+}
+
+// A new blend that equals a stocked one counts as that one.
+pub fn Premix.as_known_at(take self, mill: Mill) -> Premix {
+  claim identical(result.recipe, (old self).recipe)
+
+  name = mill.stock.name_for(@recipe) else @name
+  Premix { ..self, name, is_stocked: mill.stock.has(name) }
 }
 
 // Bags of premix outlast a run. A serial number could mean another blend next time, so the name is

@@ -1,0 +1,40 @@
+// Keeps the stock from making any formula worse off. A formula's own premix is held only to the
+// tolerance, but to the agreement once it's in stock. And a formula that shared a premix may lose
+// it when the others move to the stock.
+import ./batch { Batch }
+import ./formula { Nutrient }
+import ./mill { Mill }
+import ./nutrition { approve }
+import ./plan { Outcome }
+
+pub fn could_be_better(outcome: Outcome) -> Bool {
+  :released(approved) = outcome else return true
+  drawbacks(approved.batch) != (false, false, false)
+}
+
+// The worst comes first, since raising is a later resort than a new premix.
+fn drawbacks(batch: Batch) -> (Bool, Bool, Bool) {
+  (batch.leeway.raises_in_batch, batch.leeway.raises_in_premixes, batch.has_new_premix())
+}
+
+// Chooses between a formula's outcome at this mill, and the one that it has with no stock.
+pub fn better_of(
+  stocked: Outcome,
+  unstocked: Outcome,
+  nutrients: [Nutrient],
+  mill: Mill,
+) -> Outcome {
+  match unstocked {
+    :released(approved) => {
+      batch = approved.batch.moved_to(mill)
+      if stocked is :released(ours) and drawbacks(ours.batch) <= drawbacks(batch) { return stocked }
+      :released(approve(batch, nutrients) else panic("only its premixes' names have changed"))
+    }
+    :withheld(formula, :outside_limits(described)) if stocked is :withheld(_, _) => {
+      batch = described.moved_to(mill)
+      if approve(batch, nutrients) is not none { panic("only its premixes' names have changed") }
+      :withheld(formula, :outside_limits(batch))
+    }
+    :withheld(_, _) => stocked
+  }
+}
