@@ -11,6 +11,7 @@ import ./premix { Premix }
 import ./report { Output, Report }
 import ./scales { Scale }
 import ./steering { round_off }
+import ./stock { Listing, Weighing }
 import ./units { Kilograms, Level, Percent, PercentPoints }
 import ./premix_list { PremixUse, premixes_used }
 
@@ -314,14 +315,15 @@ fn report_on(formulas: [Formula], nutrients: [Nutrient], mill: Mill) -> Report {
   Report { outcomes: convert_all(formulas, nutrients, mill), nutrients, mill }
 }
 
-// Returns how many of the six formulas were released, and how many premixes they share.
-fn audit(
+data Case { formulas: List<Formula>, nutrients: List<Nutrient>, mill: Mill }
+
+fn random_case(
   seed: u32,
-  skew: Skew = 8,
-  is_short_of_zinc: Bool = false,
-  is_routed: Bool = false,
-  is_least_cost: Bool = false,
-) -> (Int, Int) {
+  skew: Skew,
+  is_short_of_zinc: Bool,
+  is_routed: Bool,
+  is_least_cost: Bool,
+) -> Case {
   var rng = random.new(seed), formulas = List<Formula>()
   var mill = random_mill(edit rng)
   if is_routed { mill = with_random_routes(edit rng, mill) }
@@ -332,7 +334,26 @@ fn audit(
     if is_least_cost { sit_on_limits(edit formulas[number], nutrients) }
   }
 
-  report = report_on(formulas, nutrients, mill)
+  Case { formulas, nutrients, mill }
+}
+
+// Returns how many of the six formulas were released, and how many premixes they share.
+fn audit(
+  seed: u32,
+  skew: Skew = 8,
+  is_short_of_zinc: Bool = false,
+  is_routed: Bool = false,
+  is_least_cost: Bool = false,
+) -> (Int, Int) {
+  case = random_case(seed, skew, is_short_of_zinc, is_routed, is_least_cost)
+  report = report_on(case.formulas, case.nutrients, case.mill)
+  check_none_is_spare(report)
+  check_report(report, case.formulas)
+}
+
+fn check_report(report: Report, formulas: [Formula]) -> (Int, Int) {
+  mill = report.mill
+  nutrients = report.nutrients
   batches = read_recipes(report, :batches)
   premixes = read_recipes(report, :premixes)
   withheld = csv.rows(report.file(:withheld), ',')[1..]
@@ -352,7 +373,8 @@ fn audit(
       :released(approved) = report.outcomes[at] else panic("only a released formula has a batch")
       check_batch(formula, recipe, premixes, report)
       for used in premixes_used(report.outcomes) {
-        if used.formulas.size > 1 and recipe.get(used.premix.name) is some(dose) {
+        is_shared = used.formulas.size > 1 or used.premix.is_stocked
+        if is_shared and recipe.get(used.premix.name) is some(dose) {
           check_agreement(formula, used.premix, dose, mill, approved.batch.leeway)
         }
       }
@@ -363,7 +385,6 @@ fn audit(
     }
   }
 
-  check_none_is_spare(report)
   expect read_recipes(report_on(formulas.reversed(), nutrients, mill), :batches) == batches
   (batches.size, premixes.count((name, _) => batches.count((_, batch) => batch.has(name)) > 1))
 }
@@ -416,4 +437,88 @@ test "the audit sees plenty of batches that are rounded to fit their routes and 
   set_time_limit(120s)
   counts = List.filled_by(15, seed => audit(u32(seed), is_routed: true, is_least_cost: true))
   expect counts.sum(count => count.0) >= 48 and counts.sum(count => count.1) >= 18
+}
+
+// The rows of premixes.csv, as stock.
+fn listings_of(report: Report) -> List<Listing> {
+  csv.rows(report.file(:premixes), ',')[1..].group_by(row => row[0]).map((name, rows) => {
+    steps = rows.map(row => Weighing {
+      ingredient: row[3],
+      scale: report.mill.scales.first_where(one => one.name == row[4]) else panic("no such scale"),
+      weight: Kilograms.read(row[5])?.units else panic("not a weight"),
+    })
+
+    Listing { name, batch_weight: report.mill.premix_weight, steps, line: 2 }
+  })
+}
+
+// Stocks the premixes that the case needs at one skew, less any that are used up, and converts it
+// at another. Returns how many formulas take premixes from the stock alone.
+fn audit_stock(
+  seed: u32,
+  skews: (Skew, Skew),
+  is_some_used_up: Bool,
+  is_short_of_zinc: Bool = false,
+  is_routed: Bool = false,
+  is_least_cost: Bool = false,
+) -> Int {
+  earlier = random_case(seed, skews.0, is_short_of_zinc, is_routed, is_least_cost)
+  made = report_on(earlier.formulas, earlier.nutrients, earlier.mill)
+  bags = read_recipes(made, :premixes)
+  stock = listings_of(made).filter(one => not is_some_used_up or one.name < "PM-A")
+  names = stock.map(one => one.name)
+  case = random_case(seed, skews.1, is_short_of_zinc, is_routed, is_least_cost)
+  report = report_on(case.formulas, case.nutrients, case.mill.with_stock(stock))
+  _ = check_report(report, case.formulas)
+
+  premixes = read_recipes(report, :premixes)
+  summary = report.summary()
+  for name, recipe in premixes {
+    expect summary.contains("{name} (in stock) is for") == names.has(name)
+    for stocked in names { expect (recipe == bags[stocked]) == (name == stocked) }
+  }
+
+  for name in names {
+    expect summary.contains("{name} is in stock, but no formula") == not premixes.has(name)
+  }
+
+  // The stock costs no formula its batch or a raise, and no new premix if nothing has changed.
+  for at, outcome in convert_all(case.formulas, case.nutrients, case.mill) {
+    :released(was) = outcome else continue
+    :released(now) = report.outcomes[at] else panic("the stock got it withheld")
+    expect raising(now.batch) <= raising(was.batch)
+    if skews.0 == skews.1 and not is_some_used_up and raising(now.batch) == raising(was.batch) {
+      expect now.batch.doses.all(dose => names.has(dose.premix.name))
+    }
+  }
+
+  read_recipes(report, :batches).count((_, batch) => {
+    called_for = batch.keys().filter(item => premixes.has(item))
+    not called_for.is_empty() and called_for.all(name => names.has(name))
+  })
+}
+
+fn raising(batch: Batch) -> Int {
+  [batch.leeway.raises_in_premixes, batch.leeway.raises_in_batch].count(raises => raises)
+}
+
+test "a mill with stock keeps the rules" (
+  seed: u32,
+  skew: Skew,
+  new_skew: Skew?,
+  is_some_used_up: Bool,
+  is_short_of_zinc: Bool,
+  is_routed: Bool,
+  is_least_cost: Bool,
+) {
+  set_time_limit(120s)
+  skews = (skew, new_skew else skew)
+  _ = audit_stock(seed, skews, is_some_used_up, is_short_of_zinc, is_routed, is_least_cost)
+}
+
+test "the audit sees plenty of formulas on stock alone" {
+  set_time_limit(120s)
+  counts =
+    List.filled_by(20, seed => audit_stock(u32(seed), (8, 15), is_some_used_up: seed % 2 == 0))
+  expect counts.sum() >= 68
 }
