@@ -82,7 +82,15 @@ pub fn Batch.supplied(self, ingredient: Str) -> F64 {
   F64(@direct.weight_of(ingredient)) + @doses.sum(dose => dose.supplied(ingredient))
 }
 
-pub fn Batch.has_new_premix(self) -> Bool { @doses.any(dose => not dose.premix.is_stocked) }
+pub spec fn Batch.is_on_stock(self) -> Bool {
+  every dose in @doses { dose.premix.is_stocked }
+}
+
+pub fn Batch.has_new_premix(self) -> Bool {
+  claim result == not @is_on_stock()
+
+  @doses.any(dose => not dose.premix.is_stocked)
+}
 
 // The same batch at a mill that differs only in its stock, which may have some of these blends.
 pub fn Batch.moved_to(self, mill: Mill) -> Batch {
@@ -116,6 +124,19 @@ pub fn Draft.can_weigh(self, ingredient: Str, ideal: F64) -> Bool {
   assign(@mill.route(ingredient), ideal, @mill.tolerance, @leeway.raises_in_batch) is not none
 }
 
+pub spec fn Draft.is_on_stock(self) -> Bool {
+  every dose in @doses { dose.premix.is_stocked }
+}
+
+// It's a batch of this draft's formula, with no more leeway, and no new premix unless the draft has
+// one.
+pub spec fn Draft.leads_to(self, batch: Batch) -> Bool {
+  identical(batch.formula, @formula)
+    and identical(batch.mill, @mill)
+    and batch.leeway == @leeway
+    and if @is_on_stock() { batch.is_on_stock() }
+}
+
 pub spec fn Draft.needs_premix(self, ingredient: Str) -> Bool {
   @left.get(ingredient) is some(amount) and not @can_weigh(ingredient, amount)
 }
@@ -133,7 +154,9 @@ pub fn Draft.tiny(self) -> List<Text> {
 // Returns a dose that supplies all that's left of each of the premix's additives, to within the
 // allowance. There's none if the formula lacks any part of the premix, or can't spare the carrier.
 pub fn Draft.dose_of(self, premix: Premix, allowance: Percent) -> Dose? {
-  claim if result is some(dose) and premix.suits(@mill) { @accepts(dose) }
+  claim if result is some(dose) {
+    identical(dose.premix, premix) and if premix.suits(@mill) { @accepts(dose) }
+  }
 
   // Each additive calls for a dose of its own. They're all equal if the proportions are the same.
   var least = F64.infinity(), most = 0.0
@@ -212,6 +235,8 @@ pub fn Draft.parts(self) -> List<Part> {
 // Fills the batch with a weight for each of its parts. Returns none if they break any rule but a
 // limit.
 pub fn Draft.finish_at(self, weights: [Int]) -> Batch? {
+  claim if result is some(batch) { @leads_to(batch) }
+
   names = largest_first(@left)
   var doses = List<Dose>()
   for at, dose in @doses {

@@ -2,10 +2,10 @@
 // tolerance, but to the agreement once it's in stock. And a formula that shared a premix may lose
 // it when the others move to the stock.
 import ./batch { Batch }
-import ./formula { Nutrient }
+import ./formula { Formula, Nutrient }
 import ./mill { Mill }
 import ./nutrition { approve }
-import ./plan { Outcome }
+import ./plan { Outcome, settles }
 
 pub fn could_be_better(outcome: Outcome) -> Bool {
   :released(approved) = outcome else return true
@@ -21,16 +21,30 @@ fn drawbacks(batch: Batch) -> (Bool, Bool, Bool) {
 pub fn better_of(
   stocked: Outcome,
   unstocked: Outcome,
+  formula: Formula,
   nutrients: [Nutrient],
   mill: Mill,
 ) -> Outcome {
+  proved require settles(stocked, formula, nutrients, mill, :plain)
+  proved require settles(unstocked, formula, nutrients, mill.without_stock(), :plain)
+  claim settles(result, formula, nutrients, mill, :plain)
+  claim (result is :released(_)) == (stocked is :released(_) or unstocked is :released(_))
+  claim if result is :withheld(_, refusal) {
+    identical(result, stocked) or refusal is :outside_limits(_)
+  }
+
+  claim if stocked is :released(ours) and not ours.batch.leeway.raises_in_premixes {
+    identical(result, stocked)
+      or (not ours.batch.is_on_stock() and result is :released(taken) and taken.batch.is_on_stock())
+  }
+
   match unstocked {
     :released(approved) => {
       batch = approved.batch.moved_to(mill)
       if stocked is :released(ours) and drawbacks(ours.batch) <= drawbacks(batch) { return stocked }
       :released(approve(batch, nutrients) else panic("only its premixes' names have changed"))
     }
-    :withheld(formula, :outside_limits(described)) if stocked is :withheld(_, _) => {
+    :withheld(_, :outside_limits(described)) if stocked is :withheld(_, _) => {
       batch = described.moved_to(mill)
       if approve(batch, nutrients) is not none { panic("only its premixes' names have changed") }
       :withheld(formula, :outside_limits(batch))

@@ -7,7 +7,7 @@ import ./folders
 import ./inputs { Inputs }
 import ./mill { Mill }
 import ./plan
-import ./premix_list { check_stocked_names }
+import ./premix_list { agree_with_stock, check_stocked_names }
 import ./report { Report }
 import ./sheet { InputError }
 import ./units { Kilograms, Percent }
@@ -58,6 +58,7 @@ spec fn answers(report: Report, given: Inputs, options: Options) -> Bool {
     and mill.tolerance == options.tolerance
     and mill.agreement == options.agreement
     and identical(report.nutrients, given.nutrients)
+    and agree_with_stock(report.outcomes, mill.stock.value)
     and report.outcomes.size == given.formulas.size
     and every at, formula in given.formulas {
       plan.settles(report.outcomes[at], formula, given.nutrients, mill, :plain)

@@ -14,13 +14,14 @@ pub spec fn is_made_at(outcome: Outcome, mill: Mill) -> Bool {
   if outcome is :released(approved) { identical(approved.batch.mill, mill) }
 }
 
-// It's the same outcome, or another approved batch of the same formula.
+// It's the same outcome, or another approved batch of a formula that had a new premix.
 pub spec fn stands_for(now: Outcome, was: Outcome, nutrients: [Nutrient]) -> Bool {
   identical(now, was) or (now is :released(approved) and can_replace(approved, was, nutrients))
 }
 
 spec fn can_replace(approved: Approved, was: Outcome, nutrients: [Nutrient]) -> Bool {
   was is :released(earlier)
+    and not earlier.batch.is_on_stock()
     and approved.is_for(earlier.batch.formula, nutrients, earlier.batch.mill)
 }
 
@@ -66,11 +67,14 @@ fn do_without(
       0 <= place < outcomes.size
         and identical(draft.mill, mill)
         and outcomes[place] is :released(earlier)
+        and not earlier.batch.is_on_stock()
         and identical(draft.formula, earlier.batch.formula)
     }
 
     :released(approved) = outcome else continue
-    if approved.batch.doses.any(dose => dose.premix.name == premix.name) {
+    if approved.batch.doses.any(
+      dose => not dose.premix.is_stocked and dose.premix.name == premix.name
+    ) {
       drafts.push((at, without(approved.batch, premix)))
     }
   }

@@ -27,6 +27,19 @@ pub spec fn settles(
   }
 }
 
+// If the try on stock alone releases the formula, that's its batch, and it has no new premix.
+spec fn keeps_try_on_stock(
+  outcome: Outcome,
+  formula: Formula,
+  nutrients: [Nutrient],
+  mill: Mill,
+  leeway: Leeway,
+) -> Bool {
+  if convert_on_stock(formula, nutrients, mill, leeway) returns stocked {
+    outcome is :released(approved) and identical(approved, stocked) and approved.batch.is_on_stock()
+  }
+}
+
 // Returns an outcome for each formula, in the same order.
 pub fn convert_all(formulas: [Formula], nutrients: [Nutrient], mill: Mill) -> List<Outcome> {
   proved require every formula in formulas { formula.only_limits(nutrients) }
@@ -47,10 +60,46 @@ pub fn convert_all(formulas: [Formula], nutrients: [Nutrient], mill: Mill) -> Li
     }
   }
 
+  // If the try on stock alone releases a formula without raising, it gets no new premix.
+  claim every at in 0..formulas.size {
+    keeps_try_on_stock(result[at], formulas[at], nutrients, mill, :plain)
+  }
+
+  // The stock gets no formula withheld.
+  claim if not mill.stock.listings.is_empty()
+      and convert_in_rounds(formulas, nutrients, mill.without_stock()) returns unstocked {
+    every at, outcome in unstocked {
+      if outcome is :released(_) { result[at] is :released(_) }
+    }
+  }
+
+  claim every at, outcome in result {
+    if outcome is :withheld(_, _) and not mill.stock.listings.is_empty() {
+      fails_alone(formulas[at], nutrients, mill.without_stock())
+    }
+  }
+
+  claim if formulas is [only] and result[0] is :released(_) {
+    not fails_alone(only, nutrients, mill)
+      or (not mill.stock.listings.is_empty()
+        and not fails_alone(only, nutrients, mill.without_stock()))
+  }
+
+  // With no stock, fitting and raising change nothing in a batch that's released without them.
+  claim if mill.stock.listings.is_empty()
+      and convert_round(formulas, nutrients, mill, :plain, []) returns unraised {
+    every at, outcome in unraised {
+      if outcome is :released(_) { identical(result[at], outcome) }
+    }
+  }
+
   outcomes = convert_in_rounds(formulas, nutrients, mill)
   if mill.stock.listings.is_empty() or not outcomes.any(could_be_better) { return outcomes }
   unstocked = convert_in_rounds(formulas, nutrients, mill.without_stock())
-  List.filled_by(formulas.size, at => better_of(outcomes[at], unstocked[at], nutrients, mill))
+  List.filled_by(
+    formulas.size,
+    at => better_of(outcomes[at], unstocked[at], formulas[at], nutrients, mill),
+  )
 }
 
 fn convert_in_rounds(formulas: [Formula], nutrients: [Nutrient], mill: Mill) -> List<Outcome> {
@@ -72,6 +121,10 @@ fn convert_in_rounds(formulas: [Formula], nutrients: [Nutrient], mill: Mill) -> 
     every at, outcome in unraised {
       if outcome is :released(_) { identical(result[at], outcome) }
     }
+  }
+
+  claim every at in 0..formulas.size {
+    keeps_try_on_stock(result[at], formulas[at], nutrients, mill, :plain)
   }
 
   first = convert_round(formulas, nutrients, mill, :plain, [])
@@ -98,6 +151,10 @@ fn convert_round(
         and (refusal is :outside_limits(_))
           == breaks_limits_with(leeway, formulas[at], nutrients, mill)
     }
+  }
+
+  claim every at in 0..formulas.size {
+    keeps_try_on_stock(result[at], formulas[at], nutrients, mill, leeway)
   }
 
   claim if formulas is [only] and made.is_empty() and result[0] is :released(_) {
@@ -397,10 +454,24 @@ fn convert_together(
     not fails_with(leeway, only, nutrients, mill)
   }
 
+  claim every at, formula in formulas {
+    if convert_on_stock(formula, nutrients, mill, leeway) returns stocked {
+      result.get(at) is some(approved) and identical(approved, stocked)
+    }
+  }
+
   var batches = Map<Int, Approved>()
   for at, formula in formulas {
+    invariant every place in 0..at {
+      if convert_on_stock(formulas[place], nutrients, mill, leeway) returns stocked {
+        batches.get(place) is some(approved) and identical(approved, stocked)
+      }
+    }
+
     batches[at] = convert_on_stock(formula, nutrients, mill, leeway) catch _ { continue }
   }
+
+  spec on_stock = batches
 
   // Formulas with the most tiny ingredients go first, since others can use parts of what they need.
   all_needs = formulas.map(formula => Needs(Draft(formula, mill, leeway)))
@@ -412,6 +483,9 @@ fn convert_together(
   var made = copy earlier
   for turn, at in order {
     invariant if turn == 0 { made.size == earlier.size }
+    invariant every place, stocked in on_stock {
+      batches.get(place) is some(approved) and identical(approved, stocked)
+    }
 
     approved = convert_sharing(
       formulas[at],

@@ -48,12 +48,12 @@ fn reuse(draft: Draft, premixes: [Premix]) -> Dose? {
 // The doses that the draft could take. Those with the most additives come first, and the most
 // accurate of those. Equals keep their order.
 pub fn offers(draft: Draft, premixes: [Premix]) -> List<Dose> {
-  claim every dose in result { draft.accepts(dose) }
+  claim every dose in result { draft.accepts(dose) and premixes.has(dose.premix) }
 
   tiny = Set.of(draft.tiny())
   var doses = List<Dose>()
   for premix in premixes {
-    invariant every dose in doses { draft.accepts(dose) }
+    invariant every dose in doses { draft.accepts(dose) and premixes.has(dose.premix) }
 
     lines = premix.recipe.lines
     if is_worth_sharing(lines.size - 1, tiny.size)

@@ -7,9 +7,7 @@ import ./nutrition { approve, may_be_steered, meets_limit, starts_near_limits }
 // Returns a batch that's inside the limits if one is found, and otherwise the first that reaches
 // the total, if any does.
 pub fn round_off(draft: Draft, nutrients: [Nutrient]) -> Batch? {
-  claim if result is some(batch) {
-    identical(batch.formula, draft.formula) and identical(batch.mill, draft.mill)
-  }
+  claim if result is some(batch) { draft.leads_to(batch) }
 
   // The plain rounding comes first, and fitting never loses a batch that it reached.
   claim if draft.finish() is some(plain) {
@@ -42,9 +40,7 @@ fn should_fit(draft: Draft) -> Bool {
 
 // Rounds to fit the total, and the formula's limits on these nutrients.
 fn fit_batch(draft: Draft, nutrients: [Nutrient]) -> Batch? {
-  claim if result is some(batch) {
-    identical(batch.formula, draft.formula) and identical(batch.mill, draft.mill)
-  }
+  claim if result is some(batch) { draft.leads_to(batch) }
 
   formula = draft.formula
   var aims = List<Aim>()

@@ -21,6 +21,7 @@ pub type Stock {
   // The first position in `premixes` of each composition.
   positions: Map<Text, Int> = Map(),
 }
+  claim every premix in @premixes { premix.is_stocked }
 
 pub fn Stock.empty() -> Stock { Stock {} }
 

@@ -18,6 +18,14 @@ table leeway_on_stock(round: Leeway) -> Leeway? {
   else    => none
 }
 
+spec fn is_try_on_stock(batch: Batch, formula: Formula, mill: Mill, round: Leeway) -> Bool {
+  formula.totals(100)
+    and identical(batch.formula, formula)
+    and identical(batch.mill, mill)
+    and batch.is_on_stock()
+    and if round == :plain { batch.leeway == :fitted }
+}
+
 // Of its refusals, only a broken limit is worth reporting.
 pub fn convert_on_stock(
   formula: Formula,
@@ -25,19 +33,33 @@ pub fn convert_on_stock(
   mill: Mill,
   round: Leeway,
 ) -> Approved {
+  claim if succeeds {
+    result.is_for(formula, nutrients, mill) and is_try_on_stock(result.batch, formula, mill, round)
+  }
+
+  claim if fails :outside_limits(batch) {
+    Refusal.outside_limits(batch).is_true_of(Draft(formula, mill, round), nutrients)
+  }
+
   batch = batch_on_stock(formula, nutrients, mill, round) else fail Refusal.cannot_fill
   approve(batch, nutrients) else fail Refusal.outside_limits(batch)
 }
 
 // The batch may be outside its limits. A formula that needs no premix has none here.
 fn batch_on_stock(formula: Formula, nutrients: [Nutrient], mill: Mill, round: Leeway) -> Batch? {
+  claim if result is some(batch) { is_try_on_stock(batch, formula, mill, round) }
+
   if mill.stock.premixes.is_empty() { return none }
   whole = start(formula, mill, try leeway_on_stock(round)) catch _ { return none }
   if whole.tiny().is_empty() { return none }
 
   // The preferred premixes may leave an additive out or break a limit, where the next would do.
+  spec undosed = whole
   var open: List<Draft> = [whole], seen = Set<List<Text>>(), first: Batch? = none
   while seen.size < max_choices and open.pop() is some(draft) {
+    invariant every one in open { is_dosed_from(one, undosed) }
+    invariant if first is some(batch) { undosed.leads_to(batch) }
+
     if not seen.add(draft.premix_names().sorted()) { continue }
     if not draft.tiny().is_empty() {
       for dose in reverse offers(draft, mill.stock.premixes) {
@@ -55,4 +77,11 @@ fn batch_on_stock(formula: Formula, nutrients: [Nutrient], mill: Mill, round: Le
   }
 
   first
+}
+
+spec fn is_dosed_from(draft: Draft, whole: Draft) -> Bool {
+  identical(draft.formula, whole.formula)
+    and identical(draft.mill, whole.mill)
+    and draft.leeway == whole.leeway
+    and draft.is_on_stock()
 }
