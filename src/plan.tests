@@ -426,3 +426,21 @@ test "a formula isn't withheld because the one that it shared with has moved to 
       .map(outcome => label(batch_of(outcome).doses[0].premix))
     == ["A", "new zinc"]
 }
+
+test "a new premix is dropped for a stocked one that wasn't worth offering" {
+  feed = corn_with("feed", [("bran", 5), ("zinc", 0.004), ("iron", 0.004), ("b12", 0.000003)])
+  expect taken([feed], [bags("A", [("b12", 0.06)])]) == ["new iron zinc, A"]
+}
+
+test "a formula that has to be raised anyway is still tried on stock alone first" {
+  traces: List<(Str, Share)> = [("bran", 5), ("iron", 0.003), ("copper", 0.001), ("salt", 0.0048)]
+  var feed = with_minerals("a", 0.002, 0.001, traces), sodium = Nutrient { name: "Na" }
+  sodium.levels["salt"] = 1_000_000
+  feed.limits["Na"] = Limit { min: 50 }
+  stock = [
+    bags("A", [("zinc", 1), ("iodine", 0.5), ("iron", 1.5)]),
+    minerals("B"),
+    bags("C", [("iron", 1.5), ("copper", 0.5)]),
+  ]
+  expect taken([feed], stock, [sodium]) == ["B, C"]
+}
