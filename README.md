@@ -31,8 +31,8 @@ It exits with 0 if every formula is released, 1 if some are withheld (the rest a
 be printed, the files are saved, but the code may be 101, or 141 for a closed pipe.
 
 ## Input
-A folder of comma-separated UTF-8 files, as in [example/](example). Only routes.csv may be left out,
-and every column has to be there.
+A folder of comma-separated UTF-8 files, as in [example/](example). Only routes.csv and stock.csv
+may be left out, and every column has to be there.
 
 | File | Columns | |
 |-|-|-|
@@ -41,12 +41,36 @@ and every column has to be there.
 | formulas.csv | formula, batch_kg, ingredient, percent | Only a formula's first row needs batch_kg. Its percentages have to total exactly 100. |
 | limits.csv | formula, nutrient, min, max | Either bound may be blank, but not both. The file may have no rows. |
 | routes.csv | ingredient, scale | A row for each scale that an ingredient reaches. One with no row reaches every scale. `(premix)` routes every premix's dose, so with this file no ingredient may have that name. |
+| stock.csv | premix, batch_kg, step, ingredient, scale, kg | A copy of an earlier run's premixes.csv, less the premixes that are used up. It may have no rows. |
 
 Empty rows and empty columns are accepted, but anything under a blank heading is bad input. An extra
 column with a heading, such as `note`, is a nutrient in ingredients.csv, and is ignored in the others.
 
 **A figure that's typed under such a heading in limits.csv isn't enforced.** In
 `formula,nutrient,min,max,note`, the row `horse,selenium,0.1,,0.5` sets no maximum.
+
+## Premixes in stock
+Copy premixes.csv into the input folder as stock.csv, and the next run uses those premixes before it makes any.
+
+```
+Released 2 of 2 formulas, with 1 premix.
+PM-408EE1490474 (in stock) is for pig, sow.
+PM-DF7492C35CBA is in stock, but no formula uses it.
+```
+
+A stocked premix is offered like another formula's, within `--agreement`. The one with the most additives
+is preferred, then the most accurate dose, then the first name. Each formula is tried on stock alone, rounded to
+fit if need be. Failing that, it may have both kinds, and raising still comes last. A new blend that equals a
+stocked one counts as that one. No formula is withheld that would be released without stock.csv.
+
+Batches call a stocked premix by its name in stock.csv, and premixes.csv lists it if it's used. Its carrier is
+its heaviest ingredient that's marked as one. It's left unused if none is marked, if its batch_kg isn't
+`--premix-batch`, or if today's scales and routes can't weigh it.
+
+**stock.csv is trusted to say what's in the bags,** so don't edit its weights.
+
+The try on stock alone gives up after 50 choices of premixes. Unless every formula is released with no raise
+and no new premix, the formulas are also converted without the stock, so a run takes two or three times as long.
 
 ## Rounding to fit
 The plain rounding puts each ingredient on its nearest increment, and one takes up the remainder. If that
@@ -94,9 +118,13 @@ Proved for every input:
 - Every limit that's read has a minimum or a maximum.
 - Every formula is either released or withheld, and a released one totals 100%.
 - A formula that would be released from a file of its own is released beside any others.
-- A formula that the first round of the search releases keeps that very batch. Fitting a batch and
-  raising are for the later rounds, and no formula is withheld until it has failed by itself in those too.
-  Only one that's too far outside its limits, and already has a batch, skips the rounds of fitting.
+- With no stock, a formula that the first round of the search releases keeps that very batch. Fitting a
+  batch and raising are for the later rounds. With or without stock, no formula is withheld until it has
+  failed by itself in those too. Only one that's too far outside its limits, and already has a batch, skips
+  the rounds of fitting.
+- If the try on stock alone releases a formula without raising, it keeps that very batch, which has no new
+  premix. How hard that try searches is only tested.
+- A formula that would be released with no stock is released with any stock.
 - In any try, a plain rounding that's inside the limits is the one that's taken.
 - A formula that starts more than 0.1% outside a limit gets the plain rounding, or one that's fitted with
   no limits given. That margin is judged exactly.
@@ -117,9 +145,10 @@ that no batch gets out without it:
 - Every ingredient of the formula arrives, to within `--tolerance`, counting what premixes bring.
 - Every limit that the formula states is met.
 - Premixes with the same name are the same blend. If two hashes ever collided, the run would panic.
+- A premix that's called for by a name in stock.csv has the weights that were read for that name.
 
 Only tested:
-- Reading the numbers and the rows of the input, routes.csv included, and writing the recipes as CSV.
+- Reading the numbers and the rows of the input, routes.csv and stock.csv included, and writing the recipes as CSV.
 - That anything under a blank heading is refused.
 - Which amounts no scale weighs, which are raised, and that the first round raises none.
 - That without routes.csv the plain rounds fit nothing, and so release all that they did before there was fitting.
@@ -130,7 +159,12 @@ Only tested:
 - That a premix that was made for another formula keeps within `--agreement`, even if its dose is moved.
 - That recipes and shared premixes get found. The search isn't exhaustive, so it may miss a
   rounding or a premix, or make more premixes than it has to.
-- That no premix is made whose formulas could all take another from the same round.
+- That with no stock, no premix is made whose formulas could all take another from the same round.
+- Which stocked premix is preferred, which is its carrier, and that it keeps within `--agreement`.
+- That a new blend that equals a stocked one takes its name, and that a formula with both kinds keeps its stock.
+- That the stock costs no formula a raise, and that a run with its own premixes in stock gives no formula
+  a new one, unless that spares it a raise or being withheld.
+- That without stock.csv, the answers are as they were before there was stock.
 - The drift figures, the wording of the reasons and their advice, and the exit codes.
 - That a crash or a second run never leaves a mix of two runs' files, and that a folder with other
   files or folders in it isn't replaced.
