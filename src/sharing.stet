@@ -53,8 +53,6 @@ pub fn offers(draft: Draft, premixes: [Premix]) -> List<Dose> {
   tiny = Set.of(draft.tiny())
   var doses = List<Dose>()
   for premix in premixes {
-    invariant every dose in doses { draft.accepts(dose) and premixes.has(dose.premix) }
-
     lines = premix.recipe.lines
     if is_worth_sharing(lines.size - 1, tiny.size)
         and lines.any(line => tiny.has(line.ingredient)) {

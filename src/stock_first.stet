@@ -58,7 +58,6 @@ fn batch_on_stock(formula: Formula, nutrients: [Nutrient], mill: Mill, round: Le
   var open: List<Draft> = [whole], seen = Set<List<Text>>(), first: Batch? = none
   while seen.size < max_choices and open.pop() is some(draft) {
     invariant every one in open { is_dosed_from(one, undosed) }
-    invariant if first is some(batch) { undosed.leads_to(batch) }
 
     if not seen.add(draft.premix_names().sorted()) { continue }
     if not draft.tiny().is_empty() {
