@@ -65,6 +65,7 @@ pub fn premixes_used(outcomes: [Outcome]) -> List<PremixUse> {
 // order of the file never breaks a tie.
 pub fn new_premixes(outcomes: [Outcome]) -> List<Premix> {
   claim every premix in result { not premix.is_stocked and is_called_for(premix, outcomes) }
+  claim if every outcome in outcomes { outcome is :withheld(_, _) } { result.is_empty() }
 
   var by_name = Map<Text, Premix>()
   for outcome in outcomes {
