@@ -104,7 +104,11 @@ The output folder is replaced whole, so it may hold nothing but an earlier run's
 
 ## What's proved, and what's tested
 The proofs start from the options and the files as they were read, and stop at the recipes as the
-program holds them, before they're laid out as CSV. They don't rule out a panic.
+program holds them, before they're laid out as CSV. They don't rule out a panic. It's only tested
+that every premix in stock.csv is handed on, as it was read, to the search and the checks below.
+
+A *try* is one attempt at a formula's batch. Tries come in *rounds*. The first has the try on stock alone
+and the plain rounding, and the later ones may round to fit or raise an amount.
 
 Proved for every input:
 - Every batch of feed totals its formula's weight exactly, and every premix totals `--premix-batch`.
@@ -118,18 +122,17 @@ Proved for every input:
 - Every limit that's read has a minimum or a maximum.
 - Every formula is either released or withheld, and a released one totals 100%.
 - A formula that would be released from a file of its own is released beside any others.
-- With no stock, a formula that the first round of the search releases keeps that very batch. Fitting a
-  batch and raising are for the later rounds. With or without stock, no formula is withheld until it has
-  failed by itself in those too. Only one that's too far outside its limits, and already has a batch, skips
-  the rounds of fitting.
+- With no stock, a formula that the first round releases keeps that very batch.
+- No formula is withheld until it has been tried by itself in every round. The exception is one that starts
+  more than 0.1% outside a limit: once it has a batch, it skips the rounds of fitting.
 - If the try on stock alone releases a formula without raising, it keeps that very batch, which has no new
-  premix. How hard that try searches is only tested.
-- A formula that would be released with no stock is released with any stock.
-- In any try, a plain rounding that's inside the limits is the one that's taken.
-- A formula that starts more than 0.1% outside a limit gets the plain rounding, or one that's fitted with
-  no limits given. That margin is judged exactly.
-- A formula is withheld only if one of these is so, and the kind of reason that it gets is that one.
-  What a scale weighs, and which roundings are found, are judged without raising or fitting:
+  premix. That try may miss a batch that the stock could make, and the formula may then get a new premix.
+- A formula that would be released with no stock is released with any stock.csv that isn't bad input.
+- Once a batch's premixes are chosen, its plain rounding is taken if that's inside the limits.
+- If a formula starts more than 0.1% outside a limit, its rounding takes no notice of its limits. It's still tried
+  with other premixes, the stock and raising, and is released if one of those batches happens to be inside.
+- A withheld formula gets one of these reasons, and it's true of that formula. What a scale weighs, and
+  whether a rounding is found, are judged without raising or fitting:
   - Its percentages don't total 100.
   - Its batch, or a premix batch that it needs, falls between the scales' increments.
   - A batch of that very formula breaks one of its limits.
@@ -137,8 +140,7 @@ Proved for every input:
   - It has an ingredient that no scale on its route weighs, and only carriers of which that's so too.
   - The search for a rounding found none, or it needs a premix. How hard those are searched for is
     only tested.
-- If a try at a formula by itself gets as far as a batch, in any round, it's withheld for
-  nothing but a limit.
+- If any try at a formula by itself gets as far as a batch, only a limit can be its reason for being withheld.
 
 Checked on every batch at run time, however it was rounded. What's proved is that each check is exact, and
 that no batch gets out without it:
@@ -147,7 +149,7 @@ that no batch gets out without it:
 - Premixes with the same name are the same blend. If two hashes ever collided, the run would panic.
 - A premix that's called for by a name in stock.csv has the weights that were read for that name.
 
-Only tested:
+Only tested ([REVIEWS.md](REVIEWS.md) has cases in which the choice of stock goes wrong):
 - Reading the numbers and the rows of the input, routes.csv and stock.csv included, and writing the recipes as CSV.
 - That anything under a blank heading is refused.
 - Which amounts no scale weighs, which are raised, and that the first round raises none.
@@ -160,7 +162,8 @@ Only tested:
 - That recipes and shared premixes get found. The search isn't exhaustive, so it may miss a
   rounding or a premix, or make more premixes than it has to.
 - That with no stock, no premix is made whose formulas could all take another from the same round.
-- Which stocked premix is preferred, which is its carrier, and that it keeps within `--agreement`.
+- Which stocked premix is preferred, which is its carrier, and that it keeps within `--agreement`. If a
+  formula's own new blend equals a stocked one, only the tolerance binds it.
 - That a new blend that equals a stocked one takes its name, and that a formula with both kinds keeps its stock.
 - That the stock costs no formula a raise, and that a run with its own premixes in stock gives no formula
   a new one, unless that spares it a raise or being withheld.
