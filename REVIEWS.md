@@ -78,3 +78,72 @@ README.md or NOTES.md allows each of these, but they could hurt.
 5. **Ditto marks that are typed by hand in a note column swallow a row.** If `pig,protein,1,,"` is followed by
    `pig,selenium,,0.1,"`, they're one valid CSV row. A pig with selenium at 0.2 is then released. A spreadsheet
    would have escaped the marks. Should a line break in a cell be refused?
+
+## 2027-01-08, at e8b79a2
+Four more bugs, none of which needs stock.csv. None of them releases a wrong batch. The four above weren't tried again.
+
+### What was tried
+- 3,000 drawn mills whose formulas have nearly the same traces, each run again with a copy of every formula.
+- 188,000 formulas that were made from a known batch, with limits that it meets. All but 23 were released. For
+  14,000 of them, the levels and drifts in drift.csv were worked out exactly, and none was wrong.
+- Least-cost formulas on 500 drawn sets of scales, on up to 20 scales, on scales that weigh in pounds, in batches
+  from 10 kg to 900 tonnes, and with up to 25 traces. Nothing panicked.
+- Up to 8,000 formulas that each need their own premix. 1,000 take 1.5 s, 3,000 take 7 s and 8,000 take 52 s.
+- Reformulating the bulk of sixty formulas, with their own premixes in stock, at nine settings. None got a new premix.
+- Latin-1 and UTF-16 files, blank lines, odd output paths, and an output file that's a link.
+
+Bugs 5 and 7 use the mill above, with no stock.csv, and with this routes.csv: `corn,major`, `bran,major`, `bran,minor`.
+
+### Bug 5: of two identical formulas, one is released and the other withheld
+- **Input:** gilt and pig are both 500 kg: corn 89.99515, bran 10, selenite 0.00422, iodate 0.00063, with a maximum of
+  0.422 on selenium and of 0.63 on iodine. sow is 2000 kg: 89.99125, 10, 0.00766 and 0.00109, with no limits.
+- **Right answer:** all three are released. The batch that pig gets suits gilt just as well, and its premixes are made anyway.
+- **It gave:** pig's batch, and "Withheld gilt: rounding takes selenium from 0.422 to 0.423". Rename gilt to piglet,
+  and pig is the one that's withheld. In the 3,000 drawn mills, 103 pairs were split this way.
+
+### Bug 6: scales that weigh in pounds take minutes, and most formulas are withheld
+- **Input:** test/least_cost/, with every batch_kg at 1814.36948 (4,000 lb), and increments of 5, 0.2, 0.01 and
+  0.5 lb, to the six places that a weight may have:
+
+      major,1814.36948,2.267962,36      micro,9,0.004536,0.09
+      minor,90,0.090718,1.8             liquid,136,0.226796,1.8
+
+- **Right answer:** a second or so, and a batch for each formula that has one. With the figures left in pounds,
+  all ten are released at once.
+- **It gave:** 3 of 10, and "no rounding was found that totals 1814.36948 kg" for the rest. With no rows in limits.csv,
+  `pig 0` gets that reason too, though it's released with its limits, so there is such a rounding.
+- **With traces it's slow.** Keep `broiler 0` alone, with no limits. Add nine ingredients that are routed to micro, at
+  0.0002, 0.0004 … 0.0018%, taken off the corn. It's withheld after 16 s. Sixty drawn formulas with one pack of nine
+  traces took 12.5 minutes, and none was released. With the scales rounded to four places (2.268, 0.0907, 0.0045 and
+  0.2268, in batches of 1814.4), all sixty are released in 0.4 s. No message points to the increments.
+
+### Bug 7: identical formulas stop sharing their premix when a third is added
+- **Input:** gilt and pig are both 1000 kg: corn 89.99439, bran 10, selenite 0.00305, iodate 0.00256. sow is 1000 kg:
+  89.99184, 10, 0.00449 and 0.00367. There are no limits.
+- **Right answer:** two premixes, with PM-3E2FB31BF27A for both gilt and pig, as it is without sow. NOTES.md says
+  "Formulas whose own amounts round to the very same blend get one premix", which the owner settled in a ticket.
+- **It gave:** four premixes, and none is shared. gilt keeps PM-3E2FB31BF27A, and pig gets PM-AF71BAB933D2 and
+  PM-4AA150A8D01D. In the 3,000 drawn mills, 414 pairs got different premixes.
+
+### Bug 8: the search can stop at once, and miss a batch that fits
+- **Input:** test/least_cost/, less the route `midds,minor`. pig, 1000 kg: corn 85.975, wheat 6.971, midds 6.653,
+  salt 0.401. The limits are `pig,sodium,0.1766,`, `pig,energy,3227.8,` and `pig,phosphorus,,0.3258`. It starts inside them.
+- **Right answer:** corn 860, wheat 68, midds 68 and salt 4. That lands exactly on the limits, which include their ends.
+  README.md says that the search stops only when nothing better is possible, or after 2,000 branches.
+- **It gave:** "rounding takes sodium from 0.176975 to 0.17658". A traced copy of the program stopped after five
+  branches. With limits of 0.17659, 3227.7 and 0.3259, it finds that very batch. This is rare: 23 of the 188,000
+  were missed. In the 14 that were traced, the search ended far short of 2,000 branches.
+
+### For the owner to decide
+README.md, NOTES.md or a ticket allows each of these, but they could hurt.
+
+6. **A reason can blame the wrong nutrient, and hide your mistake.** On the mill above with no routes, take pig, 1000 kg:
+   corn 89.9762, bran 10.004, selenite 0.0198, with minimums of 8.7987 on protein and 1.99 on selenium. Selenium starts
+   0.5% short, so the formula isn't steered. Yet the reason is only "rounding takes protein from 8.798736 to 8.7984", and
+   drift.csv calls selenium within limits. Without the selenium row it's released. Should the reason say why it wasn't steered?
+7. **A trace at its maximum, beside one at its minimum, is often withheld,** since a blend is never changed to suit a
+   limit. Selenium at its legal maximum, with a vitamin at its minimum, is such a pair. It cost 30 of 60 drawn formulas.
+8. **A premix may hardly be diluted.** sow's in bug 7 is 82% additives, and gilt's is 56%, where the usual dose is
+   5 kg a tonne. So little of it goes into a batch that it may mix poorly. Should there be a strongest blend?
+9. **A misnamed routes.csv is passed over in silence.** With the example's file saved as Routes.csv, on a disk that
+   tells case apart, the run exits with 0 and puts corn on the micro scale. Should other .csv files get a warning?
