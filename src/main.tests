@@ -604,3 +604,26 @@ test "a dose of the stock is rounded to fit before the formula gets a new premix
     expect run_command("in out") == released(pig_on_stock)
   })
 }
+
+test "a stock.csv whose weights were edited is bad input, even if no formula could use it"
+    with scenarios {
+  with_stocked_mill(() => {
+    (formulas, bran, selenite) = each(
+      (trace_feed("pig", 2000, 0.002), "98.8", "0.8"),
+      ("pig,2000,corn,90\npig,2000,bran,10\n", "99.4", "0.2"),
+    )
+    write_formulas(formulas)
+    write_stock(
+      two_to_one
+        .replace("99.4", bran)
+        .replace("0.4", selenite)
+        .replace("iodate,micro,0.2", "iodate,micro,0.4")
+    )
+    expect run_command("in out") == CommandResult {
+      exit_code: 2,
+      stderr: "weighings: stock.csv, line 2: PM-408EE1490474 is the name of another blend\n",
+    }
+
+    expect read_file("out/batches.csv") is none
+  })
+}
