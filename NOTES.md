@@ -1,11 +1,7 @@
 # Notes
 
 ## Open questions
-- Should a stocked premix be used if its batch_kg isn't `--premix-batch`? Every premix in premixes.csv
-  totals that weight, and the stock is listed "like any other", so for now it's left unused.
-- Should stock.csv's names be checked against their blends? A name is a hash of the ingredients as they were
-  spelled, so that would refuse good bags once an ingredient is respelled. For now the file is trusted, unless
-  the run makes the very blend that the name belongs to. So an edit that keeps the total may go unnoticed.
+None.
 
 ## Rules that must always hold
 1. Every batch, of feed or of premix, totals its target weight exactly.
@@ -17,7 +13,7 @@
 6. Every formula is either released, or withheld with a reason that's true of it. Sharing is never the cause,
    and nor is the stock.
 7. The controller never gets batches from one run with premixes from another.
-8. A premix's name means one blend, and never an ingredient or a formula.
+8. A premix's name means one blend, whatever stock.csv says, and never an ingredient or a formula.
 9. No figure under a blank heading is ever passed over in silence.
 10. Raising an amount to a scale's smallest step never takes an ingredient past the tolerance, or
     releases a batch outside its limits.
@@ -28,6 +24,7 @@
 15. A formula that starts outside any limit by more than 0.1% of that bound's size is never steered to its limits.
 16. If the try on stock alone releases a formula without raising, it gets no new premix.
 17. Without stock.csv, every answer is as it was before there was stock.
+18. Any premixes.csv that the program writes is accepted as stock.csv beside the same input.
 
 ## Other rules
 - The controller imports CSV.
@@ -93,6 +90,7 @@
 - A routes.csv with headings and no rows routes nothing. One with no headings, or a link to nothing, is bad input.
 - The same goes for stock.csv. It's also bad input if it has an unknown ingredient or scale, a name that isn't
   a premix's, a step number twice in one premix, or steps that don't total their batch_kg.
+- If a stocked premix's rows spell an ingredient in two ways, the first row's is stock.csv's spelling.
 - A stocked premix keeps its steps. Where today's scales or routes rule them out, the same weight is listed in
   other steps, and if there are none, the premix is left unused. So is one with nothing but its carrier.
 - Of two marked ingredients that are equally heavy in a stocked premix, the first by name is the carrier.

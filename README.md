@@ -67,7 +67,11 @@ Batches call a stocked premix by its name in stock.csv, and premixes.csv lists i
 its heaviest ingredient that's marked as one. It's left unused if none is marked, if its batch_kg isn't
 `--premix-batch`, or if today's scales and routes can't weigh it.
 
-**stock.csv is trusted to say what's in the bags,** so don't edit its weights.
+A premix's name is made from its weights and the spelling of its ingredients. A name that doesn't fit the blend
+that's listed under it is bad input, even if no formula could use it. It may fit the ingredients as stock.csv
+spells them, or as ingredients.csv does, so you can change their case in one of the two. premixes.csv then lists
+that premix in the spelling that fits. **Renaming an ingredient in both files is refused,** even if only its
+case changes, since that can't be told from a wrong blend.
 
 The try on stock alone gives up after 50 choices of premixes. Unless every formula is released with no raise
 and no new premix, the formulas are also converted without the stock, so a run takes two or three times as long.
@@ -152,6 +156,7 @@ that no batch gets out without it:
 Only tested ([REVIEWS.md](REVIEWS.md) has cases in which the choice of stock goes wrong):
 - Reading the numbers and the rows of the input, routes.csv and stock.csv included, and writing the recipes as CSV.
 - That anything under a blank heading is refused.
+- That a name in stock.csv is refused just if it doesn't fit its blend, and that premixes.csv works as stock.csv.
 - Which amounts no scale weighs, which are raised, and that the first round raises none.
 - That without routes.csv the plain rounds fit nothing, and so release all that they did before there was fitting.
 - That fitting finds a rounding, that it steers in a formula that's within 0.1%, and that it finds the

@@ -236,7 +236,7 @@ fn parse_listing(name: Str, rows: [Row], ingredients: Names, scales: [Scale]) ->
   batch_weight = first_row.weight("batch_kg")
     else fail first_row.error("the first row of {name} needs a batch_kg")
   scale_names = names_of(scales)
-  var numbered = Map<Int, Weighing>()
+  var numbered = Map<Int, Weighing>(), spellings = Map<Text, Text>()
   for row in rows {
     if row.weight("batch_kg") is some(other) and other != batch_weight {
       fail row.error("{name} already has another batch_kg")
@@ -245,6 +245,7 @@ fn parse_listing(name: Str, rows: [Row], ingredients: Names, scales: [Scale]) ->
     number = row.ordinal("step")
     if numbered.has(number) { fail row.error("{name} lists step {number} twice") }
     ingredient = ingredients.find(row, "ingredient")
+    _ = spellings.get_or_insert(ingredient, row.cell("ingredient"))
     scale_name = scale_names.find(row, "scale")
     scale = scales.first_where(one => one.name == scale_name) else panic("its name was found")
     weight = row.weight("kg") else fail row.error("kg is blank")
@@ -259,5 +260,10 @@ fn parse_listing(name: Str, rows: [Row], ingredients: Names, scales: [Scale]) ->
     )
   }
 
-  Listing { name, batch_weight, steps, line: first_row.line }
+  // An ingredient's case may have changed since the premix was named, in either file.
+  listing = Listing { name, batch_weight, steps, line: first_row.line }
+  if listing.fits_name() { return listing }
+  as_typed = Listing { ..listing, spellings }
+  if not as_typed.fits_name() { fail listing.misnamed() }
+  as_typed
 }

@@ -241,13 +241,13 @@ fn with_stock(rows: Str) -> Files {
 }
 
 test "stock.csv is read whatever its case and the order of its rows" {
-  rows = "PM-00000000000a,100,2, SALT ,Major,0.5\nPM-00000000000B,50,1,corn,major,50\n"
-    + "pm-00000000000A,,1,corn,major,99.5\n,,,,,\n"
+  rows = "PM-c8ee66adc48c,100,2, SALT ,Major,0.5\nPM-B877EAA49125,50,1,corn,major,50\n"
+    + "pm-C8EE66ADC48C,,1,corn,major,99.5\n,,,,,\n"
   [first, second] = parse(with_stock(rows)).stock else panic("there are two premixes")
-  expect first.name == "PM-00000000000a" and first.batch_weight == kg(100)
+  expect first.name == "PM-c8ee66adc48c" and first.batch_weight == kg(100)
   expect first.steps.map(step => "{step.ingredient} {step.scale.name} {kilograms(step.weight)}")
     == ["Corn major 99.5", "Salt major 0.5"]
-  expect second.name == "PM-00000000000B" and second.batch_weight == kg(50)
+  expect second.name == "PM-B877EAA49125" and second.batch_weight == kg(50)
 }
 
 test "stock.csv may have no rows, but needs its headings" {
@@ -256,7 +256,7 @@ test "stock.csv may have no rows, but needs its headings" {
 }
 
 test "mistakes in stock.csv" {
-  name = "PM-00000000000A"
+  name = "PM-CF17C994D998"  // It's 99 kg of corn and 1 kg of salt.
   (row, message) = each(
     (",100,2,salt,major,1", "line 3: premix is blank"),
     ("Layer,1,1,salt,major,1", "line 3: premix must be PM- and 12 hex digits, not \"Layer\""),
@@ -271,6 +271,7 @@ test "mistakes in stock.csv" {
     ("{name},100,2,salt,micro,1", "line 3: scales.csv has no scale called micro"),
     ("{name},100,2,salt,major,", "line 3: kg is blank"),
     ("{name},100,2,salt,major,1.5", "line 2: {name}'s steps total 100.5 kg, not 100 kg"),
+    ("{name},100,2,corn,major,1", "line 2: {name} is the name of another blend"),
     ("", "line 2: {name}'s steps total 99 kg, not 100 kg"),
   )
   expect problem(with_stock("{name},100,1,corn,major,99\n{row}")) == "stock.csv, {message}"

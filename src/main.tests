@@ -489,11 +489,13 @@ test "unused stock goes in order of name, even if it has no carrier, and isn't a
     with scenarios {
   with_stocked_mill(() => {
     write_formulas("pig,2000,corn,100\n")
-    write_stock(two_to_one + two_to_one.replace("PM-408E", "pm-008e").replace("bran", "corn"))
+    write_stock(
+      two_to_one + "pm-2af810cb7f59,100,1,corn,major,95\npm-2af810cb7f59,100,2,selenite,micro,5\n"
+    )
     expect run_command("in out") == CommandResult {
       exit_code: 0,
       stdout: "Released 1 of 1 formula, with 0 premixes.\n"
-        + "pm-008eE1490474 is in stock, but no formula uses it.\n"
+        + "pm-2af810cb7f59 is in stock, but no formula uses it.\n"
         + "PM-408EE1490474 is in stock, but no formula uses it.\n",
     }
   })
@@ -571,13 +573,29 @@ test "stock that was made at another --premix-batch is left unused" with scenari
 
 test "a stocked premix keeps the name on its bags when an ingredient is respelled" with scenarios {
   with_stocked_mill(() => {
-    ingredients = read_file("in/ingredients.csv") else panic("it was written")
-    write_file("in/ingredients.csv", ingredients.replace("bran", "Bran"))
+    (file, was, now) = each(
+      ("ingredients.csv", "bran", "Bran"),
+      ("ingredients.csv", "selenite", "Selenite"),
+      ("stock.csv", "bran", "BRAN"),
+    )
+    replace_in(file, was, now)
 
     // With no agreement, the stock is only reached as the blend that the pig would get anyway.
     write_formulas(trace_feed("pig", 2000, 0.002000001))
     expect run_command(each("in out", "in out --agreement 0")).stdout == pig_on_stock
-    expect saved("premixes.csv").contains("\nPM-408EE1490474,100,1,Bran,minor,99.4\n")
+    expect saved("premixes.csv").ends_with("\n{two_to_one}")
+  })
+}
+
+test "an ingredient that's respelled in both files can't be told from a wrong blend"
+    with scenarios {
+  with_stocked_mill(() => {
+    name = each("Bran", "wheat bran")
+    for file in ["ingredients.csv", "formulas.csv", "stock.csv"] { replace_in(file, "bran", name) }
+    expect run_command("in out") == CommandResult {
+      exit_code: 2,
+      stderr: "weighings: stock.csv, line 2: PM-408EE1490474 is the name of another blend\n",
+    }
   })
 }
 

@@ -63,7 +63,8 @@ pub fn Premix.blend(
 
   recipe = try filled
   is_raised = may_raise and not mill.can_weigh_each(ideals)
-  Premix { name: name_of(recipe), carrier, recipe, is_raised, is_stocked: false }.as_known_at(mill)
+  name = name_of(recipe.weights())
+  Premix { name, carrier, recipe, is_raised, is_stocked: false }.as_known_at(mill)
 }
 
 // A new blend that equals a stocked one counts as that one.
@@ -76,10 +77,10 @@ pub fn Premix.as_known_at(take self, mill: Mill) -> Premix {
 
 // Bags of premix outlast a run. A serial number could mean another blend next time, so the name is
 // a hash of what it holds.
-fn name_of(recipe: Recipe) -> Text {
+pub fn name_of(weights: [(Text, Int)]) -> Text {
   claim is_premix_name(result)
 
-  digest = sha256.sha256(composition(recipe))
+  digest = sha256.sha256(composition(weights))
   "PM-{codec.hex(digest[..6]).upper_ascii()}"
 }
 
@@ -92,8 +93,8 @@ pub fn is_premix_name(name: Str) -> Bool {
     and every at in 3..15 { name[at].to_digit(16) is not none }
 }
 
-pub fn composition(recipe: Recipe) -> Text {
-  recipe.lines.map(line => "{line.ingredient}\t{line.weight()}").sorted().join("\n")
+pub fn composition(weights: [(Text, Int)]) -> Text {
+  weights.map(((ingredient, weight)) => "{ingredient}\t{weight}").sorted().join("\n")
 }
 
 // Both have the same weights of the same ingredients, though their steps may differ.

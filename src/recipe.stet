@@ -32,6 +32,10 @@ pub fn Recipe.weight_of(self, ingredient: Str) -> Int {
   @lines.sum(line => if line.ingredient == ingredient { line.weight() } else { 0 })
 }
 
+pub fn Recipe.weights(self) -> List<(Text, Int)> {
+  @lines.map(line => (line.ingredient, line.weight()))
+}
+
 pub fn largest_first(ideals: Map<Text, F64>) -> List<Text> {
   ideals.keys().sorted().sorted_by(ingredient => -ideals[ingredient])
 }

@@ -50,7 +50,13 @@ fn Report.premixes(self) -> Text {
   var out = csv.Writer.for_programs(',', :lf)
   out.write_row(["premix", "batch_kg", "step", "ingredient", "scale", "kg"])
   for used in premixes_used(@outcomes) {
-    write_steps(edit out, used.premix.name, used.premix.recipe.target, used.premix.recipe.lines)
+    premix = used.premix
+    lines = premix.recipe.lines.map(line => Line {
+      ..line,
+      ingredient: @mill.stock.spelling(premix, line.ingredient),
+    })
+
+    write_steps(edit out, premix.name, premix.recipe.target, lines)
   }
 
   out.take_text()

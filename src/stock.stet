@@ -1,9 +1,9 @@
 // The premixes that the mill has already made.
 import ./mill { Mill }
-import ./premix { Premix, composition, is_premix_name }
+import ./premix { Premix, composition, is_premix_name, name_of }
 import ./recipe { Recipe }
 import ./scales { Scale, Step }
-import ./sheet { error_at }
+import ./sheet { InputError, error_at }
 import ./top_up { weigh_exactly }
 import ./units { Weight }
 
@@ -11,7 +11,22 @@ import ./units { Weight }
 pub data Weighing { ingredient: Text, scale: Scale, weight: Weight }
 
 // A premix as stock.csv gives it.
-pub data Listing { name: Text, batch_weight: Weight, steps: List<Weighing>, line: Int }
+pub data Listing {
+  name: Text,
+  batch_weight: Weight,
+  steps: List<Weighing>,
+  line: Int,
+  // How each ingredient was spelled when the premix was named, if not as ingredients.csv has them.
+  spellings: Map<Text, Text> = Map(),
+}
+
+// Whether the program would give this blend this name.
+pub fn Listing.fits_name(self) -> Bool {
+  ingredients = Set.of(@steps.map(step => step.ingredient))
+  name_of(ingredients.map(name => (@spelling(name), @weight_of(name)))) == @name.upper_ascii()
+}
+
+fn Listing.spelling(self, ingredient: Str) -> Text { @spellings.get(ingredient) else ingredient }
 
 pub type Stock {
   // By name in capitals, and in that order.
@@ -30,7 +45,7 @@ pub fn Stock.new(listings: [Listing], mill: Mill) -> Stock {
   for listing in listings.sorted_by(one => one.name.upper_ascii()) {
     stock.listings[listing.name.upper_ascii()] = listing
     premix = listing.premix(mill) else continue
-    _ = stock.positions.get_or_insert(composition(premix.recipe), stock.premixes.size)
+    _ = stock.positions.get_or_insert(composition(premix.recipe.weights()), stock.premixes.size)
     stock.premixes.push(premix)
   }
 
@@ -44,7 +59,12 @@ pub fn Stock.name_for(self, recipe: Recipe) -> Text? {
   claim if result is some(name) { is_premix_name(name) }
 
   if @premixes.is_empty() { return none }
-  @premixes[try @positions.get(composition(recipe))].name
+  @premixes[try @positions.get(composition(recipe.weights()))].name
+}
+
+// The spelling that fits the premix's name, without which it couldn't be read as stock again.
+pub fn Stock.spelling(self, premix: Premix, ingredient: Str) -> Text {
+  @listings.get(premix.name.upper_ascii())?.spelling(ingredient) else ingredient
 }
 
 // If the stock has bags of this name, they hold this blend.
@@ -61,16 +81,18 @@ pub spec fn Stock.agrees_with(self, premix: Premix) -> Bool {
   }
 }
 
-// A new blend can only hash to the name of different bags if stock.csv has those bags wrong.
+// Every listing fits its name, but a name is short enough for a new blend to hash to it too.
 pub fn Stock.check_name(self, premix: Premix) {
   claim succeeds == @agrees_with(premix)
 
   listing = @listings.get(premix.name.upper_ascii()) else return
   is_same = listing.batch_weight == premix.recipe.target
     and premix.recipe.lines.all(line => line.weight() == listing.weight_of(line.ingredient))
-  if not is_same {
-    fail error_at("stock.csv", listing.line, "{listing.name} is the name of another blend")
-  }
+  if not is_same { fail listing.misnamed() }
+}
+
+pub fn Listing.misnamed(self) -> InputError {
+  error_at("stock.csv", @line, "{@name} is the name of another blend")
 }
 
 fn Listing.weight_of(self, ingredient: Str) -> Int {

@@ -1,4 +1,4 @@
-import ./fixtures { listing, routed, show_recipe, small_mill }
+import ./fixtures { blend, listing, routed, show_recipe, small_mill }
 import ./units { Kilograms }
 
 fn stocked(steps: [(Str, Str, Kilograms)], mill: Mill = small_mill()) -> Premix? {
@@ -36,4 +36,15 @@ test "a premix keeps its steps, unless the mill can't weigh them any more" {
 test "a step that's above its scale's capacity, or below its minimum, is weighed again" {
   premix = stocked([("bran", "minor", 99.5), ("zinc", "minor", 0.5)]) else panic("it can be made")
   expect show_recipe(premix.recipe) == "bran 49.75 minor + 49.75 minor, zinc 0.5 micro"
+}
+
+test "a new blend whose hash is the name of other bags is refused" {
+  premix = blend([("zinc", 20.0)], "bran", 2000.0) else panic("it can be weighed")
+  Stock([listing(premix.name, [("bran", "major", 99), ("zinc", "micro", 1)])], small_mill())
+    .check_name(premix)
+  other = Stock(
+    [listing(premix.name.lower_ascii(), [("bran", "major", 98), ("zinc", "micro", 2)])],
+    small_mill(),
+  )
+  expect other.check_name(premix) fails InputError { .. }
 }
