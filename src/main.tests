@@ -1,7 +1,8 @@
 // These tests run the real main on a simulated machine.
 import csv
 import server/scenarios {
-  CommandResult, check_all_or_nothing, check_concurrent, read_file, run_command, write_file,
+  CommandResult, check_all_or_nothing, check_concurrent, read_file, remove_file, run_command,
+  write_file,
 }
 import ./units { PercentPoints, kilograms }
 
@@ -455,6 +456,22 @@ fn write_stock(rows: Str) {
 fn trace_feed(name: Str, batch_kg: Int, selenite: Percent) -> Text {
   "{name},{batch_kg},corn,{89.999 - selenite}\n{name},{batch_kg},bran,10\n"
     + "{name},{batch_kg},selenite,{selenite}\n{name},{batch_kg},iodate,0.001\n"
+}
+
+test "ditto marks don't swallow a limit" with scenarios {
+  with_stocked_mill(() => {
+    remove_file("in/stock.csv")
+    write_file(
+      "in/limits.csv",
+      "formula,nutrient,min,max,note\npig,protein,1,,\"\npig,selenium,,0.1,\"\n",
+    )
+    expect run_command("in out") == CommandResult {
+      exit_code: 2,
+      stderr: "weighings: limits.csv, line 2: a cell has a line break in it; check for a stray \"\n",
+    }
+
+    expect read_file("out/batches.csv") is none
+  })
 }
 
 test "a mistake in stock.csv is bad input" with scenarios {
