@@ -276,3 +276,69 @@ test "mistakes in stock.csv" {
   )
   expect problem(with_stock("{name},100,1,corn,major,99\n{row}")) == "stock.csv, {message}"
 }
+
+// Every file, with a column that may be left blank, and one with no heading.
+const noted: List<(Text, Text)> = [
+  ("scales.csv", "scale,capacity_kg,increment_kg,minimum_kg,note,\nmajor,1000,0.5,,x,\n,,,,,"),
+  ("ingredients.csv", "ingredient,carrier,protein,\ncorn,,8.5,\nsalt,,,\n,,,"),
+  ("formulas.csv", "formula,batch_kg,ingredient,percent,note,\nsow,500,corn,100,,\n,,,,,"),
+  ("limits.csv", "formula,nutrient,min,max,note,\nsow,protein,8,,x,\n,,,,,"),
+  ("routes.csv", "ingredient,scale,note,\ncorn,major,,\nsalt,major,x,"),
+  (
+    "stock.csv",
+    "premix,batch_kg,step,ingredient,scale,kg,note,\nPM-B877EAA49125,50,1,Corn,major,50,x,\n,,,,,,,",
+  ),
+]
+
+fn all_files_of(texts: [Text]) -> Files {
+  Files { ..files_of(texts), routes: texts[4], stock: texts[5] }
+}
+
+fn line_break_at(file: Str, line: Int) -> Text {
+  "{file}, line {line}: a cell has a line break in it; check for a stray \""
+}
+
+// Each position is taken modulo those that there are.
+test "a line break in any cell of any file is refused, at the line where its row begins" (
+  row_at: u8,
+  column_at: u8,
+  break_at: u8,
+) {
+  file = each(0..6)
+  var texts = noted.map(grid => grid.1)
+  var rows = texts[file].lines().map(row => row.split(',').map(cell => Text(cell)))
+  row = Int(row_at) % rows.size
+  column = Int(column_at) % rows[row].size
+  place = Int(break_at) % (rows[row][column].size + 1)
+  rows[row][column] = "\"{rows[row][column]}\""
+  texts[file] = rows.map(cells => cells.join(",")).join("\n")
+  expect problem(all_files_of(texts)) == "none"
+
+  rows[row][column].insert(place + 1, each("\n", "\r\n", "\r"))
+  texts[file] = rows.map(cells => cells.join(",")).join("\n")
+  expect problem(all_files_of(texts)) == line_break_at(noted[file].0, row + 1)
+}
+
+table Note  | cell: Str {
+  blank     | ""
+  word      | "trial"
+  ditto     | "\""
+  in_quotes | "\"new, for now\""
+}
+
+type Notes = List<Note> where it.size <= 6
+
+test "whatever the notes are, every limit is read or the file is refused" (notes: Notes) {
+  var formulas = "", limits = "formula,nutrient,min,max,note\n"
+  for at, note in notes {
+    formulas.add("f{at},500,Corn,100,\n")
+    limits.add("f{at},Protein,1,,{note.cell}\n")
+  }
+
+  given = Files { ..files(formulas: formulas), limits }
+  if notes.find(:ditto) is some(first) {
+    expect problem(given).starts_with("limits.csv, line {first + 2}: ")
+  } else {
+    expect parse(given).formulas.sum(formula => formula.limits.size) == notes.size
+  }
+}
