@@ -84,6 +84,7 @@ None.
 - The tolerance includes its ends, and is judged exactly too. Even 100% never lets an ingredient drop out.
 - drift.csv includes formulas that are withheld for a limit, but not those withheld for other reasons.
 - An ingredient at 0% is one that the formula lacks.
+- A line break in a cell is an LF or a CR. One in a heading, or in a cell that's otherwise blank, counts too.
 - Names match whatever their case and outer spaces. An unknown or repeated name stops the whole run.
 - An ingredient or a formula that's named like a premix (`PM-` and 12 hex digits, in any case) stops
   the whole run, even if this run makes no such premix, since bags from earlier runs may be in stock.

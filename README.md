@@ -46,6 +46,9 @@ may be left out, and every column has to be there.
 Empty rows and empty columns are accepted, but anything under a blank heading is bad input. An extra
 column with a heading, such as `note`, is a nutrient in ingredients.csv, and is ignored in the others.
 
+A cell that holds a line break is bad input in any file, even as a note. CSV reads all that's between two
+`"` as one cell, so ditto marks would otherwise swallow a row.
+
 **A figure that's typed under such a heading in limits.csv isn't enforced.** In
 `formula,nutrient,min,max,note`, the row `horse,selenium,0.1,,0.5` sets no maximum.
 
@@ -155,7 +158,7 @@ that no batch gets out without it:
 
 Only tested ([REVIEWS.md](REVIEWS.md) has cases in which the choice of stock goes wrong):
 - Reading the numbers and the rows of the input, routes.csv and stock.csv included, and writing the recipes as CSV.
-- That anything under a blank heading is refused.
+- That anything under a blank heading is refused, and so is a line break in a cell.
 - That a name in stock.csv is refused just if it doesn't fit its blend, and that premixes.csv works as stock.csv.
 - Which amounts no scale weighs, which are raised, and that the first round raises none.
 - That without routes.csv the plain rounds fit nothing, and so release all that they did before there was fitting.

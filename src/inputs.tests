@@ -342,3 +342,9 @@ test "whatever the notes are, every limit is read or the file is refused" (notes
     expect parse(given).formulas.sum(formula => formula.limits.size) == notes.size
   }
 }
+
+test "a blank line isn't a line break in a cell, even before a row with a mistake" {
+  expect problem(files(limits: "\r\nLayer,Protein,1,\n\n")) == "none"
+  expect problem(files(limits: "\n\nLayer,Protein,1,\"9\"9"))
+    == "limits.csv, line 4: there's text after a cell's closing quote"
+}

@@ -32,14 +32,14 @@ pub fn Sheet.parse(file: Str, text: Str, required: [Str]) -> Sheet {
 // csv.named_reader would take two headings that each hold a space for a repeated name.
 fn read_rows(file: Str, text: Str) -> Sheet {
   var reader = csv.reader(text, ','), rows = List<Row>()
-  names = if reader.next() { copy reader.row } else { List<Text>() }
+  names = if next_row(edit reader, file) { copy reader.row } else { List<Text>() }
   headings = names.filter(name => not name.is_blank()).map(name => Text(unicode.trim(name)))
   if Set.of(headings.map(heading => unicode.name_key(heading))).size < headings.size {
     fail csv.ParseError { line: reader.line, kind: :duplicate_column }
   }
 
   keys = names.map(name => unicode.name_key(name))
-  while reader.next() {
+  while next_row(edit reader, file) {
     line = reader.line
     if reader.row.size != keys.size { fail csv.ParseError { line, kind: :wrong_cell_count } }
     var cells = Map<Text, Text>()
@@ -57,6 +57,25 @@ fn read_rows(file: Str, text: Str) -> Sheet {
   }
 
   Sheet { file, headings, rows }
+}
+
+// CSV lets a quoted cell run over several lines, so two ditto marks would swallow the rows between.
+fn next_row(edit reader: csv.Reader, file: Str) -> Bool {
+  has_row = reader.next() catch e {
+    // A row only reaches a later line by a break in a cell.
+    if e.line > reader.line { fail line_break_at(file, reader.line) }
+    fail e
+  }
+
+  if has_row and reader.row.any(cell => cell.has('\n') or cell.has('\r')) {
+    fail line_break_at(file, reader.line)
+  }
+
+  has_row
+}
+
+fn line_break_at(file: Str, line: Int) -> InputError {
+  error_at(file, line, "a cell has a line break in it; check for a stray \"")
 }
 
 pub fn Sheet.error(self, problem: Str) -> InputError {
