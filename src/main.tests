@@ -474,6 +474,32 @@ test "ditto marks don't swallow a limit" with scenarios {
   })
 }
 
+test "Routes.csv is read, and a premixes.csv beside it gets a warning" with scenarios {
+  with_stocked_mill(() => {
+    write_formulas(
+      "pig,2000,corn,89.996978\npig,,bran,10\npig,,selenite,0.002024\npig,,iodate,0.000998\n"
+    )
+    write_file("in/Routes.csv", "ingredient,scale\ncorn,major\nbran,major\nbran,minor\n")
+    move_input("stock.csv", "premixes.csv")
+    expect run_command("in out") == CommandResult {
+      stdout: "Released 1 of 1 formula, with 1 premix.\nPM-EACEE199EF39 is for pig.\n",
+      stderr: unread_warning("premixes.csv"),
+    }
+
+    expect not saved("batches.csv").contains(",corn,micro,")
+  })
+}
+
+fn move_input(from: Str, to: Str) {
+  text = read_file("in/{from}") else panic("it was written")
+  remove_file("in/{from}")
+  write_file("in/{to}", text)
+}
+
+fn unread_warning(name: Str) -> Text {
+  "weighings: warning: {name} wasn't read, since no input file has that name\n"
+}
+
 test "a mistake in stock.csv is bad input" with scenarios {
   with_stocked_mill(() => {
     write_stock(two_to_one.replace("0.2", "lots"))
