@@ -784,3 +784,86 @@ test "premixes.csv works as stock again, whichever file changes an ingredient's 
     expect saved("premixes.csv") == made
   })
 }
+
+const input_names: List<Text> = [
+  "scales.csv", "ingredients.csv", "formulas.csv", "limits.csv", "routes.csv", "stock.csv",
+]
+
+// Each of the six files changes what's saved.
+fn with_every_file(scene: fn()) {
+  with_stocked_mill(() => {
+    write_formulas(trace_feed("pig", 2000, 0.00202))
+    write_limits("pig,protein,1,\n")
+    write_routes("corn,major\nbran,major\nbran,minor\n(premix),minor\n")
+    scene()
+  })
+}
+
+fn all_saved() -> List<Text> {
+  ["batches.csv", "premixes.csv", "drift.csv", "withheld.csv"].map(name => saved(name))
+}
+
+// Each bit that's set makes one letter a capital.
+fn recased(name: Str, capitals: u16) -> Text {
+  var text = ""
+  for at in 0..name.size {
+    letter = name[at..at + 1]
+    text.add(if ((capitals >> at) & 1) == 1 { letter.upper_ascii() } else { letter })
+  }
+
+  text
+}
+
+test "the case of the input files' names changes nothing" (capitals: [u16; 6]) with scenarios {
+  with_every_file(() => {
+    before = (run_command("in out"), all_saved())
+    expect before.0 == released(pig_on_stock)
+    for at, name in input_names { move_input(name, recased(name, capitals[at])) }
+    expect (run_command("in out"), all_saved()) == before
+  })
+}
+
+test "two input files that differ only in case are bad input" (one: u16, other: u16)
+    with scenarios {
+  with_every_file(() => {
+    name = input_names[each(0..6)]
+    [first, second] =
+      [recased(name, one), recased(name, other)].sorted() else panic("there are two")
+    if first == second { return }
+    move_input(name, first)
+    write_file("in/{second}", read_file("in/{first}") else panic("it was written"))
+    expect run_command("in out") == CommandResult {
+      exit_code: 2,
+      stderr: "weighings: {first} and {second} differ only in case, so remove one\n",
+    }
+
+    expect read_file("out/batches.csv") is none
+  })
+}
+
+test "any other .csv file gets a warning, and changes nothing else" (capitals: u16) with scenarios {
+  with_every_file(() => {
+    write_limits(each("", "pig,protein,50,\n"))
+    before = (run_command("in out"), all_saved())
+    (name, is_csv) = each(
+      ("route.csv", true),
+      ("stock (1).csv", true),
+      (".csv", true),
+      ("routes.csv.bak", false),
+      ("routescsv", false),
+    )
+    write_file("in/{recased(name, capitals)}", "\"")
+    stderr = if is_csv { unread_warning(recased(name, capitals)) } else { "" }
+    expect (run_command("in out"), all_saved()) == (CommandResult { ..before.0, stderr }, before.1)
+  })
+}
+
+test "a misnamed file gets its warning even if the run stops for want of it" with scenarios {
+  with_stocked_mill(() => {
+    move_input("limits.csv", "limit.csv")
+    expect run_command("in out") == CommandResult {
+      exit_code: 2,
+      stderr: unread_warning("limit.csv") + "weighings: in/limits.csv: no such file or folder\n",
+    }
+  })
+}
