@@ -88,6 +88,8 @@ None.
 - Names match whatever their case and outer spaces. An unknown or repeated name stops the whole run.
 - An ingredient or a formula that's named like a premix (`PM-` and 12 hex digits, in any case) stops
   the whole run, even if this run makes no such premix, since bags from earlier runs may be in stock.
+- A mistake in a file's rows names the file in lower case, however it's spelled in the folder.
+- The warning for another .csv file comes even if the input is bad, and a folder that's named so gets it too.
 - A routes.csv with headings and no rows routes nothing. One with no headings, or a link to nothing, is bad input.
 - The same goes for stock.csv. It's also bad input if it has an unknown ingredient or scale, a name that isn't
   a premix's, a step number twice in one premix, or steps that don't total their batch_kg.

@@ -32,7 +32,9 @@ be printed, the files are saved, but the code may be 101, or 141 for a closed pi
 
 ## Input
 A folder of comma-separated UTF-8 files, as in [example/](example). Only routes.csv and stock.csv
-may be left out, and every column has to be there.
+may be left out, and every column has to be there. The files' names may be in any case, but two that differ
+only in case are bad input. Any other .csv file there gets a warning on standard error that it wasn't read,
+which changes neither the summary nor the exit code.
 
 | File | Columns | |
 |-|-|-|
@@ -158,6 +160,7 @@ that no batch gets out without it:
 
 Only tested ([REVIEWS.md](REVIEWS.md) has cases in which the choice of stock goes wrong):
 - Reading the numbers and the rows of the input, routes.csv and stock.csv included, and writing the recipes as CSV.
+- That the input files are found in any case, and that other .csv files get a warning.
 - That anything under a blank heading is refused, and so is a line break in a cell.
 - That a name in stock.csv is refused just if it doesn't fit its blend, and that premixes.csv works as stock.csv.
 - Which amounts no scale weighs, which are raised, and that the first round raises none.

@@ -70,7 +70,14 @@ fn stop(exit: Exit, message: Str) -> u8 {
 }
 
 fn convert(options: Options) -> Report {
-  given = inputs.parse(folders.read_files(options.input.path()))
+  folder = folders.InputFolder.list(options.input.path())
+  for name in folder.unread_csv_files() {
+    Log.line(
+      "weighings: warning: {system.unquoted_line(name)} wasn't read, since no input file has that name"
+    )
+  }
+
+  given = inputs.parse(folder.read_files())
   mill = Mill {
     scales: given.scales,
     carriers: given.carriers,
