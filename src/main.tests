@@ -794,7 +794,7 @@ fn with_every_file(scene: fn()) {
   with_stocked_mill(() => {
     write_formulas(trace_feed("pig", 2000, 0.00202))
     write_limits("pig,protein,1,\n")
-    write_routes("corn,major\nbran,major\nbran,minor\n(premix),minor\n")
+    write_routes("{coarse_bulk}(premix),minor\n")
     scene()
   })
 }
@@ -865,5 +865,51 @@ test "a misnamed file gets its warning even if the run stops for want of it" wit
       exit_code: 2,
       stderr: unread_warning("limit.csv") + "weighings: in/limits.csv: no such file or folder\n",
     }
+  })
+}
+
+// The rows of a formula with 10% of bran, in which corn makes up the rest.
+fn bran_feed(name: Str, batch_kg: Int, traces: [(Str, Percent)]) -> Text {
+  rows = traces.map(((ingredient, percent)) => "{name},,{ingredient},{percent}\n")
+  "{name},{batch_kg},corn,{90 - traces.sum(one => one.1)}\n{name},,bran,10\n{rows.join("")}"
+}
+
+const coarse_bulk = "corn,major\nbran,major\nbran,minor\n"
+
+test "of two identical formulas, both get the batch that one can share" with scenarios {
+  with_stocked_mill(() => {
+    remove_file("in/stock.csv")
+    write_routes(coarse_bulk)
+    twin = each("gilt", "piglet", "weaner")
+    traces: List<(Str, Percent)> = [("selenite", 0.00422), ("iodate", 0.00063)]
+    write_formulas(
+      bran_feed(twin, 500, traces)
+        + bran_feed("pig", 500, traces)
+        + bran_feed("sow", 2000, [("selenite", 0.00766), ("iodate", 0.00109)])
+    )
+    write_limits(
+      "{twin},selenium,,0.422\n{twin},iodine,,0.63\npig,selenium,,0.422\npig,iodine,,0.63\n"
+    )
+    expect run_command("in out") == released(
+      "Released 3 of 3 formulas, with 2 premixes.\nPM-EF71BF93C03D is for {twin}, pig, sow.\n"
+        + "PM-F5E1DCB19415 is for {twin}, pig.\n"
+    )
+  })
+}
+
+test "two identical formulas still share their premix when a third is added" with scenarios {
+  with_stocked_mill(() => {
+    remove_file("in/stock.csv")
+    write_routes(coarse_bulk)
+    traces: List<(Str, Percent)> = [("selenite", 0.00305), ("iodate", 0.00256)]
+    write_formulas(
+      bran_feed("gilt", 1000, traces)
+        + bran_feed("pig", 1000, traces)
+        + bran_feed("sow", 1000, [("selenite", 0.00449), ("iodate", 0.00367)])
+    )
+    expect run_command("in out") == released(
+      "Released 3 of 3 formulas, with 2 premixes.\nPM-3E2FB31BF27A is for gilt, pig.\n"
+        + "PM-C21BBF14EC94 is for sow.\n"
+    )
   })
 }

@@ -169,3 +169,9 @@ test "the premix batch that's suggested suits the routes of the ingredient and o
   expect reason(feed, routed([("b12", "minor"), ("(premix)", "minor")]))
     .ends_with("try --premix-batch 1000, or a weaker source")
 }
+
+test "the order of a formula's rows doesn't choose the carrier that its reason names" {
+  (first, second) = each(("bran", "lime"), ("lime", "bran"))
+  report = report_on(corn_with("feed", [(first, 0.002), (second, 0.002)]))
+  expect report.rows(:withheld)[0].ends_with("but the largest is bran at 0.002%")
+}
