@@ -522,3 +522,67 @@ test "the audit sees plenty of formulas on stock alone" {
     List.filled_by(20, seed => audit_stock(u32(seed), (8, 15), is_some_used_up: seed % 2 == 0))
   expect counts.sum() >= 68
 }
+
+// The same formula under another name, with its rows in another order.
+fn twin_of(formula: Formula, name: Str, edit rng: random.Rng) -> Formula {
+  var shares = formula.shares.keys(), limits = formula.limits.keys()
+  rng.shuffle(edit shares)
+  rng.shuffle(edit limits)
+  Formula {
+    name,
+    batch_weight: formula.batch_weight,
+    shares: Map.of(shares, key => (key, formula.shares[key])),
+    limits: Map.of(limits, key => (key, formula.limits[key])),
+  }
+}
+
+// All that the files say of a formula, less its name.
+fn answer_for(formula: Formula, report: Report) -> List<List<Text>> {
+  [Output.batches, Output.drift, Output.withheld]
+    .flat_map(
+      output => csv.rows(report.file(output), ',')[1..].filter(row => row[0] == formula.name)
+    )
+    .map(row => copy row[1..])
+}
+
+// Gives each formula a twin, whose name sorts anywhere among the others.
+fn audit_twins(
+  seed: u32,
+  skew: Skew,
+  has_stock: Bool,
+  is_short_of_zinc: Bool = false,
+  is_routed: Bool = false,
+  is_least_cost: Bool = false,
+) {
+  case = random_case(seed, skew, is_short_of_zinc, is_routed, is_least_cost)
+  var rng = random.new(seed), twins = List<Formula>()
+  for formula in case.formulas {
+    twins.push(twin_of(formula, "f{rng.below(7)} like {formula.name}", edit rng))
+  }
+
+  stock = if has_stock {
+    listings_of(report_on(case.formulas[..2], case.nutrients, case.mill))
+  } else {
+    []
+  }
+
+  report = report_on(case.formulas + twins, case.nutrients, case.mill.with_stock(stock))
+  for at, twin in twins {
+    expect answer_for(twin, report) == answer_for(case.formulas[at], report)
+  }
+
+  if not has_stock { check_none_is_spare(report) }
+  _ = check_report(report, case.formulas + twins)
+}
+
+test "formulas that differ only in name and the order of their rows get the same answer" (
+  seed: u32,
+  skew: Skew,
+  has_stock: Bool,
+  is_short_of_zinc: Bool,
+  is_routed: Bool,
+  is_least_cost: Bool,
+) {
+  set_time_limit(120s)
+  audit_twins(seed, skew, has_stock, is_short_of_zinc, is_routed, is_least_cost)
+}
