@@ -23,8 +23,10 @@ None.
 14. Without routes.csv, a formula that the plain rounding releases, raised or not, is released.
 15. A formula that starts outside any limit by more than 0.1% of that bound's size is never steered to its limits.
 16. If the try on stock alone releases a formula without raising, it gets no new premix.
-17. Without stock.csv, every answer is as it was before there was stock.
+17. Without stock.csv, every answer is as it was before there was stock. Rule 19 outranks this, and so do
+    README.md's rules for the files' names and for line breaks.
 18. Any premixes.csv that the program writes is accepted as stock.csv beside the same input.
+19. Formulas that differ only in name, or in the order of their rows, get the same answer in a run.
 
 ## Other rules
 - The controller imports CSV.
@@ -55,6 +57,8 @@ None.
   premix. It may also supply an ingredient that the formula could have weighed directly.
 - Formulas whose own amounts round to the very same blend get one premix, and are held only to the
   tolerance. The agreement limits a blend that was made for another formula, even if its dose is moved to fit.
+- Formulas take turns at sharing: those with the most amounts to premix first, and then by name. Of identical
+  formulas, the first whose turn gives a batch gives it to them all, even if their own premixes would be fewer.
 - A premix is dropped if all its formulas can take one other premix in its place, within the agreement
   and their limits. That's done apart for the formulas of each round. The stock is tried first as that
   other premix, and a stocked premix is never dropped, even for another.

@@ -16,6 +16,9 @@ PM-84A881A33547 is for layer.
 The cattle and the horses share their vitamins. The monensin, which poisons horses, is premixed apart.
 The layer's plain rounding would be short of protein, so its batch is [rounded to fit](#rounding-to-fit).
 
+Formulas with the same batch weight, percentages and limits get the same steps and premixes, or are
+withheld for the same reason, whatever the order of their rows.
+
 Before a formula is withheld, amounts that are just too small are raised to a scale's smallest step, in
 its premixes or its batch, if that's within the tolerance. With a minimum of 50 g and no carrier,
 48 g becomes 50 g, but 47.6 g doesn't.
@@ -168,6 +171,7 @@ Only tested ([REVIEWS.md](REVIEWS.md) has cases in which the choice of stock goe
 - That fitting finds a rounding, that it steers in a formula that's within 0.1%, and that it finds the
   least error. On small problems, that's compared with trying every weight.
 - That the same input gives the same output, and which batch a withheld formula's reason describes.
+- That formulas that differ only in name, or in the order of their rows, get the same answer.
 - That a premix is diluted with a marked carrier, and that no batch lists a premix twice.
 - That a premix that was made for another formula keeps within `--agreement`, even if its dose is moved.
 - That recipes and shared premixes get found. The search isn't exhaustive, so it may miss a

@@ -101,6 +101,13 @@ pub fn Batch.moved_to(self, mill: Mill) -> Batch {
   Batch { ..self, mill, doses }
 }
 
+// The same batch for a formula with the same weight and percentages.
+pub fn Batch.copy_for(self, formula: Formula) -> Batch {
+  require formula.batch_weight == @formula.batch_weight, formula.shares == @formula.shares
+
+  Batch { ..self, formula }
+}
+
 // A batch whose premixes are being chosen. `left` has the milligrams that they don't yet supply.
 pub type Draft {
   pub readonly formula: Formula,

@@ -31,7 +31,10 @@ pub fn largest_carrier(draft: Draft) -> Text? {
     every name, _ in draft.left { not draft.mill.carriers.has(name) }
   }
 
-  draft.left.keys().filter(name => draft.mill.carriers.has(name)).max_by(name => draft.left[name])
+  draft.left.keys()
+    .filter(name => draft.mill.carriers.has(name))
+    .sorted()
+    .max_by(name => draft.left[name])
 }
 
 // Returns the dose that's nearest to the usual rate, of those whose error is good enough. If none

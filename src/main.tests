@@ -897,7 +897,8 @@ test "of two identical formulas, both get the batch that one can share" with sce
   })
 }
 
-test "two identical formulas still share their premix when a third is added" with scenarios {
+test "two identical formulas get the same premixes beside a third that nearly agrees"
+    with scenarios {
   with_stocked_mill(() => {
     remove_file("in/stock.csv")
     write_routes(coarse_bulk)
@@ -908,8 +909,8 @@ test "two identical formulas still share their premix when a third is added" wit
         + bran_feed("sow", 1000, [("selenite", 0.00449), ("iodate", 0.00367)])
     )
     expect run_command("in out") == released(
-      "Released 3 of 3 formulas, with 2 premixes.\nPM-3E2FB31BF27A is for gilt, pig.\n"
-        + "PM-C21BBF14EC94 is for sow.\n"
+      "Released 3 of 3 formulas, with 3 premixes.\nPM-AF71BAB933D2 is for gilt, pig.\n"
+        + "PM-4AA150A8D01D is for gilt, pig.\nPM-C21BBF14EC94 is for sow.\n"
     )
   })
 }

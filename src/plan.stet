@@ -10,6 +10,7 @@ import ./premix { Premix }
 import ./premix_list { new_premixes }
 import ./sharing { Needs, add_shared, rounding_allowance }
 import ./stock_first { convert_on_stock }
+import ./twins { Terms, copy_for, terms_of }
 
 pub type Outcome = released(Approved) | withheld(Formula, Refusal)
 
@@ -480,13 +481,19 @@ fn convert_together(
     .filter(at => not batches.has(at))
     .sorted_by(at => (-all_needs[at].tiny_count(), formulas[at].name[..]))
   needs = order.map(at => all_needs[at])
-  var made = copy earlier
+  var made = copy earlier, by_terms = Map<Terms, Approved>()
   for turn, at in order {
-    invariant if turn == 0 { made.size == earlier.size }
-    invariant every place, stocked in on_stock {
-      batches.get(place) is some(approved) and identical(approved, stocked)
+    invariant if turn == 0 { made.size == earlier.size and by_terms.is_empty() }
+    invariant if formulas is [only] and earlier.is_empty() and not by_terms.is_empty() {
+      not fails_with(leeway, only, nutrients, mill)
     }
 
+    invariant every _, found in by_terms {
+      found.batch.formula.totals(100) and identical(found.batch.mill, mill)
+    }
+
+    terms = terms_of(formulas[at])
+    if by_terms.has(terms) { continue }
     approved = convert_sharing(
       formulas[at],
       nutrients,
@@ -502,7 +509,19 @@ fn convert_together(
       if not dose.premix.is_stocked { made.push_unique(dose.premix) }
     }
 
-    batches[at] = approved
+    by_terms[terms] = approved
+  }
+
+  // What a turn finds depends on its place in the order, so the first batch that any twin gets goes
+  // to them all. No other try sees a formula's name or place.
+  for at in order {
+    invariant if by_terms.is_empty() { identical(batches, on_stock) }
+    invariant every place, stocked in on_stock {
+      batches.get(place) is some(approved) and identical(approved, stocked)
+    }
+
+    found = by_terms.get(terms_of(formulas[at])) else continue
+    batches[at] = copy_for(formulas[at], found, nutrients)
   }
 
   batches
