@@ -914,3 +914,28 @@ test "two identical formulas get the same premixes beside a third that nearly ag
     )
   })
 }
+
+fn with_cobalt(scene: fn()) {
+  with_stocked_mill(() => {
+    replace_in("ingredients.csv", "\niodate,", "\ncobalt,,,,\niodate,")
+    scene()
+  })
+}
+
+test "a batch with both kinds of premix is rounded to fit, and keeps its stock" with scenarios {
+  with_cobalt(() => {
+    if each(false, true) { write_routes("bran,major\nbran,minor\n") }
+    (selenite, least) = each((Percent(0.002003), "0.2003"), (Percent(0.002002), "0.2002"))
+    write_formulas(bran_feed("pig", 1000, [
+      ("selenite", selenite),
+      ("iodate", 0.001),
+      ("cobalt", 0.001),
+    ]))
+    write_limits("pig,selenium,{least},\n")
+    expect run_command("in out") == released(
+      "Released 1 of 1 formula, with 2 premixes.\nPM-408EE1490474 (in stock) is for pig.\n"
+        + "PM-96A265E6E85F is for pig.\n"
+    )
+    expect saved("batches.csv").contains(",PM-408EE1490474,micro,5.01\n")
+  })
+}
