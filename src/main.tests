@@ -1,5 +1,6 @@
 // These tests run the real main on a simulated machine.
 import csv
+import random
 import server/scenarios {
   CommandResult, check_all_or_nothing, check_concurrent, read_file, remove_file, run_command,
   write_file,
@@ -917,7 +918,10 @@ test "two identical formulas get the same premixes beside a third that nearly ag
 
 fn with_cobalt(scene: fn()) {
   with_stocked_mill(() => {
-    replace_in("ingredients.csv", "\niodate,", "\ncobalt,,,,\niodate,")
+    write_file(
+      "in/ingredients.csv",
+      "ingredient,carrier,selenium,co\ncorn,,,\nbran,yes,,\nselenite,,10000,\niodate,,,\ncobalt,,,10000\n",
+    )
     scene()
   })
 }
@@ -937,5 +941,71 @@ test "a batch with both kinds of premix is rounded to fit, and keeps its stock" 
         + "PM-96A265E6E85F is for pig.\n"
     )
     expect saved("batches.csv").contains(",PM-408EE1490474,micro,5.01\n")
+  })
+}
+
+// A trace's level sits on one of its bounds, or has none.
+type Bound = free | at_minimum | at_maximum
+
+fn limit_row(nutrient: Str, level: PercentPoints, bound: Bound) -> Text {
+  figure = level.text().without_trailing_zeros()
+  match bound {
+    :free => ""
+    :at_minimum => "pig,{nutrient},{figure},\n"
+    :at_maximum => "pig,{nutrient},,{figure}\n"
+  }
+}
+
+fn millionths(count: Int) -> Percent { PercentPoints.units(count * 1000) }
+
+// If the pig takes the stock for two traces, and has a batch with just its cobalt, it has to take
+// the stock with all three. The other formulas have cobalt that it could share.
+fn check_stock_is_kept(seed: u32) {
+  var rng = random.new(seed)
+  batch_kg = 1000 * (1 + rng.below(2))
+  iodate = 500 + rng.below(1500)
+  traces: List<(Str, Percent)> = [
+    ("selenite", millionths(2 * iodate + rng.below(7) - 3)),
+    ("iodate", millionths(iodate)),
+  ]
+  cobalt = millionths(200 + rng.below(2800))
+  if rng.below(2) == 0 {
+    remove_file("in/routes.csv")
+  } else {
+    write_routes("{coarse_bulk}(premix),micro\n")
+  }
+
+  selenium = limit_row("selenium", traces[0].1 * 100, Bound.all[rng.below(3)])
+  write_limits(selenium)
+  write_formulas(bran_feed("pig", batch_kg, traces))
+  if run_command("in out").stdout != pig_on_stock { return }
+
+  limits = limit_row("co", cobalt * 100, Bound.all[rng.below(3)])
+  write_limits(limits)
+  write_formulas(bran_feed("pig", batch_kg, [("cobalt", cobalt)]))
+  if run_command("in out").exit_code != 0 { return }
+
+  others = ["calf", "sow"][..rng.below(3)].map(name => bran_feed(name, 500, [
+    ("cobalt", millionths(200 + rng.below(2800))),
+  ]))
+  write_limits(selenium + limits)
+  write_formulas(bran_feed("pig", batch_kg, traces + [("cobalt", cobalt)]) + others.join(""))
+  expect run_command("in out").stdout.contains("PM-408EE1490474 (in stock) is for pig.")
+}
+
+test "a formula that takes the stock keeps it when it needs another trace too" (seed: u32)
+    with scenarios {
+  with_cobalt(() => check_stock_is_kept(seed))
+}
+
+test "the stock isn't given up because a shared premix doesn't fit beside it" with scenarios {
+  with_cobalt(() => {
+    write_formulas(
+      bran_feed("pig", 500, [("selenite", 0.001393), ("iodate", 0.000694), ("cobalt", 0.000433)])
+        + bran_feed("calf", 500, [("cobalt", 0.002816)])
+        + bran_feed("sow", 500, [("cobalt", 0.002722)])
+    )
+    write_limits("pig,selenium,,0.1393\npig,co,0.0433,\n")
+    expect run_command("in out").stdout.contains("PM-408EE1490474 (in stock) is for pig.")
   })
 }
