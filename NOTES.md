@@ -27,6 +27,7 @@ None.
     README.md's rules for the files' names and for line breaks.
 18. Any premixes.csv that the program writes is accepted as stock.csv beside the same input.
 19. Formulas that differ only in name, or in the order of their rows, get the same answer in a run.
+20. A batch with both kinds of premix is rounded to fit before its stock is given up.
 
 ## Other rules
 - The controller imports CSV.
@@ -43,7 +44,8 @@ None.
 - Of the roundings that are found, the one with the least sum of squared relative errors is taken, however
   many top-ups it has. The sum is over the formula's ingredients, counting what premixes bring.
 - A premix is rounded to fit only to reach its total. To meet a limit, its dose moves, and not its blend.
-  With routes, that's tried before its additives are split among several premixes, even in a plain round.
+  With routes, or beside a stocked premix, that's tried before its additives are split among several premixes,
+  even in a plain round.
 - A formula that's too far outside a limit to be steered is still rounded to fit its total, if the plain
   rounding misses that. Once it has a batch, it gets no more rounds of fitting. A bound of 0 has no margin.
 - A batch lists its ingredients largest first, and then its premixes.
@@ -66,8 +68,9 @@ None.
   another, so a formula with an amount that one dilution can't reach is withheld.
 - Formulas are tried in rounds: with no raising, then with amounts raised in their premixes, and last in
   their batches too, so 48 g is premixed even if a trace is raised. Each of those has a round of plain
-  rounding, and then one of rounding to fit. In a round, a formula that fails with shared premixes is
-  tried again without the stock, and then with its own.
+  rounding, and then one of rounding to fit. A batch with a stocked premix is rounded to fit in both.
+- In a round, a formula is tried with the stock and shared premixes, then with the stock and its own, then with
+  shared premixes and no stock, and last with its own.
 - The try on stock alone opens the first round, and again the first that raises in batches. If the preferred
   premixes leave an additive out or break a limit, it goes on to the next. A formula that's too far outside
   a limit to be steered stops at its first batch.

@@ -68,8 +68,9 @@ PM-DF7492C35CBA is in stock, but no formula uses it.
 
 A stocked premix is offered like another formula's, within `--agreement`. The one with the most additives
 is preferred, then the most accurate dose, then the first name. Each formula is tried on stock alone, rounded to
-fit if need be. Failing that, it may have both kinds, and raising still comes last. A new blend that equals a
-stocked one counts as that one. No formula is withheld that would be released without stock.csv.
+fit if need be. Failing that, it may have both kinds, and that batch is rounded to fit too before the stock is
+given up. Raising still comes last. A new blend that equals a stocked one counts as that one. No formula is
+withheld that would be released without stock.csv.
 
 Batches call a stocked premix by its name in stock.csv, and premixes.csv lists it if it's used. Its carrier is
 its heaviest ingredient that's marked as one. It's left unused if none is marked, if its batch_kg isn't
@@ -119,8 +120,8 @@ The proofs start from the options and the files as they were read, and stop at t
 program holds them, before they're laid out as CSV. They don't rule out a panic. It's only tested
 that every premix in stock.csv is handed on, as it was read, to the search and the checks below.
 
-A *try* is one attempt at a formula's batch. Tries come in *rounds*. The first has the try on stock alone
-and the plain rounding, and the later ones may round to fit or raise an amount.
+A *try* is one attempt at a formula's batch. Tries come in *rounds*. The first rounds to fit only
+a batch with a stocked premix, the second rounds any to fit, and the later ones may raise an amount.
 
 Proved for every input:
 - Every batch of feed totals its formula's weight exactly, and every premix totals `--premix-batch`.
@@ -167,7 +168,7 @@ Only tested ([REVIEWS.md](REVIEWS.md) has cases in which the choice of stock goe
 - That anything under a blank heading is refused, and so is a line break in a cell.
 - That a name in stock.csv is refused just if it doesn't fit its blend, and that premixes.csv works as stock.csv.
 - Which amounts no scale weighs, which are raised, and that the first round raises none.
-- That without routes.csv the plain rounds fit nothing, and so release all that they did before there was fitting.
+- That without routes.csv or stock the plain rounds fit nothing, and so release all that they did before there was fitting.
 - That fitting finds a rounding, that it steers in a formula that's within 0.1%, and that it finds the
   least error. On small problems, that's compared with trying every weight.
 - That the same input gives the same output, and which batch a withheld formula's reason describes.
@@ -179,7 +180,8 @@ Only tested ([REVIEWS.md](REVIEWS.md) has cases in which the choice of stock goe
 - That with no stock, no premix is made whose formulas could all take another from the same round.
 - Which stocked premix is preferred, which is its carrier, and that it keeps within `--agreement`. If a
   formula's own new blend equals a stocked one, only the tolerance binds it.
-- That a new blend that equals a stocked one takes its name, and that a formula with both kinds keeps its stock.
+- That a new blend that equals a stocked one takes its name, and that a batch with both kinds is rounded to fit
+  before its stock is given up.
 - That the stock costs no formula a raise, and that a run with its own premixes in stock gives no formula
   a new one, unless that spares it a raise or being withheld.
 - That without stock.csv, the answers are as they were before there was stock.

@@ -221,6 +221,8 @@ pub fn Draft.finish(self) -> Batch? {
 
 pub fn Draft.premix_names(self) -> List<Text> { @doses.map(dose => dose.premix.name) }
 
+pub fn Draft.has_stocked_premix(self) -> Bool { @doses.any(dose => dose.premix.is_stocked) }
+
 pub fn Draft.has_raised_amount(self) -> Bool {
   not @mill.can_weigh_each(@left) or @doses.any(dose => dose.premix.is_raised)
 }

@@ -127,8 +127,13 @@ fn add_premixes(edit draft: Draft, additives: [Text], good_enough: Percent) {
 
 // Whether each try at a premix may round it to fit. A carrier's coarse route is no reason to split
 // the additives, so even a plain round fits first. With no routes it mustn't, since another premix
-// could cost a formula the batch that the plain rounding gives it.
+// could cost a formula the batch that the plain rounding gives it. A draft with stock still may,
+// since the formula gets that batch from its try without the stock.
 fn fitting_tries(draft: Draft) -> List<Bool> {
   if draft.leeway.may_fit { return [true] }
-  if draft.mill.routes.is_empty() { [false] } else { [false, true] }
+  if draft.mill.routes.is_empty() and not draft.has_stocked_premix() {
+    [false]
+  } else {
+    [false, true]
+  }
 }

@@ -969,12 +969,6 @@ fn check_stock_is_kept(seed: u32) {
     ("iodate", millionths(iodate)),
   ]
   cobalt = millionths(200 + rng.below(2800))
-  if rng.below(2) == 0 {
-    remove_file("in/routes.csv")
-  } else {
-    write_routes("{coarse_bulk}(premix),micro\n")
-  }
-
   selenium = limit_row("selenium", traces[0].1 * 100, Bound.all[rng.below(3)])
   write_limits(selenium)
   write_formulas(bran_feed("pig", batch_kg, traces))
@@ -995,7 +989,31 @@ fn check_stock_is_kept(seed: u32) {
 
 test "a formula that takes the stock keeps it when it needs another trace too" (seed: u32)
     with scenarios {
-  with_cobalt(() => check_stock_is_kept(seed))
+  with_cobalt(() => {
+    if each(false, true) { write_routes("corn,major\n(premix),micro\n") }
+    check_stock_is_kept(seed)
+  })
+}
+
+// Here the doses have to total whole tenths of a kilogram, which isn't always possible.
+test "with a coarse carrier, the stock is given up only if no rounding reaches the total"
+    with scenarios {
+  with_cobalt(() => {
+    write_routes("{coarse_bulk}(premix),micro\n")
+    for seed in 0..100 { check_stock_is_kept(u32(seed)) }
+
+    // The stock's dose has to be from 5.92 to 5.97 kg, and the cobalt's 0.39 or 0.4 kg.
+    write_formulas(bran_feed("pig", 1000, [
+      ("selenite", 0.002391),
+      ("iodate", 0.001194),
+      ("cobalt", 0.000351),
+    ]))
+    write_limits("pig,selenium,,0.2391\npig,co,0.0351,\n")
+    expect run_command("in out") == released(
+      "Released 1 of 1 formula, with 1 premix.\nPM-4C1DE66E862F is for pig.\n"
+        + "PM-408EE1490474 is in stock, but no formula uses it.\n"
+    )
+  })
 }
 
 test "the stock isn't given up because a shared premix doesn't fit beside it" with scenarios {

@@ -8,7 +8,7 @@ import ./mill { Mill }
 import ./nutrition { Approved, may_be_steered, meets_every_limit, starts_near_limits }
 import ./premix { Premix }
 import ./premix_list { new_premixes }
-import ./sharing { Needs, add_shared, rounding_allowance }
+import ./sharing { Needs, add_shared, offers, rounding_allowance }
 import ./stock_first { convert_on_stock }
 import ./twins { Terms, copy_for, terms_of }
 
@@ -541,12 +541,27 @@ fn convert_sharing(
   }
 
   draft = start(formula, mill, leeway)
-  stock = mill.stock.premixes
-  complete_sharing(draft, nutrients, stock, made, later) catch first {
-    if stock.is_empty() { fail first }
+  complete_with_stock(draft, nutrients, made, later) catch first {
+    if mill.stock.premixes.is_empty() { fail first }
     complete_sharing(draft, nutrients, [], made, later) catch second {
       fail second.unless_disproved_by(first)
     }
+  }
+}
+
+// A shared premix may be what fails, so the formula gives that up before it gives up the stock.
+fn complete_with_stock(
+  draft: Draft,
+  nutrients: [Nutrient],
+  made: [Premix],
+  later: [Needs],
+) -> Approved {
+  claim if succeeds { result.is_for(draft.formula, nutrients, draft.mill) }
+
+  stock = draft.mill.stock.premixes
+  complete_sharing(draft, nutrients, stock, made, later) catch refusal {
+    if (made.is_empty() and later.is_empty()) or offers(draft, stock).is_empty() { fail refusal }
+    complete_sharing(draft, nutrients, stock, [], [])
   }
 }
 

@@ -31,8 +31,11 @@ pub fn round_off(draft: Draft, nutrients: [Nutrient]) -> Batch? {
 }
 
 fn should_fit(draft: Draft) -> Bool {
+  // A draft with stock can't wait for a round of fitting, since its next try is without the stock.
+  if not draft.leeway.may_fit and not draft.has_stocked_premix() { return false }
+
   // Fitting is no way round a premix or a raise, for an amount that no scale weighs.
-  if not draft.leeway.may_fit or not draft.tiny().is_empty() { return false }
+  if not draft.tiny().is_empty() { return false }
 
   // If a raising round raised nothing, it would only repeat a search that has failed.
   not draft.leeway.raises_in_premixes or draft.has_raised_amount()
