@@ -6,7 +6,7 @@ import ./batch { Batch, Draft, Leeway }
 import ./formula { Formula, Limit, Nutrient, Share }
 import ./mill { Mill, any_premix }
 import ./nutrition { approve }
-import ./plan { convert_all }
+import ./plan { convert_all, convert_in_rounds }
 import ./premix { Premix }
 import ./report { Output, Report }
 import ./scales { Scale }
@@ -283,21 +283,30 @@ fn leeways_of(used: PremixUse, report: Report) -> Set<Leeway> {
   }))
 }
 
-// The mill never makes a premix whose every formula could use another of the same additives, unless
-// the two were made in different rounds.
+// The mill never makes a premix whose every formula could use another of the same additives, if
+// that one is in stock, or was made in the same round.
 fn check_none_is_spare(report: Report) {
-  listed = premixes_used(report.outcomes)
-  for used in listed {
-    for other in listed {
-      if other == used or additives_of(other.premix) != additives_of(used.premix) { continue }
-      if not leeways_of(other, report).has_any(leeways_of(used, report)) { continue }
+  made = premixes_used(report.outcomes).filter(used => not used.premix.is_stocked)
+  for used in made {
+    same_round = made.filter(
+      other => other != used and leeways_of(other, report).has_any(leeways_of(used, report))
+    )
+    for other in report.mill.stock.premixes + same_round.map(one => one.premix) {
+      if additives_of(other) != additives_of(used.premix) { continue }
       expect report.outcomes.any(outcome => {
         outcome is :released(approved)
           and used.formulas.has(approved.batch.formula.name)
-          and not could_swap(approved.batch, used.premix, other.premix, report)
+          and not could_swap(approved.batch, used.premix, other, report)
       })
     }
   }
+}
+
+// With stock, that holds until a formula falls back on the batch that it has with none, which may
+// bring a spare premix with it, or leave one behind.
+fn check_none_is_spare_before_fallback(formulas: [Formula], report: Report) {
+  outcomes = convert_in_rounds(formulas, report.nutrients, report.mill)
+  check_none_is_spare(Report { ..report, outcomes })
 }
 
 fn round_doses(mill: Mill) -> List<Int> {
@@ -469,6 +478,7 @@ fn audit_stock(
   names = stock.map(one => one.name)
   case = random_case(seed, skews.1, is_short_of_zinc, is_routed, is_least_cost)
   report = report_on(case.formulas, case.nutrients, case.mill.with_stock(stock))
+  check_none_is_spare_before_fallback(case.formulas, report)
   _ = check_report(report, case.formulas)
 
   premixes = read_recipes(report, :premixes)
@@ -571,7 +581,7 @@ fn audit_twins(
     expect answer_for(twin, report) == answer_for(case.formulas[at], report)
   }
 
-  if not has_stock { check_none_is_spare(report) }
+  check_none_is_spare_before_fallback(case.formulas + twins, report)
   _ = check_report(report, case.formulas + twins)
 }
 

@@ -103,7 +103,7 @@ pub fn convert_all(formulas: [Formula], nutrients: [Nutrient], mill: Mill) -> Li
   )
 }
 
-fn convert_in_rounds(formulas: [Formula], nutrients: [Nutrient], mill: Mill) -> List<Outcome> {
+pub fn convert_in_rounds(formulas: [Formula], nutrients: [Nutrient], mill: Mill) -> List<Outcome> {
   claim result.size == formulas.size
   claim every at in 0..formulas.size { settles(result[at], formulas[at], nutrients, mill, :plain) }
   claim every at, outcome in result {
