@@ -77,7 +77,7 @@ None.
 - The formulas of a later round share premixes too, but only once the others are settled. So they may use
   the others' premixes, and never change the others' batches, even if that would save a premix.
 - A formula gets the batch that it would have with no stock.csv, if that spares it being withheld, a raise,
-  or any new premix. Its blends that are in stock count as stocked.
+  or any new premix. Its blends that are in stock count as stocked. No spare premix is dropped after that.
 - Raising is tried whatever the formula failed for, so it may bring a batch inside a limit.
 - An amount is raised only if no scale weighs it as it is, and to the lightest step that any scale has
   above it. What's left of a carrier after its premixes may be raised too.

@@ -135,7 +135,8 @@ Proved for every input:
 - Every limit that's read has a minimum or a maximum.
 - Every formula is either released or withheld, and a released one totals 100%.
 - A formula that would be released from a file of its own is released beside any others.
-- With no stock, a formula that the first round releases keeps that very batch.
+- A formula that the first or second round releases keeps that very batch. The one exception needs stock: a batch
+  with a new premix may be traded for one that has only stocked premixes, and isn't from a round that raises.
 - No formula is withheld until it has been tried by itself in every round. The exception is one that starts
   more than 0.1% outside a limit: once it has a batch, it skips the rounds of fitting.
 - If the try on stock alone releases a formula without raising, it keeps that very batch, which has no new
@@ -167,7 +168,7 @@ Only tested ([REVIEWS.md](REVIEWS.md) has cases in which the choice of stock goe
 - That the input files are found in any case, and that other .csv files get a warning.
 - That anything under a blank heading is refused, and so is a line break in a cell.
 - That a name in stock.csv is refused just if it doesn't fit its blend, and that premixes.csv works as stock.csv.
-- Which amounts no scale weighs, which are raised, and that the first round raises none.
+- Which amounts no scale weighs, which are raised, and that the first two rounds raise none.
 - That without routes.csv or stock the plain rounds fit nothing, and so release all that they did before there was fitting.
 - That fitting finds a rounding, that it steers in a formula that's within 0.1%, and that it finds the
   least error. On small problems, that's compared with trying every weight.
@@ -177,7 +178,8 @@ Only tested ([REVIEWS.md](REVIEWS.md) has cases in which the choice of stock goe
 - That a premix that was made for another formula keeps within `--agreement`, even if its dose is moved.
 - That recipes and shared premixes get found. The search isn't exhaustive, so it may miss a
   rounding or a premix, or make more premixes than it has to.
-- That with no stock, no premix is made whose formulas could all take another from the same round.
+- That no premix is made whose formulas could all take another of the same additives, from the stock or from the
+  same round. One may be left spare if a formula falls back on the batch that it has without stock.csv.
 - Which stocked premix is preferred, which is its carrier, and that it keeps within `--agreement`. If a
   formula's own new blend equals a stocked one, only the tolerance binds it.
 - That a new blend that equals a stocked one takes its name, and that a batch with both kinds is rounded to fit

@@ -56,7 +56,9 @@ pub fn convert_alone(
   leeway: Leeway = :plain,
 ) -> Approved {
   claim if succeeds {
-    formula.totals(100) and result.is_for(formula, nutrients, mill)
+    formula.totals(100)
+      and result.is_for(formula, nutrients, mill)
+      and result.batch.leeway == leeway
   }
 
   claim if fails refusal { refusal.is_true_of(Draft(formula, mill, leeway), nutrients) }
@@ -86,6 +88,7 @@ pub fn start(formula: Formula, mill: Mill, leeway: Leeway) -> Draft {
 pub fn complete(take draft: Draft, nutrients: [Nutrient], good_enough: Percent) -> Approved {
   claim if succeeds {
     result.is_for((old draft).formula, nutrients, (old draft).mill)
+      and result.batch.leeway == (old draft).leeway
   }
 
   claim if fails refusal { refusal.is_true_of(old draft, nutrients) }
@@ -111,6 +114,7 @@ pub fn complete(take draft: Draft, nutrients: [Nutrient], good_enough: Percent) 
 fn add_premixes(edit draft: Draft, additives: [Text], good_enough: Percent) {
   require not additives.is_empty()
   claim identical(draft.formula, (old draft).formula) and identical(draft.mill, (old draft).mill)
+  claim draft.leeway == (old draft).leeway
   claim if fails refusal { refusal is :cannot_dilute(name) and additives.has(name) }
 
   for may_fit in fitting_tries(draft) {

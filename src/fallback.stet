@@ -5,7 +5,7 @@ import ./batch { Batch }
 import ./formula { Formula, Nutrient }
 import ./mill { Mill }
 import ./nutrition { approve }
-import ./plan { Outcome, settles }
+import ./plan { Outcome, is_unraised, keeps_batch, settles }
 
 pub fn could_be_better(outcome: Outcome) -> Bool {
   :released(approved) = outcome else return true
@@ -25,6 +25,7 @@ pub fn better_of(
   nutrients: [Nutrient],
   mill: Mill,
 ) -> Outcome {
+  proved require not mill.stock.listings.is_empty()
   proved require settles(stocked, formula, nutrients, mill, :plain)
   proved require settles(unstocked, formula, nutrients, mill.without_stock(), :plain)
   claim settles(result, formula, nutrients, mill, :plain)
@@ -33,10 +34,7 @@ pub fn better_of(
     identical(result, stocked) or refusal is :outside_limits(_)
   }
 
-  claim if stocked is :released(ours) and not ours.batch.leeway.raises_in_premixes {
-    identical(result, stocked)
-      or (not ours.batch.is_on_stock() and result is :released(taken) and taken.batch.is_on_stock())
-  }
+  claim if is_unraised(stocked) { keeps_batch(result, stocked, mill) }
 
   match unstocked {
     :released(approved) => {

@@ -23,6 +23,7 @@ spec fn can_replace(approved: Approved, was: Outcome, nutrients: [Nutrient]) -> 
   was is :released(earlier)
     and not earlier.batch.is_on_stock()
     and approved.is_for(earlier.batch.formula, nutrients, earlier.batch.mill)
+    and approved.batch.leeway == earlier.batch.leeway
 }
 
 // A new premix is spare if all its formulas can take one other premix in its place. A stocked one
@@ -69,6 +70,7 @@ fn do_without(
         and outcomes[place] is :released(earlier)
         and not earlier.batch.is_on_stock()
         and identical(draft.formula, earlier.batch.formula)
+        and draft.leeway == earlier.batch.leeway
     }
 
     :released(approved) = outcome else continue
@@ -93,6 +95,7 @@ fn do_without(
 
 fn without(batch: Batch, premix: Premix) -> Draft {
   claim identical(result.formula, batch.formula) and identical(result.mill, batch.mill)
+  claim result.leeway == batch.leeway
 
   var draft = Draft(batch.formula, batch.mill, batch.leeway)
   for dose in batch.doses {
@@ -112,7 +115,9 @@ fn finish_with(
   claim if result is some(batches) {
     every at, approved in batches {
       any (place, draft) in drafts {
-        place == at and approved.is_for(draft.formula, nutrients, draft.mill)
+        place == at
+          and approved.is_for(draft.formula, nutrients, draft.mill)
+          and approved.batch.leeway == draft.leeway
       }
     }
   }

@@ -41,6 +41,21 @@ spec fn keeps_try_on_stock(
   }
 }
 
+pub spec fn is_unraised(outcome: Outcome) -> Bool {
+  if outcome is :released(approved) { not approved.batch.leeway.raises_in_premixes }
+}
+
+// A batch is only ever traded to do without a new premix, for one with stock alone and no raise.
+pub spec fn keeps_batch(now: Outcome, was: Outcome, mill: Mill) -> Bool {
+  :released(earlier) = was else return true
+  identical(now, was)
+    or (not mill.stock.listings.is_empty()
+      and not earlier.batch.is_on_stock()
+      and now is :released(taken)
+      and taken.batch.is_on_stock()
+      and is_unraised(now))
+}
+
 // Returns an outcome for each formula, in the same order.
 pub fn convert_all(formulas: [Formula], nutrients: [Nutrient], mill: Mill) -> List<Outcome> {
   proved require every formula in formulas { formula.only_limits(nutrients) }
@@ -86,12 +101,13 @@ pub fn convert_all(formulas: [Formula], nutrients: [Nutrient], mill: Mill) -> Li
         and not fails_alone(only, nutrients, mill.without_stock()))
   }
 
-  // With no stock, fitting and raising change nothing in a batch that's released without them.
-  claim if mill.stock.listings.is_empty()
-      and convert_round(formulas, nutrients, mill, :plain, []) returns unraised {
-    every at, outcome in unraised {
-      if outcome is :released(_) { identical(result[at], outcome) }
-    }
+  // A formula that's released by either of the rounds that don't raise keeps its batch.
+  claim if convert_round(formulas, nutrients, mill, :plain, []) returns first {
+    every at, outcome in first { keeps_batch(result[at], outcome, mill) }
+  }
+
+  claim if convert_unraised(formulas, nutrients, mill) returns unraised {
+    every at, outcome in unraised { keeps_batch(result[at], outcome, mill) }
   }
 
   outcomes = convert_in_rounds(formulas, nutrients, mill)
@@ -117,10 +133,16 @@ pub fn convert_in_rounds(formulas: [Formula], nutrients: [Nutrient], mill: Mill)
     not fails_alone(only, nutrients, mill)
   }
 
-  // Fitting and raising change nothing in a batch that's released without them.
-  claim if convert_round(formulas, nutrients, mill, :plain, []) returns unraised {
+  // Later rounds change nothing in a batch that's released without raising.
+  claim if convert_round(formulas, nutrients, mill, :plain, []) returns first {
+    every at, outcome in first {
+      if outcome is :released(_) { identical(result[at], outcome) and is_unraised(outcome) }
+    }
+  }
+
+  claim if convert_unraised(formulas, nutrients, mill) returns unraised {
     every at, outcome in unraised {
-      if outcome is :released(_) { identical(result[at], outcome) }
+      if outcome is :released(_) { identical(result[at], outcome) and is_unraised(outcome) }
     }
   }
 
@@ -128,12 +150,16 @@ pub fn convert_in_rounds(formulas: [Formula], nutrients: [Nutrient], mill: Mill)
     keeps_try_on_stock(result[at], formulas[at], nutrients, mill, :plain)
   }
 
-  first = convert_round(formulas, nutrients, mill, :plain, [])
-  var outcomes = fit_withheld(first, formulas, nutrients, mill)
+  var outcomes = convert_unraised(formulas, nutrients, mill)
   outcomes = retry_withheld(outcomes, formulas, nutrients, mill, :premixes_raised)
   outcomes = retry_withheld(outcomes, formulas, nutrients, mill, :premixes_raised_and_fitted)
   outcomes = retry_withheld(outcomes, formulas, nutrients, mill, :raised)
   retry_withheld(outcomes, formulas, nutrients, mill, :raised_and_fitted)
+}
+
+fn convert_unraised(formulas: [Formula], nutrients: [Nutrient], mill: Mill) -> List<Outcome> {
+  first = convert_round(formulas, nutrients, mill, :plain, [])
+  fit_withheld(first, formulas, nutrients, mill)
 }
 
 // Converts the formulas with one kind of leeway. They may use the premixes of earlier rounds.
@@ -156,6 +182,10 @@ fn convert_round(
 
   claim every at in 0..formulas.size {
     keeps_try_on_stock(result[at], formulas[at], nutrients, mill, leeway)
+  }
+
+  claim if not leeway.raises_in_premixes {
+    every outcome in result { is_unraised(outcome) }
   }
 
   claim if formulas is [only] and made.is_empty() and result[0] is :released(_) {
@@ -213,6 +243,10 @@ fn fit_withheld(
     is_retry_of(now, before[at], formulas[at], nutrients, mill, :fitted)
   }
 
+  claim every at, now in result {
+    if is_unraised(before[at]) { is_unraised(now) }
+  }
+
   claim if formulas is [only] and before[0] is :withheld(_, _) and result[0] is :released(_) {
     not fails_with(:fitted, only, nutrients, mill)
   }
@@ -240,6 +274,10 @@ fn fit_withheld(
       } else {
         identical(now, before[place])
       }
+    }
+
+    invariant every place, now in outcomes {
+      if is_unraised(before[place]) { is_unraised(now) }
     }
 
     invariant if formulas.size == 1 and turn > 0 and outcomes[0] is :released(_) {
@@ -415,6 +453,7 @@ pub proof fn sharing_never_withholds(
 // formula could get this one withheld.
 fn settle_alone(formula: Formula, nutrients: [Nutrient], mill: Mill, leeway: Leeway) -> Outcome {
   claim settles(result, formula, nutrients, mill, leeway)
+  claim if not leeway.raises_in_premixes { is_unraised(result) }
   claim (result is :withheld(_, _)) == fails_with(leeway, formula, nutrients, mill)
   claim if result is :withheld(_, refusal) {
     (refusal is :outside_limits(_)) == breaks_limits_with(leeway, formula, nutrients, mill)
@@ -449,6 +488,10 @@ fn convert_together(
     0 <= at < formulas.size
       and formulas[at].totals(100)
       and approved.is_for(formulas[at], nutrients, mill)
+  }
+
+  claim if not leeway.raises_in_premixes {
+    every _, approved in result { not approved.batch.leeway.raises_in_premixes }
   }
 
   claim if formulas is [only] and earlier.is_empty() and result.has(0) {
@@ -489,7 +532,9 @@ fn convert_together(
     }
 
     invariant every _, found in by_terms {
-      found.batch.formula.totals(100) and identical(found.batch.mill, mill)
+      found.batch.formula.totals(100)
+        and identical(found.batch.mill, mill)
+        and found.batch.leeway == leeway
     }
 
     terms = terms_of(formulas[at])
@@ -537,7 +582,9 @@ fn convert_sharing(
   later: [Needs],
 ) -> Approved {
   claim if succeeds {
-    formula.totals(100) and result.is_for(formula, nutrients, mill)
+    formula.totals(100)
+      and result.is_for(formula, nutrients, mill)
+      and result.batch.leeway == leeway
   }
 
   draft = start(formula, mill, leeway)
@@ -556,7 +603,9 @@ fn complete_with_stock(
   made: [Premix],
   later: [Needs],
 ) -> Approved {
-  claim if succeeds { result.is_for(draft.formula, nutrients, draft.mill) }
+  claim if succeeds {
+    result.is_for(draft.formula, nutrients, draft.mill) and result.batch.leeway == draft.leeway
+  }
 
   stock = draft.mill.stock.premixes
   complete_sharing(draft, nutrients, stock, made, later) catch refusal {
@@ -574,6 +623,7 @@ fn complete_sharing(
 ) -> Approved {
   claim if succeeds {
     result.is_for((old draft).formula, nutrients, (old draft).mill)
+      and result.batch.leeway == (old draft).leeway
   }
 
   add_shared(edit draft, stock, made, later)

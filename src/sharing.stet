@@ -25,6 +25,7 @@ pub fn allowance(mill: Mill) -> Percent { min(mill.agreement, mill.tolerance) }
 // or with later ones.
 pub fn add_shared(edit draft: Draft, stock: [Premix], made: [Premix], later: [Needs]) {
   claim identical(draft.formula, (old draft).formula) and identical(draft.mill, (old draft).mill)
+  claim draft.leeway == (old draft).leeway
 
   while not draft.tiny().is_empty() {
     dose =

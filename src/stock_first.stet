@@ -23,7 +23,7 @@ spec fn is_try_on_stock(batch: Batch, formula: Formula, mill: Mill, round: Leewa
     and identical(batch.formula, formula)
     and identical(batch.mill, mill)
     and batch.is_on_stock()
-    and if round == :plain { batch.leeway == :fitted }
+    and if not round.raises_in_premixes { batch.leeway == :fitted }
 }
 
 // Of its refusals, only a broken limit is worth reporting.
