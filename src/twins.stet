@@ -22,10 +22,5 @@ pub fn copy_for(twin: Formula, approved: Approved, nutrients: [Nutrient]) -> App
 
   batch = approved.batch.copy_for(twin)
   proof permutation_of_equal_maps(twin.shares, approved.batch.formula.shares)
-  proof permutation_sum(
-    twin.shares.values(),
-    approved.batch.formula.shares.values(),
-    share => share.units,
-  )
   approve(batch, nutrients) else panic("twins have the same limits")
 }
