@@ -84,6 +84,7 @@ case changes, since that can't be told from a wrong blend.
 
 The try on stock alone gives up after 50 choices of premixes. Unless every formula is released with no raise
 and no new premix, the formulas are also converted without the stock, so a run takes two or three times as long.
+A formula that can't be fitted takes longer still, since the search is run for each choice and each round.
 
 ## Rounding to fit
 The plain rounding puts each ingredient on its nearest increment, and one takes up the remainder. If that

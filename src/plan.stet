@@ -64,6 +64,17 @@ pub fn convert_all(formulas: [Formula], nutrients: [Nutrient], mill: Mill) -> Li
 
   claim every outcome in result {
     if outcome is :released(approved) { meets_every_limit(approved.batch, nutrients) }
+  } by {
+    // A batch is approved on every nutrient, and every limit is on one of those.
+    prove every at in 0..formulas.size {
+      if result[at] is :released(approved) {
+        approved.is_for(formulas[at], nutrients, mill) and formulas[at].only_limits(nutrients)
+      }
+    }
+
+    prove every at in 0..formulas.size {
+      if result[at] is :released(approved) { meets_every_limit(approved.batch, nutrients) }
+    }
   }
 
   claim every at, outcome in result {
