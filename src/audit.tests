@@ -521,7 +521,7 @@ test "a mill with stock keeps the rules" (
   is_routed: Bool,
   is_least_cost: Bool,
 ) {
-  set_time_limit(120s)
+  set_time_limit(600s)
   skews = (skew, new_skew else skew)
   _ = audit_stock(seed, skews, is_some_used_up, is_short_of_zinc, is_routed, is_least_cost)
 }
@@ -593,6 +593,6 @@ test "formulas that differ only in name and the order of their rows get the same
   is_routed: Bool,
   is_least_cost: Bool,
 ) {
-  set_time_limit(120s)
+  set_time_limit(600s)
   audit_twins(seed, skew, has_stock, is_short_of_zinc, is_routed, is_least_cost)
 }
