@@ -16,13 +16,11 @@ fn with_example(scene: fn()) {
   })
 }
 
-fn drop_limits() { write_file("in/limits.csv", "formula,nutrient,min,max\n") }
-
 fn saved(name: Str) -> Text { read_file("out/{name}") else panic("it wasn't saved") }
 
 test "a withheld formula gives exit code 1, and its earlier batch is gone" with scenarios {
   with_example(() => {
-    drop_limits()
+    write_limits("")
     expect run_command("in out").exit_code == 0
     expect saved("batches.csv").contains("layer") and saved("withheld.csv") == "formula,reason\n"
 
@@ -37,7 +35,7 @@ test "a withheld formula gives exit code 1, and its earlier batch is gone" with 
 test "a limit is enforced however its names are spelled" with scenarios {
   with_example(() => {
     names = each("horse,protein %", "HORSE,Protein %", "\" horse\u{a0}\", PROTEIN % ")
-    write_file("in/limits.csv", "formula,nutrient,min,max\nhorse,calcium %,0,\n{names},,11\n")
+    write_limits("horse,calcium %,0,\n{names},,11\n")
     expect run_command("in out").exit_code == 1 and not saved("batches.csv").contains("horse")
     expect saved("withheld.csv").contains("above its maximum of 11")
   })
@@ -71,11 +69,8 @@ test "the options reach the conversion" with scenarios {
 
 test "--agreement decides whether a horse with 6% more selenium shares a premix" with scenarios {
   with_example(() => {
-    formulas = read_file("in/formulas.csv") else panic("the example has formulas")
-    write_file(
-      "in/formulas.csv",
-      formulas.replace("0.0016", "0.0017").replace("76.4472", "76.4471"),
-    )
+    replace_in("formulas.csv", "0.0016", "0.0017")
+    replace_in("formulas.csv", "76.4472", "76.4471")
     is_shared = "PM-29028A10536A is for beef grower, horse."
     expect run_command("in out --agreement 4").stdout.contains(is_shared)
 
@@ -91,7 +86,7 @@ test "bad input gives exit code 2, and writes nothing" with scenarios {
     expect run_command("in out --tolerance -1").exit_code == 2
     expect run_command("x out")
       == CommandResult { exit_code: 2, stderr: "weighings: x/scales.csv: no such file or folder\n" }
-    write_file("in/limits.csv", "formula,nutrient,min,max\nhorse,fat,1,2\n")
+    write_limits("horse,fat,1,2\n")
     expect run_command("in out") == CommandResult {
       exit_code: 2,
       stderr: "weighings: limits.csv, line 2: ingredients.csv has no nutrient called fat\n",
@@ -106,10 +101,7 @@ test "the horse's salt can't take the name of the monensin premix" with scenario
     name = "PM-8DB237B14C46"
     expect run_command("in out").stdout.contains("{name} is for beef grower.")
     batches = saved("batches.csv")
-    for file in ["in/ingredients.csv", "in/formulas.csv"] {
-      write_file(file, (read_file(file) else panic("the example has it")).replace("salt", name))
-    }
-
+    for file in ["ingredients.csv", "formulas.csv"] { replace_in(file, "salt", name) }
     expect run_command("in out") == CommandResult {
       exit_code: 2,
       stderr: "weighings: ingredients.csv, line 8: {name} could be mistaken for a premix, so rename it\n",
@@ -147,7 +139,7 @@ test "a folder that's named like an output file isn't replaced, and its files su
 test "whatever fails, the output is all from one run" with scenarios {
   set_time_limit(120s)
   with_example(() => {
-    drop_limits()
+    write_limits("")
     expect run_command("in out").exit_code == 0
     check_all_or_nothing("in out --premix-batch 50")
   })
@@ -156,7 +148,7 @@ test "whatever fails, the output is all from one run" with scenarios {
 test "two runs at once act as if one ran after the other" with scenarios {
   set_time_limit(120s)
   with_example(() => {
-    drop_limits()
+    write_limits("")
     check_concurrent("in out", "in out --premix-batch 50", busy: ["busy"])
   })
 }
@@ -173,7 +165,7 @@ fn with_horse_feed(scene: fn()) {
     )
     write_file("in/ingredients.csv", pantry)
     write_formulas("horse,1000,corn,99.98\nhorse,,selenite,0.02\n")
-    drop_limits()
+    write_limits("")
     scene()
   })
 }
@@ -184,7 +176,7 @@ fn write_formulas(rows: Str) {
 
 test "a figure that's one column too far right is refused" with scenarios {
   with_horse_feed(() => {
-    write_file("in/limits.csv", "formula,nutrient,min,max\nhorse,selenium,,0.5\n")
+    write_limits("horse,selenium,,0.5\n")
     (file, text, message) = each(
       (
         "limits.csv",
@@ -215,8 +207,7 @@ test "notes, empty columns and empty rows are accepted" with scenarios {
       "in/limits.csv",
       "formula,nutrient,min,max,note,,\nhorse,selenium,,2,trial feed, ,\n,,,,,,\n",
     )
-    expect run_command("in out")
-      == CommandResult { exit_code: 0, stdout: "Released 1 of 1 formula, with 0 premixes.\n" }
+    expect run_command("in out") == released("Released 1 of 1 formula, with 0 premixes.\n")
   })
 }
 
@@ -224,7 +215,7 @@ test "a negative level counts against a limit" with scenarios {
   with_horse_feed(() => {
     write_file("in/ingredients.csv", "ingredient,carrier,dcad\ncorn,,20\nanionic salt,,-6000\n")
     write_formulas("dry cow,1000,corn,95\ndry cow,,anionic salt,5\n")
-    write_file("in/limits.csv", "formula,nutrient,min,max\ndry cow,dcad,-150,\n")
+    write_limits("dry cow,dcad,-150,\n")
     expect run_command("in out") == CommandResult {
       exit_code: 1,
       stdout: "Released 0 of 1 formula, with 0 premixes.\n"
@@ -241,7 +232,7 @@ test "48 g is raised to 50 g as a last resort, but 47.6 g isn't" with scenarios 
         + "horse,1000,corn,99.9952\nhorse,,selenite,0.0048\n"
         + "calf,1000,corn,94.9952\ncalf,,bran,5\ncalf,,zinc,0.0048\n"
     )
-    write_file("in/limits.csv", "formula,nutrient,min,max\nhorse,selenium,,0.49\n")
+    write_limits("horse,selenium,,0.49\n")
     expect run_command("in out") == CommandResult {
       exit_code: 1,
       stdout: "Released 2 of 4 formulas, with 1 premix.\nPM-959C049666F1 is for calf.\n"
@@ -260,10 +251,8 @@ test "48 g is raised to 50 g as a last resort, but 47.6 g isn't" with scenarios 
 test "48 g in a premix is raised to 50 g, to supply 24 mg" with scenarios {
   with_horse_feed(() => {
     write_formulas("pig,1000,corn,94.9999976\npig,,bran,5\npig,,b12,0.0000024\n")
-    expect run_command("in out") == CommandResult {
-      exit_code: 0,
-      stdout: "Released 1 of 1 formula, with 1 premix.\nPM-83D828221B2E is for pig.\n",
-    }
+    expect run_command("in out")
+      == released("Released 1 of 1 formula, with 1 premix.\nPM-83D828221B2E is for pig.\n")
 
     expect saved("premixes.csv").ends_with(",b12,micro,0.05\n")
     expect saved("batches.csv").ends_with(",PM-83D828221B2E,micro,0.05\n")
@@ -281,7 +270,7 @@ fn with_calf_feed(scene: fn()) {
     )
     write_file("in/ingredients.csv", "ingredient,carrier\ncorn,\nlimestone,yes\nzinc,\n")
     write_formulas(calf)
-    drop_limits()
+    write_limits("")
     scene()
   })
 }
@@ -332,7 +321,7 @@ fn with_pig_feed(scene: fn()) {
       "pig,1000,corn,75\npig,,soy,21.9\npig,,limestone,1.6\npig,,dical,1.5\n"
         + "sow,1000,corn,99.5\nsow,,salt,0.5\n"
     )
-    drop_limits()
+    write_limits("")
     scene()
   })
 }
@@ -423,13 +412,12 @@ const least_cost: [(Str, [u8])] = embed "../test/least_cost/"
 test "ten least-cost formulas are released, though each sits on seven limits" with scenarios {
   scenarios.run(main, autostart: false, () => {
     for (name, contents) in least_cost { write_file("in/{name}", contents) }
-    expect run_command("in out")
-      == CommandResult { exit_code: 0, stdout: "Released 10 of 10 formulas, with 0 premixes.\n" }
+    expect run_command("in out") == released("Released 10 of 10 formulas, with 0 premixes.\n")
   })
 }
 
-// A mill whose smallest step is 100 g, with a premix of twice as much selenite as iodate in stock.
-fn with_stocked_mill(scene: fn()) {
+// A mill whose smallest step is 100 g, and a pig feed with twice as much selenite as iodate.
+fn with_trace_feed(scene: fn()) {
   scenarios.run(main, autostart: false, () => {
     write_file(
       "in/scales.csv",
@@ -440,7 +428,14 @@ fn with_stocked_mill(scene: fn()) {
       "ingredient,carrier,protein,selenium,iodine\ncorn,,8,,\nbran,yes,16,,\nselenite,,,10000,\niodate,,,,100000\n",
     )
     write_formulas(trace_feed("pig", 2000, 0.002))
-    drop_limits()
+    write_limits("")
+    scene()
+  })
+}
+
+// The same, with the pig's premix in stock.
+fn with_stocked_mill(scene: fn()) {
+  with_trace_feed(() => {
     write_stock(two_to_one)
     scene()
   })
@@ -453,15 +448,13 @@ fn write_stock(rows: Str) {
   write_file("in/stock.csv", "premix,batch_kg,step,ingredient,scale,kg\n{rows}")
 }
 
-// The rows of a formula with 0.001% of iodate.
+// The rows of such a formula with 0.001% of iodate.
 fn trace_feed(name: Str, batch_kg: Int, selenite: Percent) -> Text {
-  "{name},{batch_kg},corn,{89.999 - selenite}\n{name},{batch_kg},bran,10\n"
-    + "{name},{batch_kg},selenite,{selenite}\n{name},{batch_kg},iodate,0.001\n"
+  bran_feed(name, batch_kg, [("selenite", selenite), ("iodate", 0.001)])
 }
 
 test "ditto marks don't swallow a limit" with scenarios {
-  with_stocked_mill(() => {
-    remove_file("in/stock.csv")
+  with_trace_feed(() => {
     write_file(
       "in/limits.csv",
       "formula,nutrient,min,max,note\npig,protein,1,,\"\npig,selenium,,0.1,\"\n",
@@ -477,9 +470,7 @@ test "ditto marks don't swallow a limit" with scenarios {
 
 test "Routes.csv is read, and a premixes.csv beside it gets a warning" with scenarios {
   with_stocked_mill(() => {
-    write_formulas(
-      "pig,2000,corn,89.996978\npig,,bran,10\npig,,selenite,0.002024\npig,,iodate,0.000998\n"
-    )
+    write_formulas(bran_feed("pig", 2000, [("selenite", 0.002024), ("iodate", 0.000998)]))
     write_file("in/Routes.csv", "ingredient,scale\ncorn,major\nbran,major\nbran,minor\n")
     move_input("stock.csv", "premixes.csv")
     expect run_command("in out") == CommandResult {
@@ -536,12 +527,11 @@ test "unused stock goes in order of name, even if it has no carrier, and isn't a
     write_stock(
       two_to_one + "pm-2af810cb7f59,100,1,corn,major,95\npm-2af810cb7f59,100,2,selenite,micro,5\n"
     )
-    expect run_command("in out") == CommandResult {
-      exit_code: 0,
-      stdout: "Released 1 of 1 formula, with 0 premixes.\n"
+    expect run_command("in out") == released(
+      "Released 1 of 1 formula, with 0 premixes.\n"
         + "pm-2af810cb7f59 is in stock, but no formula uses it.\n"
-        + "PM-408EE1490474 is in stock, but no formula uses it.\n",
-    }
+        + "PM-408EE1490474 is in stock, but no formula uses it.\n"
+    )
   })
 }
 
@@ -643,9 +633,10 @@ test "an ingredient that's respelled in both files can't be told from a wrong bl
   })
 }
 
-test "stock that has a new premix's name, but not its blend, is bad input" with scenarios {
+test "a name that doesn't fit its blend is refused as stock.csv is read, whatever its case"
+    with scenarios {
   with_stocked_mill(() => {
-    // The sow would take the bags for what stock.csv says they are.
+    // The name is that of the pig's blend, and the weights are those of the sow's.
     write_formulas(trace_feed("pig", 2000, 0.002) + trace_feed("sow", 2000, 0.0005))
     name = each("PM-408EE1490474", "pm-408ee1490474")
     write_stock(
@@ -878,8 +869,7 @@ fn bran_feed(name: Str, batch_kg: Int, traces: [(Str, Percent)]) -> Text {
 const coarse_bulk = "corn,major\nbran,major\nbran,minor\n"
 
 test "of two identical formulas, both get the batch that one can share" with scenarios {
-  with_stocked_mill(() => {
-    remove_file("in/stock.csv")
+  with_trace_feed(() => {
     write_routes(coarse_bulk)
     twin = each("gilt", "piglet", "weaner")
     traces: List<(Str, Percent)> = [("selenite", 0.00422), ("iodate", 0.00063)]
@@ -900,8 +890,7 @@ test "of two identical formulas, both get the batch that one can share" with sce
 
 test "two identical formulas get the same premixes beside a third that nearly agrees"
     with scenarios {
-  with_stocked_mill(() => {
-    remove_file("in/stock.csv")
+  with_trace_feed(() => {
     write_routes(coarse_bulk)
     traces: List<(Str, Percent)> = [("selenite", 0.00305), ("iodate", 0.00256)]
     write_formulas(
