@@ -5,18 +5,12 @@ import server/scenarios {
   CommandResult, check_all_or_nothing, check_concurrent, read_file, remove_file, run_command,
   write_file,
 }
-import ./units { PercentPoints, kilograms }
-
-const example: [(Str, [u8])] = embed "../example/"
-
-fn with_example(scene: fn()) {
-  scenarios.run(main, autostart: false, () => {
-    for (name, contents) in example { write_file("in/{name}", contents) }
-    scene()
-  })
+import ./scenes/mills {
+  bran_feed, coarse_bulk, pig_on_stock, released, replace_in, saved, trace_feed, two_to_one,
+  with_example, with_horse_feed, with_pig_feed, with_stocked_mill, with_trace_feed, write_formulas,
+  write_limits, write_routes, write_stock,
 }
-
-fn saved(name: Str) -> Text { read_file("out/{name}") else panic("it wasn't saved") }
+import ./units { PercentPoints, kilograms }
 
 test "a withheld formula gives exit code 1, and its earlier batch is gone" with scenarios {
   with_example(() => {
@@ -153,27 +147,6 @@ test "two runs at once act as if one ran after the other" with scenarios {
   })
 }
 
-const pantry = "ingredient,carrier,protein,selenium\n"
-  + "corn,,8.5,\nbran,yes,15,\nselenite,,,10000\nzinc,,,\nb12,,,\n"
-
-// A mill whose smallest step is 50 g, and a horse feed with selenium at 2.
-fn with_horse_feed(scene: fn()) {
-  scenarios.run(main, autostart: false, () => {
-    write_file(
-      "in/scales.csv",
-      "scale,capacity_kg,increment_kg,minimum_kg\nmajor,1000,1,20\nminor,50,0.05,1\nmicro,5,0.002,0.05\n",
-    )
-    write_file("in/ingredients.csv", pantry)
-    write_formulas("horse,1000,corn,99.98\nhorse,,selenite,0.02\n")
-    write_limits("")
-    scene()
-  })
-}
-
-fn write_formulas(rows: Str) {
-  write_file("in/formulas.csv", "formula,batch_kg,ingredient,percent\n{rows}")
-}
-
 test "a figure that's one column too far right is refused" with scenarios {
   with_horse_feed(() => {
     write_limits("horse,selenium,,0.5\n")
@@ -259,8 +232,6 @@ test "48 g in a premix is raised to 50 g, to supply 24 mg" with scenarios {
   })
 }
 
-fn write_routes(rows: Str) { write_file("in/routes.csv", "ingredient,scale\n{rows}") }
-
 // A mill whose minor scale has increments of 1 kg, and a calf feed with 100 g of zinc.
 fn with_calf_feed(scene: fn()) {
   scenarios.run(main, autostart: false, () => {
@@ -303,26 +274,6 @@ test "there's no premix if its dose reaches only the major scale" with scenarios
         + "premix was found that supplies it to within 0%; try more carrier, a weaker source, "
         + "another --premix-batch or a wider --tolerance.\n",
     }
-  })
-}
-
-// A mill whose major scale has increments of 2 kg, with a pig feed and a sow feed.
-fn with_pig_feed(scene: fn()) {
-  scenarios.run(main, autostart: false, () => {
-    write_file(
-      "in/scales.csv",
-      "scale,capacity_kg,increment_kg,minimum_kg\nmajor,2000,2,40\nminor,100,0.1,2\nmicro,10,0.005,0.1\n",
-    )
-    write_file(
-      "in/ingredients.csv",
-      "ingredient,carrier,protein\ncorn,,8\nsoy,,48\nwheat,,8\ncanola,,48\nlimestone,,\ndical,,\nsalt,,\n",
-    )
-    write_formulas(
-      "pig,1000,corn,75\npig,,soy,21.9\npig,,limestone,1.6\npig,,dical,1.5\n"
-        + "sow,1000,corn,99.5\nsow,,salt,0.5\n"
-    )
-    write_limits("")
-    scene()
   })
 }
 
@@ -385,10 +336,6 @@ test "a formula that starts 0.1% outside a limit is steered in, but not 0.2%" wi
   })
 }
 
-fn write_limits(rows: Str) {
-  write_file("in/limits.csv", "formula,nutrient,min,max\n{rows}")
-}
-
 test "a narrow limit is met by a top-up, only where the route has one" with scenarios {
   with_pig_feed(() => {
     write_formulas(
@@ -414,43 +361,6 @@ test "ten least-cost formulas are released, though each sits on seven limits" wi
     for (name, contents) in least_cost { write_file("in/{name}", contents) }
     expect run_command("in out") == released("Released 10 of 10 formulas, with 0 premixes.\n")
   })
-}
-
-// A mill whose smallest step is 100 g, and a pig feed with twice as much selenite as iodate.
-fn with_trace_feed(scene: fn()) {
-  scenarios.run(main, autostart: false, () => {
-    write_file(
-      "in/scales.csv",
-      "scale,capacity_kg,increment_kg,minimum_kg\nmajor,2000,1,10\nminor,100,0.1,1\nmicro,10,0.01,0.1\n",
-    )
-    write_file(
-      "in/ingredients.csv",
-      "ingredient,carrier,protein,selenium,iodine\ncorn,,8,,\nbran,yes,16,,\nselenite,,,10000,\niodate,,,,100000\n",
-    )
-    write_formulas(trace_feed("pig", 2000, 0.002))
-    write_limits("")
-    scene()
-  })
-}
-
-// The same, with the pig's premix in stock.
-fn with_stocked_mill(scene: fn()) {
-  with_trace_feed(() => {
-    write_stock(two_to_one)
-    scene()
-  })
-}
-
-const two_to_one = "PM-408EE1490474,100,1,bran,minor,99.4\n"
-  + "PM-408EE1490474,100,2,selenite,micro,0.4\nPM-408EE1490474,100,3,iodate,micro,0.2\n"
-
-fn write_stock(rows: Str) {
-  write_file("in/stock.csv", "premix,batch_kg,step,ingredient,scale,kg\n{rows}")
-}
-
-// The rows of such a formula with 0.001% of iodate.
-fn trace_feed(name: Str, batch_kg: Int, selenite: Percent) -> Text {
-  bran_feed(name, batch_kg, [("selenite", selenite), ("iodate", 0.001)])
 }
 
 test "ditto marks don't swallow a limit" with scenarios {
@@ -534,11 +444,6 @@ test "unused stock goes in order of name, even if it has no carrier, and isn't a
     )
   })
 }
-
-fn released(summary: Str) -> CommandResult { CommandResult { exit_code: 0, stdout: summary } }
-
-const pig_on_stock =
-  "Released 1 of 1 formula, with 1 premix.\nPM-408EE1490474 (in stock) is for pig.\n"
 
 test "formulas with 1% more selenite keep the stocked premix, which is listed again"
     with scenarios {
@@ -755,10 +660,6 @@ test "an edited premixes.csv is accepted as stock just if each name still has it
   })
 }
 
-fn replace_in(file: Str, was: Str, now: Str) {
-  write_file("in/{file}", (read_file("in/{file}") else panic("it was written")).replace(was, now))
-}
-
 test "premixes.csv works as stock again, whichever file changes an ingredient's case" (
   selenite: Trace,
 ) with scenarios {
@@ -859,14 +760,6 @@ test "a misnamed file gets its warning even if the run stops for want of it" wit
     }
   })
 }
-
-// The rows of a formula with 10% of bran, in which corn makes up the rest.
-fn bran_feed(name: Str, batch_kg: Int, traces: [(Str, Percent)]) -> Text {
-  rows = traces.map(((ingredient, percent)) => "{name},,{ingredient},{percent}\n")
-  "{name},{batch_kg},corn,{90 - traces.sum(one => one.1)}\n{name},,bran,10\n{rows.join("")}"
-}
-
-const coarse_bulk = "corn,major\nbran,major\nbran,minor\n"
 
 test "of two identical formulas, both get the batch that one can share" with scenarios {
   with_trace_feed(() => {
