@@ -1,7 +1,30 @@
 // The options and the exit codes, with the real main on a simulated machine. The tests in scenes/
 // run it in the same way, a subject to a file.
 import server/scenarios { CommandResult, read_file, run_command }
-import ./scenes/mills { replace_in, saved, with_example, write_limits }
+import ./scenes/mills { released, replace_in, saved, with_example, write_limits }
+
+test "the example gives the summary and the batch that README.md shows" with scenarios {
+  with_example(() => {
+    expect run_command("in out") == released(
+      "Released 3 of 3 formulas, with 3 premixes.\nPM-29028A10536A is for beef grower, horse.\n"
+        + "PM-8DB237B14C46 is for beef grower.\nPM-84A881A33547 is for layer.\n"
+    )
+    expect saved("batches.csv").lines().last_items(6) == [
+      "layer,500,1,corn,major,331",
+      "layer,500,2,soybean meal,major,119",
+      "layer,500,3,soybean meal,minor,1.7",
+      "layer,500,4,limestone,minor,44.05",
+      "layer,500,5,salt,micro,1.75",
+      "layer,500,6,PM-84A881A33547,micro,2.5",
+    ]
+    expect saved("premixes.csv").lines().last_items(4) == [
+      "PM-84A881A33547,100,1,limestone,minor,49.75",
+      "PM-84A881A33547,100,2,limestone,minor,49.75",
+      "PM-84A881A33547,100,3,selenium 1%,micro,0.3",
+      "PM-84A881A33547,100,4,vitamin A 1000,micro,0.2",
+    ]
+  })
+}
 
 test "a withheld formula gives exit code 1, and its earlier batch is gone" with scenarios {
   with_example(() => {

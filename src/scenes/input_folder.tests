@@ -68,6 +68,17 @@ test "the case of the input files' names changes nothing" (capitals: [u16; 6]) w
   })
 }
 
+test "Routes.csv beside routes.csv is bad input" with scenarios {
+  with_trace_feed(() => {
+    write_routes(coarse_bulk)
+    write_file("in/Routes.csv", "ingredient,scale\ncorn,major\n")
+    expect run_command("in out") == CommandResult {
+      exit_code: 2,
+      stderr: "weighings: Routes.csv and routes.csv differ only in case, so remove one\n",
+    }
+  })
+}
+
 test "two input files that differ only in case are bad input" (one: u16, other: u16)
     with scenarios {
   with_every_file(() => {

@@ -52,6 +52,17 @@ pub fn with_horse_feed(scene: fn()) {
   })
 }
 
+// The same scales, with two carriers and two traces, for a test that writes its own formulas.
+pub fn with_two_carriers(scene: fn()) {
+  with_horse_feed(() => {
+    write_file(
+      "in/ingredients.csv",
+      "ingredient,carrier,protein\ncorn,,8\nsoy,,48\nbran,yes,8\nlime,yes,\nzinc,,\nb12,,\n",
+    )
+    scene()
+  })
+}
+
 // A mill whose major scale has increments of 2 kg, with a pig feed and a sow feed.
 pub fn with_pig_feed(scene: fn()) {
   scenarios.run(main.main, autostart: false, () => {
@@ -92,7 +103,8 @@ pub fn with_trace_feed(scene: fn()) {
     )
     write_file(
       "in/ingredients.csv",
-      "ingredient,carrier,protein,selenium,iodine\ncorn,,8,,\nbran,yes,16,,\nselenite,,,10000,\niodate,,,,100000\n",
+      "ingredient,carrier,protein,selenium,iodine\ncorn,,8,,\nbran,yes,16,,\nselenite,,,10000,\niodate,,,,100000\n"
+        + "cobalt,,,,\n",
     )
     write_formulas(trace_feed("pig", 2000, 0.002))
     write_limits("")

@@ -1,9 +1,21 @@
 // Which formulas take a stocked premix, and what the summary says of the rest of the stock.
-import server/scenarios { CommandResult, read_file, run_command }
+import server/scenarios { CommandResult, read_file, run_command, write_file }
 import ./mills {
-  pig_on_stock, released, saved, trace_feed, two_to_one, with_stocked_mill, write_formulas,
-  write_limits, write_stock,
+  pig_on_stock, released, saved, trace_feed, two_to_one, with_stocked_mill, with_two_carriers,
+  write_formulas, write_limits, write_routes, write_stock,
 }
+
+// At a tolerance of 0.01%, no round dose of a premix of the sow's own comes close enough to its
+// zinc.
+fn with_odd_sow(scene: fn()) {
+  with_two_carriers(() => {
+    write_routes("zinc,minor\n(premix),micro\n")
+    write_formulas(odd_sow)
+    scene()
+  })
+}
+
+const odd_sow = "sow,1000,corn,94.997994\nsow,1000,bran,5\nsow,1000,zinc,0.002006\n"
 
 test "formulas with 1% more selenite keep the stocked premix, which is listed again"
     with scenarios {
@@ -75,6 +87,44 @@ test "stock that was made at another --premix-batch is left unused" with scenari
     expect result.exit_code == 0
       and result.stdout.ends_with("\nPM-408EE1490474 is in stock, but no formula uses it.\n")
     expect saved("premixes.csv").lines()[1..].all(row => row.split(',').get(1) == "50")
+  })
+}
+
+test "at twice the --premix-batch, the same proportions are a new premix" with scenarios {
+  with_stocked_mill(() => {
+    expect run_command("in out --premix-batch 200") == released(
+      "Released 1 of 1 formula, with 1 premix.\nPM-26F925F2B82F is for pig.\n"
+        + "PM-408EE1490474 is in stock, but no formula uses it.\n"
+    )
+  })
+}
+
+test "a formula keeps the premix that it shared with one that has moved to the stock"
+    with scenarios {
+  with_odd_sow(() => {
+    write_formulas(
+      "pig,1000,corn,93.998\npig,1000,bran,5\npig,1000,lime,1\npig,1000,zinc,0.002\n{odd_sow}"
+    )
+    write_stock("PM-5BAD0D986D8F,100,1,lime,major,99\nPM-5BAD0D986D8F,100,2,zinc,minor,1\n")
+    expect run_command("in out --tolerance 0.01") == released(
+      "Released 2 of 2 formulas, with 2 premixes.\nPM-5BAD0D986D8F (in stock) is for pig.\n"
+        + "PM-CC9BC5324D6A is for sow.\n"
+    )
+  })
+}
+
+test "stock that only gives a batch outside its limits is unused, and the limit is the reason"
+    with scenarios {
+  with_odd_sow(() => {
+    write_file("in/ingredients.csv", "ingredient,carrier,Zn\ncorn,,\nbran,yes,\nzinc,,1000000\n")
+    write_limits("sow,Zn,,20\n")
+    write_stock("PM-CC9BC5324D6A,100,1,bran,major,99\nPM-CC9BC5324D6A,100,2,zinc,minor,1\n")
+    expect run_command("in out --tolerance 0.01") == CommandResult {
+      exit_code: 1,
+      stdout: "Released 0 of 1 formula, with 0 premixes.\n"
+        + "PM-CC9BC5324D6A is in stock, but no formula uses it.\n"
+        + "Withheld sow: Zn is 20.06 even before rounding, above its maximum of 20.\n",
+    }
   })
 }
 

@@ -2,8 +2,8 @@
 import server/scenarios { CommandResult, run_command, write_file }
 import ../main
 import ./mills {
-  released, saved, with_example, with_horse_feed, with_pig_feed, write_formulas, write_limits,
-  write_routes,
+  released, saved, with_example, with_horse_feed, with_pig_feed, with_two_carriers, write_formulas,
+  write_limits, write_routes,
 }
 
 const least_cost: [(Str, [u8])] = embed "../../test/least_cost/"
@@ -168,5 +168,34 @@ test "ten least-cost formulas are released, though each sits on seven limits" wi
   scenarios.run(main.main, autostart: false, () => {
     for (name, contents) in least_cost { write_file("in/{name}", contents) }
     expect run_command("in out") == released("Released 10 of 10 formulas, with 0 premixes.\n")
+  })
+}
+
+test "a batch with a raised premix has its soy topped up to meet a limit" with scenarios {
+  with_two_carriers(() => {
+    write_formulas("pig,1000,corn,64.9599976\npig,,bran,5\npig,,soy,30.04\npig,,b12,0.0000024\n")
+    write_limits("pig,protein,20.015,\n")
+    expect run_command("in out")
+      == released("Released 1 of 1 formula, with 1 premix.\nPM-83D828221B2E is for pig.\n")
+    expect saved("batches.csv").contains("\npig,1000,3,soy,major,300\npig,1000,4,soy,micro,0.4\n")
+  })
+}
+
+test "each formula that can't be weighed gets its own reason" with scenarios {
+  with_two_carriers(() => {
+    write_formulas(
+      "calf,500.001,corn,95\ncalf,,bran,5\n"
+        + "pig,1000,corn,94.999999\npig,,bran,5\npig,,b12,0.000001\n"
+        + "sow,1000,corn,99.9945\nsow,,bran,0.004\nsow,,lime,0.001\nsow,,zinc,0.0005\n"
+    )
+    expect run_command("in out") == CommandResult {
+      exit_code: 1,
+      stdout: "Released 0 of 3 formulas, with 0 premixes.\n"
+        + "Withheld calf: its batch is 500.001 kg, but the scales only weigh multiples of 0.002 kg.\n"
+        + "Withheld pig: no scale can weigh b12 at 0.000001% of 1000 kg, and no 100 kg premix was "
+        + "found that supplies it to within 5%; try --premix-batch 250, or a weaker source.\n"
+        + "Withheld sow: no scale can weigh zinc at 0.0005% of 1000 kg, and a premix needs a carrier "
+        + "that can be weighed, but the largest is bran at 0.004%.\n",
+    }
   })
 }
