@@ -1,4 +1,4 @@
-import ./fixtures { corn_with, kg, routed, scale, show_recipe, show_steps, small_mill }
+import ./fixtures { corn_with, kg, only_in, routed, scale, show_recipe, show_steps, small_mill }
 import ./formula { Limit }
 
 fn doses(formula: Formula, mill: Mill = small_mill()) -> List<Text> {
@@ -59,8 +59,8 @@ test "the tolerance is exact, where floats can't tell" {
 }
 
 test "a formula that rounding takes past a limit is refused" {
-  var feed = corn_with("feed", [("soy", 30.04)]), protein = Nutrient { name: "protein" }
-  protein.levels["soy"] = 48
+  var feed = corn_with("feed", [("soy", 30.04)])
+  protein = only_in("soy", 48, name: "protein")
   feed.limits["protein"] = Limit { min: 14.4 }
   expect convert_alone(feed, [protein], small_mill()).batch.formula == feed
   feed.limits["protein"] = Limit { min: 14.41 }

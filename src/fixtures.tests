@@ -1,11 +1,11 @@
 // A small mill that several modules' tests share.
-import ./formula { Formula, Share }
+import ./formula { Formula, Nutrient, Share }
 import ./mill { Mill }
 import ./premix { Premix }
 import ./recipe { Recipe }
 import ./scales { Scale, Step }
 import ./stock { Listing, Weighing }
-import ./units { Kilograms, Weight }
+import ./units { Kilograms, Level, Weight }
 
 pub fn kg(amount: Kilograms) -> Weight { amount.units }
 
@@ -52,6 +52,13 @@ pub fn corn_with(name: Str, others: [(Str, Share)]) -> Formula {
   shares["corn"] = 100 - others.sum(other => other.1)
   for (ingredient, share) in others { shares[ingredient] = share }
   Formula { name, batch_weight: kg(1000), shares }
+}
+
+// A nutrient with one source. It's named after that ingredient, unless it's given a name.
+pub fn only_in(ingredient: Str, level: Level, name: Str? = none) -> Nutrient {
+  var nutrient = Nutrient { name: name else ingredient }
+  nutrient.levels[ingredient] = level
+  nutrient
 }
 
 pub fn blend(grams: [(Str, F64)], carrier: Str, dose_grams: F64) -> Premix? {

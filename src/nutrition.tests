@@ -1,5 +1,5 @@
 import ./batch { Draft }
-import ./fixtures { blend, corn_with, small_mill }
+import ./fixtures { blend, corn_with, only_in, small_mill }
 
 // The soy rounds down to 300 kg, and the zinc comes in a premix.
 fn grower() -> Batch {
@@ -8,12 +8,6 @@ fn grower() -> Batch {
   premix = blend([("zinc", 30.0)], "bran", 2000.0) else panic("it can be weighed")
   draft.add(draft.dose_of(premix, 1) else panic("it agrees"))
   draft.finish() else panic("it can be filled")
-}
-
-fn only_in(ingredient: Str, level: Level) -> Nutrient {
-  var nutrient = Nutrient { name: "n" }
-  nutrient.levels[ingredient] = level
-  nutrient
 }
 
 test "rounding moves a level" {

@@ -1,9 +1,23 @@
-import ./fixtures { corn_with, kg, listing, routed, scale, small_mill }
+import ./fixtures { corn_with, kg, listing, only_in, routed, scale, small_mill }
 import ./formula { Limit, Share }
 import ./premix_list { premixes_used }
 import ./scales { Scale }
 import ./stock { Listing }
 import ./units { Kilograms, Percent, PercentPoints }
+
+const zinc_level = only_in("zinc", 1_000_000)
+const soy_level = only_in("soy", 100)
+
+fn limited(take formula: Formula, nutrient: Nutrient, limit: Limit) -> Formula {
+  formula.limits[nutrient.name] = limit
+  formula
+}
+
+// Here no round dose of a premix that the minor scale can weigh comes close enough to 20.06 g of
+// zinc.
+fn exacting_mill() -> Mill {
+  Mill { ..routed([("zinc", "minor"), ("(premix)", "micro")]), tolerance: 0.01 }
+}
 
 // Describes each premix by its ingredients and the formulas that use it.
 fn shared_by(
@@ -109,16 +123,16 @@ test "the same percentages share a premix, whichever batch is the larger" {
 }
 
 test "a formula that sharing would take past a limit gets a premix of its own" {
-  var strict = with_minerals("b", 0.00202, 0.001), zinc = Nutrient { name: "Zn" }
-  zinc.levels["zinc"] = 1_000_000
-  expect shared_by([with_minerals("a", 0.002, 0.001), strict], [zinc]) == ["bran iodine zinc: a b"]
-  strict.limits["Zn"] = Limit { min: 20.2 }
+  var strict = with_minerals("b", 0.00202, 0.001)
+  expect shared_by([with_minerals("a", 0.002, 0.001), strict], [zinc_level])
+    == ["bran iodine zinc: a b"]
+  strict.limits["zinc"] = Limit { min: 20.2 }
 
   // The other formula can use that premix too, unless it has a limit of its own in the way.
   var other = with_minerals("a", 0.002, 0.001)
-  expect shared_by([other, strict], [zinc]) == ["bran iodine zinc: a b"]
-  other.limits["Zn"] = Limit { max: 20 }
-  expect shared_by([other, strict], [zinc]) == ["bran iodine zinc: a", "bran iodine zinc: b"]
+  expect shared_by([other, strict], [zinc_level]) == ["bran iodine zinc: a b"]
+  other.limits["zinc"] = Limit { max: 20 }
+  expect shared_by([other, strict], [zinc_level]) == ["bran iodine zinc: a", "bran iodine zinc: b"]
 }
 
 fn is_released(formula: Formula, mill: Mill) -> Bool {
@@ -179,13 +193,6 @@ fn batch_of(outcome: Outcome) -> Batch {
   }
 }
 
-fn with_zinc_limit(take formula: Formula, limit: Limit) -> (Formula, Nutrient) {
-  var zinc = Nutrient { name: "Zn" }
-  zinc.levels["zinc"] = 1_000_000
-  formula.limits["Zn"] = limit
-  (formula, zinc)
-}
-
 test "48 g is still premixed when a trace beside it has to be raised" {
   feed = corn_with("feed", [("bran", 5), ("zinc", 0.0048), ("b12", 0.0000024)])
   batch = batch_of(convert_all([feed], [], small_mill())[0])
@@ -209,18 +216,19 @@ test "the carrier that's left after a dose may be raised too" {
 
 test "a formula that breaks a limit is released if raising meets it, and else keeps its reason" {
   feed = corn_with("feed", [("bran", 5), ("zinc", 0.0048)])
-  (met, zinc) = with_zinc_limit(feed, Limit { min: 50 })
-  expect batch_of(convert_all([met], [zinc], small_mill())[0]).supplied("zinc") == 50_000.0
+  met = limited(feed, zinc_level, Limit { min: 50 })
+  expect batch_of(convert_all([met], [zinc_level], small_mill())[0]).supplied("zinc") == 50_000.0
 
-  (unmet, _) = with_zinc_limit(feed, Limit { min: 51 })
-  expect convert_all([unmet], [zinc], small_mill())[0] is :withheld(_, :outside_limits(batch))
+  unmet = limited(feed, zinc_level, Limit { min: 51 })
+  expect convert_all([unmet], [zinc_level], small_mill())[0] is :withheld(_, :outside_limits(batch))
     and batch.supplied("zinc") == 48_000.0
 }
 
 test "a limit is the reason if only a raised premix gives a batch" {
   feed = corn_with("feed", [("bran", 5), ("zinc", 0.0000024)])
-  (limited, zinc) = with_zinc_limit(feed, Limit { max: 0.0249 })
-  expect convert_all([limited], [zinc], small_mill())[0] is :withheld(_, :outside_limits(batch))
+  capped = limited(feed, zinc_level, Limit { max: 0.0249 })
+  expect convert_all([capped], [zinc_level], small_mill())[0]
+      is :withheld(_, :outside_limits(batch))
     and batch.supplied("zinc") == 25.0
 }
 
@@ -248,14 +256,7 @@ test "a formula that needs no raising keeps its batch beside one that does" {
 fn short_of_soy(take formula: Formula) -> Formula {
   formula.shares["soy"] = 30.04
   formula.shares["corn"] -= 30.04
-  formula.limits["soy"] = Limit { min: 30.04 }
-  formula
-}
-
-fn soy_level() -> Nutrient {
-  var soy = Nutrient { name: "soy" }
-  soy.levels["soy"] = 100
-  soy
+  limited(formula, soy_level, Limit { min: 30.04 })
 }
 
 test "formulas that are steered share premixes, with each other and with those that aren't" {
@@ -265,23 +266,22 @@ test "formulas that are steered share premixes, with each other and with those t
     short_of_soy(with_minerals("c", 0.001, 0.003, [("lime", 5)])),
     short_of_soy(with_minerals("d", 0.001, 0.003, [("lime", 7)])),
   ]
-  expect shared_by(formulas, [soy_level()]) == ["bran iodine zinc: a b", "iodine lime zinc: c d"]
+  expect shared_by(formulas, [soy_level]) == ["bran iodine zinc: a b", "iodine lime zinc: c d"]
 }
 
 test "fitting comes before raising, and a raised amount may still be fitted" {
   (carrier, direct_zinc) = each(("bran", 0), ("oats", 50_000))
   feed = short_of_soy(corn_with("feed", [(carrier, 5), ("zinc", 0.0048)]))
-  batch = batch_of(convert_all([feed], [soy_level()], small_mill())[0])
+  batch = batch_of(convert_all([feed], [soy_level], small_mill())[0])
   expect batch.direct.weight_of("zinc") == direct_zinc and batch.supplied("soy") >= 300.4e6
 }
 
 test "a formula that only another's premix can supply is steered too" {
-  // No round dose of a premix that the minor scale can weigh comes this close to 20.06 g of zinc.
-  mill = Mill { ..routed([("zinc", "minor"), ("(premix)", "micro")]), tolerance: 0.01 }
+  mill = exacting_mill()
   odd = short_of_soy(corn_with("odd", [("bran", 5), ("zinc", 0.002006)]))
   even = corn_with("even", [("bran", 5), ("zinc", 0.002)])
-  expect convert_all([odd], [soy_level()], mill)[0] is :withheld(_, :cannot_dilute(_))
-  expect shared_by([even, odd], [soy_level()], mill) == ["bran zinc: even odd"]
+  expect convert_all([odd], [soy_level], mill)[0] is :withheld(_, :cannot_dilute(_))
+  expect shared_by([even, odd], [soy_level], mill) == ["bran zinc: even odd"]
 }
 
 test "a coarse carrier doesn't split the additives into a premix each" {
@@ -300,14 +300,14 @@ test "a premix that fitting found isn't said to be missing, and other reasons st
 
 test "a batch with a raised premix is still steered" {
   feed = short_of_soy(corn_with("feed", [("bran", 5), ("b12", 0.0000024)]))
-  expect batch_of(convert_all([feed], [soy_level()], small_mill())[0]).leeway
+  expect batch_of(convert_all([feed], [soy_level], small_mill())[0]).leeway
     == :premixes_raised_and_fitted
 }
 
 test "a formula that's too far outside a limit doesn't get in by a steered formula's premix" {
-  (mistaken, zinc) = with_zinc_limit(with_minerals("b", 0.002, 0.001), Limit { min: 20.05 })
+  mistaken = limited(with_minerals("b", 0.002, 0.001), zinc_level, Limit { min: 20.05 })
   richer = short_of_soy(with_minerals("a", 0.00202, 0.001))
-  outcomes = convert_all([richer, mistaken], [zinc, soy_level()], small_mill())
+  outcomes = convert_all([richer, mistaken], [zinc_level, soy_level], small_mill())
   expect outcomes[0] is :released(_) and outcomes[1] is :withheld(_, :outside_limits(_))
 }
 
@@ -393,30 +393,27 @@ test "the try on stock goes on past a broken limit, unless the formula starts to
   // The most accurate dose has 20 g of zinc, and the other has 20.1 g.
   stock = [minerals("A"), minerals("B", zinc: 1.01)]
   feed = with_minerals("a", 0.002, 0.001)
-  (near, zinc) = with_zinc_limit(feed, Limit { min: 20.02 })
-  var iodine = Nutrient { name: "I" }, capped = near
-  iodine.levels["iodine"] = 1_000_000
-  capped.limits["I"] = Limit { max: 10 }
-  expect taken([capped], stock, [zinc, iodine]) == ["B"]
+  near = limited(feed, zinc_level, Limit { min: 20.02 })
+  iodine_level = only_in("iodine", 1_000_000)
+  capped = limited(near, iodine_level, Limit { max: 10 })
+  expect taken([capped], stock, [zinc_level, iodine_level]) == ["B"]
 
-  (far, _) = with_zinc_limit(feed, Limit { min: 20.05 })
-  expect convert_all([far], [zinc], small_mill().with_stock(stock))[0]
+  far = limited(feed, zinc_level, Limit { min: 20.05 })
+  expect convert_all([far], [zinc_level], small_mill().with_stock(stock))[0]
     is :withheld(_, :outside_limits(_))
 }
 
 test "a limit is the reason if only the stock gives a batch" {
-  // No round dose of a premix that the minor scale can weigh comes this close to 20.06 g of zinc.
-  mill = Mill { ..routed([("zinc", "minor"), ("(premix)", "micro")]), tolerance: 0.01 }
+  mill = exacting_mill()
   others: List<(Str, Share)> = each([("bran", 5)], [("bran", 5), ("iron", 0.003)])
-  (feed, zinc) = with_zinc_limit(corn_with("odd", others + [("zinc", 0.002006)]), Limit { max: 20 })
-  expect convert_all([feed], [zinc], mill)[0] is :withheld(_, :cannot_dilute(_))
-  expect convert_all([feed], [zinc], mill.with_stock([bags("A", [("zinc", 1)])]))[0]
+  feed = limited(corn_with("odd", others + [("zinc", 0.002006)]), zinc_level, Limit { max: 20 })
+  expect convert_all([feed], [zinc_level], mill)[0] is :withheld(_, :cannot_dilute(_))
+  expect convert_all([feed], [zinc_level], mill.with_stock([bags("A", [("zinc", 1)])]))[0]
     is :withheld(_, :outside_limits(_))
 }
 
 test "a formula isn't withheld because the one that it shared with has moved to the stock" {
-  // No round dose of a premix that the minor scale can weigh comes this close to 20.06 g of zinc.
-  mill = Mill { ..routed([("zinc", "minor"), ("(premix)", "micro")]), tolerance: 0.01 }
+  mill = exacting_mill()
   odd = corn_with("odd", [("bran", 5), ("zinc", 0.002006)])
   even = corn_with("even", [("bran", 5), ("lime", 1), ("zinc", 0.002)])
   limy = listing("PM-00000000000A", [("lime", "major", 99), ("zinc", "minor", 1)])
@@ -434,13 +431,12 @@ test "a new premix is dropped for a stocked one that wasn't worth offering" {
 
 test "a formula that has to be raised anyway is still tried on stock alone first" {
   traces: List<(Str, Share)> = [("bran", 5), ("iron", 0.003), ("copper", 0.001), ("salt", 0.0048)]
-  var feed = with_minerals("a", 0.002, 0.001, traces), sodium = Nutrient { name: "Na" }
-  sodium.levels["salt"] = 1_000_000
-  feed.limits["Na"] = Limit { min: 50 }
+  salt_level = only_in("salt", 1_000_000)
+  feed = limited(with_minerals("a", 0.002, 0.001, traces), salt_level, Limit { min: 50 })
   stock = [
     bags("A", [("zinc", 1), ("iodine", 0.5), ("iron", 1.5)]),
     minerals("B"),
     bags("C", [("iron", 1.5), ("copper", 0.5)]),
   ]
-  expect taken([feed], stock, [sodium]) == ["B, C"]
+  expect taken([feed], stock, [salt_level]) == ["B, C"]
 }

@@ -1,12 +1,10 @@
-import ./fixtures { corn_with, kg, routed, small_mill }
+import ./fixtures { corn_with, kg, only_in, routed, small_mill }
 import ./formula { Formula }
 import ./premix_list { premixes_used }
 import ./units { Kilograms, PercentPoints }
 
 fn report_on(formula: Formula, mill: Mill = small_mill()) -> Report {
-  var protein = Nutrient { name: "protein" }
-  protein.levels["soy"] = 48
-  nutrients: List<Nutrient> = [protein, Nutrient { name: "fat" }]
+  nutrients: List<Nutrient> = [only_in("soy", 48, name: "protein"), Nutrient { name: "fat" }]
   Report { outcomes: plan.convert_all([formula], nutrients, mill), nutrients, mill }
 }
 
@@ -79,9 +77,8 @@ test "the other reasons" {
 
 test "every broken limit is explained, with its cause, and never looks as if it were met" {
   var feed = corn_with("a", [("soy", 30.04), ("bran", 10.06), ("zinc", 0.003)])
-  var low = Nutrient { name: "low" }, high = Nutrient { name: "high" }
-  low.levels["soy"] = 0.333333
-  high.levels["bran"] = 1.000001
+  low = only_in("soy", 0.333333, name: "low")
+  high = only_in("bran", 1.000001, name: "high")
   feed.limits["low"] = Limit { min: 0.1, max: 0.1003 }
   feed.limits["high"] = Limit { max: 0.10097 }
   :withheld(_, refusal) =

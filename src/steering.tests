@@ -1,13 +1,7 @@
-import ./fixtures { blend, corn_with, kg, routed, show_recipe, small_mill }
+import ./fixtures { blend, corn_with, kg, only_in, routed, show_recipe, small_mill }
 import ./formula { Formula, Limit }
 import ./mill { Mill }
 import ./units { Level, Percent }
-
-fn only_in(ingredient: Str, level: Level) -> Nutrient {
-  var nutrient = Nutrient { name: ingredient }
-  nutrient.levels[ingredient] = level
-  nutrient
-}
 
 fn rounded(formula: Formula, nutrients: [Nutrient], mill: Mill = small_mill()) -> Batch {
   round_off(Draft(formula, mill, :fitted), nutrients) else panic("it can be filled")
