@@ -1,13 +1,22 @@
 import ./fixtures { kg, scale }
 import ./units { Level }
 
-// Valid files, with these rows added.
-fn files(scales: Str = "", ingredients: Str = "", formulas: Str = "", limits: Str = "") -> Files {
+// Valid files, with these rows added. routes.csv and stock.csv are there only if they're given.
+fn files(
+  scales: Str = "",
+  ingredients: Str = "",
+  formulas: Str = "",
+  limits: Str = "",
+  routes: Str? = none,
+  stock: Str? = none,
+) -> Files {
   Files {
     scales: "scale,capacity_kg,increment_kg,minimum_kg\nmajor,1000,0.5,\n{scales}",
     ingredients: "\u{feff}Ingredient, Carrier ,Protein\r\nCorn,YES,8.5\r\nSalt,,\r\n,,\r\n{ingredients}",
     formulas: "formula,batch_kg,ingredient,percent,note\nLayer,500, corn ,99.5%,x\n{formulas}",
     limits: "formula,nutrient,min,max\n{limits}",
+    routes: routes.map(rows => "ingredient,scale\n{rows}"),
+    stock: stock.map(rows => "premix,batch_kg,step,ingredient,scale,kg\n{rows}"),
   }
 }
 
@@ -130,16 +139,44 @@ test "missing columns and empty files" {
     == "formulas.csv: there are no formulas"
 }
 
-// Each file's last row is empty.
-const grids: List<(Text, Text)> = [
-  ("scales.csv", "scale,capacity_kg,increment_kg,minimum_kg\nmajor,1000,0.5,\n,,,"),
-  ("ingredients.csv", "ingredient,carrier,protein\ncorn,,8.5\n,,"),
-  ("formulas.csv", "formula,batch_kg,ingredient,percent,note\nsow,500,corn,100,x\n,,,,"),
-  ("limits.csv", "formula,nutrient,min,max\nsow,protein,8,\n,,,"),
-]
+type Input = scales | ingredients | formulas | limits | routes | stock
+type Grid = List<List<Text>>
 
-fn files_of(texts: [Text]) -> Files {
-  Files { scales: texts[0], ingredients: texts[1], formulas: texts[2], limits: texts[3] }
+fn every_file() -> Files {
+  files(
+    limits: "Layer,Protein,8,",
+    routes: "Corn,major\nSalt,major",
+    stock: "PM-B877EAA49125,50,1,Corn,major,50",
+  )
+}
+
+// The cells of this valid file, and then an empty row.
+fn Input.grid(self) -> Grid {
+  valid = every_file()
+  text = match self {
+    :scales => valid.scales
+    :ingredients => valid.ingredients
+    :formulas => valid.formulas
+    :limits => valid.limits
+    :routes => valid.routes else panic("every file is there")
+    :stock => valid.stock else panic("every file is there")
+  }
+
+  rows = text.trim_prefix("\u{feff}").lines().map(row => row.split(',').map(cell => Text(cell)))
+  rows + [rows[0].map(_ => Text(""))]
+}
+
+// The valid files, with these cells in this one.
+fn Input.holding(self, grid: Grid) -> Files {
+  text = grid.map(row => row.join(",")).join("\n")
+  match self {
+    :scales => Files { ..every_file(), scales: text }
+    :ingredients => Files { ..every_file(), ingredients: text }
+    :formulas => Files { ..every_file(), formulas: text }
+    :limits => Files { ..every_file(), limits: text }
+    :routes => Files { ..every_file(), routes: text }
+    :stock => Files { ..every_file(), stock: text }
+  }
 }
 
 // What a spreadsheet shows as an empty cell.
@@ -151,35 +188,29 @@ table Blank  | cell: Str {
   zero_width | "\u{200b}"
 }
 
-type FileNumber = Int where 0 <= it <= 3
-type Line = Int where 2 <= it <= 3
-
 // A column without a heading. `place` is taken modulo the places that there are.
 data Spare { place: u8, heading: Blank, filling: Blank }
 type Spares = List<Spare> where 1 <= it.size <= 3
 
 test "a column with no heading is accepted just while it's empty" (
-  file: FileNumber,
+  file: Input,
   spares: Spares,
-  line: Line,
+  is_in_empty_row: Bool,
 ) {
-  var texts = grids.map(grid => grid.1)
-  plain = parse(files_of(texts))
-  var rows = texts[file].lines().map(row => row.split(',').map(cell => Text(cell))), column = 0
+  var rows = file.grid(), column = 0
   for spare in spares {
     column = Int(spare.place) % (rows[0].size + 1)
     rows[0].insert(column, spare.heading.cell)
     for edit row in rows[1..] { row.insert(column, spare.filling.cell) }
   }
 
-  texts[file] = rows.map(row => row.join(",")).join("\n")
-  expect parse(files_of(texts)) == plain
+  expect parse(file.holding(rows)) == parse(every_file())
 
   figure = each("0", "-1.5", "see note")
+  line = if is_in_empty_row { rows.size } else { 2 }
   rows[line - 1][column] = figure
-  texts[file] = rows.map(row => row.join(",")).join("\n")
-  expect problem(files_of(texts))
-    == "{grids[file].0}, line {line}: column {column + 1} has no heading, but holds \"{figure}\""
+  expect problem(file.holding(rows))
+    == "{file.name}.csv, line {line}: column {column + 1} has no heading, but holds \"{figure}\""
 }
 
 test "several headings may hold just a space" {
@@ -193,10 +224,7 @@ test "a row has a cell for each heading, so a figure can't be past the last" {
 }
 
 fn with_routes(rows: Str, ingredients: Str = "") -> Files {
-  Files {
-    ..files(scales: "Minor,50,0.1,", ingredients: ingredients),
-    routes: "ingredient,scale\n{rows}",
-  }
+  files(scales: "Minor,50,0.1,", ingredients: ingredients, routes: rows)
 }
 
 test "routes are read whatever their case, spacing and order, and extra columns are ignored" {
@@ -236,14 +264,10 @@ test "an ingredient may be called (premix) only if there's no routes.csv" {
     == "ingredients.csv, line 5: {name} stands for every premix in routes.csv, so rename it"
 }
 
-fn with_stock(rows: Str) -> Files {
-  Files { ..files(), stock: "premix,batch_kg,step,ingredient,scale,kg\n{rows}" }
-}
-
 test "stock.csv is read whatever its case and the order of its rows" {
   rows = "PM-c8ee66adc48c,100,2, SALT ,Major,0.5\nPM-B877EAA49125,50,1,corn,major,50\n"
     + "pm-C8EE66ADC48C,,1,corn,major,99.5\n,,,,,\n"
-  [first, second] = parse(with_stock(rows)).stock else panic("there are two premixes")
+  [first, second] = parse(files(stock: rows)).stock else panic("there are two premixes")
   expect first.name == "PM-c8ee66adc48c" and first.batch_weight == kg(100)
   expect first.steps.map(step => "{step.ingredient} {step.scale.name} {kilograms(step.weight)}")
     == ["Corn major 99.5", "Salt major 0.5"]
@@ -251,7 +275,7 @@ test "stock.csv is read whatever its case and the order of its rows" {
 }
 
 test "stock.csv may have no rows, but needs its headings" {
-  expect parse(with_stock("")).stock.is_empty()
+  expect parse(files(stock: "")).stock.is_empty()
   expect problem(Files { ..files(), stock: "" }) == "stock.csv: there's no column called premix"
 }
 
@@ -274,28 +298,7 @@ test "mistakes in stock.csv" {
     ("{name},100,2,corn,major,1", "line 2: {name} is the name of another blend"),
     ("", "line 2: {name}'s steps total 99 kg, not 100 kg"),
   )
-  expect problem(with_stock("{name},100,1,corn,major,99\n{row}")) == "stock.csv, {message}"
-}
-
-// Every file, with a column that may be left blank, and one with no heading.
-const noted: List<(Text, Text)> = [
-  ("scales.csv", "scale,capacity_kg,increment_kg,minimum_kg,note,\nmajor,1000,0.5,,x,\n,,,,,"),
-  ("ingredients.csv", "ingredient,carrier,protein,\ncorn,,8.5,\nsalt,,,\n,,,"),
-  ("formulas.csv", "formula,batch_kg,ingredient,percent,note,\nsow,500,corn,100,,\n,,,,,"),
-  ("limits.csv", "formula,nutrient,min,max,note,\nsow,protein,8,,x,\n,,,,,"),
-  ("routes.csv", "ingredient,scale,note,\ncorn,major,,\nsalt,major,x,"),
-  (
-    "stock.csv",
-    "premix,batch_kg,step,ingredient,scale,kg,note,\nPM-B877EAA49125,50,1,Corn,major,50,x,\n,,,,,,,",
-  ),
-]
-
-fn all_files_of(texts: [Text]) -> Files {
-  Files { ..files_of(texts), routes: texts[4], stock: texts[5] }
-}
-
-fn line_break_at(file: Str, line: Int) -> Text {
-  "{file}, line {line}: a cell has a line break in it; check for a stray \""
+  expect problem(files(stock: "{name},100,1,corn,major,99\n{row}")) == "stock.csv, {message}"
 }
 
 // Each position is taken modulo those that there are.
@@ -304,19 +307,23 @@ test "a line break in any cell of any file is refused, at the line where its row
   column_at: u8,
   break_at: u8,
 ) {
-  file = each(0..6)
-  var texts = noted.map(grid => grid.1)
-  var rows = texts[file].lines().map(row => row.split(',').map(cell => Text(cell)))
+  file = each(Input.all)
+
+  // It gets a column that may be left blank, and one with no heading.
+  var rows = file.grid()
+  rows[0].append(["extra", ""])
+  rows[1].append(["1", ""])
+  for edit below in rows[2..] { below.append(["", ""]) }
+
   row = Int(row_at) % rows.size
   column = Int(column_at) % rows[row].size
   place = Int(break_at) % (rows[row][column].size + 1)
   rows[row][column] = "\"{rows[row][column]}\""
-  texts[file] = rows.map(cells => cells.join(",")).join("\n")
-  expect problem(all_files_of(texts)) == "none"
+  expect problem(file.holding(rows)) == "none"
 
   rows[row][column].insert(place + 1, each("\n", "\r\n", "\r"))
-  texts[file] = rows.map(cells => cells.join(",")).join("\n")
-  expect problem(all_files_of(texts)) == line_break_at(noted[file].0, row + 1)
+  expect problem(file.holding(rows))
+    == "{file.name}.csv, line {row + 1}: a cell has a line break in it; check for a stray \""
 }
 
 table Note  | cell: Str {
