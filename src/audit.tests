@@ -324,43 +324,49 @@ fn report_on(formulas: [Formula], nutrients: [Nutrient], mill: Mill) -> Report {
   Report { outcomes: convert_all(formulas, nutrients, mill), nutrients, mill }
 }
 
+// What makes a case harder than usual.
+data Hardships {
+  is_short_of_zinc: Bool = false,
+  is_routed: Bool = false,
+  is_least_cost: Bool = false,
+}
+
 data Case { formulas: List<Formula>, nutrients: List<Nutrient>, mill: Mill }
 
-fn random_case(
-  seed: u32,
-  skew: Skew,
-  is_short_of_zinc: Bool,
-  is_routed: Bool,
-  is_least_cost: Bool,
-) -> Case {
+fn random_case(seed: u32, skew: Skew, hardships: Hardships) -> Case {
   var rng = random.new(seed), formulas = List<Formula>()
   var mill = random_mill(edit rng)
-  if is_routed { mill = with_random_routes(edit rng, mill) }
+  if hardships.is_routed { mill = with_random_routes(edit rng, mill) }
   nutrients = random_nutrients(edit rng)
   for number in 0..6 {
-    zinc = if is_short_of_zinc { some(just_too_little(edit rng, mill)) } else { none }
+    zinc = if hardships.is_short_of_zinc { some(just_too_little(edit rng, mill)) } else { none }
     formulas.push(random_formula(edit rng, "f{number}", nutrients, skew, zinc))
-    if is_least_cost { sit_on_limits(edit formulas[number], nutrients) }
+    if hardships.is_least_cost { sit_on_limits(edit formulas[number], nutrients) }
   }
 
   Case { formulas, nutrients, mill }
 }
 
-// Returns how many of the six formulas were released, and how many premixes they share.
-fn audit(
-  seed: u32,
-  skew: Skew = 8,
-  is_short_of_zinc: Bool = false,
-  is_routed: Bool = false,
-  is_least_cost: Bool = false,
-) -> (Int, Int) {
-  case = random_case(seed, skew, is_short_of_zinc, is_routed, is_least_cost)
+fn audit(seed: u32, skew: Skew = 8, hardships: Hardships = Hardships {}) -> Tally {
+  case = random_case(seed, skew, hardships)
   report = report_on(case.formulas, case.nutrients, case.mill)
   check_none_is_spare(report)
   check_report(report, case.formulas)
 }
 
-fn check_report(report: Report, formulas: [Formula]) -> (Int, Int) {
+// Audits that many seeds, from 0 up.
+fn audit_first(seeds: Size, skew: Skew = 8, hardships: Hardships = Hardships {}) -> Tally {
+  tallies = List.filled_by(seeds, seed => audit(u32(seed), skew, hardships))
+  Tally {
+    released: tallies.sum(tally => tally.released),
+    shared_premixes: tallies.sum(tally => tally.shared_premixes),
+  }
+}
+
+// How many formulas were released, and how many premixes they share.
+data Tally { released: Int, shared_premixes: Int }
+
+fn check_report(report: Report, formulas: [Formula]) -> Tally {
   mill = report.mill
   nutrients = report.nutrients
   batches = read_recipes(report, :batches)
@@ -395,7 +401,10 @@ fn check_report(report: Report, formulas: [Formula]) -> (Int, Int) {
   }
 
   expect read_recipes(report_on(formulas.reversed(), nutrients, mill), :batches) == batches
-  (batches.size, premixes.count((name, _) => batches.count((_, batch) => batch.has(name)) > 1))
+  Tally {
+    released: batches.size,
+    shared_premixes: premixes.count((name, _) => batches.count((_, batch) => batch.has(name)) > 1),
+  }
 }
 
 test "any mill's output keeps the rules" (seed: u32, skew: Skew) {
@@ -409,43 +418,38 @@ test "a formula whose limit only suits the usual dilution is released, though sh
 
 test "the audit sees plenty of released formulas and shared premixes" {
   set_time_limit(120s)
-  counts = List.filled_by(100, seed => audit(u32(seed)))
+  found = audit_first(100)
 
   // The proofs allow a search to give up, so these floors are the whole of what it finds.
-  expect counts.sum(count => count.0) >= 467 and counts.sum(count => count.1) >= 153
+  expect found.released >= 467 and found.shared_premixes >= 153
 }
 
 test "proportions between the agreement and the tolerance keep the rules" {
   set_time_limit(120s)
-  counts = List.filled_by(40, seed => audit(u32(seed), skew: 70))
-  expect counts.sum(count => count.0) >= 195 and counts.sum(count => count.1) >= 81
+  found = audit_first(40, skew: 70)
+  expect found.released >= 195 and found.shared_premixes >= 81
 }
 
 test "amounts just under a minimum keep the rules" (seed: u32) {
   set_time_limit(120s)
-  _ = audit(seed, is_short_of_zinc: true)
+  _ = audit(seed, hardships: Hardships { is_short_of_zinc: true })
 }
 
 test "the audit sees plenty of raised amounts" {
   set_time_limit(120s)
-  counts = List.filled_by(40, seed => audit(u32(seed), is_short_of_zinc: true))
-  expect counts.sum(count => count.0) >= 168 and counts.sum(count => count.1) >= 57
+  found = audit_first(40, hardships: Hardships { is_short_of_zinc: true })
+  expect found.released >= 168 and found.shared_premixes >= 57
 }
 
-test "routes and least-cost limits keep the rules" (
-  seed: u32,
-  skew: Skew,
-  is_short_of_zinc: Bool,
-  is_routed: Bool,
-) {
+test "routes and least-cost limits keep the rules" (seed: u32, skew: Skew, hardships: Hardships) {
   set_time_limit(120s)
-  _ = audit(seed, skew, is_short_of_zinc, is_routed, is_least_cost: true)
+  _ = audit(seed, skew, Hardships { ..hardships, is_least_cost: true })
 }
 
 test "the audit sees plenty of batches that are rounded to fit their routes and limits" {
   set_time_limit(120s)
-  counts = List.filled_by(15, seed => audit(u32(seed), is_routed: true, is_least_cost: true))
-  expect counts.sum(count => count.0) >= 48 and counts.sum(count => count.1) >= 18
+  found = audit_first(15, hardships: Hardships { is_routed: true, is_least_cost: true })
+  expect found.released >= 48 and found.shared_premixes >= 18
 }
 
 // The rows of premixes.csv, as stock.
@@ -467,16 +471,14 @@ fn audit_stock(
   seed: u32,
   skews: (Skew, Skew),
   is_some_used_up: Bool,
-  is_short_of_zinc: Bool = false,
-  is_routed: Bool = false,
-  is_least_cost: Bool = false,
+  hardships: Hardships = Hardships {},
 ) -> Int {
-  earlier = random_case(seed, skews.0, is_short_of_zinc, is_routed, is_least_cost)
+  earlier = random_case(seed, skews.0, hardships)
   made = report_on(earlier.formulas, earlier.nutrients, earlier.mill)
   bags = read_recipes(made, :premixes)
   stock = listings_of(made).filter(one => not is_some_used_up or one.name < "PM-A")
   names = stock.map(one => one.name)
-  case = random_case(seed, skews.1, is_short_of_zinc, is_routed, is_least_cost)
+  case = random_case(seed, skews.1, hardships)
   report = report_on(case.formulas, case.nutrients, case.mill.with_stock(stock))
   check_none_is_spare_before_fallback(case.formulas, report)
   _ = check_report(report, case.formulas)
@@ -517,13 +519,11 @@ test "a mill with stock keeps the rules" (
   skew: Skew,
   new_skew: Skew?,
   is_some_used_up: Bool,
-  is_short_of_zinc: Bool,
-  is_routed: Bool,
-  is_least_cost: Bool,
+  hardships: Hardships,
 ) {
   set_time_limit(600s)
   skews = (skew, new_skew else skew)
-  _ = audit_stock(seed, skews, is_some_used_up, is_short_of_zinc, is_routed, is_least_cost)
+  _ = audit_stock(seed, skews, is_some_used_up, hardships)
 }
 
 test "the audit sees plenty of formulas on stock alone" {
@@ -556,15 +556,8 @@ fn answer_for(formula: Formula, report: Report) -> List<List<Text>> {
 }
 
 // Gives each formula a twin, whose name sorts anywhere among the others.
-fn audit_twins(
-  seed: u32,
-  skew: Skew,
-  has_stock: Bool,
-  is_short_of_zinc: Bool = false,
-  is_routed: Bool = false,
-  is_least_cost: Bool = false,
-) {
-  case = random_case(seed, skew, is_short_of_zinc, is_routed, is_least_cost)
+fn audit_twins(seed: u32, skew: Skew, has_stock: Bool, hardships: Hardships) {
+  case = random_case(seed, skew, hardships)
   var rng = random.new(seed), twins = List<Formula>()
   for formula in case.formulas {
     twins.push(twin_of(formula, "f{rng.below(7)} like {formula.name}", edit rng))
@@ -589,10 +582,8 @@ test "formulas that differ only in name and the order of their rows get the same
   seed: u32,
   skew: Skew,
   has_stock: Bool,
-  is_short_of_zinc: Bool,
-  is_routed: Bool,
-  is_least_cost: Bool,
+  hardships: Hardships,
 ) {
   set_time_limit(600s)
-  audit_twins(seed, skew, has_stock, is_short_of_zinc, is_routed, is_least_cost)
+  audit_twins(seed, skew, has_stock, hardships)
 }
