@@ -5,7 +5,7 @@ import ./batch { Batch }
 import ./formula { Formula, Nutrient }
 import ./mill { Mill }
 import ./nutrition { approve }
-import ./plan { Outcome, is_unraised, keeps_batch, settles }
+import ./outcome { Outcome, is_unraised, keeps_batch, settles }
 
 pub fn could_be_better(outcome: Outcome) -> Bool {
   :released(approved) = outcome else return true

@@ -6,6 +6,7 @@ import system
 import ./folders
 import ./inputs { Inputs }
 import ./mill { Mill }
+import ./outcome { settles }
 import ./plan
 import ./premix_list { agree_with_stock, check_stocked_names }
 import ./report { Report }
@@ -61,7 +62,7 @@ spec fn answers(report: Report, given: Inputs, options: Options) -> Bool {
     and agree_with_stock(report.outcomes, mill.stock.value)
     and report.outcomes.size == given.formulas.size
     and every at, formula in given.formulas {
-      plan.settles(report.outcomes[at], formula, given.nutrients, mill, :plain)
+      settles(report.outcomes[at], formula, given.nutrients, mill, :plain)
     }
 }
 

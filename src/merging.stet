@@ -4,7 +4,7 @@ import ./batch { Batch, Draft }
 import ./formula { Nutrient }
 import ./mill { Mill }
 import ./nutrition { Approved, approve }
-import ./plan { Outcome }
+import ./outcome { Outcome }
 import ./premix { Premix }
 import ./premix_list { new_premixes }
 import ./sharing { allowance, offers }

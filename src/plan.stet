@@ -1,32 +1,17 @@
 // Converts all of a mill's formulas together.
-import ./batch { Batch, Draft, Leeway }
-import ./conversion { Refusal, complete, convert_alone, start }
+import ./batch { Draft, Leeway }
+import ./conversion { complete, convert_alone, start }
 import ./fallback { better_of, could_be_better }
 import ./formula { Formula, Nutrient }
 import ./merging { drop_spare_premixes }
 import ./mill { Mill }
 import ./nutrition { Approved, may_be_steered, meets_every_limit, starts_near_limits }
+import ./outcome { Outcome, is_unraised, keeps_batch, settles }
 import ./premix { Premix }
 import ./premix_list { new_premixes }
 import ./sharing { Needs, add_shared, offers, rounding_allowance }
 import ./stock_first { convert_on_stock }
 import ./twins { Terms, copy_for, terms_of }
-
-pub type Outcome = released(Approved) | withheld(Formula, Refusal)
-
-pub spec fn settles(
-  outcome: Outcome,
-  formula: Formula,
-  nutrients: [Nutrient],
-  mill: Mill,
-  leeway: Leeway,
-) -> Bool {
-  match outcome {
-    :released(approved) => formula.totals(100) and approved.is_for(formula, nutrients, mill)
-    :withheld(refused, refusal) =>
-      identical(refused, formula) and refusal.is_true_of(Draft(formula, mill, leeway), nutrients)
-  }
-}
 
 // If the try on stock alone releases the formula, that's its batch, and it has no new premix.
 spec fn keeps_try_on_stock(
@@ -39,21 +24,6 @@ spec fn keeps_try_on_stock(
   if convert_on_stock(formula, nutrients, mill, leeway) returns stocked {
     outcome is :released(approved) and identical(approved, stocked) and approved.batch.is_on_stock()
   }
-}
-
-pub spec fn is_unraised(outcome: Outcome) -> Bool {
-  if outcome is :released(approved) { not approved.batch.leeway.raises_in_premixes }
-}
-
-// A batch is only ever traded to do without a new premix, for one with stock alone and no raise.
-pub spec fn keeps_batch(now: Outcome, was: Outcome, mill: Mill) -> Bool {
-  :released(earlier) = was else return true
-  identical(now, was)
-    or (not mill.stock.listings.is_empty()
-      and not earlier.batch.is_on_stock()
-      and now is :released(taken)
-      and taken.batch.is_on_stock()
-      and is_unraised(now))
 }
 
 // Returns an outcome for each formula, in the same order.

@@ -186,7 +186,7 @@ test "a trace is released just when the least that a premix can supply is within
   }
 }
 
-fn batch_of(outcome: Outcome) -> Batch {
+fn batch_of(outcome: Outcome) -> batch.Batch {
   match outcome {
     :released(approved) => approved.batch
     :withheld(_, _) => panic("it was withheld")

@@ -1,6 +1,6 @@
 // The premixes that the controller is told how to make.
 import ./batch { Batch }
-import ./plan { Outcome }
+import ./outcome { Outcome }
 import ./premix { Premix }
 import ./stock { Stock }
 

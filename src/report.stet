@@ -5,7 +5,7 @@ import ./explanation { explain }
 import ./formula { Limit, Nutrient }
 import ./mill { Mill }
 import ./nutrition { breach, original_level, weighed_level }
-import ./plan { Outcome }
+import ./outcome { Outcome }
 import ./recipe { Line }
 import ./units { Level, Weight, kilograms }
 import ./premix_list { premixes_used }

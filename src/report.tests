@@ -1,5 +1,6 @@
 import ./fixtures { corn_with, kg, only_in, routed, small_mill }
 import ./formula { Formula }
+import ./plan
 import ./premix_list { premixes_used }
 import ./units { Kilograms, PercentPoints }
 
