@@ -4,8 +4,8 @@ import ./conversion { Refusal }
 import ./formula { Formula, Nutrient }
 import ./mill { Mill, any_premix }
 import ./nutrition { Breach, breach, original_level, weighed_level }
-import ./plan { has_batch }
 import ./top_up { common_increment }
+import ./tries { has_batch }
 import ./units { PercentPoints, Weight, kilograms }
 
 pub fn explain(formula: Formula, refusal: Refusal, nutrients: [Nutrient], mill: Mill) -> Text {

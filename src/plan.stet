@@ -1,6 +1,5 @@
 // Converts all of a mill's formulas together.
 import ./batch { Draft, Leeway }
-import ./conversion { complete, convert_alone, start }
 import ./fallback { better_of, could_be_better }
 import ./formula { Formula, Nutrient }
 import ./merging { drop_spare_premixes }
@@ -9,8 +8,9 @@ import ./nutrition { Approved, may_be_steered, meets_every_limit, starts_near_li
 import ./outcome { Outcome, is_unraised, keeps_batch, settles }
 import ./premix { Premix }
 import ./premix_list { new_premixes }
-import ./sharing { Needs, add_shared, offers, rounding_allowance }
+import ./sharing { Needs }
 import ./stock_first { convert_on_stock }
+import ./tries { breaks_limits_with, convert_sharing, fails_with, settle_alone }
 import ./twins { Terms, copy_for, terms_of }
 
 // If the try on stock alone releases the formula, that's its batch, and it has no new premix.
@@ -379,25 +379,6 @@ spec fn is_retry_of(
   }
 }
 
-// Every try at a batch with no other formula in view comes to nothing.
-spec fn fails_with(leeway: Leeway, formula: Formula, nutrients: [Nutrient], mill: Mill) -> Bool {
-  (convert_on_stock(formula, nutrients, mill, leeway) fails)
-    and (convert_sharing(formula, nutrients, mill, leeway, [], []) fails)
-    and (convert_alone(formula, nutrients, mill, leeway) fails)
-}
-
-// One of those tries gets as far as a batch, and only its limits keep it back.
-spec fn breaks_limits_with(
-  leeway: Leeway,
-  formula: Formula,
-  nutrients: [Nutrient],
-  mill: Mill,
-) -> Bool {
-  (convert_on_stock(formula, nutrients, mill, leeway) fails :outside_limits(_))
-    or (convert_sharing(formula, nutrients, mill, leeway, [], []) fails :outside_limits(_))
-    or (convert_alone(formula, nutrients, mill, leeway) fails :outside_limits(_))
-}
-
 // It fails in every round, apart from any round of fitting that it isn't worth.
 spec fn fails_alone(formula: Formula, nutrients: [Nutrient], mill: Mill) -> Bool {
   every leeway in Leeway.all {
@@ -428,32 +409,6 @@ pub proof fn sharing_never_withholds(
       and convert_all(formulas, nutrients, mill) returns together {
     if alone[0] is :released(_) { together[at] is :released(_) }
   }
-}
-
-// These are the tries that a file with no other formulas would get. Without them all, adding a
-// formula could get this one withheld.
-fn settle_alone(formula: Formula, nutrients: [Nutrient], mill: Mill, leeway: Leeway) -> Outcome {
-  claim settles(result, formula, nutrients, mill, leeway)
-  claim if not leeway.raises_in_premixes { is_unraised(result) }
-  claim (result is :withheld(_, _)) == fails_with(leeway, formula, nutrients, mill)
-  claim if result is :withheld(_, refusal) {
-    (refusal is :outside_limits(_)) == breaks_limits_with(leeway, formula, nutrients, mill)
-  }
-
-  approved = convert_on_stock(formula, nutrients, mill, leeway) catch on_stock {
-    convert_sharing(formula, nutrients, mill, leeway, [], []) catch first {
-      convert_alone(formula, nutrients, mill, leeway) catch second {
-        return :withheld(formula, second.unless_disproved_by(first).unless_disproved_by(on_stock))
-      }
-    }
-  }
-
-  :released(approved)
-}
-
-// Whether the formula can be made by itself, leaving its limits aside.
-pub fn has_batch(formula: Formula, mill: Mill) -> Bool {
-  Leeway.all.any(leeway => settle_alone(formula, [], mill, leeway) is :released(_))
 }
 
 // Returns the batches that work with shared premixes, by their formulas' positions. A refusal here
@@ -551,63 +506,4 @@ fn convert_together(
   }
 
   batches
-}
-
-// If the formula fails with the stock, it gets the try that it would have had with none.
-fn convert_sharing(
-  formula: Formula,
-  nutrients: [Nutrient],
-  mill: Mill,
-  leeway: Leeway,
-  made: [Premix],
-  later: [Needs],
-) -> Approved {
-  claim if succeeds {
-    formula.totals(100)
-      and result.is_for(formula, nutrients, mill)
-      and result.batch.leeway == leeway
-  }
-
-  draft = start(formula, mill, leeway)
-  complete_with_stock(draft, nutrients, made, later) catch first {
-    if mill.stock.premixes.is_empty() { fail first }
-    complete_sharing(draft, nutrients, [], made, later) catch second {
-      fail second.unless_disproved_by(first)
-    }
-  }
-}
-
-// A shared premix may be what fails, so the formula gives that up before it gives up the stock.
-fn complete_with_stock(
-  draft: Draft,
-  nutrients: [Nutrient],
-  made: [Premix],
-  later: [Needs],
-) -> Approved {
-  claim if succeeds {
-    result.is_for(draft.formula, nutrients, draft.mill) and result.batch.leeway == draft.leeway
-  }
-
-  stock = draft.mill.stock.premixes
-  complete_sharing(draft, nutrients, stock, made, later) catch refusal {
-    if (made.is_empty() and later.is_empty()) or offers(draft, stock).is_empty() { fail refusal }
-    complete_sharing(draft, nutrients, stock, [], [])
-  }
-}
-
-fn complete_sharing(
-  take draft: Draft,
-  nutrients: [Nutrient],
-  stock: [Premix],
-  made: [Premix],
-  later: [Needs],
-) -> Approved {
-  claim if succeeds {
-    result.is_for((old draft).formula, nutrients, (old draft).mill)
-      and result.batch.leeway == (old draft).leeway
-  }
-
-  add_shared(edit draft, stock, made, later)
-  good_enough = rounding_allowance(draft.mill)
-  complete(draft, nutrients, good_enough)
 }

@@ -1,0 +1,124 @@
+// One formula's tries at a batch, in one round.
+import ./batch { Draft, Leeway }
+import ./conversion { complete, convert_alone, start }
+import ./formula { Formula, Nutrient }
+import ./mill { Mill }
+import ./nutrition { Approved }
+import ./outcome { Outcome, is_unraised, settles }
+import ./premix { Premix }
+import ./sharing { Needs, add_shared, offers, rounding_allowance }
+import ./stock_first { convert_on_stock }
+
+// These are the tries that a file with no other formulas would get. Without them all, adding a
+// formula could get this one withheld.
+pub fn settle_alone(
+  formula: Formula,
+  nutrients: [Nutrient],
+  mill: Mill,
+  leeway: Leeway,
+) -> Outcome {
+  claim settles(result, formula, nutrients, mill, leeway)
+  claim if not leeway.raises_in_premixes { is_unraised(result) }
+  claim (result is :withheld(_, _)) == fails_with(leeway, formula, nutrients, mill)
+  claim if result is :withheld(_, refusal) {
+    (refusal is :outside_limits(_)) == breaks_limits_with(leeway, formula, nutrients, mill)
+  }
+
+  approved = convert_on_stock(formula, nutrients, mill, leeway) catch on_stock {
+    convert_sharing(formula, nutrients, mill, leeway, [], []) catch first {
+      convert_alone(formula, nutrients, mill, leeway) catch second {
+        return :withheld(formula, second.unless_disproved_by(first).unless_disproved_by(on_stock))
+      }
+    }
+  }
+
+  :released(approved)
+}
+
+// Whether the formula can be made by itself, leaving its limits aside.
+pub fn has_batch(formula: Formula, mill: Mill) -> Bool {
+  Leeway.all.any(leeway => settle_alone(formula, [], mill, leeway) is :released(_))
+}
+
+// If the formula fails with the stock, it gets the try that it would have had with none.
+pub fn convert_sharing(
+  formula: Formula,
+  nutrients: [Nutrient],
+  mill: Mill,
+  leeway: Leeway,
+  made: [Premix],
+  later: [Needs],
+) -> Approved {
+  claim if succeeds {
+    formula.totals(100)
+      and result.is_for(formula, nutrients, mill)
+      and result.batch.leeway == leeway
+  }
+
+  draft = start(formula, mill, leeway)
+  complete_with_stock(draft, nutrients, made, later) catch first {
+    if mill.stock.premixes.is_empty() { fail first }
+    complete_sharing(draft, nutrients, [], made, later) catch second {
+      fail second.unless_disproved_by(first)
+    }
+  }
+}
+
+// A shared premix may be what fails, so the formula gives that up before it gives up the stock.
+fn complete_with_stock(
+  draft: Draft,
+  nutrients: [Nutrient],
+  made: [Premix],
+  later: [Needs],
+) -> Approved {
+  claim if succeeds {
+    result.is_for(draft.formula, nutrients, draft.mill) and result.batch.leeway == draft.leeway
+  }
+
+  stock = draft.mill.stock.premixes
+  complete_sharing(draft, nutrients, stock, made, later) catch refusal {
+    if (made.is_empty() and later.is_empty()) or offers(draft, stock).is_empty() { fail refusal }
+    complete_sharing(draft, nutrients, stock, [], [])
+  }
+}
+
+fn complete_sharing(
+  take draft: Draft,
+  nutrients: [Nutrient],
+  stock: [Premix],
+  made: [Premix],
+  later: [Needs],
+) -> Approved {
+  claim if succeeds {
+    result.is_for((old draft).formula, nutrients, (old draft).mill)
+      and result.batch.leeway == (old draft).leeway
+  }
+
+  add_shared(edit draft, stock, made, later)
+  good_enough = rounding_allowance(draft.mill)
+  complete(draft, nutrients, good_enough)
+}
+
+// Every try at a batch with no other formula in view comes to nothing.
+pub spec fn fails_with(
+  leeway: Leeway,
+  formula: Formula,
+  nutrients: [Nutrient],
+  mill: Mill,
+) -> Bool {
+  (convert_on_stock(formula, nutrients, mill, leeway) fails)
+    and (convert_sharing(formula, nutrients, mill, leeway, [], []) fails)
+    and (convert_alone(formula, nutrients, mill, leeway) fails)
+}
+
+// One of those tries gets as far as a batch, and only its limits keep it back.
+pub spec fn breaks_limits_with(
+  leeway: Leeway,
+  formula: Formula,
+  nutrients: [Nutrient],
+  mill: Mill,
+) -> Bool {
+  (convert_on_stock(formula, nutrients, mill, leeway) fails :outside_limits(_))
+    or (convert_sharing(formula, nutrients, mill, leeway, [], []) fails :outside_limits(_))
+    or (convert_alone(formula, nutrients, mill, leeway) fails :outside_limits(_))
+}
