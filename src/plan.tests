@@ -1,5 +1,7 @@
+import ./batch { Batch }
 import ./fixtures { corn_with, kg, listing, only_in, routed, scale, small_mill }
 import ./formula { Limit, Share }
+import ./premix { Premix }
 import ./premix_list { premixes_used }
 import ./scales { Scale }
 import ./stock { Listing }
@@ -288,14 +290,6 @@ test "a coarse carrier doesn't split the additives into a premix each" {
   feed = corn_with("a", [("bran", 5), ("zinc", 0.0041), ("iron", 0.0041), ("copper", 0.0041)])
   expect shared_by([feed], mill: routed([("bran", "major"), ("(premix)", "minor")]))
     == ["bran copper iron zinc: a"]
-}
-
-test "a premix that fitting found isn't said to be missing, and other reasons stand" {
-  feed = corn_with("a", [])
-  missing: Outcome = :withheld(feed, :cannot_dilute("zinc"))
-  unfilled: Outcome = :withheld(feed, :cannot_fill)
-  expect after_fitting(missing, unfilled) == unfilled
-    and after_fitting(unfilled, missing) == unfilled
 }
 
 test "a batch with a raised premix is still steered" {

@@ -1,0 +1,165 @@
+// Converts formulas together in one round, in which they take turns at sharing premixes.
+import ./batch { Draft, Leeway }
+import ./formula { Formula, Nutrient }
+import ./merging { drop_spare_premixes }
+import ./mill { Mill }
+import ./nutrition { Approved }
+import ./outcome { Outcome, is_unraised, settles }
+import ./premix { Premix }
+import ./sharing { Needs }
+import ./stock_first { convert_on_stock }
+import ./tries { breaks_limits_with, convert_sharing, fails_with, settle_alone }
+import ./twins { Terms, copy_for, terms_of }
+
+// Converts the formulas with one kind of leeway. They may use the premixes of earlier rounds.
+pub fn convert_round(
+  formulas: [Formula],
+  nutrients: [Nutrient],
+  mill: Mill,
+  leeway: Leeway,
+  made: [Premix],
+) -> List<Outcome> {
+  claim result.size == formulas.size
+  claim every at in 0..formulas.size { settles(result[at], formulas[at], nutrients, mill, leeway) }
+  claim every at, outcome in result {
+    if outcome is :withheld(_, refusal) {
+      fails_with(leeway, formulas[at], nutrients, mill)
+        and (refusal is :outside_limits(_))
+          == breaks_limits_with(leeway, formulas[at], nutrients, mill)
+    }
+  }
+
+  claim every at in 0..formulas.size {
+    keeps_try_on_stock(result[at], formulas[at], nutrients, mill, leeway)
+  }
+
+  claim if not leeway.raises_in_premixes {
+    every outcome in result { is_unraised(outcome) }
+  }
+
+  claim if formulas is [only] and made.is_empty() and result[0] is :released(_) {
+    not fails_with(leeway, only, nutrients, mill)
+  }
+
+  with_sharing = convert_together(formulas, nutrients, mill, leeway, made)
+  var outcomes = List<Outcome>()
+  for at, formula in formulas {
+    outcomes.push(match with_sharing.get(at) {
+      some(approved) => :released(approved)
+      none => settle_alone(formula, nutrients, mill, leeway)
+    })
+  }
+
+  drop_spare_premixes(edit outcomes, nutrients, mill)
+  outcomes
+}
+
+// If the try on stock alone releases the formula, that's its batch, and it has no new premix.
+pub spec fn keeps_try_on_stock(
+  outcome: Outcome,
+  formula: Formula,
+  nutrients: [Nutrient],
+  mill: Mill,
+  leeway: Leeway,
+) -> Bool {
+  if convert_on_stock(formula, nutrients, mill, leeway) returns stocked {
+    outcome is :released(approved) and identical(approved, stocked) and approved.batch.is_on_stock()
+  }
+}
+
+// Returns the batches that work with shared premixes, by their formulas' positions. A refusal here
+// isn't final, since sharing may be its cause.
+fn convert_together(
+  formulas: [Formula],
+  nutrients: [Nutrient],
+  mill: Mill,
+  leeway: Leeway,
+  earlier: [Premix],
+) -> Map<Int, Approved> {
+  claim every at, approved in result {
+    0 <= at < formulas.size
+      and formulas[at].totals(100)
+      and approved.is_for(formulas[at], nutrients, mill)
+  }
+
+  claim if not leeway.raises_in_premixes {
+    every _, approved in result { not approved.batch.leeway.raises_in_premixes }
+  }
+
+  claim if formulas is [only] and earlier.is_empty() and result.has(0) {
+    not fails_with(leeway, only, nutrients, mill)
+  }
+
+  claim every at, formula in formulas {
+    if convert_on_stock(formula, nutrients, mill, leeway) returns stocked {
+      result.get(at) is some(approved) and identical(approved, stocked)
+    }
+  }
+
+  var batches = Map<Int, Approved>()
+  for at, formula in formulas {
+    invariant every place in 0..at {
+      if convert_on_stock(formulas[place], nutrients, mill, leeway) returns stocked {
+        batches.get(place) is some(approved) and identical(approved, stocked)
+      }
+    }
+
+    batches[at] = convert_on_stock(formula, nutrients, mill, leeway) catch _ { continue }
+  }
+
+  spec on_stock = batches
+
+  // Formulas with the most tiny ingredients go first, since others can use parts of what they need.
+  all_needs = formulas.map(formula => Needs(Draft(formula, mill, leeway)))
+  order = List
+    .filled_by(formulas.size, at => at)
+    .filter(at => not batches.has(at))
+    .sorted_by(at => (-all_needs[at].tiny_count(), formulas[at].name[..]))
+  needs = order.map(at => all_needs[at])
+  var made = copy earlier, by_terms = Map<Terms, Approved>()
+  for turn, at in order {
+    invariant if turn == 0 { made.size == earlier.size and by_terms.is_empty() }
+    invariant if formulas is [only] and earlier.is_empty() and not by_terms.is_empty() {
+      not fails_with(leeway, only, nutrients, mill)
+    }
+
+    invariant every _, found in by_terms {
+      found.batch.formula.totals(100)
+        and identical(found.batch.mill, mill)
+        and found.batch.leeway == leeway
+    }
+
+    terms = terms_of(formulas[at])
+    if by_terms.has(terms) { continue }
+    approved = convert_sharing(
+      formulas[at],
+      nutrients,
+      mill,
+      leeway,
+      made,
+      needs[turn + 1..],
+    ) catch _ {
+      continue
+    }
+
+    for dose in approved.batch.doses {
+      if not dose.premix.is_stocked { made.push_unique(dose.premix) }
+    }
+
+    by_terms[terms] = approved
+  }
+
+  // What a turn finds depends on its place in the order, so the first batch that any twin gets goes
+  // to them all. No other try sees a formula's name or place.
+  for at in order {
+    invariant if by_terms.is_empty() { identical(batches, on_stock) }
+    invariant every place, stocked in on_stock {
+      batches.get(place) is some(approved) and identical(approved, stocked)
+    }
+
+    found = by_terms.get(terms_of(formulas[at])) else continue
+    batches[at] = copy_for(formulas[at], found, nutrients)
+  }
+
+  batches
+}
