@@ -44,7 +44,7 @@ fn listings_of(report: Report) -> List<Listing> {
 }
 
 fn raising(batch: Batch) -> Int {
-  [batch.leeway.raises_in_premixes, batch.leeway.raises_in_batch].count(raises => raises)
+  [batch.round.raises_in_premixes, batch.round.raises_in_batch].count(raises => raises)
 }
 
 // Stocks the premixes that the case needs at one skew, less any that are used up, and converts it

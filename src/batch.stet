@@ -6,21 +6,10 @@ import ./mill { Mill, any_premix }
 import ./premix { Premix }
 import ./projection { Range }
 import ./recipe { Recipe, largest_first }
+import ./round { Round }
 import ./scales { Step, assign }
 import ./top_up { weigh_exactly }
 import ./units { Percent, Weight, is_within, relative_error }
-
-// What a try at a batch may do beyond the plain rounding. To raise an amount that's just too small
-// is to weigh a scale's smallest step. A formula tries these in order, so that raising is the last
-// resort, and an amount that a premix can supply is premixed.
-pub table Leeway             | may_fit: Bool | raises_in_premixes: Bool | raises_in_batch: Bool {
-  plain                      | false         | false                    | false
-  fitted                     | true          | false                    | false
-  premixes_raised            | false         | true                     | false
-  premixes_raised_and_fitted | true          | true                     | false
-  raised                     | false         | true                     | true
-  raised_and_fitted          | true          | true                     | true
-}
 
 // The least and the most of a premix that its additives call for, in milligrams, and how far a dose
 // may be from each.
@@ -59,7 +48,7 @@ spec fn adds_nothing(recipe: Recipe, formula: Formula) -> Bool {
 pub type Batch {
   pub readonly formula: Formula,
   pub readonly mill: Mill,
-  pub readonly leeway: Leeway,
+  pub readonly round: Round,
   pub readonly direct: Recipe,
   pub readonly doses: List<Dose>,
 }
@@ -112,7 +101,7 @@ pub fn Batch.copy_for(self, formula: Formula) -> Batch {
 pub type Draft {
   pub readonly formula: Formula,
   pub readonly mill: read Mill,
-  pub readonly leeway: Leeway,
+  pub readonly round: Round,
   doses: List<Dose>,
   pub readonly left: Map<Text, F64>,
 }
@@ -120,27 +109,27 @@ pub type Draft {
   claim every dose in @doses { adds_nothing(dose.premix.recipe, @formula) }
   claim every dose in @doses { dose.suits(@mill) }
 
-pub fn Draft.new(formula: Formula, mill: Mill, leeway: Leeway = :plain) -> Draft {
+pub fn Draft.new(formula: Formula, mill: Mill, round: Round = :plain) -> Draft {
   // The claims about refusals rely on a new draft being the whole formula.
   claim identical(result.left, formula.ideals())
 
-  Draft { formula, mill, leeway, doses: [], left: formula.ideals() }
+  Draft { formula, mill, round, doses: [], left: formula.ideals() }
 }
 
 pub fn Draft.can_weigh(self, ingredient: Str, ideal: F64) -> Bool {
-  assign(@mill.route(ingredient), ideal, @mill.tolerance, @leeway.raises_in_batch) is not none
+  assign(@mill.route(ingredient), ideal, @mill.tolerance, @round.raises_in_batch) is not none
 }
 
 pub spec fn Draft.is_on_stock(self) -> Bool {
   every dose in @doses { dose.premix.is_stocked }
 }
 
-// It's a batch of this draft's formula, with no more leeway, and no new premix unless the draft has
+// It's a batch of this draft's formula, from the same round, and no new premix unless the draft has
 // one.
 pub spec fn Draft.leads_to(self, batch: Batch) -> Bool {
   identical(batch.formula, @formula)
     and identical(batch.mill, @mill)
-    and batch.leeway == @leeway
+    and batch.round == @round
     and if @is_on_stock() { batch.is_on_stock() }
 }
 
@@ -190,7 +179,7 @@ fn Draft.compromise(self, demand: Demand) -> List<Step>? {
 
   harmonic_mean = 2.0 * demand.least * demand.most / (demand.least + demand.most)
   ideal = max(harmonic_mean, F64(@mill.smallest_step(any_premix)))
-  load = try assign(@mill.route(any_premix), ideal, demand.allowance, @leeway.raises_in_batch)
+  load = try assign(@mill.route(any_premix), ideal, demand.allowance, @round.raises_in_batch)
   if demand.allows(load.weight) { load.steps() } else { none }
 }
 
@@ -214,9 +203,9 @@ pub fn Draft.add(edit self, take dose: Dose) {
 // Fills the batch with the plain rounding of what's left. Returns none if that misses the total.
 pub fn Draft.finish(self) -> Batch? {
   room = try Weight.of(@formula.batch_weight - @doses.sum(dose => dose.weight()))
-  direct = try Recipe.fill(@left, room, @mill, @leeway.raises_in_batch)
+  direct = try Recipe.fill(@left, room, @mill, @round.raises_in_batch)
   if not is_accurate(direct, @doses, @formula, @mill) { return none }
-  Batch { formula: @formula, mill: @mill, leeway: @leeway, direct, doses: @doses }
+  Batch { formula: @formula, mill: @mill, round: @round, direct, doses: @doses }
 }
 
 pub fn Draft.premix_names(self) -> List<Text> { @doses.map(dose => dose.premix.name) }
@@ -257,5 +246,5 @@ pub fn Draft.finish_at(self, weights: [Int]) -> Batch? {
   room = try Weight.of(@formula.batch_weight - doses.sum(dose => dose.weight()))
   direct = try Recipe.exactly(names, weights[..names.size], room, @mill)
   if not is_accurate(direct, doses, @formula, @mill) { return none }
-  Batch { formula: @formula, mill: @mill, leeway: @leeway, direct, doses }
+  Batch { formula: @formula, mill: @mill, round: @round, direct, doses }
 }

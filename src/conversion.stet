@@ -1,9 +1,10 @@
 // Converts one formula into a batch, or says why it's withheld.
-import ./batch { Batch, Draft, Leeway }
+import ./batch { Batch, Draft }
 import ./dilution { can_weigh_no_carrier, carriers, design, largest_carrier }
 import ./formula { Formula, Nutrient }
 import ./mill { Mill }
 import ./nutrition { Approved, approve, meets_limit }
+import ./round { Round }
 import ./steering { round_off }
 import ./top_up { common_increment, is_between_increments }
 import ./units { Percent, PercentPoints }
@@ -53,22 +54,20 @@ pub fn convert_alone(
   formula: Formula,
   nutrients: [Nutrient],
   mill: Mill,
-  leeway: Leeway = :plain,
+  round: Round = :plain,
 ) -> Approved {
   claim if succeeds {
-    formula.totals(100)
-      and result.is_for(formula, nutrients, mill)
-      and result.batch.leeway == leeway
+    formula.totals(100) and result.is_for(formula, nutrients, mill) and result.batch.round == round
   }
 
-  claim if fails refusal { refusal.is_true_of(Draft(formula, mill, leeway), nutrients) }
+  claim if fails refusal { refusal.is_true_of(Draft(formula, mill, round), nutrients) }
 
-  complete(start(formula, mill, leeway), nutrients, 0)
+  complete(start(formula, mill, round), nutrients, 0)
 }
 
-pub fn start(formula: Formula, mill: Mill, leeway: Leeway) -> Draft {
+pub fn start(formula: Formula, mill: Mill, round: Round) -> Draft {
   claim if succeeds {
-    formula.totals(100) and identical(result, Draft(formula, mill, leeway))
+    formula.totals(100) and identical(result, Draft(formula, mill, round))
   }
 
   claim if fails :batch_between_increments {
@@ -81,14 +80,14 @@ pub fn start(formula: Formula, mill: Mill, leeway: Leeway) -> Draft {
     fail Refusal.batch_between_increments
   }
 
-  Draft(formula, mill, leeway)
+  Draft(formula, mill, round)
 }
 
 // Makes new premixes for the ingredients that still need one, and then fills the batch.
 pub fn complete(take draft: Draft, nutrients: [Nutrient], good_enough: Percent) -> Approved {
   claim if succeeds {
     result.is_for((old draft).formula, nutrients, (old draft).mill)
-      and result.batch.leeway == (old draft).leeway
+      and result.batch.round == (old draft).round
   }
 
   claim if fails refusal { refusal.is_true_of(old draft, nutrients) }
@@ -114,7 +113,7 @@ pub fn complete(take draft: Draft, nutrients: [Nutrient], good_enough: Percent) 
 fn add_premixes(edit draft: Draft, additives: [Text], good_enough: Percent) {
   require not additives.is_empty()
   claim identical(draft.formula, (old draft).formula) and identical(draft.mill, (old draft).mill)
-  claim draft.leeway == (old draft).leeway
+  claim draft.round == (old draft).round
   claim if fails refusal { refusal is :cannot_dilute(name) and additives.has(name) }
 
   for may_fit in fitting_tries(draft) {
@@ -134,7 +133,7 @@ fn add_premixes(edit draft: Draft, additives: [Text], good_enough: Percent) {
 // could cost a formula the batch that the plain rounding gives it. A draft with stock still may,
 // since the formula gets that batch from its try without the stock.
 fn fitting_tries(draft: Draft) -> List<Bool> {
-  if draft.leeway.may_fit { return [true] }
+  if draft.round.is_for_fitting { return [true] }
   if draft.mill.routes.is_empty() and not draft.has_stocked_premix() {
     [false]
   } else {

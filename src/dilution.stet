@@ -55,7 +55,7 @@ pub fn design(
   var best: Dose? = none
   for size in dose_sizes(draft).sorted_by(size => max(size / preferred, preferred / size)) {
     premix = Premix.blend(
-      amounts, carrier, size, draft.mill, draft.leeway.raises_in_premixes, may_fit,
+      amounts, carrier, size, draft.mill, draft.round.raises_in_premixes, may_fit,
     ) else continue
     dose = draft.dose_of(premix, draft.mill.tolerance) else continue
     if is_within(dose.error(), good_enough) { return dose }

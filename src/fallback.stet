@@ -14,7 +14,7 @@ pub fn could_be_better(outcome: Outcome) -> Bool {
 
 // The worst comes first, since raising is a later resort than a new premix.
 fn drawbacks(batch: Batch) -> (Bool, Bool, Bool) {
-  (batch.leeway.raises_in_batch, batch.leeway.raises_in_premixes, batch.has_new_premix())
+  (batch.round.raises_in_batch, batch.round.raises_in_premixes, batch.has_new_premix())
 }
 
 // Chooses between a formula's outcome at this mill, and the one that it has with no stock.

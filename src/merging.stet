@@ -23,7 +23,7 @@ spec fn can_replace(approved: Approved, was: Outcome, nutrients: [Nutrient]) -> 
   was is :released(earlier)
     and not earlier.batch.is_on_stock()
     and approved.is_for(earlier.batch.formula, nutrients, earlier.batch.mill)
-    and approved.batch.leeway == earlier.batch.leeway
+    and approved.batch.round == earlier.batch.round
 }
 
 // A new premix is spare if all its formulas can take one other premix in its place. A stocked one
@@ -70,7 +70,7 @@ fn do_without(
         and outcomes[place] is :released(earlier)
         and not earlier.batch.is_on_stock()
         and identical(draft.formula, earlier.batch.formula)
-        and draft.leeway == earlier.batch.leeway
+        and draft.round == earlier.batch.round
     }
 
     :released(approved) = outcome else continue
@@ -95,9 +95,9 @@ fn do_without(
 
 fn without(batch: Batch, premix: Premix) -> Draft {
   claim identical(result.formula, batch.formula) and identical(result.mill, batch.mill)
-  claim result.leeway == batch.leeway
+  claim result.round == batch.round
 
-  var draft = Draft(batch.formula, batch.mill, batch.leeway)
+  var draft = Draft(batch.formula, batch.mill, batch.round)
   for dose in batch.doses {
     if dose.premix.name != premix.name { draft.add(dose) }
   }
@@ -117,7 +117,7 @@ fn finish_with(
       any (place, draft) in drafts {
         place == at
           and approved.is_for(draft.formula, nutrients, draft.mill)
-          and approved.batch.leeway == draft.leeway
+          and approved.batch.round == draft.round
       }
     }
   }

@@ -1,9 +1,10 @@
 // What becomes of a formula: it's released with a batch, or withheld with a reason.
-import ./batch { Draft, Leeway }
+import ./batch { Draft }
 import ./conversion { Refusal }
 import ./formula { Formula, Nutrient }
 import ./mill { Mill }
 import ./nutrition { Approved }
+import ./round { Round }
 
 pub type Outcome = released(Approved) | withheld(Formula, Refusal)
 
@@ -12,17 +13,17 @@ pub spec fn settles(
   formula: Formula,
   nutrients: [Nutrient],
   mill: Mill,
-  leeway: Leeway,
+  round: Round,
 ) -> Bool {
   match outcome {
     :released(approved) => formula.totals(100) and approved.is_for(formula, nutrients, mill)
     :withheld(refused, refusal) =>
-      identical(refused, formula) and refusal.is_true_of(Draft(formula, mill, leeway), nutrients)
+      identical(refused, formula) and refusal.is_true_of(Draft(formula, mill, round), nutrients)
   }
 }
 
 pub spec fn is_unraised(outcome: Outcome) -> Bool {
-  if outcome is :released(approved) { not approved.batch.leeway.raises_in_premixes }
+  if outcome is :released(approved) { not approved.batch.round.raises_in_premixes }
 }
 
 // A batch is only ever traded to do without a new premix, for one with stock alone and no raise.

@@ -1,12 +1,12 @@
 // Converts all of a mill's formulas together.
-import ./batch { Leeway }
 import ./fallback { better_of, could_be_better }
 import ./formula { Formula, Nutrient }
 import ./mill { Mill }
 import ./nutrition { meets_every_limit }
 import ./outcome { Outcome, is_unraised, keeps_batch, settles }
 import ./retries { fit_withheld, is_worth_trying, retry_withheld }
-import ./tries { breaks_limits_with, fails_with }
+import ./round { Round }
+import ./tries { breaks_limits_in, fails_in }
 import ./turns { convert_round, keeps_try_on_stock }
 
 // Returns an outcome for each formula, in the same order.
@@ -128,19 +128,19 @@ fn convert_unraised(formulas: [Formula], nutrients: [Nutrient], mill: Mill) -> L
 
 // It fails in every round, apart from any round of fitting that it isn't worth.
 spec fn fails_alone(formula: Formula, nutrients: [Nutrient], mill: Mill) -> Bool {
-  every leeway in Leeway.all {
-    was_made = any earlier in Leeway.all {
-      Int(earlier) < Int(leeway) and breaks_limits_with(earlier, formula, nutrients, mill)
+  every round in Round.all {
+    was_made = any earlier in Round.all {
+      Int(earlier) < Int(round) and breaks_limits_in(earlier, formula, nutrients, mill)
     }
 
-    if is_worth_trying(leeway, formula, nutrients, was_made) {
-      fails_with(leeway, formula, nutrients, mill)
+    if is_worth_trying(round, formula, nutrients, was_made) {
+      fails_in(round, formula, nutrients, mill)
     }
   }
 }
 
 spec fn breaks_limits_alone(formula: Formula, nutrients: [Nutrient], mill: Mill) -> Bool {
-  any leeway in Leeway.all { breaks_limits_with(leeway, formula, nutrients, mill) }
+  any round in Round.all { breaks_limits_in(round, formula, nutrients, mill) }
 }
 
 // A formula that's released from a file of its own is released beside any others.

@@ -188,7 +188,7 @@ test "a trace is released just when the least that a premix can supply is within
   }
 }
 
-fn batch_of(outcome: Outcome) -> batch.Batch {
+fn batch_of(outcome: Outcome) -> Batch {
   match outcome {
     :released(approved) => approved.batch
     :withheld(_, _) => panic("it was withheld")
@@ -294,7 +294,7 @@ test "a coarse carrier doesn't split the additives into a premix each" {
 
 test "a batch with a raised premix is still steered" {
   feed = short_of_soy(corn_with("feed", [("bran", 5), ("b12", 0.0000024)]))
-  expect batch_of(convert_all([feed], [soy_level], small_mill())[0]).leeway
+  expect batch_of(convert_all([feed], [soy_level], small_mill())[0]).round
     == :premixes_raised_and_fitted
 }
 

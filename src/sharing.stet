@@ -25,7 +25,7 @@ pub fn allowance(mill: Mill) -> Percent { min(mill.agreement, mill.tolerance) }
 // or with later ones.
 pub fn add_shared(edit draft: Draft, stock: [Premix], made: [Premix], later: [Needs]) {
   claim identical(draft.formula, (old draft).formula) and identical(draft.mill, (old draft).mill)
-  claim draft.leeway == (old draft).leeway
+  claim draft.round == (old draft).round
 
   while not draft.tiny().is_empty() {
     dose =
@@ -88,8 +88,13 @@ fn design_in_common(draft: Draft, later: [Needs]) -> Dose? {
 
   for blend in votes.entry_list().sorted_by(entry => -entry.value * entry.key.0.size) {
     (additives, carrier) = blend.key
-    return design(draft, additives, carrier, rounding_allowance(draft.mill), draft.leeway.may_fit)
-      else continue
+    return design(
+      draft,
+      additives,
+      carrier,
+      rounding_allowance(draft.mill),
+      draft.round.is_for_fitting,
+    ) else continue
   }
 
   none

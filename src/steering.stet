@@ -32,13 +32,13 @@ pub fn round_off(draft: Draft, nutrients: [Nutrient]) -> Batch? {
 
 fn should_fit(draft: Draft) -> Bool {
   // A draft with stock can't wait for a round of fitting, since its next try is without the stock.
-  if not draft.leeway.may_fit and not draft.has_stocked_premix() { return false }
+  if not draft.round.is_for_fitting and not draft.has_stocked_premix() { return false }
 
   // Fitting is no way round a premix or a raise, for an amount that no scale weighs.
   if not draft.tiny().is_empty() { return false }
 
   // If a raising round raised nothing, it would only repeat a search that has failed.
-  not draft.leeway.raises_in_premixes or draft.has_raised_amount()
+  not draft.round.raises_in_premixes or draft.has_raised_amount()
 }
 
 // Rounds to fit the total, and the formula's limits on these nutrients.

@@ -1,9 +1,10 @@
 // Tries a formula on the stock alone, before it gets any new premix.
-import ./batch { Batch, Draft, Leeway }
+import ./batch { Batch, Draft }
 import ./conversion { Refusal, start }
 import ./formula { Formula, Nutrient }
 import ./mill { Mill }
 import ./nutrition { Approved, approve, starts_near_limits }
+import ./round { Round }
 import ./sharing { offers }
 import ./steering { round_off }
 
@@ -12,18 +13,18 @@ const max_choices = 50
 
 // The try is rounded to fit if need be, so it's only made in the first round, and in the first that
 // raises in batches. It makes no premix, so any other round would repeat one of those.
-table leeway_on_stock(round: Leeway) -> Leeway? {
+table round_on_stock(round: Round) -> Round? {
   :plain  => :fitted
   :raised => :raised_and_fitted
   else    => none
 }
 
-spec fn is_try_on_stock(batch: Batch, formula: Formula, mill: Mill, round: Leeway) -> Bool {
+spec fn is_try_on_stock(batch: Batch, formula: Formula, mill: Mill, round: Round) -> Bool {
   formula.totals(100)
     and identical(batch.formula, formula)
     and identical(batch.mill, mill)
     and batch.is_on_stock()
-    and if not round.raises_in_premixes { batch.leeway == :fitted }
+    and if not round.raises_in_premixes { batch.round == :fitted }
 }
 
 // Of its refusals, only a broken limit is worth reporting.
@@ -31,7 +32,7 @@ pub fn convert_on_stock(
   formula: Formula,
   nutrients: [Nutrient],
   mill: Mill,
-  round: Leeway,
+  round: Round,
 ) -> Approved {
   claim if succeeds {
     result.is_for(formula, nutrients, mill) and is_try_on_stock(result.batch, formula, mill, round)
@@ -46,11 +47,11 @@ pub fn convert_on_stock(
 }
 
 // The batch may be outside its limits. A formula that needs no premix has none here.
-fn batch_on_stock(formula: Formula, nutrients: [Nutrient], mill: Mill, round: Leeway) -> Batch? {
+fn batch_on_stock(formula: Formula, nutrients: [Nutrient], mill: Mill, round: Round) -> Batch? {
   claim if result is some(batch) { is_try_on_stock(batch, formula, mill, round) }
 
   if mill.stock.premixes.is_empty() { return none }
-  whole = start(formula, mill, try leeway_on_stock(round)) catch _ { return none }
+  whole = start(formula, mill, try round_on_stock(round)) catch _ { return none }
   if whole.tiny().is_empty() { return none }
 
   // The preferred premixes may leave an additive out or break a limit, where the next would do.
@@ -81,6 +82,6 @@ fn batch_on_stock(formula: Formula, nutrients: [Nutrient], mill: Mill, round: Le
 spec fn is_dosed_from(draft: Draft, whole: Draft) -> Bool {
   identical(draft.formula, whole.formula)
     and identical(draft.mill, whole.mill)
-    and draft.leeway == whole.leeway
+    and draft.round == whole.round
     and draft.is_on_stock()
 }

@@ -1,32 +1,28 @@
 // One formula's tries at a batch, in one round.
-import ./batch { Draft, Leeway }
+import ./batch { Draft }
 import ./conversion { complete, convert_alone, start }
 import ./formula { Formula, Nutrient }
 import ./mill { Mill }
 import ./nutrition { Approved }
 import ./outcome { Outcome, is_unraised, settles }
 import ./premix { Premix }
+import ./round { Round }
 import ./sharing { Needs, add_shared, offers, rounding_allowance }
 import ./stock_first { convert_on_stock }
 
 // These are the tries that a file with no other formulas would get. Without them all, adding a
 // formula could get this one withheld.
-pub fn settle_alone(
-  formula: Formula,
-  nutrients: [Nutrient],
-  mill: Mill,
-  leeway: Leeway,
-) -> Outcome {
-  claim settles(result, formula, nutrients, mill, leeway)
-  claim if not leeway.raises_in_premixes { is_unraised(result) }
-  claim (result is :withheld(_, _)) == fails_with(leeway, formula, nutrients, mill)
+pub fn settle_alone(formula: Formula, nutrients: [Nutrient], mill: Mill, round: Round) -> Outcome {
+  claim settles(result, formula, nutrients, mill, round)
+  claim if not round.raises_in_premixes { is_unraised(result) }
+  claim (result is :withheld(_, _)) == fails_in(round, formula, nutrients, mill)
   claim if result is :withheld(_, refusal) {
-    (refusal is :outside_limits(_)) == breaks_limits_with(leeway, formula, nutrients, mill)
+    (refusal is :outside_limits(_)) == breaks_limits_in(round, formula, nutrients, mill)
   }
 
-  approved = convert_on_stock(formula, nutrients, mill, leeway) catch on_stock {
-    convert_sharing(formula, nutrients, mill, leeway, [], []) catch first {
-      convert_alone(formula, nutrients, mill, leeway) catch second {
+  approved = convert_on_stock(formula, nutrients, mill, round) catch on_stock {
+    convert_sharing(formula, nutrients, mill, round, [], []) catch first {
+      convert_alone(formula, nutrients, mill, round) catch second {
         return :withheld(formula, second.unless_disproved_by(first).unless_disproved_by(on_stock))
       }
     }
@@ -37,7 +33,7 @@ pub fn settle_alone(
 
 // Whether the formula can be made by itself, leaving its limits aside.
 pub fn has_batch(formula: Formula, mill: Mill) -> Bool {
-  Leeway.all.any(leeway => settle_alone(formula, [], mill, leeway) is :released(_))
+  Round.all.any(round => settle_alone(formula, [], mill, round) is :released(_))
 }
 
 // If the formula fails with the stock, it gets the try that it would have had with none.
@@ -45,17 +41,15 @@ pub fn convert_sharing(
   formula: Formula,
   nutrients: [Nutrient],
   mill: Mill,
-  leeway: Leeway,
+  round: Round,
   made: [Premix],
   later: [Needs],
 ) -> Approved {
   claim if succeeds {
-    formula.totals(100)
-      and result.is_for(formula, nutrients, mill)
-      and result.batch.leeway == leeway
+    formula.totals(100) and result.is_for(formula, nutrients, mill) and result.batch.round == round
   }
 
-  draft = start(formula, mill, leeway)
+  draft = start(formula, mill, round)
   complete_with_stock(draft, nutrients, made, later) catch first {
     if mill.stock.premixes.is_empty() { fail first }
     complete_sharing(draft, nutrients, [], made, later) catch second {
@@ -72,7 +66,7 @@ fn complete_with_stock(
   later: [Needs],
 ) -> Approved {
   claim if succeeds {
-    result.is_for(draft.formula, nutrients, draft.mill) and result.batch.leeway == draft.leeway
+    result.is_for(draft.formula, nutrients, draft.mill) and result.batch.round == draft.round
   }
 
   stock = draft.mill.stock.premixes
@@ -91,7 +85,7 @@ fn complete_sharing(
 ) -> Approved {
   claim if succeeds {
     result.is_for((old draft).formula, nutrients, (old draft).mill)
-      and result.batch.leeway == (old draft).leeway
+      and result.batch.round == (old draft).round
   }
 
   add_shared(edit draft, stock, made, later)
@@ -100,25 +94,20 @@ fn complete_sharing(
 }
 
 // Every try at a batch with no other formula in view comes to nothing.
-pub spec fn fails_with(
-  leeway: Leeway,
-  formula: Formula,
-  nutrients: [Nutrient],
-  mill: Mill,
-) -> Bool {
-  (convert_on_stock(formula, nutrients, mill, leeway) fails)
-    and (convert_sharing(formula, nutrients, mill, leeway, [], []) fails)
-    and (convert_alone(formula, nutrients, mill, leeway) fails)
+pub spec fn fails_in(round: Round, formula: Formula, nutrients: [Nutrient], mill: Mill) -> Bool {
+  (convert_on_stock(formula, nutrients, mill, round) fails)
+    and (convert_sharing(formula, nutrients, mill, round, [], []) fails)
+    and (convert_alone(formula, nutrients, mill, round) fails)
 }
 
 // One of those tries gets as far as a batch, and only its limits keep it back.
-pub spec fn breaks_limits_with(
-  leeway: Leeway,
+pub spec fn breaks_limits_in(
+  round: Round,
   formula: Formula,
   nutrients: [Nutrient],
   mill: Mill,
 ) -> Bool {
-  (convert_on_stock(formula, nutrients, mill, leeway) fails :outside_limits(_))
-    or (convert_sharing(formula, nutrients, mill, leeway, [], []) fails :outside_limits(_))
-    or (convert_alone(formula, nutrients, mill, leeway) fails :outside_limits(_))
+  (convert_on_stock(formula, nutrients, mill, round) fails :outside_limits(_))
+    or (convert_sharing(formula, nutrients, mill, round, [], []) fails :outside_limits(_))
+    or (convert_alone(formula, nutrients, mill, round) fails :outside_limits(_))
 }

@@ -1,52 +1,53 @@
 // Converts formulas together in one round, in which they take turns at sharing premixes.
-import ./batch { Draft, Leeway }
+import ./batch { Draft }
 import ./formula { Formula, Nutrient }
 import ./merging { drop_spare_premixes }
 import ./mill { Mill }
 import ./nutrition { Approved }
 import ./outcome { Outcome, is_unraised, settles }
 import ./premix { Premix }
+import ./round { Round }
 import ./sharing { Needs }
 import ./stock_first { convert_on_stock }
-import ./tries { breaks_limits_with, convert_sharing, fails_with, settle_alone }
+import ./tries { breaks_limits_in, convert_sharing, fails_in, settle_alone }
 import ./twins { Terms, copy_for, terms_of }
 
-// Converts the formulas with one kind of leeway. They may use the premixes of earlier rounds.
+// Converts the formulas in one round. They may use the premixes of earlier rounds.
 pub fn convert_round(
   formulas: [Formula],
   nutrients: [Nutrient],
   mill: Mill,
-  leeway: Leeway,
+  round: Round,
   made: [Premix],
 ) -> List<Outcome> {
   claim result.size == formulas.size
-  claim every at in 0..formulas.size { settles(result[at], formulas[at], nutrients, mill, leeway) }
+  claim every at in 0..formulas.size { settles(result[at], formulas[at], nutrients, mill, round) }
   claim every at, outcome in result {
     if outcome is :withheld(_, refusal) {
-      fails_with(leeway, formulas[at], nutrients, mill)
+      fails_in(round, formulas[at], nutrients, mill)
         and (refusal is :outside_limits(_))
-          == breaks_limits_with(leeway, formulas[at], nutrients, mill)
+          == breaks_limits_in(round, formulas[at], nutrients, mill)
     }
   }
 
   claim every at in 0..formulas.size {
-    keeps_try_on_stock(result[at], formulas[at], nutrients, mill, leeway)
+    keeps_try_on_stock(result[at], formulas[at], nutrients, mill, round)
   }
 
-  claim if not leeway.raises_in_premixes {
+  claim if not round.raises_in_premixes {
     every outcome in result { is_unraised(outcome) }
   }
 
   claim if formulas is [only] and made.is_empty() and result[0] is :released(_) {
-    not fails_with(leeway, only, nutrients, mill)
+    not fails_in(round, only, nutrients, mill)
   }
 
-  with_sharing = convert_together(formulas, nutrients, mill, leeway, made)
+  with_sharing = convert_together(formulas, nutrients, mill, round, made)
   var outcomes = List<Outcome>()
   for at, formula in formulas {
     outcomes.push(match with_sharing.get(at) {
       some(approved) => :released(approved)
-      none => settle_alone(formula, nutrients, mill, leeway)
+      none => settle_alone(formula, nutrients, mill, round)
     })
   }
 
@@ -60,9 +61,9 @@ pub spec fn keeps_try_on_stock(
   formula: Formula,
   nutrients: [Nutrient],
   mill: Mill,
-  leeway: Leeway,
+  round: Round,
 ) -> Bool {
-  if convert_on_stock(formula, nutrients, mill, leeway) returns stocked {
+  if convert_on_stock(formula, nutrients, mill, round) returns stocked {
     outcome is :released(approved) and identical(approved, stocked) and approved.batch.is_on_stock()
   }
 }
@@ -73,7 +74,7 @@ fn convert_together(
   formulas: [Formula],
   nutrients: [Nutrient],
   mill: Mill,
-  leeway: Leeway,
+  round: Round,
   earlier: [Premix],
 ) -> Map<Int, Approved> {
   claim every at, approved in result {
@@ -82,16 +83,16 @@ fn convert_together(
       and approved.is_for(formulas[at], nutrients, mill)
   }
 
-  claim if not leeway.raises_in_premixes {
-    every _, approved in result { not approved.batch.leeway.raises_in_premixes }
+  claim if not round.raises_in_premixes {
+    every _, approved in result { not approved.batch.round.raises_in_premixes }
   }
 
   claim if formulas is [only] and earlier.is_empty() and result.has(0) {
-    not fails_with(leeway, only, nutrients, mill)
+    not fails_in(round, only, nutrients, mill)
   }
 
   claim every at, formula in formulas {
-    if convert_on_stock(formula, nutrients, mill, leeway) returns stocked {
+    if convert_on_stock(formula, nutrients, mill, round) returns stocked {
       result.get(at) is some(approved) and identical(approved, stocked)
     }
   }
@@ -99,18 +100,18 @@ fn convert_together(
   var batches = Map<Int, Approved>()
   for at, formula in formulas {
     invariant every place in 0..at {
-      if convert_on_stock(formulas[place], nutrients, mill, leeway) returns stocked {
+      if convert_on_stock(formulas[place], nutrients, mill, round) returns stocked {
         batches.get(place) is some(approved) and identical(approved, stocked)
       }
     }
 
-    batches[at] = convert_on_stock(formula, nutrients, mill, leeway) catch _ { continue }
+    batches[at] = convert_on_stock(formula, nutrients, mill, round) catch _ { continue }
   }
 
   spec on_stock = batches
 
   // Formulas with the most tiny ingredients go first, since others can use parts of what they need.
-  all_needs = formulas.map(formula => Needs(Draft(formula, mill, leeway)))
+  all_needs = formulas.map(formula => Needs(Draft(formula, mill, round)))
   order = List
     .filled_by(formulas.size, at => at)
     .filter(at => not batches.has(at))
@@ -120,13 +121,13 @@ fn convert_together(
   for turn, at in order {
     invariant if turn == 0 { made.size == earlier.size and by_terms.is_empty() }
     invariant if formulas is [only] and earlier.is_empty() and not by_terms.is_empty() {
-      not fails_with(leeway, only, nutrients, mill)
+      not fails_in(round, only, nutrients, mill)
     }
 
     invariant every _, found in by_terms {
       found.batch.formula.totals(100)
         and identical(found.batch.mill, mill)
-        and found.batch.leeway == leeway
+        and found.batch.round == round
     }
 
     terms = terms_of(formulas[at])
@@ -135,7 +136,7 @@ fn convert_together(
       formulas[at],
       nutrients,
       mill,
-      leeway,
+      round,
       made,
       needs[turn + 1..],
     ) catch _ {

@@ -17,7 +17,7 @@ pub fn terms_of(formula: Formula) -> Terms {
 // The same steps and premixes, as a twin's batch.
 pub fn copy_for(twin: Formula, approved: Approved, nutrients: [Nutrient]) -> Approved {
   claim result.is_for(twin, nutrients, approved.batch.mill)
-  claim result.batch.leeway == approved.batch.leeway
+  claim result.batch.round == approved.batch.round
   claim if approved.batch.formula.totals(100) { twin.totals(100) }
 
   batch = approved.batch.copy_for(twin)

@@ -1,7 +1,7 @@
 // Checks NOTES.md's rules against the CSV that the controller would get. The checks do their own
 // arithmetic.
 import csv
-import ../batch { Batch, Draft, Leeway }
+import ../batch { Batch, Draft }
 import ../formula { Formula, Nutrient }
 import ../mill { Mill, any_premix }
 import ../nutrition { approve }
@@ -9,6 +9,7 @@ import ../plan { convert_all, convert_in_rounds }
 import ../premix { Premix }
 import ../premix_list { PremixUse, premixes_used }
 import ../report { Output, Report }
+import ../round { Round }
 import ../steering { round_off }
 import ../units { Kilograms, Level }
 import ./cases { level_of }
@@ -44,7 +45,7 @@ pub fn check_report(report: Report, formulas: [Formula]) -> Tally {
       for used in premixes_used(report.outcomes) {
         is_shared = used.formulas.size > 1 or used.premix.is_stocked
         if is_shared and recipe.get(used.premix.name) is some(dose) {
-          check_agreement(formula, used.premix, dose, mill, approved.batch.leeway)
+          check_agreement(formula, used.premix, dose, mill, approved.batch.round)
         }
       }
     } else {
@@ -158,7 +159,7 @@ fn check_refusal(formula: Formula, report: Report) {
 
 // A shared premix supplies each additive to within the agreement, unless the formula's own amounts
 // round to that very blend.
-fn check_agreement(formula: Formula, premix: Premix, dose: Int, mill: Mill, leeway: Leeway) {
+fn check_agreement(formula: Formula, premix: Premix, dose: Int, mill: Mill, round: Round) {
   var wanted = Map<Text, F64>(), worst = 0.0
   for line in reverse premix.recipe.lines {
     if line.ingredient == premix.carrier { continue }
@@ -175,7 +176,7 @@ fn check_agreement(formula: Formula, premix: Premix, dose: Int, mill: Mill, leew
         premix.carrier,
         F64(size),
         mill,
-        leeway.raises_in_premixes,
+        round.raises_in_premixes,
         may_fit: true,
       )?.name == premix.name
     )
@@ -198,7 +199,7 @@ pub fn check_none_is_spare(report: Report) {
   made = premixes_used(report.outcomes).filter(used => not used.premix.is_stocked)
   for used in made {
     same_round = made.filter(
-      other => other != used and leeways_of(other, report).has_any(leeways_of(used, report))
+      other => other != used and rounds_of(other, report).has_any(rounds_of(used, report))
     )
     for other in report.mill.stock.premixes + same_round.map(one => one.premix) {
       if additives_of(other) != additives_of(used.premix) { continue }
@@ -220,7 +221,7 @@ pub fn check_none_is_spare_before_fallback(formulas: [Formula], report: Report) 
 
 // Whether the batch could have taken `other` in place of `premix`, and kept all the rules.
 fn could_swap(batch: Batch, premix: Premix, other: Premix, report: Report) -> Bool {
-  var draft = Draft(batch.formula, report.mill, batch.leeway)
+  var draft = Draft(batch.formula, report.mill, batch.round)
   for dose in batch.doses {
     if dose.premix.name != premix.name { draft.add(dose) }
   }
@@ -235,11 +236,11 @@ fn additives_of(premix: Premix) -> List<Text> {
   premix.recipe.lines.map(line => line.ingredient).filter(name => name != premix.carrier).sorted()
 }
 
-// The kinds of leeway that this premix's formulas needed.
-fn leeways_of(used: PremixUse, report: Report) -> Set<Leeway> {
+// The rounds that released this premix's formulas.
+fn rounds_of(used: PremixUse, report: Report) -> Set<Round> {
   Set.of(report.outcomes.filter_map(outcome => match outcome {
     :released(approved) if used.formulas.has(approved.batch.formula.name) =>
-      some(approved.batch.leeway)
+      some(approved.batch.round)
     else => none
   }))
 }
