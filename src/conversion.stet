@@ -1,6 +1,6 @@
 // Converts one formula into a batch, or says why it's withheld.
 import ./batch { Batch, Draft }
-import ./dilution { can_weigh_no_carrier, carriers, design, largest_carrier }
+import ./dilution { can_weigh_no_carrier, carriers, design_own, largest_carrier }
 import ./formula { Formula, Nutrient }
 import ./mill { Mill }
 import ./nutrition { Approved, approve, meets_limit }
@@ -116,27 +116,8 @@ fn add_premixes(edit draft: Draft, additives: [Text], good_enough: Percent) {
   claim draft.round == (old draft).round
   claim if fails refusal { refusal is :cannot_dilute(name) and additives.has(name) }
 
-  for may_fit in fitting_tries(draft) {
-    for carrier in carriers(draft) {
-      dose = design(draft, additives, carrier, good_enough, may_fit) else continue
-      return draft.add(dose)
-    }
-  }
-
+  if design_own(draft, additives, good_enough) is some(dose) { return draft.add(dose) }
   if additives is [only] { fail Refusal.cannot_dilute(only) }
   add_premixes(edit draft, additives[..additives.size / 2], good_enough)
   add_premixes(edit draft, additives[additives.size / 2..], good_enough)
-}
-
-// Whether each try at a premix may round it to fit. A carrier's coarse route is no reason to split
-// the additives, so even a plain round fits first. With no routes it mustn't, since another premix
-// could cost a formula the batch that the plain rounding gives it. A draft with stock still may,
-// since the formula gets that batch from its try without the stock.
-fn fitting_tries(draft: Draft) -> List<Bool> {
-  if draft.round.is_for_fitting { return [true] }
-  if draft.mill.routes.is_empty() and not draft.has_stocked_premix() {
-    [false]
-  } else {
-    [false, true]
-  }
 }

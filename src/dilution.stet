@@ -1,7 +1,8 @@
 // Designs a new premix for some of a draft's ingredients, by choosing how far to dilute them.
 import ./batch { Dose, Draft }
+import ./leeway { leeway_of }
 import ./mill { any_premix }
-import ./premix { Premix }
+import ./premix { Filling, Premix }
 import ./units { Percent, is_within }
 
 // Five kilograms a tonne is a usual rate, and spreads well through a mixer.
@@ -37,14 +38,34 @@ pub fn largest_carrier(draft: Draft) -> Text? {
     .max_by(name => draft.left[name])
 }
 
+// A premix for this draft alone, in the largest carrier that gives one.
+pub fn design_own(draft: Draft, additives: [Text], good_enough: Percent) -> Dose? {
+  claim if result is some(dose) { draft.accepts(dose) }
+
+  for filling in leeway_of(draft).own_premix {
+    for carrier in carriers(draft) {
+      return design(draft, additives, carrier, good_enough, filling) else continue
+    }
+  }
+
+  none
+}
+
+// A premix that other formulas will take too, so its carrier is one that they have.
+pub fn design_shared(draft: Draft, additives: [Text], carrier: Str, good_enough: Percent) -> Dose? {
+  claim if result is some(dose) { draft.accepts(dose) }
+
+  design(draft, additives, carrier, good_enough, leeway_of(draft).shared_premix)
+}
+
 // Returns the dose that's nearest to the usual rate, of those whose error is good enough. If none
 // is, it returns the most accurate one that's within the mill's tolerance.
-pub fn design(
+fn design(
   draft: Draft,
   additives: [Text],
   carrier: Str,
   good_enough: Percent,
-  may_fit: Bool,
+  filling: Filling,
 ) -> Dose? {
   claim if result is some(dose) { draft.accepts(dose) }
 
@@ -55,7 +76,7 @@ pub fn design(
   var best: Dose? = none
   for size in dose_sizes(draft).sorted_by(size => max(size / preferred, preferred / size)) {
     premix = Premix.blend(
-      amounts, carrier, size, draft.mill, draft.round.raises_in_premixes, may_fit,
+      amounts, carrier, size, draft.mill, draft.round.raises_in_premixes, filling,
     ) else continue
     dose = draft.dose_of(premix, draft.mill.tolerance) else continue
     if is_within(dose.error(), good_enough) { return dose }

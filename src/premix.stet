@@ -34,6 +34,9 @@ pub fn Premix.from_stock(name: Str, carrier: Str, take recipe: Recipe) -> Premix
   Premix { name, carrier, recipe, is_raised: false, is_stocked: true }
 }
 
+// `fitted` rounds a premix to fit, if the plain rounding misses its total.
+pub type Filling = plain | fitted
+
 // Makes a premix of which `dose` milligrams hold the additives' milligrams. Returns none if the
 // mill can't weigh a batch of it.
 pub fn Premix.blend(
@@ -42,7 +45,7 @@ pub fn Premix.blend(
   dose: F64,
   mill: Mill,
   may_raise: Bool = false,
-  may_fit: Bool = false,
+  filling: Filling = :plain,
 ) -> Premix? {
   require not additives.has(carrier)
   claim if result is some(premix) { premix.suits(mill) }
@@ -57,7 +60,7 @@ pub fn Premix.blend(
   if room <= 0.0 { return none }
   ideals[carrier] = room
   var filled = Recipe.fill(ideals, mill.premix_weight, mill, may_raise)
-  if filled is none and may_fit {
+  if filled is none and filling == :fitted {
     filled = Recipe.fit(ideals, mill.premix_weight, mill, may_raise)
   }
 

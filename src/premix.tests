@@ -30,23 +30,23 @@ test "blends are the same only if every weight is" {
 }
 
 // Each additive's grams in a dose of 1 kg, with the bran on the major scale alone.
-fn on_coarse_bran(grams: [(Str, F64)], may_fit: Bool, may_raise: Bool = false) -> Text {
+fn on_coarse_bran(grams: [(Str, F64)], filling: Filling, may_raise: Bool = false) -> Text {
   additives = Map.of(grams, additive => (Text(additive.0), additive.1 * 1000.0))
-  premix = Premix.blend(additives, "bran", 1e6, routed([("bran", "major")]), may_raise, may_fit)
+  premix = Premix.blend(additives, "bran", 1e6, routed([("bran", "major")]), may_raise, filling)
     else return "none"
   show_recipe(premix.recipe)
 }
 
 test "additives share the remainder that a coarse carrier leaves" {
   grams: [(Str, F64)] = [("zinc", 41.0), ("iron", 41.0), ("copper", 41.0)]
-  expect on_coarse_bran(grams, may_fit: false) == "none"
-  expect on_coarse_bran(grams, may_fit: true)
+  expect on_coarse_bran(grams, :plain) == "none"
+  expect on_coarse_bran(grams, :fitted)
     == "bran 88 major, copper 4 micro, iron 4 micro, zinc 4 micro"
 }
 
 test "fitting a premix doesn't raise an additive, unless that's allowed too" {
   grams: [(Str, F64)] = [("zinc", 41.0), ("iron", 41.0), ("copper", 41.0), ("b12", 0.48)]
-  expect on_coarse_bran(grams, may_fit: true) == "none"
-    and on_coarse_bran(grams, may_fit: false, may_raise: true) == "none"
-  expect on_coarse_bran(grams, may_fit: true, may_raise: true).ends_with("b12 0.05 micro")
+  expect on_coarse_bran(grams, :fitted) == "none"
+    and on_coarse_bran(grams, :plain, may_raise: true) == "none"
+  expect on_coarse_bran(grams, :fitted, may_raise: true).ends_with("b12 0.05 micro")
 }

@@ -1,6 +1,6 @@
 // Finds premixes that several formulas can use.
 import ./batch { Dose, Draft }
-import ./dilution { carriers, design }
+import ./dilution { carriers, design_shared }
 import ./mill { Mill }
 import ./premix { Premix }
 import ./units { Percent, is_within }
@@ -88,13 +88,7 @@ fn design_in_common(draft: Draft, later: [Needs]) -> Dose? {
 
   for blend in votes.entry_list().sorted_by(entry => -entry.value * entry.key.0.size) {
     (additives, carrier) = blend.key
-    return design(
-      draft,
-      additives,
-      carrier,
-      rounding_allowance(draft.mill),
-      draft.round.is_for_fitting,
-    ) else continue
+    return design_shared(draft, additives, carrier, rounding_allowance(draft.mill)) else continue
   }
 
   none

@@ -2,6 +2,7 @@
 import ./batch { Batch, Draft }
 import ./fitting { Aim, fit }
 import ./formula { Nutrient }
+import ./leeway { should_fit_batch }
 import ./nutrition { approve, may_be_steered, meets_limit, starts_near_limits }
 
 // Returns a batch that's inside the limits if one is found, and otherwise the first that reaches
@@ -23,22 +24,11 @@ pub fn round_off(draft: Draft, nutrients: [Nutrient]) -> Batch? {
   }
 
   plain = draft.finish()
-  if not should_fit(draft) { return plain }
+  if not should_fit_batch(draft) { return plain }
   if plain is some(batch) and approve(batch, nutrients) is not none { return plain }
   may_steer = not draft.formula.limits.is_empty() and starts_near_limits(draft.formula, nutrients)
   steered = if may_steer { fit_batch(draft, nutrients) } else { none }
   steered else plain else fit_batch(draft, [])
-}
-
-fn should_fit(draft: Draft) -> Bool {
-  // A draft with stock can't wait for a round of fitting, since its next try is without the stock.
-  if not draft.round.is_for_fitting and not draft.has_stocked_premix() { return false }
-
-  // Fitting is no way round a premix or a raise, for an amount that no scale weighs.
-  if not draft.tiny().is_empty() { return false }
-
-  // If a raising round raised nothing, it would only repeat a search that has failed.
-  not draft.round.raises_in_premixes or draft.has_raised_amount()
 }
 
 // Rounds to fit the total, and the formula's limits on these nutrients.

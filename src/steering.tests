@@ -72,10 +72,3 @@ fn steered_dose(allowance: Percent) -> Int? {
 test "a dose moves to meet a limit, but only within its allowance" {
   expect steered_dose(1.5) == kg(2.03) and steered_dose(1.499) is none
 }
-
-test "a raising round searches only if it raised something" {
-  expect should_fit(Draft(corn_with("feed", [("zinc", 0.0048)]), small_mill(), :raised_and_fitted))
-  expect not should_fit(
-    Draft(corn_with("feed", [("zinc", 0.005)]), small_mill(), :raised_and_fitted)
-  )
-}

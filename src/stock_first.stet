@@ -2,6 +2,7 @@
 import ./batch { Batch, Draft }
 import ./conversion { Refusal, start }
 import ./formula { Formula, Nutrient }
+import ./leeway { leeway_of }
 import ./mill { Mill }
 import ./nutrition { Approved, approve, starts_near_limits }
 import ./round { Round }
@@ -11,20 +12,16 @@ import ./steering { round_off }
 // The try gives up after this many choices of premixes, counting those that are incomplete.
 const max_choices = 50
 
-// The try is rounded to fit if need be, so it's only made in the first round, and in the first that
-// raises in batches. It makes no premix, so any other round would repeat one of those.
-table round_on_stock(round: Round) -> Round? {
-  :plain  => :fitted
-  :raised => :raised_and_fitted
-  else    => none
-}
+// A batch with a stocked premix is rounded to fit in any round, and this try makes no premix. So it
+// would only repeat itself, unless its round is the first, or the first that raises in batches.
+fn opens_on_stock(round: Round) -> Bool { round is :plain | :raised }
 
 spec fn is_try_on_stock(batch: Batch, formula: Formula, mill: Mill, round: Round) -> Bool {
   formula.totals(100)
     and identical(batch.formula, formula)
     and identical(batch.mill, mill)
     and batch.is_on_stock()
-    and if not round.raises_in_premixes { batch.round == :fitted }
+    and batch.round == round
 }
 
 // Of its refusals, only a broken limit is worth reporting.
@@ -50,8 +47,8 @@ pub fn convert_on_stock(
 fn batch_on_stock(formula: Formula, nutrients: [Nutrient], mill: Mill, round: Round) -> Batch? {
   claim if result is some(batch) { is_try_on_stock(batch, formula, mill, round) }
 
-  if mill.stock.premixes.is_empty() { return none }
-  whole = start(formula, mill, try round_on_stock(round)) catch _ { return none }
+  if mill.stock.premixes.is_empty() or not opens_on_stock(round) { return none }
+  whole = start(formula, mill, round) catch _ { return none }
   if whole.tiny().is_empty() { return none }
 
   // The preferred premixes may leave an additive out or break a limit, where the next would do.
@@ -59,8 +56,12 @@ fn batch_on_stock(formula: Formula, nutrients: [Nutrient], mill: Mill, round: Ro
   var open: List<Draft> = [whole], seen = Set<List<Text>>(), first: Batch? = none
   while seen.size < max_choices and open.pop() is some(draft) {
     invariant every one in open { is_dosed_from(one, undosed) }
+    invariant every one in open { identical(one, undosed) or one.has_stocked_premix() }
 
     if not seen.add(draft.premix_names().sorted()) { continue }
+
+    // A batch on stock alone may be rounded to fit, whatever the round.
+    prove if draft.tiny().is_empty() { leeway_of(draft).fits_batch }
     if not draft.tiny().is_empty() {
       for dose in reverse offers(draft, mill.stock.premixes) {
         var dosed = copy draft

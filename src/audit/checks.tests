@@ -177,7 +177,7 @@ fn check_agreement(formula: Formula, premix: Premix, dose: Int, mill: Mill, roun
         F64(size),
         mill,
         round.raises_in_premixes,
-        may_fit: true,
+        :fitted,
       )?.name == premix.name
     )
 }
