@@ -7,14 +7,26 @@ import ./mill { Mill }
 import ./nutrition { approve }
 import ./outcome { Outcome, is_unraised, keeps_batch, settles }
 
-pub fn could_be_better(outcome: Outcome) -> Bool {
-  :released(approved) = outcome else return true
-  drawbacks(approved.batch) != (false, false, false)
+// These are compared from the top, since raising is a later resort than a new premix.
+data Drawbacks {
+  raises_in_batch: Bool = false,
+  raises_in_premixes: Bool = false,
+  has_new_premix: Bool = false,
 }
 
-// The worst comes first, since raising is a later resort than a new premix.
-fn drawbacks(batch: Batch) -> (Bool, Bool, Bool) {
-  (batch.round.raises_in_batch, batch.round.raises_in_premixes, batch.has_new_premix())
+Drawbacks is Ordered
+
+fn drawbacks(batch: Batch) -> Drawbacks {
+  Drawbacks {
+    raises_in_batch: batch.round.raises_in_batch,
+    raises_in_premixes: batch.round.raises_in_premixes,
+    has_new_premix: batch.has_new_premix(),
+  }
+}
+
+pub fn could_be_better(outcome: Outcome) -> Bool {
+  :released(approved) = outcome else return true
+  drawbacks(approved.batch) != Drawbacks {}
 }
 
 // Chooses between a formula's outcome at this mill, and the one that it has with no stock.
@@ -25,7 +37,7 @@ pub fn better_of(
   nutrients: [Nutrient],
   mill: Mill,
 ) -> Outcome {
-  proved require not mill.stock.listings.is_empty()
+  proved require not mill.stock.is_empty()
   proved require settles(stocked, formula, nutrients, mill, :plain)
   proved require settles(unstocked, formula, nutrients, mill.without_stock(), :plain)
   claim settles(result, formula, nutrients, mill, :plain)

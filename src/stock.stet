@@ -52,13 +52,24 @@ pub fn Stock.new(listings: [Listing], mill: Mill) -> Stock {
   stock
 }
 
+// Whether stock.csv lists nothing. Even bags that can't be offered give their name to a new blend,
+// so only an empty stock is sure to change no outcome.
+pub fn Stock.is_empty(self) -> Bool {
+  claim result == @listings.is_empty()
+
+  @listings.is_empty()
+}
+
+// Without this, a try with the stock would only repeat one without it.
+pub fn Stock.has_premix_to_offer(self) -> Bool { not @premixes.is_empty() }
+
 pub fn Stock.has(self, name: Str) -> Bool { @listings.has(name.upper_ascii()) }
 
 // The name on the bags of this blend, which isn't its hash if an ingredient has been respelled.
 pub fn Stock.name_for(self, recipe: Recipe) -> Text? {
   claim if result is some(name) { is_premix_name(name) }
 
-  if @premixes.is_empty() { return none }
+  if not @has_premix_to_offer() { return none }
   @premixes[try @positions.get(composition(recipe.weights()))].name
 }
 

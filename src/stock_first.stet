@@ -47,7 +47,7 @@ pub fn convert_on_stock(
 fn batch_on_stock(formula: Formula, nutrients: [Nutrient], mill: Mill, round: Round) -> Batch? {
   claim if result is some(batch) { is_try_on_stock(batch, formula, mill, round) }
 
-  if mill.stock.premixes.is_empty() or not opens_on_stock(round) { return none }
+  if not mill.stock.has_premix_to_offer() or not opens_on_stock(round) { return none }
   whole = start(formula, mill, round) catch _ { return none }
   if whole.tiny().is_empty() { return none }
 

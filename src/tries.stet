@@ -51,7 +51,7 @@ pub fn convert_sharing(
 
   draft = start(formula, mill, round)
   complete_with_stock(draft, nutrients, made, later) catch first {
-    if mill.stock.premixes.is_empty() { fail first }
+    if not mill.stock.has_premix_to_offer() { fail first }
     complete_sharing(draft, nutrients, [], made, later) catch second {
       fail second.unless_disproved_by(first)
     }
