@@ -1,10 +1,11 @@
 // Tries a formula on the stock alone, before it gets any new premix.
 import ./batch { Batch, Draft }
-import ./conversion { Refusal, start }
+import ./conversion { start }
 import ./formula { Formula, Nutrient }
 import ./leeway { leeway_of }
 import ./mill { Mill }
-import ./nutrition { Approved, approve, starts_near_limits }
+import ./nutrition { approve, starts_near_limits }
+import ./outcome { Outcome }
 import ./round { Round }
 import ./sharing { offers }
 import ./steering { round_off }
@@ -24,23 +25,27 @@ spec fn is_try_on_stock(batch: Batch, formula: Formula, mill: Mill, round: Round
     and batch.round == round
 }
 
-// Of its refusals, only a broken limit is worth reporting.
-pub fn convert_on_stock(
+// Returns none if the try doesn't apply, or gets no batch. So it withholds only for a limit.
+pub fn try_stock_alone(
   formula: Formula,
   nutrients: [Nutrient],
   mill: Mill,
   round: Round,
-) -> Approved {
-  claim if succeeds {
-    result.is_for(formula, nutrients, mill) and is_try_on_stock(result.batch, formula, mill, round)
+) -> Outcome? {
+  claim if result is some(:released(approved)) {
+    approved.is_for(formula, nutrients, mill)
+      and is_try_on_stock(approved.batch, formula, mill, round)
   }
 
-  claim if fails :outside_limits(batch) {
-    Refusal.outside_limits(batch).is_true_of(Draft(formula, mill, round), nutrients)
+  claim if result is some(:withheld(_, refusal)) {
+    refusal is :outside_limits(_) and refusal.is_true_of(Draft(formula, mill, round), nutrients)
   }
 
-  batch = batch_on_stock(formula, nutrients, mill, round) else fail Refusal.cannot_fill
-  approve(batch, nutrients) else fail Refusal.outside_limits(batch)
+  batch = try batch_on_stock(formula, nutrients, mill, round)
+  match approve(batch, nutrients) {
+    some(approved) => :released(approved)
+    none => :withheld(formula, :outside_limits(batch))
+  }
 }
 
 // The batch may be outside its limits. A formula that needs no premix has none here.

@@ -8,7 +8,7 @@ import ./outcome { Outcome, is_unraised, settles }
 import ./premix { Premix }
 import ./round { Round }
 import ./sharing { Needs, add_shared, offers, rounding_allowance }
-import ./stock_first { convert_on_stock }
+import ./stock_first { try_stock_alone }
 
 // These are the tries that a file with no other formulas would get. Without them all, adding a
 // formula could get this one withheld.
@@ -20,11 +20,13 @@ pub fn settle_alone(formula: Formula, nutrients: [Nutrient], mill: Mill, round: 
     (refusal is :outside_limits(_)) == breaks_limits_in(round, formula, nutrients, mill)
   }
 
-  approved = convert_on_stock(formula, nutrients, mill, round) catch on_stock {
-    convert_sharing(formula, nutrients, mill, round, [], []) catch first {
-      convert_alone(formula, nutrients, mill, round) catch second {
-        return :withheld(formula, second.unless_disproved_by(first).unless_disproved_by(on_stock))
-      }
+  on_stock = try_stock_alone(formula, nutrients, mill, round)
+  if on_stock is some(:released(stocked)) { return :released(stocked) }
+  approved = convert_sharing(formula, nutrients, mill, round, [], []) catch first {
+    convert_alone(formula, nutrients, mill, round) catch second {
+      var refusal = second.unless_disproved_by(first)
+      if on_stock is some(:withheld(_, broken)) { refusal = refusal.unless_disproved_by(broken) }
+      return :withheld(formula, refusal)
     }
   }
 
@@ -95,7 +97,7 @@ fn complete_sharing(
 
 // Every try at a batch with no other formula in view comes to nothing.
 pub spec fn fails_in(round: Round, formula: Formula, nutrients: [Nutrient], mill: Mill) -> Bool {
-  (convert_on_stock(formula, nutrients, mill, round) fails)
+  try_stock_alone(formula, nutrients, mill, round) is not some(:released(_))
     and (convert_sharing(formula, nutrients, mill, round, [], []) fails)
     and (convert_alone(formula, nutrients, mill, round) fails)
 }
@@ -107,7 +109,7 @@ pub spec fn breaks_limits_in(
   nutrients: [Nutrient],
   mill: Mill,
 ) -> Bool {
-  (convert_on_stock(formula, nutrients, mill, round) fails :outside_limits(_))
+  try_stock_alone(formula, nutrients, mill, round) is some(:withheld(_, :outside_limits(_)))
     or (convert_sharing(formula, nutrients, mill, round, [], []) fails :outside_limits(_))
     or (convert_alone(formula, nutrients, mill, round) fails :outside_limits(_))
 }

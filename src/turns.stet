@@ -8,7 +8,7 @@ import ./outcome { Outcome, is_unraised, settles }
 import ./premix { Premix }
 import ./round { Round }
 import ./sharing { Needs }
-import ./stock_first { convert_on_stock }
+import ./stock_first { try_stock_alone }
 import ./tries { breaks_limits_in, convert_sharing, fails_in, settle_alone }
 import ./twins { Terms, copy_for, terms_of }
 
@@ -63,7 +63,7 @@ pub spec fn keeps_try_on_stock(
   mill: Mill,
   round: Round,
 ) -> Bool {
-  if convert_on_stock(formula, nutrients, mill, round) returns stocked {
+  if try_stock_alone(formula, nutrients, mill, round) returns some(:released(stocked)) {
     outcome is :released(approved) and identical(approved, stocked) and approved.batch.is_on_stock()
   }
 }
@@ -92,7 +92,7 @@ fn convert_together(
   }
 
   claim every at, formula in formulas {
-    if convert_on_stock(formula, nutrients, mill, round) returns stocked {
+    if try_stock_alone(formula, nutrients, mill, round) returns some(:released(stocked)) {
       result.get(at) is some(approved) and identical(approved, stocked)
     }
   }
@@ -100,12 +100,14 @@ fn convert_together(
   var batches = Map<Int, Approved>()
   for at, formula in formulas {
     invariant every place in 0..at {
-      if convert_on_stock(formulas[place], nutrients, mill, round) returns stocked {
+      if try_stock_alone(formulas[place], nutrients, mill, round) returns some(:released(stocked)) {
         batches.get(place) is some(approved) and identical(approved, stocked)
       }
     }
 
-    batches[at] = convert_on_stock(formula, nutrients, mill, round) catch _ { continue }
+    if try_stock_alone(formula, nutrients, mill, round) is some(:released(approved)) {
+      batches[at] = approved
+    }
   }
 
   spec on_stock = batches
