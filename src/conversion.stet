@@ -50,7 +50,7 @@ pub fn Refusal.unless_disproved_by(self, other: Refusal) -> Refusal {
 }
 
 // Gives the formula premixes of its own, at their most accurate dilution.
-pub fn convert_alone(
+pub fn try_own_premixes(
   formula: Formula,
   nutrients: [Nutrient],
   mill: Mill,

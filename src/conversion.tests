@@ -2,7 +2,7 @@ import ./fixtures { corn_with, kg, only_in, routed, scale, show_recipe, show_ste
 import ./formula { Limit }
 
 fn doses(formula: Formula, mill: Mill = small_mill()) -> List<Text> {
-  batch = convert_alone(formula, [], mill).batch
+  batch = try_own_premixes(formula, [], mill).batch
   batch.doses.map(dose => "{show_steps(dose.steps)} of {show_recipe(dose.premix.recipe)}")
 }
 
@@ -62,17 +62,17 @@ test "a formula that rounding takes past a limit is refused" {
   var feed = corn_with("feed", [("soy", 30.04)])
   protein = only_in("soy", 48, name: "protein")
   feed.limits["protein"] = Limit { min: 14.4 }
-  expect convert_alone(feed, [protein], small_mill()).batch.formula == feed
+  expect try_own_premixes(feed, [protein], small_mill()).batch.formula == feed
   feed.limits["protein"] = Limit { min: 14.41 }
-  expect convert_alone(feed, [protein], small_mill()) fails :outside_limits(_)
+  expect try_own_premixes(feed, [protein], small_mill()) fails :outside_limits(_)
 }
 
 test "an ingredient is weighed and topped up only on its route" {
   feed = corn_with("feed", [("soy", 30), ("salt", 0.33)])
-  expect show_recipe(convert_alone(feed, [], small_mill()).batch.direct)
+  expect show_recipe(try_own_premixes(feed, [], small_mill()).batch.direct)
     == "corn 696 major + 0.7 micro, soy 300 major, salt 3.3 micro"
   mill = routed([("corn", "major"), ("soy", "major"), ("soy", "minor"), ("salt", "minor")])
-  expect show_recipe(convert_alone(feed, [], mill).batch.direct)
+  expect show_recipe(try_own_premixes(feed, [], mill).batch.direct)
     == "corn 697 major, soy 298 major + 1.7 minor, salt 3.3 minor"
 }
 
@@ -85,7 +85,7 @@ test "an amount that only another scale weighs is premixed, and the premix keeps
 test "an amount is raised only to a step on its route" {
   feed = corn_with("feed", [("salt", 0.096)])
   mill = routed([("salt", "minor")])
-  expect convert_alone(feed, [], mill) fails :no_carrier("salt")
-  expect show_recipe(convert_alone(feed, [], mill, :raised).batch.direct)
+  expect try_own_premixes(feed, [], mill) fails :no_carrier("salt")
+  expect show_recipe(try_own_premixes(feed, [], mill, :raised).batch.direct)
     == "corn 999 major, salt 1 minor"
 }

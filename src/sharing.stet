@@ -16,6 +16,15 @@ pub fn Needs.new(take draft: Draft) -> Needs {
 
 pub fn Needs.tiny_count(self) -> Int { @tiny.size }
 
+// What a formula can share with at its turn: the premixes that earlier formulas have made, and the
+// needs of the later ones.
+pub data Others { made: [Premix], later: [Needs] }
+
+// A formula by itself has these.
+pub fn Others.nobody() -> Others { Others { made: [], later: [] } }
+
+pub fn Others.is_nobody(self) -> Bool { @made.is_empty() and @later.is_empty() }
+
 // A premix's own rounding may use this much of the agreement. The rest is for those who share it.
 pub fn rounding_allowance(mill: Mill) -> Percent { allowance(mill).div(4, :down) }
 
@@ -23,13 +32,15 @@ pub fn allowance(mill: Mill) -> Percent { min(mill.agreement, mill.tolerance) }
 
 // Adds to the draft the premixes that it can take from the stock, or share with earlier formulas
 // or with later ones.
-pub fn add_shared(edit draft: Draft, stock: [Premix], made: [Premix], later: [Needs]) {
+pub fn add_shared(edit draft: Draft, stock: [Premix], others: Others) {
   claim identical(draft.formula, (old draft).formula) and identical(draft.mill, (old draft).mill)
   claim draft.round == (old draft).round
 
   while not draft.tiny().is_empty() {
-    dose =
-      reuse(draft, stock) else reuse(draft, made) else design_in_common(draft, later) else break
+    dose = reuse(draft, stock)
+      else reuse(draft, others.made)
+      else design_in_common(draft, others.later)
+      else break
     draft.add(dose)
   }
 }

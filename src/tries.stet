@@ -1,13 +1,16 @@
-// One formula's tries at a batch, in one round.
+// One formula's tries at a batch, in one round. In order, they are:
+// 1. `try_stock_alone`, which makes no premix.
+// 2. `try_each_source`, which dilutes any new premix to near the usual rate.
+// 3. `try_own_premixes`, which takes no premix, and makes each at its most accurate dilution.
 import ./batch { Draft }
-import ./conversion { complete, convert_alone, start }
+import ./conversion { Refusal, complete, start, try_own_premixes }
 import ./formula { Formula, Nutrient }
 import ./mill { Mill }
 import ./nutrition { Approved }
 import ./outcome { Outcome, is_unraised, settles }
 import ./premix { Premix }
 import ./round { Round }
-import ./sharing { Needs, add_shared, offers, rounding_allowance }
+import ./sharing { Others, add_shared, offers, rounding_allowance }
 import ./stock_first { try_stock_alone }
 
 // These are the tries that a file with no other formulas would get. Without them all, adding a
@@ -22,8 +25,8 @@ pub fn settle_alone(formula: Formula, nutrients: [Nutrient], mill: Mill, round: 
 
   on_stock = try_stock_alone(formula, nutrients, mill, round)
   if on_stock is some(:released(stocked)) { return :released(stocked) }
-  approved = convert_sharing(formula, nutrients, mill, round, [], []) catch first {
-    convert_alone(formula, nutrients, mill, round) catch second {
+  approved = try_each_source(formula, nutrients, mill, round, Others.nobody()) catch first {
+    try_own_premixes(formula, nutrients, mill, round) catch second {
       var refusal = second.unless_disproved_by(first)
       if on_stock is some(:withheld(_, broken)) { refusal = refusal.unless_disproved_by(broken) }
       return :withheld(formula, refusal)
@@ -33,73 +36,77 @@ pub fn settle_alone(formula: Formula, nutrients: [Nutrient], mill: Mill, round: 
   :released(approved)
 }
 
-// Whether the formula can be made by itself, leaving its limits aside.
-pub fn has_batch(formula: Formula, mill: Mill) -> Bool {
-  Round.all.any(round => settle_alone(formula, [], mill, round) is :released(_))
+// Where a try may take premixes from, before the formula makes its own for what's left. They're
+// tried from the top. A shared premix may be what fails, so that's given up before the stock is.
+table Source       | has_stock: Bool | has_others: Bool {
+  stock_and_others | true            | true
+  stock_only       | true            | false
+  others_only      | false           | true
 }
 
-// If the formula fails with the stock, it gets the try that it would have had with none.
-pub fn convert_sharing(
+// The last is the try that a mill with no stock gives. The others are skipped if they'd repeat one.
+fn Source.is_worth_trying(self, draft: Draft, others: Others) -> Bool {
+  stock = draft.mill.stock
+  match self {
+    :stock_and_others => stock.has_premix_to_offer()
+    :stock_only => stock.has_premix_to_offer()
+      and not others.is_nobody()
+      and not offers(draft, stock.premixes).is_empty()
+    :others_only => true
+  }
+}
+
+pub fn try_each_source(
   formula: Formula,
   nutrients: [Nutrient],
   mill: Mill,
   round: Round,
-  made: [Premix],
-  later: [Needs],
+  others: Others,
 ) -> Approved {
   claim if succeeds {
     formula.totals(100) and result.is_for(formula, nutrients, mill) and result.batch.round == round
   }
 
   draft = start(formula, mill, round)
-  complete_with_stock(draft, nutrients, made, later) catch first {
-    if not mill.stock.has_premix_to_offer() { fail first }
-    complete_sharing(draft, nutrients, [], made, later) catch second {
-      fail second.unless_disproved_by(first)
+  var reason: Refusal? = none
+  for source in Source.all {
+    if not source.is_worth_trying(draft, others) { continue }
+    return try_source(draft, nutrients, source, others) catch refusal {
+      reason = refusal.unless_disproved_by(reason else refusal)
+      continue
     }
   }
+
+  fail reason else panic("the last source is always tried")
 }
 
-// A shared premix may be what fails, so the formula gives that up before it gives up the stock.
-fn complete_with_stock(
-  draft: Draft,
-  nutrients: [Nutrient],
-  made: [Premix],
-  later: [Needs],
-) -> Approved {
-  claim if succeeds {
-    result.is_for(draft.formula, nutrients, draft.mill) and result.batch.round == draft.round
-  }
-
-  stock = draft.mill.stock.premixes
-  complete_sharing(draft, nutrients, stock, made, later) catch refusal {
-    if (made.is_empty() and later.is_empty()) or offers(draft, stock).is_empty() { fail refusal }
-    complete_sharing(draft, nutrients, stock, [], [])
-  }
-}
-
-fn complete_sharing(
+fn try_source(
   take draft: Draft,
   nutrients: [Nutrient],
-  stock: [Premix],
-  made: [Premix],
-  later: [Needs],
+  source: Source,
+  others: Others,
 ) -> Approved {
   claim if succeeds {
     result.is_for((old draft).formula, nutrients, (old draft).mill)
       and result.batch.round == (old draft).round
   }
 
-  add_shared(edit draft, stock, made, later)
+  stock: [Premix] = if source.has_stock { draft.mill.stock.premixes } else { [] }
+  add_shared(edit draft, stock, if source.has_others { others } else { Others.nobody() })
   good_enough = rounding_allowance(draft.mill)
   complete(draft, nutrients, good_enough)
+}
+
+// Whether the formula can be made by itself, leaving its limits aside.
+pub fn has_batch(formula: Formula, mill: Mill) -> Bool {
+  Round.all.any(round => settle_alone(formula, [], mill, round) is :released(_))
 }
 
 // Every try at a batch with no other formula in view comes to nothing.
 pub spec fn fails_in(round: Round, formula: Formula, nutrients: [Nutrient], mill: Mill) -> Bool {
   try_stock_alone(formula, nutrients, mill, round) is not some(:released(_))
-    and (convert_sharing(formula, nutrients, mill, round, [], []) fails)
-    and (convert_alone(formula, nutrients, mill, round) fails)
+    and (try_each_source(formula, nutrients, mill, round, Others.nobody()) fails)
+    and (try_own_premixes(formula, nutrients, mill, round) fails)
 }
 
 // One of those tries gets as far as a batch, and only its limits keep it back.
@@ -110,6 +117,6 @@ pub spec fn breaks_limits_in(
   mill: Mill,
 ) -> Bool {
   try_stock_alone(formula, nutrients, mill, round) is some(:withheld(_, :outside_limits(_)))
-    or (convert_sharing(formula, nutrients, mill, round, [], []) fails :outside_limits(_))
-    or (convert_alone(formula, nutrients, mill, round) fails :outside_limits(_))
+    or (try_each_source(formula, nutrients, mill, round, Others.nobody()) fails :outside_limits(_))
+    or (try_own_premixes(formula, nutrients, mill, round) fails :outside_limits(_))
 }

@@ -7,9 +7,9 @@ import ./nutrition { Approved }
 import ./outcome { Outcome, is_unraised, settles }
 import ./premix { Premix }
 import ./round { Round }
-import ./sharing { Needs }
+import ./sharing { Needs, Others }
 import ./stock_first { try_stock_alone }
-import ./tries { breaks_limits_in, convert_sharing, fails_in, settle_alone }
+import ./tries { breaks_limits_in, fails_in, settle_alone, try_each_source }
 import ./twins { Terms, copy_for, terms_of }
 
 // Converts the formulas in one round. They may use the premixes of earlier rounds.
@@ -134,16 +134,8 @@ fn convert_together(
 
     terms = terms_of(formulas[at])
     if by_terms.has(terms) { continue }
-    approved = convert_sharing(
-      formulas[at],
-      nutrients,
-      mill,
-      round,
-      made,
-      needs[turn + 1..],
-    ) catch _ {
-      continue
-    }
+    others = Others { made, later: needs[turn + 1..] }
+    approved = try_each_source(formulas[at], nutrients, mill, round, others) catch _ { continue }
 
     for dose in approved.batch.doses {
       if not dose.premix.is_stocked { made.push_unique(dose.premix) }
