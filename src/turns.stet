@@ -12,7 +12,8 @@ import ./stock_first { try_stock_alone }
 import ./tries { breaks_limits_in, fails_in, settle_alone, try_each_source }
 import ./twins { Terms, copy_for, terms_of }
 
-// Converts the formulas in one round. They may use the premixes of earlier rounds.
+// Each formula gets the first batch of these: on stock alone, from a turn at sharing, or by itself.
+// `made` has the premixes of earlier rounds, which may be shared too.
 pub fn convert_round(
   formulas: [Formula],
   nutrients: [Nutrient],
@@ -42,11 +43,14 @@ pub fn convert_round(
     not fails_in(round, only, nutrients, mill)
   }
 
-  with_sharing = convert_together(formulas, nutrients, mill, round, made)
+  on_stock = formulas.map(formula => released_on_stock(formula, nutrients, mill, round))
+  waiting = List.filled_by(formulas.size, at => at).filter(at => on_stock[at] is none)
+  by_terms = take_turns(waiting.map(at => formulas[at]), nutrients, mill, round, made)
   var outcomes = List<Outcome>()
   for at, formula in formulas {
-    outcomes.push(match with_sharing.get(at) {
-      some(approved) => :released(approved)
+    approved = on_stock[at] else batch_from_turns(formula, by_terms, nutrients)
+    outcomes.push(match approved {
+      some(found) => :released(found)
       none => settle_alone(formula, nutrients, mill, round)
     })
   }
@@ -55,68 +59,50 @@ pub fn convert_round(
   outcomes
 }
 
-// If the try on stock alone releases the formula, that's its batch, and it has no new premix.
-pub spec fn keeps_try_on_stock(
-  outcome: Outcome,
+fn released_on_stock(
   formula: Formula,
   nutrients: [Nutrient],
   mill: Mill,
   round: Round,
-) -> Bool {
-  if try_stock_alone(formula, nutrients, mill, round) returns some(:released(stocked)) {
-    outcome is :released(approved) and identical(approved, stocked) and approved.batch.is_on_stock()
-  }
+) -> Approved? {
+  some(:released(approved)) = try_stock_alone(formula, nutrients, mill, round) else return none
+  approved
 }
 
-// Returns the batches that work with shared premixes, by their formulas' positions. A refusal here
+// What a turn finds depends on its place in the order, so the first batch that any twin gets goes
+// to them all. No other try sees a formula's name or place.
+fn batch_from_turns(
+  formula: Formula,
+  by_terms: Map<Terms, Approved>,
+  nutrients: [Nutrient],
+) -> Approved? {
+  copy_for(formula, try by_terms.get(terms_of(formula)), nutrients)
+}
+
+// Returns the batches that work with shared premixes, by their formulas' terms. A refusal here
 // isn't final, since sharing may be its cause.
-fn convert_together(
+fn take_turns(
   formulas: [Formula],
   nutrients: [Nutrient],
   mill: Mill,
   round: Round,
   earlier: [Premix],
-) -> Map<Int, Approved> {
-  claim every at, approved in result {
-    0 <= at < formulas.size
-      and formulas[at].totals(100)
-      and approved.is_for(formulas[at], nutrients, mill)
+) -> Map<Terms, Approved> {
+  claim every _, found in result {
+    found.batch.formula.totals(100)
+      and identical(found.batch.mill, mill)
+      and found.batch.round == round
   }
 
-  claim if not round.raises_in_premixes {
-    every _, approved in result { not approved.batch.round.raises_in_premixes }
-  }
-
-  claim if formulas is [only] and earlier.is_empty() and result.has(0) {
+  claim if formulas.is_empty() { result.is_empty() }
+  claim if formulas is [only] and earlier.is_empty() and not result.is_empty() {
     not fails_in(round, only, nutrients, mill)
   }
-
-  claim every at, formula in formulas {
-    if try_stock_alone(formula, nutrients, mill, round) returns some(:released(stocked)) {
-      result.get(at) is some(approved) and identical(approved, stocked)
-    }
-  }
-
-  var batches = Map<Int, Approved>()
-  for at, formula in formulas {
-    invariant every place in 0..at {
-      if try_stock_alone(formulas[place], nutrients, mill, round) returns some(:released(stocked)) {
-        batches.get(place) is some(approved) and identical(approved, stocked)
-      }
-    }
-
-    if try_stock_alone(formula, nutrients, mill, round) is some(:released(approved)) {
-      batches[at] = approved
-    }
-  }
-
-  spec on_stock = batches
 
   // Formulas with the most tiny ingredients go first, since others can use parts of what they need.
   all_needs = formulas.map(formula => Needs(Draft(formula, mill, round)))
   order = List
     .filled_by(formulas.size, at => at)
-    .filter(at => not batches.has(at))
     .sorted_by(at => (-all_needs[at].tiny_count(), formulas[at].name[..]))
   needs = order.map(at => all_needs[at])
   var made = copy earlier, by_terms = Map<Terms, Approved>()
@@ -136,7 +122,6 @@ fn convert_together(
     if by_terms.has(terms) { continue }
     others = Others { made, later: needs[turn + 1..] }
     approved = try_each_source(formulas[at], nutrients, mill, round, others) catch _ { continue }
-
     for dose in approved.batch.doses {
       if not dose.premix.is_stocked { made.push_unique(dose.premix) }
     }
@@ -144,17 +129,18 @@ fn convert_together(
     by_terms[terms] = approved
   }
 
-  // What a turn finds depends on its place in the order, so the first batch that any twin gets goes
-  // to them all. No other try sees a formula's name or place.
-  for at in order {
-    invariant if by_terms.is_empty() { identical(batches, on_stock) }
-    invariant every place, stocked in on_stock {
-      batches.get(place) is some(approved) and identical(approved, stocked)
-    }
+  by_terms
+}
 
-    found = by_terms.get(terms_of(formulas[at])) else continue
-    batches[at] = copy_for(formulas[at], found, nutrients)
+// If the try on stock alone releases the formula, that's its batch, and it has no new premix.
+pub spec fn keeps_try_on_stock(
+  outcome: Outcome,
+  formula: Formula,
+  nutrients: [Nutrient],
+  mill: Mill,
+  round: Round,
+) -> Bool {
+  if try_stock_alone(formula, nutrients, mill, round) returns some(:released(stocked)) {
+    outcome is :released(approved) and identical(approved, stocked) and approved.batch.is_on_stock()
   }
-
-  batches
 }
