@@ -4,7 +4,7 @@ import ./formula { Formula, Nutrient }
 import ./mill { Mill }
 import ./nutrition { meets_every_limit }
 import ./outcome { Outcome, is_unraised, keeps_batch, settles }
-import ./retries { fit_withheld, is_worth_trying, retry_withheld }
+import ./retries { is_worth_trying, retry_withheld }
 import ./round { Round }
 import ./tries { breaks_limits_in, fails_in }
 import ./turns { convert_round, keeps_try_on_stock }
@@ -122,7 +122,7 @@ pub fn convert_in_rounds(formulas: [Formula], nutrients: [Nutrient], mill: Mill)
 
 fn convert_unraised(formulas: [Formula], nutrients: [Nutrient], mill: Mill) -> List<Outcome> {
   first = convert_round(formulas, nutrients, mill, :plain, [])
-  fit_withheld(first, formulas, nutrients, mill)
+  retry_withheld(first, formulas, nutrients, mill, :fitted)
 }
 
 // It fails in every round, apart from any round of fitting that it isn't worth.
