@@ -44,16 +44,10 @@ table Source       | has_stock: Bool | has_others: Bool {
   others_only      | false           | true
 }
 
-// The last is the try that a mill with no stock gives. The others are skipped if they'd repeat one.
-fn Source.is_worth_trying(self, draft: Draft, others: Others) -> Bool {
+fn Source.repeats_another(self, draft: Draft, others: Others) -> Bool {
   stock = draft.mill.stock
-  match self {
-    :stock_and_others => stock.has_premix_to_offer()
-    :stock_only => stock.has_premix_to_offer()
-      and not others.is_nobody()
-      and not offers(draft, stock.premixes).is_empty()
-    :others_only => true
-  }
+  if @has_stock and not stock.has_premix_to_offer() { return true }
+  not @has_others and (others.is_nobody() or offers(draft, stock.premixes).is_empty())
 }
 
 pub fn try_each_source(
@@ -68,16 +62,19 @@ pub fn try_each_source(
   }
 
   draft = start(formula, mill, round)
-  var reason: Refusal? = none
-  for source in Source.all {
-    if not source.is_worth_trying(draft, others) { continue }
-    return try_source(draft, nutrients, source, others) catch refusal {
-      reason = refusal.unless_disproved_by(reason else refusal)
+  var with_stock: Refusal? = none
+  for source in [Source.stock_and_others, :stock_only] {
+    if source.repeats_another(draft, others) { continue }
+    return try_source(copy draft, nutrients, source, others) catch refusal {
+      with_stock = refusal
       continue
     }
   }
 
-  fail reason else panic("the last source is always tried")
+  // This is the try that the formula would get at a mill with no stock.
+  try_source(draft, nutrients, :others_only, others) catch refusal {
+    fail refusal.unless_disproved_by(with_stock else refusal)
+  }
 }
 
 fn try_source(

@@ -48,10 +48,9 @@ pub fn convert_round(
   by_terms = take_turns(waiting.map(at => formulas[at]), nutrients, mill, round, made)
   var outcomes = List<Outcome>()
   for at, formula in formulas {
-    approved = on_stock[at] else batch_from_turns(formula, by_terms, nutrients)
-    outcomes.push(match approved {
-      some(found) => :released(found)
-      none => settle_alone(formula, nutrients, mill, round)
+    outcomes.push(match on_stock[at] {
+      some(approved) => :released(approved)
+      none => settle_after_turns(formula, by_terms, nutrients, mill, round)
     })
   }
 
@@ -71,12 +70,18 @@ fn released_on_stock(
 
 // What a turn finds depends on its place in the order, so the first batch that any twin gets goes
 // to them all. No other try sees a formula's name or place.
-fn batch_from_turns(
+fn settle_after_turns(
   formula: Formula,
   by_terms: Map<Terms, Approved>,
   nutrients: [Nutrient],
-) -> Approved? {
-  copy_for(formula, try by_terms.get(terms_of(formula)), nutrients)
+  mill: Mill,
+  round: Round,
+) -> Outcome {
+  proved require are_from_round(by_terms, mill, round)
+  claim settles(result, formula, nutrients, mill, round)
+
+  found = by_terms.get(terms_of(formula)) else return settle_alone(formula, nutrients, mill, round)
+  :released(copy_for(formula, found, nutrients))
 }
 
 // Returns the batches that work with shared premixes, by their formulas' terms. A refusal here
@@ -88,12 +93,7 @@ fn take_turns(
   round: Round,
   earlier: [Premix],
 ) -> Map<Terms, Approved> {
-  claim every _, found in result {
-    found.batch.formula.totals(100)
-      and identical(found.batch.mill, mill)
-      and found.batch.round == round
-  }
-
+  claim are_from_round(result, mill, round)
   claim if formulas.is_empty() { result.is_empty() }
   claim if formulas is [only] and earlier.is_empty() and not result.is_empty() {
     not fails_in(round, only, nutrients, mill)
@@ -112,11 +112,7 @@ fn take_turns(
       not fails_in(round, only, nutrients, mill)
     }
 
-    invariant every _, found in by_terms {
-      found.batch.formula.totals(100)
-        and identical(found.batch.mill, mill)
-        and found.batch.round == round
-    }
+    invariant are_from_round(by_terms, mill, round)
 
     terms = terms_of(formulas[at])
     if by_terms.has(terms) { continue }
@@ -142,5 +138,13 @@ pub spec fn keeps_try_on_stock(
 ) -> Bool {
   if try_stock_alone(formula, nutrients, mill, round) returns some(:released(stocked)) {
     outcome is :released(approved) and identical(approved, stocked) and approved.batch.is_on_stock()
+  }
+}
+
+spec fn are_from_round(batches: Map<Terms, Approved>, mill: Mill, round: Round) -> Bool {
+  every _, found in batches {
+    found.batch.formula.totals(100)
+      and identical(found.batch.mill, mill)
+      and found.batch.round == round
   }
 }
