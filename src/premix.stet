@@ -1,6 +1,7 @@
 // A blend of additives, diluted with a carrier.
 import codec
 import sha256
+import ./blend { Blend, equal_if_same_portions }
 import ./mill { Mill }
 import ./recipe { Recipe }
 
@@ -66,7 +67,7 @@ pub fn Premix.blend(
 
   recipe = try filled
   is_raised = may_raise and not mill.can_weigh_each(ideals)
-  name = name_of(recipe.weights())
+  name = name_of(recipe.blend())
   Premix { name, carrier, recipe, is_raised, is_stocked: false }.as_known_at(mill)
 }
 
@@ -80,10 +81,11 @@ pub fn Premix.as_known_at(take self, mill: Mill) -> Premix {
 
 // Bags of premix outlast a run. A serial number could mean another blend next time, so the name is
 // a hash of what it holds.
-pub fn name_of(weights: [(Text, Int)]) -> Text {
+pub fn name_of(blend: Blend) -> Text {
   claim is_premix_name(result)
 
-  digest = sha256.sha256(composition(weights))
+  lines = blend.portions.map(((ingredient, weight)) => "{ingredient}\t{weight}")
+  digest = sha256.sha256(lines.join("\n"))
   "PM-{codec.hex(digest[..6]).upper_ascii()}"
 }
 
@@ -96,10 +98,6 @@ pub fn is_premix_name(name: Str) -> Bool {
     and every at in 3..15 { name[at].to_digit(16) is not none }
 }
 
-pub fn composition(weights: [(Text, Int)]) -> Text {
-  weights.map(((ingredient, weight)) => "{ingredient}\t{weight}").sorted().join("\n")
-}
-
 // Both have the same weights of the same ingredients, though their steps may differ.
 pub spec fn Premix.matches(self, other: Premix) -> Bool {
   ours = @recipe.lines.map(line => (line.ingredient, line.steps.sum(step => step.weight)))
@@ -110,13 +108,7 @@ pub spec fn Premix.matches(self, other: Premix) -> Bool {
 pub fn Premix.is_same_blend(self, other: Premix) -> Bool {
   claim result == @matches(other)
 
-  has_lines_of(@recipe, other.recipe) and has_lines_of(other.recipe, @recipe)
-}
-
-fn has_lines_of(recipe: Recipe, other: Recipe) -> Bool {
-  other.lines.all(
-    theirs => recipe.lines.any(
-      ours => ours.ingredient == theirs.ingredient and ours.weight() == theirs.weight()
-    )
-  )
+  (ours, theirs) = (@recipe.blend(), other.recipe.blend())
+  proof equal_if_same_portions(ours, theirs)
+  ours == theirs
 }

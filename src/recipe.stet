@@ -1,4 +1,5 @@
 // Ingredients in weighing steps that add up to a target.
+import ./blend { Blend, have_same_portions }
 import ./fitting { Part }
 import ./mill { Mill }
 import ./rounding { Amount, round_to_total }
@@ -32,8 +33,13 @@ pub fn Recipe.weight_of(self, ingredient: Str) -> Int {
   @lines.sum(line => if line.ingredient == ingredient { line.weight() } else { 0 })
 }
 
-pub fn Recipe.weights(self) -> List<(Text, Int)> {
-  @lines.map(line => (line.ingredient, line.weight()))
+pub fn Recipe.blend(self) -> Blend {
+  claim have_same_portions(
+    result.portions,
+    @lines.map(line => (line.ingredient, line.steps.sum(step => step.weight))),
+  )
+
+  Blend(@lines.map(line => (line.ingredient, line.weight())))
 }
 
 pub fn largest_first(ideals: Map<Text, F64>) -> List<Text> {

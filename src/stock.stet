@@ -1,6 +1,7 @@
 // The premixes that the mill has already made.
+import ./blend { Blend, Portion, equal_if_same_portions, have_same_portions }
 import ./mill { Mill }
-import ./premix { Premix, composition, is_premix_name, name_of }
+import ./premix { Premix, is_premix_name, name_of }
 import ./recipe { Recipe }
 import ./scales { Scale, Step }
 import ./sheet { InputError, error_at }
@@ -22,8 +23,14 @@ pub data Listing {
 
 // Whether the program would give this blend this name.
 pub fn Listing.fits_name(self) -> Bool {
-  ingredients = Set.of(@steps.map(step => step.ingredient))
-  name_of(ingredients.map(name => (@spelling(name), @weight_of(name)))) == @name.upper_ascii()
+  as_named = Blend(@blend().portions.map(((name, weight)) => (@spelling(name), weight)))
+  name_of(as_named) == @name.upper_ascii()
+}
+
+fn Listing.blend(self) -> Blend {
+  claim have_same_portions(result.portions, listed_portions(self))
+
+  Blend(@steps.map(step => (step.ingredient, @weight_of(step.ingredient))))
 }
 
 fn Listing.spelling(self, ingredient: Str) -> Text { @spellings.get(ingredient) else ingredient }
@@ -33,8 +40,8 @@ pub type Stock {
   pub readonly listings: Map<Text, Listing> = Map(),
   // In the same order, less any that has no carrier or that the scales can't weigh.
   pub readonly premixes: List<Premix> = [],
-  // The first position in `premixes` of each composition.
-  positions: Map<Text, Int> = Map(),
+  // The first position in `premixes` of each blend.
+  positions: Map<Blend, Int> = Map(),
 }
   claim every premix in @premixes { premix.is_stocked }
 
@@ -45,7 +52,7 @@ pub fn Stock.new(listings: [Listing], mill: Mill) -> Stock {
   for listing in listings.sorted_by(one => one.name.upper_ascii()) {
     stock.listings[listing.name.upper_ascii()] = listing
     premix = listing.premix(mill) else continue
-    _ = stock.positions.get_or_insert(composition(premix.recipe.weights()), stock.premixes.size)
+    _ = stock.positions.get_or_insert(premix.recipe.blend(), stock.premixes.size)
     stock.premixes.push(premix)
   }
 
@@ -70,7 +77,7 @@ pub fn Stock.name_for(self, recipe: Recipe) -> Text? {
   claim if result is some(name) { is_premix_name(name) }
 
   if not @has_premix_to_offer() { return none }
-  @premixes[try @positions.get(composition(recipe.weights()))].name
+  @premixes[try @positions.get(recipe.blend())].name
 }
 
 // The spelling that fits the premix's name, without which it couldn't be read as stock again.
@@ -81,15 +88,23 @@ pub fn Stock.spelling(self, premix: Premix, ingredient: Str) -> Text {
 // If the stock has bags of this name, they hold this blend.
 pub spec fn Stock.agrees_with(self, premix: Premix) -> Bool {
   if @listings.get(premix.name.upper_ascii()) is some(listing) {
-    listing.batch_weight == premix.recipe.target and every line in premix.recipe.lines {
-      line.steps.sum(step => step.weight)
-        == listing.steps.sum(step => if step.ingredient == line.ingredient {
-          Int(step.weight)
-        } else {
-          0
-        })
-    }
+    made = premix.recipe.lines.map(line => (line.ingredient, line.steps.sum(step => step.weight)))
+    listing.batch_weight == premix.recipe.target
+      and have_same_portions(listed_portions(listing), made)
   }
+}
+
+spec fn listed_portions(listing: Listing) -> [Portion] {
+  listing.steps.map(
+    one => (
+      one.ingredient,
+      listing.steps.sum(step => if step.ingredient == one.ingredient {
+        Int(step.weight)
+      } else {
+        0
+      }),
+    )
+  )
 }
 
 // Every listing fits its name, but a name is short enough for a new blend to hash to it too.
@@ -97,9 +112,9 @@ pub fn Stock.check_name(self, premix: Premix) {
   claim succeeds == @agrees_with(premix)
 
   listing = @listings.get(premix.name.upper_ascii()) else return
-  is_same = listing.batch_weight == premix.recipe.target
-    and premix.recipe.lines.all(line => line.weight() == listing.weight_of(line.ingredient))
-  if not is_same { fail listing.misnamed() }
+  (listed, made) = (listing.blend(), premix.recipe.blend())
+  proof equal_if_same_portions(listed, made)
+  if listing.batch_weight != premix.recipe.target or listed != made { fail listing.misnamed() }
 }
 
 pub fn Listing.misnamed(self) -> InputError {
