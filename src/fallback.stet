@@ -37,7 +37,7 @@ pub fn better_of(
   nutrients: [Nutrient],
   mill: Mill,
 ) -> Outcome {
-  proved require not mill.stock.is_empty()
+  proved require not mill.stock.listings.is_empty()
   proved require settles(stocked, formula, nutrients, mill, :plain)
   proved require settles(unstocked, formula, nutrients, mill.without_stock(), :plain)
   claim settles(result, formula, nutrients, mill, :plain)

@@ -30,7 +30,7 @@ pub spec fn is_unraised(outcome: Outcome) -> Bool {
 pub spec fn keeps_batch(now: Outcome, was: Outcome, mill: Mill) -> Bool {
   :released(earlier) = was else return true
   identical(now, was)
-    or (not mill.stock.is_empty()
+    or (not mill.stock.listings.is_empty()
       and not earlier.batch.is_on_stock()
       and now is :released(taken)
       and taken.batch.is_on_stock()

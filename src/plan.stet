@@ -46,7 +46,7 @@ pub fn convert_all(formulas: [Formula], nutrients: [Nutrient], mill: Mill) -> Li
   }
 
   // The stock gets no formula withheld.
-  claim if not mill.stock.is_empty()
+  claim if not mill.stock.listings.is_empty()
       and convert_in_rounds(formulas, nutrients, mill.without_stock()) returns unstocked {
     every at, outcome in unstocked {
       if outcome is :released(_) { result[at] is :released(_) }
@@ -54,14 +54,15 @@ pub fn convert_all(formulas: [Formula], nutrients: [Nutrient], mill: Mill) -> Li
   }
 
   claim every at, outcome in result {
-    if outcome is :withheld(_, _) and not mill.stock.is_empty() {
+    if outcome is :withheld(_, _) and not mill.stock.listings.is_empty() {
       fails_alone(formulas[at], nutrients, mill.without_stock())
     }
   }
 
   claim if formulas is [only] and result[0] is :released(_) {
     not fails_alone(only, nutrients, mill)
-      or (not mill.stock.is_empty() and not fails_alone(only, nutrients, mill.without_stock()))
+      or (not mill.stock.listings.is_empty()
+        and not fails_alone(only, nutrients, mill.without_stock()))
   }
 
   // A formula that's released by either of the rounds that don't raise keeps its batch.

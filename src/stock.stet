@@ -61,11 +61,7 @@ pub fn Stock.new(listings: [Listing], mill: Mill) -> Stock {
 
 // Whether stock.csv lists nothing. Even bags that can't be offered give their name to a new blend,
 // so only an empty stock is sure to change no outcome.
-pub fn Stock.is_empty(self) -> Bool {
-  claim result == @listings.is_empty()
-
-  @listings.is_empty()
-}
+pub fn Stock.is_empty(self) -> Bool { @listings.is_empty() }
 
 // Without this, a try with the stock would only repeat one without it.
 pub fn Stock.has_premix_to_offer(self) -> Bool { not @premixes.is_empty() }
