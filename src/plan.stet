@@ -18,16 +18,7 @@ pub fn convert_all(formulas: [Formula], nutrients: [Nutrient], mill: Mill) -> Li
   claim every outcome in result {
     if outcome is :released(approved) { meets_every_limit(approved.batch, nutrients) }
   } by {
-    // A batch is approved on every nutrient, and every limit is on one of those.
-    prove every at in 0..formulas.size {
-      if result[at] is :released(approved) {
-        approved.is_for(formulas[at], nutrients, mill) and formulas[at].only_limits(nutrients)
-      }
-    }
-
-    prove every at in 0..formulas.size {
-      if result[at] is :released(approved) { meets_every_limit(approved.batch, nutrients) }
-    }
+    settled_batches_meet_limits(result, formulas, nutrients, mill)
   }
 
   claim every at, outcome in result {
@@ -141,6 +132,24 @@ spec fn fails_alone(formula: Formula, nutrients: [Nutrient], mill: Mill) -> Bool
 
 spec fn breaks_limits_alone(formula: Formula, nutrients: [Nutrient], mill: Mill) -> Bool {
   any round in Round.all { breaks_limits_in(round, formula, nutrients, mill) }
+}
+
+// A batch is approved on every nutrient, and every limit is on one of those.
+proof fn settled_batches_meet_limits(
+  outcomes: [Outcome],
+  formulas: [Formula],
+  nutrients: [Nutrient],
+  mill: Mill,
+) {
+  require outcomes.size == formulas.size,
+    every formula in formulas { formula.only_limits(nutrients) }
+  require every at in 0..formulas.size {
+    settles(outcomes[at], formulas[at], nutrients, mill, :plain)
+  }
+
+  claim every outcome in outcomes {
+    if outcome is :released(approved) { meets_every_limit(approved.batch, nutrients) }
+  }
 }
 
 // A formula that's released from a file of its own is released beside any others.

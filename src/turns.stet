@@ -46,8 +46,19 @@ pub fn convert_round(
   on_stock = formulas.map(formula => released_on_stock(formula, nutrients, mill, round))
   waiting = List.filled_by(formulas.size, at => at).filter(at => on_stock[at] is none)
   by_terms = take_turns(waiting.map(at => formulas[at]), nutrients, mill, round, made)
+  prove if formulas is [only] and made.is_empty() and not by_terms.is_empty() {
+    not fails_in(round, only, nutrients, mill)
+  } by {
+    prove waiting == [0]
+  }
+
   var outcomes = List<Outcome>()
   for at, formula in formulas {
+    invariant outcomes.size == at
+    invariant every place in 0..at {
+      keeps_try_on_stock(outcomes[place], formulas[place], nutrients, mill, round)
+    }
+
     outcomes.push(match on_stock[at] {
       some(approved) => :released(approved)
       none => settle_after_turns(formula, by_terms, nutrients, mill, round)
@@ -79,6 +90,15 @@ fn settle_after_turns(
 ) -> Outcome {
   proved require are_from_round(by_terms, mill, round)
   claim settles(result, formula, nutrients, mill, round)
+  claim if not round.raises_in_premixes { is_unraised(result) }
+  claim if result is :withheld(_, refusal) {
+    fails_in(round, formula, nutrients, mill)
+      and (refusal is :outside_limits(_)) == breaks_limits_in(round, formula, nutrients, mill)
+  }
+
+  claim if by_terms.is_empty() and result is :released(_) {
+    not fails_in(round, formula, nutrients, mill)
+  }
 
   found = by_terms.get(terms_of(formula)) else return settle_alone(formula, nutrients, mill, round)
   :released(copy_for(formula, found, nutrients))
