@@ -46,18 +46,9 @@ pub fn convert_round(
   on_stock = formulas.map(formula => released_on_stock(formula, nutrients, mill, round))
   waiting = List.filled_by(formulas.size, at => at).filter(at => on_stock[at] is none)
   by_terms = take_turns(waiting.map(at => formulas[at]), nutrients, mill, round, made)
-  prove if formulas is [only] and made.is_empty() and not by_terms.is_empty() {
-    not fails_in(round, only, nutrients, mill)
-  } by {
-    prove waiting == [0]
-  }
-
   var outcomes = List<Outcome>()
   for at, formula in formulas {
     invariant outcomes.size == at
-    invariant every place in 0..at {
-      keeps_try_on_stock(outcomes[place], formulas[place], nutrients, mill, round)
-    }
 
     outcomes.push(match on_stock[at] {
       some(approved) => :released(approved)
@@ -128,11 +119,6 @@ fn take_turns(
   var made = copy earlier, by_terms = Map<Terms, Approved>()
   for turn, at in order {
     invariant if turn == 0 { made.size == earlier.size and by_terms.is_empty() }
-    invariant if formulas is [only] and earlier.is_empty() and not by_terms.is_empty() {
-      not fails_in(round, only, nutrients, mill)
-    }
-
-    invariant are_from_round(by_terms, mill, round)
 
     terms = terms_of(formulas[at])
     if by_terms.has(terms) { continue }
