@@ -8,7 +8,6 @@ pub type Portion = (Text, Int)
 pub type Blend { pub readonly portions: List<Portion> }
   claim @portions.strictly_sorted((a, b) => a < b)
 
-// A portion that's given twice counts once.
 pub fn Blend.new(portions: [Portion]) -> Blend {
   claim have_same_portions(result.portions, portions)
 

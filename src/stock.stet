@@ -30,7 +30,8 @@ pub fn Listing.fits_name(self) -> Bool {
 fn Listing.blend(self) -> Blend {
   claim have_same_portions(result.portions, listed_portions(self))
 
-  Blend(@steps.map(step => (step.ingredient, @weight_of(step.ingredient))))
+  ingredients = Set.of(@steps.map(step => step.ingredient)).keys()
+  Blend(ingredients.map(name => (name, @weight_of(name))))
 }
 
 fn Listing.spelling(self, ingredient: Str) -> Text { @spellings.get(ingredient) else ingredient }
