@@ -69,9 +69,9 @@ layer,500,6,PM-84A881A33547,micro,2.5
 ```
 
 The plain rounding would leave this feed short of protein, so it's steered, and the soybean meal is topped up
-on the minor scale. No scale can weigh its 7.5 g of selenium or its 5 g of vitamin A, so they come in a dose
-of 2.5 kg of a premix. The rest of that dose is the carrier, limestone, which comes off the limestone's own
-step. The premix's recipe is in tmp/recipes/premixes.csv:
+on the minor scale. No scale can weigh 7.5 g of the selenium source or 5 g of the vitamin A, so they come in a
+dose of 2.5 kg of a premix. The rest of that dose is the carrier, limestone, which comes off the limestone's
+own step. The premix's recipe is in tmp/recipes/premixes.csv:
 
 ```
 premix,batch_kg,step,ingredient,scale,kg

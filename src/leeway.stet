@@ -16,6 +16,7 @@ pub fn leeway_of(draft: Draft) -> Leeway {
   if draft.round.is_for_fitting { return :full }
 
   // A draft with stock can't wait for a round of fitting, since its next try is without the stock.
+  // That try also gives the formula any batch that fitting costs it here.
   if draft.has_stocked_premix() { return :beside_stock }
 
   // A carrier's coarse route is no reason to split the additives. With no routes they have to be
