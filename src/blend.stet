@@ -8,10 +8,12 @@ pub type Portion = (Text, Int)
 pub type Blend { pub readonly portions: List<Portion> }
   claim @portions.strictly_sorted((a, b) => a < b)
 
-pub fn Blend.new(portions: [Portion]) -> Blend {
-  claim have_same_portions(result.portions, portions)
+pub fn Blend.new(take portions: List<Portion>) -> Blend {
+  claim have_same_portions(result.portions, old portions)
 
-  Blend { portions: Set.of(portions).keys().sorted() }
+  portions.sort()
+  portions.dedup()
+  Blend { portions }
 }
 
 pub spec fn have_same_portions(ours: [Portion], theirs: [Portion]) -> Bool {

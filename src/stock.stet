@@ -31,7 +31,19 @@ fn Listing.blend(self) -> Blend {
   claim have_same_portions(result.portions, listed_portions(self))
 
   ingredients = Set.of(@steps.map(step => step.ingredient)).keys()
-  Blend(ingredients.map(name => (name, @weight_of(name))))
+  portions = ingredients.map(name => (name, @weight_of(name)))
+  prove every step in @steps { ingredients.has(step.ingredient) }
+  prove every name in ingredients {
+    any step in @steps { step.ingredient == name }
+  }
+
+  prove every at in 0..@steps.size {
+    listed_portions(self)[at] == (@steps[at].ingredient, @weight_of(@steps[at].ingredient))
+  }
+
+  prove every portion in portions { listed_portions(self).has(portion) }
+  prove every portion in listed_portions(self) { portions.has(portion) }
+  Blend(portions)
 }
 
 fn Listing.spelling(self, ingredient: Str) -> Text { @spellings.get(ingredient) else ingredient }
