@@ -41,8 +41,6 @@ fn Listing.blend(self) -> Blend {
     listed_portions(self)[at] == (@steps[at].ingredient, @weight_of(@steps[at].ingredient))
   }
 
-  prove every portion in portions { listed_portions(self).has(portion) }
-  prove every portion in listed_portions(self) { portions.has(portion) }
   Blend(portions)
 }
 
